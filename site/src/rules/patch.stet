@@ -1,0 +1,54 @@
+// A patch is one crop on one rectangle of ground, from the day it's planted to its last harvest.
+import time { Date }
+import ./crops { Crop, GrowingDays, PickingDays, Spacing }
+import ./space { Ground, Span, Spell, Spot }
+
+pub table Rows | label: Str {
+  square       | "Square"
+  staggered    | "Staggered"
+}
+
+pub data Patch {
+  key id: Int,
+  crop: Crop,
+  ground: Ground,
+  spacing: Spacing,
+  rows: Rows,
+  planted: Date,
+  growing: GrowingDays,
+  picking: PickingDays,
+}
+
+// A patch with the crop's usual figures.
+pub fn Patch.new(id: Int, crop: Crop, ground: Ground, planted: Date) -> Patch {
+  Patch {
+    id,
+    crop,
+    ground,
+    spacing: crop.spacing,
+    rows: :square,
+    planted,
+    growing: crop.growing,
+    picking: crop.picking,
+  }
+}
+
+// The day of the first harvest.
+pub fn Patch.mature_day(self) -> Int { @planted.day_number() + @growing }
+
+pub fn Patch.days(self) -> Span {
+  Span { start: @planted.day_number(), end: @mature_day() + @picking }
+}
+
+pub fn Patch.spell(self) -> Spell { Spell { ground: @ground, days: @days() } }
+
+pub fn Patch.conflicts_with(self, other: Patch) -> Bool {
+  claim result == any spot: Spot { @spell().has(spot) and other.spell().has(spot) }
+
+  // Sharing just the ground, or just the days, is never a conflict.
+  claim if not @ground.overlaps(other.ground) { not result }
+  claim if other.planted.day_number() >= @planted.day_number() + @growing + @picking { not result }
+
+  proof space.overlap_is_a_shared_spot(@spell(), other.spell())
+  @spell().overlaps(other.spell())
+}
