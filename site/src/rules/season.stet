@@ -1,0 +1,68 @@
+// The gardening year, with its weeks and its two frost dates.
+import time { Date }
+import ./crops { Crop }
+import ./space { Span }
+
+pub type Year = Int where 2000 <= it <= 2199
+
+// The last frost of spring and the first of autumn. They fall on the same dates every year.
+pub data Frosts { spring: Date, autumn: Date } where spring.year == autumn.year and spring < autumn
+
+pub fn Frosts.between(spring: Date, autumn: Date) -> Frosts? {
+  if spring.year == autumn.year and spring < autumn { Frosts { spring, autumn } } else { none }
+}
+
+pub const usual_frosts = Frosts {
+  spring: Date { year: 2000, month: 4, day: 25 },
+  autumn: Date { year: 2000, month: 10, day: 15 },
+}
+
+pub data Season { year: Year, days: Span, spring_frost: Date, autumn_frost: Date }
+
+pub fn Season.new(year: Year, frosts: Frosts) -> Season {
+  days = Span { start: new_year(year).day_number(), end: new_year(year + 1).day_number() }
+  Season {
+    year,
+    days,
+    spring_frost: in_year(frosts.spring, year),
+    autumn_frost: in_year(frosts.autumn, year),
+  }
+}
+
+fn new_year(year: Int) -> Date { Date { year, month: 1, day: 1 } }
+
+// February 29 becomes the 28th in a year that doesn't have it.
+fn in_year(date: Date, year: Year) -> Date {
+  Date { year, month: date.month, day: 1 }.with_day(date.day)
+}
+
+// The first day that's warm enough to plant a crop.
+pub fn Season.earliest_day(self, crop: Crop) -> Int {
+  @spring_frost.day_number() + 7 * Int(crop.earliest)
+}
+
+// The days from when the hardiest crop can be planted until the day before the autumn frost.
+pub fn Season.growing_days(self) -> Span? {
+  claim if result is some(days) { days.end == @autumn_frost.day_number() }
+
+  earliest = Crop.all.map(crop => @earliest_day(crop)).min() else panic("there are no crops")
+  Span.between(max(earliest, @days.start), @autumn_frost.day_number())
+}
+
+// Weeks run from Monday to Sunday, and are numbered from 0. The first and the last are cut short by
+// the ends of the year.
+pub fn Season.week(self, number: Int) -> Span {
+  require 0 <= number <= @last_week()
+
+  monday = @first_monday() + 7 * number
+  Span { start: max(monday, @days.start), end: min(monday + 7, @days.end) }
+}
+
+// A day of another year gives the nearest week of this one.
+pub fn Season.week_of(self, day: Int) -> Int {
+  (day.clamp(@days.start, @days.end - 1) - @first_monday()) / 7
+}
+
+pub fn Season.last_week(self) -> Int { @week_of(@days.end - 1) }
+
+fn Season.first_monday(self) -> Int { new_year(@year).monday().day_number() }
