@@ -1,0 +1,114 @@
+// The whole plan: the beds, every year's patches, and the frost dates.
+import ./patch { Patch }
+import ./season { Frosts }
+import ./space { Ground }
+
+// These keep the plan to a size that can be drawn and worked on. They're in centimeters.
+pub const longest_bed = 1500
+pub const land = Ground(0, 0, 5000, 5000)
+
+pub data Bed { key id: Int, name: Text, ground: Ground }
+
+// `strands` has a patch that the change would leave outside its bed.
+pub type Refusal = outside_beds | off_the_land | too_long | overlaps(Bed) | strands(Patch)
+
+// Patches may conflict, since a gardener has to be able to try things. The page points those out.
+pub type Garden {
+  pub readonly beds: List<Bed>,
+  pub readonly patches: List<Patch>,
+  pub frosts: Frosts,
+}
+  claim every i in 0..@beds.size {
+    every j in 0..i {
+      @beds[i].id != @beds[j].id and not @beds[i].ground.overlaps(@beds[j].ground)
+    }
+  }
+  claim every i in 0..@patches.size {
+    every j in 0..i { @patches[i].id != @patches[j].id }
+  }
+  claim every patch in @patches {
+    any bed in @beds { bed.ground.holds(patch.ground) }
+  }
+
+pub fn Garden.new(frosts: Frosts) -> Garden { Garden { beds: [], patches: [], frosts } }
+
+pub fn Garden.bed(self, id: Int) -> Bed? { @beds.first_where(bed => bed.id == id) }
+pub fn Garden.patch(self, id: Int) -> Patch? { @patches.first_where(patch => patch.id == id) }
+
+pub fn Garden.bed_at(self, x: Int, y: Int) -> Bed? {
+  @beds.first_where(bed => bed.ground.has(x, y))
+}
+
+pub fn Garden.bed_under(self, ground: Ground) -> Bed? {
+  @beds.first_where(bed => bed.ground.holds(ground))
+}
+
+pub fn Garden.next_bed_id(self) -> Int { (@beds.map(bed => bed.id).max() else 0) + 1 }
+pub fn Garden.next_patch_id(self) -> Int { (@patches.map(patch => patch.id).max() else 0) + 1 }
+
+pub fn Garden.planted_in(self, year: Int) -> List<Patch> {
+  @patches.filter(patch => patch.planted.year == year)
+}
+
+// Adds the patch, or replaces the one that has its id.
+pub fn Garden.put_patch(edit self, patch: Patch) {
+  claim succeeds == any bed in @beds { bed.ground.holds(patch.ground) }
+  claim if fails { identical(self, old self) } else { @patches.has(patch) }
+  claim every other in old @patches { other.id == patch.id or @patches.has(other) }
+
+  if @bed_under(patch.ground) is none { fail Refusal.outside_beds }
+  match @patches.find_where(other => other.id == patch.id) {
+    some(index) => @patches[index] = patch
+    none => @patches.push(patch)
+  }
+}
+
+pub fn Garden.remove_patch(edit self, id: Int) {
+  index = @patches.find_where(patch => patch.id == id) else return
+  _ = @patches.remove(index)
+}
+
+// Adds the bed, or replaces the one that has its id. Its patches stay where they are.
+pub fn Garden.put_bed(edit self, bed: Bed) {
+  claim if fails { identical(self, old self) } else { @beds.has(bed) }
+  claim @patches == old @patches
+
+  @check_room_for(bed)
+  index = @beds.find_where(other => other.id == bed.id) else return @beds.push(bed)
+  before = @beds[index].ground
+  stranded = @patches.first_where(it => before.holds(it.ground) and not bed.ground.holds(it.ground))
+  if stranded is some(patch) { fail Refusal.strands(patch) }
+  @beds[index] = bed
+}
+
+// Moves a bed along with every year's patches in it.
+pub fn Garden.move_bed(edit self, id: Int, right: Int, down: Int) {
+  claim if fails { identical(self, old self) }
+
+  index = @beds.find_where(bed => bed.id == id) else return
+  before = @beds[index].ground
+  moved = Bed { ..@beds[index], ground: before.shifted(right, down) }
+  @check_room_for(moved)
+  @beds[index] = moved
+  @patches = @patches.map(it => {
+    if before.holds(it.ground) {
+      Patch { ..it, ground: it.ground.shifted(right, down) }
+    } else {
+      it
+    }
+  })
+}
+
+// Removes a bed along with every year's patches in it.
+pub fn Garden.remove_bed(edit self, id: Int) {
+  index = @beds.find_where(bed => bed.id == id) else return
+  removed = @beds.remove(index)
+  @patches.retain(patch => not removed.ground.holds(patch.ground))
+}
+
+fn Garden.check_room_for(self, bed: Bed) {
+  if not land.holds(bed.ground) { fail Refusal.off_the_land }
+  if max(bed.ground.width(), bed.ground.depth()) > longest_bed { fail Refusal.too_long }
+  in_the_way = @beds.first_where(other => other.id != bed.id and other.ground.overlaps(bed.ground))
+  if in_the_way is some(other) { fail Refusal.overlaps(other) }
+}

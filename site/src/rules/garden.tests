@@ -1,0 +1,46 @@
+import ./samples { garden_with, square_meter }
+
+const side_bed = Bed { id: 2, name: "Side bed", ground: Ground(300, 0, 100, 100) }
+
+fn two_planted_beds() -> Garden {
+  var garden = garden_with([square_meter(1, :kale, 200, "2026-05-01")])
+  garden.put_bed(side_bed)
+  garden.put_patch(square_meter(2, :beans, 300, "2027-05-10"))
+  garden
+}
+
+test "a patch has to lie within one bed" {
+  var garden = two_planted_beds()
+  expect garden.put_patch(square_meter(3, :peas, 250, "2027-04-01")) fails :outside_beds
+}
+
+test "a patch replaces the one that has its id" {
+  var garden = two_planted_beds()
+  garden.put_patch(square_meter(2, :peas, 0, "2027-04-01"))
+  expect garden.patches.map(it => it.crop) == [:kale, :peas]
+}
+
+test "a bed is refused if it's on another, too long or off the land" {
+  var garden = two_planted_beds()
+  expect garden.move_bed(1, 1, 0) fails :overlaps(Bed { id: 2, .. })
+  expect garden.move_bed(1, 0, -1) fails :off_the_land
+  expect garden.put_bed(Bed { ..side_bed, ground: Ground(300, 0, 1501, 100) }) fails :too_long
+}
+
+test "a bed can't shrink out from under a patch of any year" {
+  var garden = two_planted_beds()
+  shorter = Bed { ..garden.beds[0], ground: Ground(0, 0, 290, 100) }
+  expect garden.put_bed(shorter) fails :strands(Patch { crop: :kale, .. })
+}
+
+test "a bed moves with its own patches, and no others" {
+  var garden = two_planted_beds()
+  garden.move_bed(1, 20, 150)
+  expect garden.patches.map(it => it.ground) == [Ground(220, 150, 100, 100), side_bed.ground]
+}
+
+test "a bed is removed with its own patches, and no others" {
+  var garden = two_planted_beds()
+  garden.remove_bed(1)
+  expect garden.beds == [side_bed] and garden.patches.map(it => it.crop) == [:beans]
+}
