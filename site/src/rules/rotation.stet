@@ -1,0 +1,21 @@
+// Relatives share pests and diseases, so a family shouldn't follow itself on the same ground.
+import time { Date }
+import ./crops { Family }
+import ./patch { Patch }
+
+// Whether a patch has grown and been cleared, this year or last, by the time something is planted.
+fn is_recent(patch: Patch, planted: Date) -> Bool {
+  last_day = Date.from_day_number(patch.days().end - 1)
+  patch.days().end <= planted.day_number() and last_day.year >= planted.year - 1
+}
+
+pub fn repeats(later: Patch, earlier: Patch) -> Bool {
+  later.crop.family == earlier.crop.family
+    and later.ground.overlaps(earlier.ground)
+    and is_recent(earlier, later.planted)
+}
+
+// The patches whose ground a family should keep off, if it's planted on this date.
+pub fn recent_relatives(patches: [Patch], family: Family, planted: Date) -> List<Patch> {
+  patches.filter(patch => patch.crop.family == family and is_recent(patch, planted))
+}

@@ -1,0 +1,63 @@
+// What's wrong with a plan.
+import ./patch { Patch }
+import ./plants { plant_count }
+import ./rotation { repeats }
+import ./season { Season }
+
+pub type Trouble = conflict(Patch) | repeat(Patch) | too_early | too_late | no_plants
+
+pub data Warning { patch: Patch, trouble: Trouble }
+
+// `season` is the one that the patch is planted in, and `patches` are those of every year.
+pub fn troubles_of(patch: Patch, patches: [Patch], season: Season) -> List<Trouble> {
+  // Every conflict is reported, and nothing else is called one.
+  claim every other in patches {
+    if other.id != patch.id and patch.spell().overlaps(other.spell()) {
+      result.has(:conflict(other))
+    }
+  }
+
+  claim every trouble in result {
+    if trouble is :conflict(other) {
+      patches.has(other) and other.id != patch.id and patch.spell().overlaps(other.spell())
+    }
+  }
+
+  // Nobody plants on the ground of last year's relative without being told.
+  claim every other in patches {
+    if other.id != patch.id
+        and other.planted.year == patch.planted.year - 1
+        and other.crop.family == patch.crop.family
+        and other.ground.overlaps(patch.ground) {
+      result.has(:repeat(other)) or result.has(:conflict(other))
+    }
+  }
+
+  var troubles = List<Trouble>()
+  for other in patches {
+    if other.id == patch.id { continue }
+    if patch.conflicts_with(other) { troubles.push(:conflict(other)) }
+    if repeats(patch, other) { troubles.push(:repeat(other)) }
+  }
+
+  if patch.planted.day_number() < season.earliest_day(patch.crop) { troubles.push(:too_early) }
+  if patch.mature_day() >= season.autumn_frost.day_number() { troubles.push(:too_late) }
+  if plant_count(patch) == 0 { troubles.push(:no_plants) }
+  troubles
+}
+
+// The troubles of the season's patches, with the conflicts first.
+pub fn warnings_in(season: Season, patches: [Patch]) -> List<Warning> {
+  var warnings = List<Warning>()
+  for patch in patches {
+    if patch.planted.year != season.year { continue }
+    for trouble in troubles_of(patch, patches, season) {
+      // A conflict between two of this season's patches is listed once, under the newer.
+      is_told_elsewhere =
+        trouble is :conflict(other) and other.planted.year == season.year and other.id > patch.id
+      if not is_told_elsewhere { warnings.push(Warning { patch, trouble }) }
+    }
+  }
+
+  warnings.sorted_by(warning => warning.trouble is not :conflict(_))
+}

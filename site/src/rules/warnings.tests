@@ -1,0 +1,54 @@
+import ./samples { square_meter }
+import ./season { usual_frosts }
+
+fn troubles(patches: [Patch]) -> List<(Int, Trouble)> {
+  warnings_in(Season(2027, usual_frosts), patches).map(it => (it.patch.id, it.trouble))
+}
+
+test "a conflict is listed once, and before other troubles" {
+  early_beans = square_meter(1, :beans, 200, "2027-04-01")
+  lettuce = square_meter(2, :lettuce, 0, "2027-04-01")
+  expect troubles([early_beans, lettuce, square_meter(3, :peas, 50, "2027-05-01")])
+    == [(3, :conflict(lettuce)), (1, :too_early)]
+}
+
+test "a conflict with a patch from last year is listed, whichever was drawn first" {
+  leeks = Patch { ..square_meter(each(1, 3), :leeks, 0, "2026-07-01"), picking: 200 }
+  expect troubles([leeks, square_meter(2, :peas, 0, "2027-04-01")]) == [(2, :conflict(leeks))]
+}
+
+test "a relative counts if it grew on the same ground last year, or earlier this year" {
+  kale = square_meter(1, :kale, 0, "2027-07-01")
+  radishes = square_meter(2, :radishes, 99, each("2026-01-01", "2027-04-01"))
+  expect troubles([kale, radishes]) == [(1, :repeat(radishes))]
+}
+
+test "a relative that stood into last year counts too" {
+  winter_kale = square_meter(2, :kale, 0, "2025-10-01")
+  expect troubles([square_meter(1, :cabbage, 0, "2027-05-01"), winter_kale])
+    == [(1, :repeat(winter_kale))]
+}
+
+test "other ground, another family and a year's rest are all fine" {
+  expect troubles([
+    square_meter(1, :tomatoes, 0, "2027-05-20"),
+    square_meter(2, :potatoes, 100, "2026-05-01"),
+    square_meter(3, :beans, 0, "2026-05-10"),
+    square_meter(4, :potatoes, 0, "2025-05-01"),
+  ]).is_empty()
+}
+
+test "beans are too early until a week after the spring frost" {
+  expect troubles([square_meter(1, :beans, 0, "2027-05-01")]) == [(1, :too_early)]
+  expect troubles([square_meter(1, :beans, 0, "2027-05-02")]).is_empty()
+}
+
+test "a crop that matures on the day of the frost is too late" {
+  expect troubles([square_meter(1, :beans, 0, "2027-08-21")]) == [(1, :too_late)]
+  expect troubles([square_meter(1, :beans, 0, "2027-08-20")]).is_empty()
+}
+
+test "a patch that's narrower than its spacing has no plants" {
+  expect troubles([Patch { ..square_meter(1, :beans, 0, "2027-06-01"), spacing: 101 }])
+    == [(1, :no_plants)]
+}
