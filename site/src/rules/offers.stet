@@ -1,0 +1,88 @@
+// Which crops to offer for an empty spell.
+import time { Date }
+import ./crops { Crop }
+import ./gaps { is_free }
+import ./garden { Garden }
+import ./patch { Patch }
+import ./rotation { repeats }
+import ./season { Season }
+import ./space { Spell }
+
+// An offer's harvest may be cut short to fit, but not to less than this many days.
+const least_picking = 7
+
+pub table Obstacle | label: Str {
+  too_slow         | "Not enough time"
+  too_wide         | "Not enough room"
+  relative         | "Would repeat a family"
+}
+
+type Verdict = offered(Patch) | left_out(Crop, Obstacle)
+
+// Tries filling the spell with a crop, from the first day that's warm enough.
+fn consider(crop: Crop, spell: Spell, garden: Garden, season: Season) -> Verdict {
+  claim if result is :offered(patch) {
+    patch.crop == crop and patch.ground == spell.ground and spell.holds(patch.spell())
+  }
+
+  if min(spell.ground.width(), spell.ground.depth()) < crop.spacing {
+    return :left_out(crop, :too_wide)
+  }
+
+  first_day = max(spell.days.start, season.earliest_day(crop))
+  picking = min(spell.days.end - first_day - crop.growing, crop.picking)
+  if picking < least_picking { return :left_out(crop, :too_slow) }
+
+  usual = Patch(garden.next_patch_id(), crop, spell.ground, Date.from_day_number(first_day))
+  patch = Patch { ..usual, picking }
+  if garden.patches.any(other => repeats(patch, other) or repeats(other, patch)) {
+    return :left_out(crop, :relative)
+  }
+
+  :offered(patch)
+}
+
+// Each offer is a patch that's ready to be put in the garden. A spell that isn't free gets none.
+pub fn offers_for(spell: Spell, garden: Garden, season: Season) -> List<Patch> {
+  // An offer fits the free space, with room for at least one plant.
+  claim every offer in result { spell.holds(offer.spell()) }
+  claim every offer in result {
+    min(offer.ground.width(), offer.ground.depth()) >= offer.spacing
+  }
+
+  claim every offer in result {
+    any bed in garden.beds { bed.ground.holds(offer.ground) }
+  }
+
+  // It's planted when it's warm enough, and matures before the frost.
+  claim every offer in result {
+    offer.planted.day_number() >= season.earliest_day(offer.crop)
+  }
+
+  claim every offer in result {
+    offer.planted.day_number() + offer.growing < season.autumn_frost.day_number()
+  }
+
+  // Taking it harms no patch that's already planned.
+  claim every offer in result {
+    every other in garden.patches {
+      offer.id != other.id
+        and not offer.spell().overlaps(other.spell())
+        and not repeats(offer, other)
+        and not repeats(other, offer)
+    }
+  }
+
+  if not is_free(spell, garden, season) { return [] }
+  var offers = List<Patch>()
+  for crop in Crop.all {
+    if consider(crop, spell, garden, season) is :offered(patch) { offers.push(patch) }
+  }
+
+  offers
+}
+
+// The crops that this obstacle keeps out of a free spell.
+pub fn left_out_by(obstacle: Obstacle, spell: Spell, garden: Garden, season: Season) -> List<Crop> {
+  Crop.all.filter(crop => consider(crop, spell, garden, season) == :left_out(crop, obstacle))
+}

@@ -1,0 +1,60 @@
+import ./gaps { empty_spells }
+import ./samples { Sketch, day, garden_with, sketched_garden, square_meter }
+import ./season { usual_frosts }
+import ./space { Ground, Span }
+import ./warnings { warnings_in }
+
+const this_season = Season(2027, usual_frosts)
+
+fn corner(width: Int, from: Str, until: Str) -> Spell {
+  Spell { ground: Ground(0, 0, width, 100), days: Span { start: day(from), end: day(until) } }
+}
+
+fn offered(spell: Spell, patches: [Patch]) -> List<Crop> {
+  offers_for(spell, garden_with(patches), this_season).map(offer => offer.crop)
+}
+
+test "late in the season, only the quick crops are offered" {
+  expect offered(corner(100, "2027-08-29", "2027-10-15"), []) == [:spinach, :radishes, :basil]
+  expect offered(corner(100, "2027-09-13", "2027-10-15"), []) == [:radishes]
+  expect offered(corner(100, "2027-09-14", "2027-10-15"), []).is_empty()
+}
+
+test "a tender crop waits for the warmth, and its harvest is cut short to fit" {
+  offers = offers_for(corner(100, "2027-03-14", "2027-08-01"), garden_with([]), this_season)
+  tomatoes = offers.first_where(offer => offer.crop == :tomatoes) else panic("no tomatoes")
+  expect tomatoes.days() == Span { start: day("2027-05-09"), end: day("2027-08-01") }
+  expect tomatoes.growing == 75 and tomatoes.picking == 9
+}
+
+test "a narrow strip leaves out the wide crops" {
+  strip = corner(45, "2027-03-14", "2027-10-15")
+  expect left_out_by(:too_wide, strip, garden_with([]), this_season) == [:tomatoes, :zucchini]
+}
+
+test "a family is left out if it came before, or is planned for afterward" {
+  garden =
+    garden_with([square_meter(1, :peas, 0, "2026-04-01"), square_meter(2, :leeks, 0, "2028-05-01")])
+  expect left_out_by(:relative, corner(100, "2027-03-14", "2027-10-15"), garden, this_season)
+    == [:peas, :beans, :onions, :leeks]
+}
+
+test "nothing is offered for ground that's taken or outside the beds, or for after the frost" {
+  expect offered(corner(100, "2027-05-01", "2027-10-15"), [
+    square_meter(1, :peas, 99, "2027-04-01"),
+  ]).is_empty()
+  expect offered(corner(301, "2027-05-01", "2027-10-15"), []).is_empty()
+  expect offered(corner(100, "2027-05-01", "2027-10-16"), []).is_empty()
+}
+
+test "taking any offer adds a patch, and no warning" (sketches: [Sketch; 5]) {
+  garden = sketched_garden(sketches)
+  before = warnings_in(this_season, garden.patches)
+  for spell in empty_spells(garden, this_season) {
+    for offer in offers_for(spell, garden, this_season) {
+      var planted = copy garden
+      planted.put_patch(offer)
+      expect planted.patches.size == 6 and warnings_in(this_season, planted.patches) == before
+    }
+  }
+}
