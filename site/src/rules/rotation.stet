@@ -5,8 +5,9 @@ import ./patch { Patch }
 
 // Whether a patch has grown and been cleared, this year or last, by the time something is planted.
 fn is_recent(patch: Patch, planted: Date) -> Bool {
+  if patch.days().end > planted.day_number() { return false }
   last_day = Date.from_day_number(patch.days().end - 1)
-  patch.days().end <= planted.day_number() and last_day.year >= planted.year - 1
+  last_day.year >= planted.year - 1
 }
 
 pub fn repeats(later: Patch, earlier: Patch) -> Bool {

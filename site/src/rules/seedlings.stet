@@ -1,0 +1,42 @@
+// How many plants of each crop to raise, and when to start them.
+import time { Date }
+import ./crops { Crop }
+import ./patch { Patch }
+import ./plants { plant_count }
+
+pub data Tally { key crop: Crop, plants: Int }
+
+// `plants_in` claims that a patch is drawn with exactly `plant_count` plants.
+spec fn plants_drawn(crop: Crop, patches: [Patch]) -> Int {
+  patches.filter(patch => patch.crop == crop).sum(plant_count)
+}
+
+fn count_of(crop: Crop, patches: [Patch]) -> Int {
+  claim result == plants_drawn(crop, patches)
+
+  var count = 0
+  for index, patch in patches {
+    invariant count == plants_drawn(crop, patches[..index])
+
+    if patch.crop == crop { count += plant_count(patch) }
+  }
+
+  count
+}
+
+pub fn seedling_counts(patches: [Patch]) -> List<Tally> {
+  claim every tally in result { tally.plants == plants_drawn(tally.crop, patches) }
+
+  // Each crop that has a patch is listed once, and no other is.
+  claim result.map(tally => tally.crop)
+    == Crop.all.filter(crop => patches.any(patch => patch.crop == crop))
+
+  grown = Crop.all.filter(crop => patches.any(patch => patch.crop == crop))
+  grown.map(crop => Tally { crop, plants: count_of(crop, patches) })
+}
+
+// The day to sow a patch's seedlings indoors, or none if the crop goes straight in the ground.
+pub fn indoor_sowing(patch: Patch) -> Date? {
+  if patch.crop.indoors == 0 { return none }
+  patch.planted.plus_days(-7 * Int(patch.crop.indoors))
+}

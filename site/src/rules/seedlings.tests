@@ -1,0 +1,16 @@
+import ./samples { date, square_meter }
+
+test "a crop's patches are added together, each by its own spacing and rows" {
+  patches = [
+    square_meter(1, :tomatoes, 0, "2027-05-10"),
+    square_meter(2, :lettuce, 100, "2027-04-01"),
+    Patch { ..square_meter(3, :lettuce, 200, "2027-08-01"), spacing: 20, rows: :staggered },
+  ]
+  expect seedling_counts(patches)
+    == [Tally { crop: :lettuce, plants: 16 + 23 }, Tally { crop: :tomatoes, plants: 4 }]
+}
+
+test "tomatoes are sown indoors six weeks ahead, and beans aren't" {
+  expect indoor_sowing(square_meter(1, :tomatoes, 0, "2027-05-10")) == date("2027-03-29")
+  expect indoor_sowing(square_meter(1, :beans, 0, "2027-05-10")) is none
+}
