@@ -1,4 +1,5 @@
 // The whole plan: the beds, every year's patches, and the frost dates.
+import json { Json }
 import ./patch { Patch }
 import ./season { Frosts }
 import ./space { Ground }
@@ -112,3 +113,30 @@ fn Garden.check_room_for(self, bed: Bed) {
   in_the_way = @beds.first_where(other => other.id != bed.id and other.ground.overlaps(bed.ground))
   if in_the_way is some(other) { fail Refusal.overlaps(other) }
 }
+
+pub data Saved { beds: List<Bed>, patches: List<Patch>, frosts: Frosts }
+
+// A garden is loaded a bed and a patch at a time, so one that breaks the rules is turned down.
+pub Garden is StandIn {
+  fn stand_in(self) -> Saved { Saved { beds: @beds, patches: @patches, frosts: @frosts } }
+
+  fn from_stand_in(take saved: Saved) -> Garden? {
+    // A huge id would leave no room for the next one.
+    ids = saved.beds.map(bed => bed.id) + saved.patches.map(patch => patch.id)
+    if ids.any(id => u32.of(id) is none) { return none }
+
+    var garden = Garden(saved.frosts)
+    for bed in saved.beds {
+      garden.put_bed(bed) catch _ { return none }
+    }
+
+    for patch in saved.patches {
+      garden.put_patch(patch) catch _ { return none }
+    }
+
+    // They differ if an id was used twice.
+    if garden.stand_in() == saved { garden } else { none }
+  }
+}
+
+pub Saved is Json

@@ -44,3 +44,17 @@ test "a bed is removed with its own patches, and no others" {
   garden.remove_bed(1)
   expect garden.beds == [side_bed] and garden.patches.map(it => it.crop) == [:beans]
 }
+
+test "a saved garden reads back, unless it has been made to break a rule" {
+  text = json.encode(two_planted_beds())
+  expect json.try_decode<Garden>(text) == two_planted_beds()
+
+  (good, bad) = each(
+    (`"id":2,"crop"`, `"id":1,"crop"`),
+    (`"id":2,"crop"`, `"id":9000000000,"crop"`),
+    (`"start":200,"end":300`, `"start":200,"end":301`),
+    (`"start":0,"end":300`, `"start":0,"end":301`),
+    (`"spacing":15`, `"spacing":0`),
+  )
+  expect json.try_decode<Garden>(text.replace(good, bad)) is none
+}
