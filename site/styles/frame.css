@@ -1,0 +1,27 @@
+/* The page's header, and where its parts go. */
+body { background: var(--paper) }
+.plant-art { position: absolute }
+.crop-icon { width: 2.1rem; height: 2.1rem; flex: none }
+
+.app { display: flex; flex-direction: column; height: 100dvh; min-height: 38rem }
+
+.top {
+  display: flex;
+  flex-wrap: wrap;
+  align-items: center;
+  gap: 0.4rem 1.25rem;
+  padding: 0.5rem 1rem;
+  border-bottom: 1px solid var(--rule);
+}
+.top h1 { display: flex; align-items: center; gap: 0.4rem; margin: 0; font-size: 1.35rem; white-space: nowrap }
+.top h1 em { font-weight: 400; color: var(--primary-text) }
+
+.plan {
+  display: grid;
+  flex: 1;
+  min-height: 0;
+  grid-template:
+    "tools map side" minmax(0, 1fr)
+    "tools weeks side" auto
+    / 13rem minmax(0, 1fr) 19.5rem;
+}
