@@ -1,6 +1,7 @@
 @import "stet/look";
 @import "./styles/frame.css";
 @import "./styles/map.css";
+@import "./styles/timeline.css";
 
 @palette { color: #3f7a3a; gray: warm }
 

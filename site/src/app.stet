@@ -1,14 +1,15 @@
+import ./views/header { Header }
 import ./views/map { GardenMap }
-import ./views/plant_art { CropIcon, PlantArt }
+import ./views/plant_art { PlantArt }
+import ./views/timeline { Timeline }
 
 view Page() {
   <div class="app">
     <PlantArt/>
-    <header class="top">
-      <h1><CropIcon crop={:cabbage}/>"Vegetable Beds " <em>"through summer"</em></h1>
-    </header>
+    <Header/>
     <main class="plan">
       <GardenMap/>
+      <Timeline/>
     </main>
   </div>
 }

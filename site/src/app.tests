@@ -1,4 +1,4 @@
-import test_tabs { css, open_tab }
+import test_tabs { css, open_tab, wait }
 
 with test_tabs
 
@@ -16,4 +16,45 @@ test "the tomatoes stand in two rows of four, half a meter apart" {
   expect tab.attribute(css("[data-crop=tomatoes]"), "transform") == "translate(40 50) scale(0.1)"
   last = tab.attribute(css("[data-crop=tomatoes] use:last-child"), "transform") else ""
   expect last.starts_with("translate(1750 850)")
+}
+
+test "the slider shows what's in the ground that week" {
+  tab = open_tab("/")
+  tab.type("Week", "10")
+  expect tab.texts(css(".week-label")) == ["Mar 8 – Mar 14"] and tab.count(css(".patch")) == 0
+  tab.type("Week", "11")
+  expect tab.texts(css(".tag")) == ["Spinach"]
+  tab.type("Week", "18")
+  expect tab.texts(css(".tag")) == ["Spinach", "Peas"]
+  expect tab.attribute(css("[data-crop=spinach] use:first-child"), "href") == "#ripe-spinach"
+  expect tab.attribute(css("[data-crop=peas] use:first-child"), "href") == "#young-peas"
+  tab.type("Week", "19")
+  expect tab.texts(css(".tag")) == ["Peas", "Tomatoes", "Carrots", "Cabbage"]
+}
+
+test "playing stops at the frost, starts again from spring, and gives way to the slider" {
+  tab = open_tab("/")
+  tab.click("Play the season")
+  wait(10s)
+  expect tab.texts(css(".week-label")) == ["Oct 11 – Oct 17"]
+  tab.click("Play the season")
+  expect tab.texts(css(".week-label")) == ["Mar 8 – Mar 14"]
+  tab.type("Week", "20")
+  wait(2s)
+  expect tab.texts(css(".week-label")) == ["May 17 – May 23"]
+}
+
+test "each year has its own patches, and a reload stays on the year" {
+  tab = open_tab("/")
+  tab.click("Previous year")
+  tab.reload()
+  expect tab.texts(css(".year")) == ["2026"]
+  expect tab.texts(css(".bar")) == ["Onions", "Corn", "Broccoli", "Potatoes", "Beans", "Lettuce"]
+}
+
+test "a bar covers its patch's days" {
+  tab = open_tab("/")
+  (year, bar) = (tab.bounding_box(css(".backdrop")), tab.bounding_box("Tomatoes, May 10 – Sep 17"))
+  expect (365.0 * (bar.x - year.x) / year.width).round() == 129.0
+  expect (365.0 * bar.width / year.width).round() == 131.0
 }

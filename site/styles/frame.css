@@ -25,3 +25,6 @@ body { background: var(--paper) }
     "tools weeks side" auto
     / 13rem minmax(0, 1fr) 19.5rem;
 }
+
+.year { display: flex; align-items: center }
+.year strong { font: 600 1.25rem var(--font-heading) }

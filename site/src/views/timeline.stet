@@ -1,0 +1,124 @@
+// The week slider, and under it a bar for the days that each patch is in the ground.
+import icons { Icon }
+import locale
+import time { Date }
+import ../rules/garden { Bed }
+import ../rules/lanes { lanes_for }
+import ../rules/patch { Patch }
+import ../rules/space { Span }
+import ../state/calendar
+import ../state/notebook
+import ./words { days_text }
+
+// How far through the year a day begins, in percent.
+fn percent_at(day: Int) -> F64 {
+  100.0 * F64(day - calendar.season.days.start) / F64(calendar.season.days.length())
+}
+
+pub view Timeline() {
+  live season = calendar.season
+
+  <section class="timeline" aria-label="Timeline">
+    <div class="timeline-head"><WeekLabel/><WeekSlider/></div>
+    <div class="timeline-body">
+      <div class="backdrop">
+        if Span.between(@season.days.start, @season.spring_frost.day_number() + 1) is some(days) {
+          <Stretch class="frosty" days={days}/>
+        }
+        if Span.between(@season.autumn_frost.day_number(), @season.days.end) is some(days) {
+          <Stretch class="frosty" days={days}/>
+        }
+        <Stretch class="needle" days={calendar.week}/>
+      </div>
+      for bed in notebook.saved.beds { <BedRow bed={bed}/> }
+    </div>
+  </section>
+}
+
+// A box across whichever of these days are in the year that's shown.
+view Stretch(days: Span, children: view(), ...div) {
+  shown = days.shared_with(calendar.season.days) else return
+  <div
+    class="stretch"
+    style.left="{percent_at(shown.start)}%"
+    style.right="{100.0 - percent_at(shown.end)}%"
+    ...
+  >
+    children()
+  </div>
+}
+
+view WeekLabel() {
+  <div class="week-label">
+    <button
+      class="primary icon small"
+      aria-label={if calendar.play.running { "Pause" } else { "Play the season" }}
+      on.click={if calendar.play.running { calendar.play.stop() } else { calendar.play() }}
+    >
+      <Icon name={if calendar.play.running { icons.pause } else { icons.play }}/>
+    </button>
+    <strong>{days_text(calendar.week)}</strong>
+  </div>
+}
+
+view WeekSlider() {
+  live last_week = calendar.season.last_week()
+
+  // The thumb stops over each Thursday, which is the middle of its week.
+  live first_stop = calendar.season.week(1).start - 4
+
+  <div class="week-slider">
+    <div
+      class="rail"
+      style.left="{percent_at(@first_stop)}%"
+      style.right="{100.0 - percent_at(@first_stop + 7 * @last_week + 1)}%"
+    >
+      <input
+        type="range"
+        aria-label="Week"
+        aria-valuetext={days_text(calendar.week)}
+        min="0"
+        max={@last_week}
+        value={calendar.week_number}
+        on.input={calendar.show_week(value)}
+      />
+    </div>
+    for month in 1..=12 {
+      first = Date { year: calendar.season.year, month, day: 1 }
+      <span class="month" aria-hidden="true" style.left="{percent_at(first.day_number())}%">
+        {locale.date(first, style: :short_month)}
+      </span>
+    }
+  </div>
+}
+
+view BedRow(bed: Bed) {
+  live patches = notebook.saved.patches.filter(
+    patch => bed.ground.holds(patch.ground) and patch.days().overlaps(calendar.season.days)
+  )
+  live lanes = lanes_for(@patches.map(patch => patch.spell()))
+
+  <div class="bed-row" role="group" aria-label="Timeline of {bed.name}">
+    <span class="bed-name">{bed.name}</span>
+    <div class="lanes" style.--lanes={(@lanes.max() else 0) + 1}>
+      for index, patch in @patches {
+        <Stretch days={patch.days()} style.--lane={@lanes[index]}>
+          <PatchBar patch={patch}/>
+        </Stretch>
+      }
+    </div>
+  </div>
+}
+
+// The bar's darker end is the harvest.
+view PatchBar(patch: Patch) {
+  shown = patch.days().shared_with(calendar.season.days) else return
+
+  <button
+    class="plain bar family-{patch.crop.family.name}"
+    style.--ripe="{100 * (patch.mature_day() - shown.start) / shown.length()}%"
+    aria-label="{patch.crop.label}, {days_text(patch.days())}"
+  >
+    {patch.crop.label}
+  </button>
+}

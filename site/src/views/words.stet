@@ -1,0 +1,14 @@
+// How dates and sizes are written.
+import locale
+import time { Date }
+import ../rules/space { Span }
+
+pub fn date_text(date: Date) -> Text { locale.date(date, style: :month_and_day) }
+
+pub fn day_text(day: Int) -> Text { date_text(Date.from_day_number(day)) }
+
+// Both the days that are named are part of the span.
+pub fn days_text(days: Span) -> Text {
+  if days.length() == 1 { return day_text(days.start) }
+  "{day_text(days.start)} – {day_text(days.end - 1)}"
+}

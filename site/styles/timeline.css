@@ -1,0 +1,57 @@
+.timeline {
+  --names: 9.75rem;
+  --lane-height: 1.35rem;
+  grid-area: weeks;
+  max-height: 42dvh;
+  padding: 0 1rem 0.4rem;
+  overflow: hidden auto;
+  background: var(--sheet);
+  border-top: 1px solid var(--rule);
+  user-select: none;
+}
+.timeline-head, .bed-row { display: grid; grid-template-columns: var(--names) minmax(0, 1fr) }
+.timeline-head { position: sticky; top: 0; z-index: 3; padding-top: 0.35rem; background: var(--sheet) }
+.timeline-body { position: relative }
+
+.week-label { display: flex; align-items: center; gap: 0.5rem; white-space: nowrap; font-variant-numeric: tabular-nums }
+.week-label button { border-radius: 50% }
+.week-slider { position: relative; height: 2.8rem }
+.rail { position: absolute; top: 0 }
+.rail input { display: block; width: calc(100% + 16px); max-width: none; height: 1.6rem; min-height: 0; margin: 0 -8px }
+.month {
+  position: absolute;
+  bottom: 0;
+  padding-left: 0.25rem;
+  border-left: 1px solid var(--rule);
+  font-size: 0.72rem;
+  color: var(--muted-foreground);
+}
+
+.stretch { position: absolute; top: 0; bottom: 0 }
+.backdrop { position: absolute; inset: 0 0 0 var(--names); pointer-events: none }
+.frosty { background: color-mix(in srgb, var(--frost) 11%, transparent) }
+.needle { z-index: 2; background: color-mix(in srgb, var(--primary) 22%, transparent); border-inline: 1px solid var(--primary) }
+
+.bed-row { padding: 0.25rem 0; border-top: 1px solid var(--rule) }
+.bed-name { overflow: hidden; font: italic 600 0.95rem var(--font-heading); text-overflow: ellipsis; white-space: nowrap }
+.lanes { position: relative; height: calc(var(--lanes) * var(--lane-height)) }
+.lanes .stretch { top: calc(var(--lane) * var(--lane-height) + 1px); height: calc(var(--lane-height) - 2px) }
+.lanes button {
+  display: flex;
+  align-items: center;
+  gap: 0.15rem;
+  width: 100%;
+  height: 100%;
+  min-width: 0;
+  min-height: 0;
+  padding: 0 0.25rem;
+  overflow: hidden;
+  border-radius: 0.3rem;
+  font-size: 0.72rem;
+  white-space: nowrap;
+}
+.bar {
+  border: 1px solid var(--shade);
+  background: linear-gradient(90deg, var(--tint) var(--ripe), color-mix(in oklch, var(--tint), var(--shade) 40%) 0);
+  font-weight: 600;
+}
