@@ -1,0 +1,134 @@
+// What a click or a drag on the map means. Everything snaps to a grid, so that edges meet exactly.
+import time { Date }
+import ./crops { Crop }
+import ./edits { Edit }
+import ./garden { Bed, Garden, land }
+import ./patch { Patch }
+import ./season { Season }
+import ./space { Ground, Span }
+import ./warnings { troubles_of }
+
+// These are in centimeters.
+pub const grid = 10
+const narrowest_bed = 30
+const clicked_patch_side = 60
+
+pub data Point { x: Int, y: Int }
+
+// What the pointer went down on. A corner is stretched away from its `anchor`, the opposite one.
+pub type Grip =
+  | new_bed
+  | new_patch(crop: Crop, season: Season, week: Span)
+  | bed(Bed)
+  | bed_corner(bed: Bed, anchor: Point)
+  | patch(Patch)
+  | patch_corner(patch: Patch, anchor: Point)
+
+pub fn dragged(grip: Grip, from: Point, to: Point, garden: Garden) -> Edit? {
+  start = Point { x: snap(from.x), y: snap(from.y) }
+  match grip {
+    :new_bed => :put_bed(new_bed(stretched(start, to, narrowest_bed, land), garden))
+    :new_patch(crop, season, week) => {
+      bed = try garden.bed_at(from.x, from.y)
+      :put_patch(
+        new_patch(crop, stretched(start, to, crop.spacing, bed.ground), season, week, garden)
+      )
+    }
+    :bed(bed) => {
+      ground = carried(bed.ground, from, to, land)
+      :move_bed(bed, ground.x.start - bed.ground.x.start, ground.y.start - bed.ground.y.start)
+    }
+    :bed_corner(bed, anchor) =>
+      :put_bed(Bed { ..bed, ground: stretched(anchor, to, narrowest_bed, land) })
+    :patch(patch) => {
+      bed = try landing_bed(patch, to, garden)
+      :put_patch(Patch { ..patch, ground: carried(patch.ground, from, to, bed.ground) })
+    }
+    :patch_corner(patch, anchor) => {
+      bed = try garden.bed_under(patch.ground)
+      :put_patch(Patch { ..patch, ground: stretched(anchor, to, patch.spacing, bed.ground) })
+    }
+  }
+}
+
+// A click draws a bed or a patch of a usual size, and changes nothing that's already there.
+pub fn clicked(grip: Grip, at: Point, garden: Garden) -> Edit? {
+  match grip {
+    :new_bed => :put_bed(new_bed(around(at, 120, 120, land), garden))
+    :new_patch(crop, season, week) => {
+      bed = try garden.bed_at(at.x, at.y)
+      side = snap_up(max(clicked_patch_side, crop.spacing))
+      :put_patch(new_patch(crop, around(at, side, side, bed.ground), season, week, garden))
+    }
+    else => none
+  }
+}
+
+pub fn new_bed(ground: Ground, garden: Garden) -> Bed {
+  id = garden.next_bed_id()
+  Bed { id, name: "Bed {id}", ground }
+}
+
+// It's planted on the week's best day, so it waits for a crop that's cleared on Wednesday.
+pub fn new_patch(crop: Crop, ground: Ground, season: Season, week: Span, garden: Garden) -> Patch {
+  id = garden.next_patch_id()
+  choices = List.filled_by(
+    week.length(),
+    n => Patch(id, crop, ground, Date.from_day_number(week.start + n)),
+  )
+  choices.min_by(patch => badness(patch, garden, season)) else panic("a week has no days")
+}
+
+fn badness(patch: Patch, garden: Garden, season: Season) -> (Int, Int) {
+  troubles = troubles_of(patch, garden.patches, season)
+  (troubles.count(trouble => trouble is :conflict(_)), troubles.size)
+}
+
+// A patch goes to the bed under the pointer if it fits there, and otherwise stays in its own.
+fn landing_bed(patch: Patch, at: Point, garden: Garden) -> Bed? {
+  if garden.bed_at(at.x, at.y) is some(bed)
+      and bed.ground.width() >= patch.ground.width()
+      and bed.ground.depth() >= patch.ground.depth() {
+    return bed
+  }
+
+  garden.bed_under(patch.ground)
+}
+
+fn snap(mark: Int) -> Int { (mark + grid / 2).floor_div(grid) * grid }
+fn snap_up(length: Int) -> Int { length.ceil_div(grid) * grid }
+
+// The nearest span that's inside the bounds. It's only shortened if it's longer than they are.
+fn fitted(start: Int, length: Int, bounds: Span) -> Span {
+  require length > 0
+  claim bounds.holds(result) and result.length() == min(length, bounds.length())
+  claim if bounds.start <= start and start + length <= bounds.end { result.start == start }
+
+  kept = min(length, bounds.length())
+  first = start.clamp(bounds.start, bounds.end - kept)
+  Span { start: first, end: first + kept }
+}
+
+pub fn fitted_ground(left: Int, top: Int, width: Int, depth: Int, bounds: Ground) -> Ground {
+  Ground { x: fitted(left, width, bounds.x), y: fitted(top, depth, bounds.y) }
+}
+
+fn around(middle: Point, width: Int, depth: Int, bounds: Ground) -> Ground {
+  fitted_ground(snap(middle.x - width / 2), snap(middle.y - depth / 2), width, depth, bounds)
+}
+
+fn carried(ground: Ground, from: Point, to: Point, bounds: Ground) -> Ground {
+  (left, top) = (snap(ground.x.start + to.x - from.x), snap(ground.y.start + to.y - from.y))
+  fitted_ground(left, top, ground.width(), ground.depth(), bounds)
+}
+
+// It's at least `least` each way, so dragging a straight line makes one row of plants.
+fn stretched(anchor: Point, to: Point, least: Int, bounds: Ground) -> Ground {
+  Ground { x: reach(anchor.x, to.x, least, bounds.x), y: reach(anchor.y, to.y, least, bounds.y) }
+}
+
+fn reach(anchor: Int, to: Int, least: Int, bounds: Span) -> Span {
+  (near, far) = (anchor.clamp(bounds.start, bounds.end), snap(to).clamp(bounds.start, bounds.end))
+  length = max((far - near).abs(), snap_up(least))
+  fitted(if far < near { near - length } else { near }, length, bounds)
+}

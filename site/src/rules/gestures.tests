@@ -1,0 +1,47 @@
+import ./edits { edited }
+import ./samples { date, day, garden_with, square_meter }
+import ./season { usual_frosts }
+
+const late_may = Span { start: day("2027-05-24"), end: day("2027-05-31") }
+const holding_kale = Grip.new_patch(:kale, Season(2027, usual_frosts), late_may)
+const lettuce = square_meter(1, :lettuce, 0, "2027-03-29")
+
+fn at(x: Int, y: Int) -> Point { Point { x, y } }
+
+fn patch_from(change: Edit?) -> Patch {
+  some(:put_patch(patch)) = change else panic("the gesture made no patch")
+  patch
+}
+
+test "a stretched patch snaps to the grid, and stops at its bed's edge" {
+  patch = patch_from(dragged(holding_kale, at(254, 76), at(96, -500), garden_with([])))
+  expect patch.ground == Ground(100, 0, 150, 80) and patch.planted == date("2027-05-24")
+}
+
+test "a straight line makes one row of plants" {
+  patch = patch_from(dragged(holding_kale, at(0, 90), at(200, 90), garden_with([])))
+  expect patch.ground == Ground(0, 60, 200, 40)
+}
+
+test "a new patch waits for ground that's cleared later in the week" {
+  patch = patch_from(clicked(holding_kale, at(50, 50), garden_with([lettuce])))
+  expect patch.ground == Ground(20, 20, 60, 60) and patch.planted == date("2027-05-27")
+}
+
+test "a patch crosses to another bed only if it fits there" {
+  var garden = garden_with([lettuce])
+  garden.put_bed(new_bed(Ground(0, 200, 100, 150), garden))
+  garden.put_bed(new_bed(Ground(400, 0, 90, 150), garden))
+  expect patch_from(dragged(:patch(lettuce), at(50, 50), at(90, 340), garden)).ground
+    == Ground(0, 250, 100, 100)
+  expect patch_from(dragged(:patch(lettuce), at(50, 50), at(450, 90), garden)).ground
+    == Ground(200, 0, 100, 100)
+}
+
+test "wherever a patch is dragged, the garden takes it" (x: i16, y: i16) {
+  garden = garden_with([lettuce])
+  for grip in [holding_kale, :patch(lettuce), :patch_corner(lettuce, at(100, 0))] {
+    patch = patch_from(dragged(grip, at(3, 97), at(x, y), garden))
+    expect edited(garden, :put_patch(patch)).patches.has(patch)
+  }
+}
