@@ -1,5 +1,6 @@
 @import "stet/look";
 @import "./styles/frame.css";
+@import "./styles/toolbox.css";
 @import "./styles/map.css";
 @import "./styles/timeline.css";
 

@@ -23,8 +23,9 @@ body { background: var(--paper) }
   grid-template:
     "tools map side" minmax(0, 1fr)
     "tools weeks side" auto
-    / 13rem minmax(0, 1fr) 19.5rem;
+    / 14rem minmax(0, 1fr) 19.5rem;
 }
 
 .year { display: flex; align-items: center }
 .year strong { font: 600 1.25rem var(--font-heading) }
+.actions { display: flex; align-items: center; gap: 0.25rem; margin-left: auto }

@@ -5,7 +5,20 @@
   background: repeating-linear-gradient(100deg, #ffffff0f 0 3rem, transparent 3rem 6rem) var(--lawn);
 }
 .lawn .zoomable-frame { background: none; border-radius: 0 }
-#map { display: block; width: 100%; height: 100%; overflow: visible; user-select: none; touch-action: none }
+#map {
+  display: block;
+  width: 100%;
+  height: 100%;
+  overflow: visible;
+  outline: none;
+  font-size: calc(12px * var(--unit));
+  user-select: none;
+  touch-action: none;
+}
+#map.drawing { cursor: crosshair }
+#map.drawing * { pointer-events: none }
+#map [role="button"] { cursor: grab }
+#map [role="button"]:not(:focus-visible) { outline: none }
 
 .crumbs { stroke: #6a503d; stroke-width: 1.6; stroke-linecap: round }
 .boards { fill: light-dark(#c99d66, #8f6d44); stroke: light-dark(#a37946, #6b5031); stroke-width: 1.5 }
@@ -17,3 +30,20 @@
 .dots { stroke-linecap: round }
 .tag rect { fill: oklch(0.92 0.06 var(--hue)) }
 .tag text { font-size: 10px; font-weight: 600; text-anchor: middle; fill: #2a2118 }
+
+.outline { fill: none; stroke: #fff; stroke-width: calc(2px * var(--unit)); pointer-events: none }
+.handles.dragging { opacity: 0 }
+.handle { fill: #fff; stroke: #2f5d2b; stroke-width: 2; cursor: nwse-resize }
+.handle:is(.north_east, .south_west) { cursor: nesw-resize }
+.handle .reach { fill: transparent; stroke: none }
+.footprint { pointer-events: none }
+.footprint.refused .outline { fill: #e5393555; stroke: #e53935 }
+.footprint text {
+  font-weight: 600;
+  text-anchor: middle;
+  fill: #fff;
+  stroke: #2a2118;
+  stroke-width: 0.45em;
+  stroke-linejoin: round;
+  paint-order: stroke;
+}

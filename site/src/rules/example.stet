@@ -17,10 +17,10 @@ const beds = [
 const last_year: List<(Crop, Ground, Rows, Int, Int)> = [
   (:onions, Ground(40, 50, 200, 120), :square, 4, 6),
   (:corn, Ground(240, 50, 200, 120), :staggered, 5, 18),
-  (:broccoli, Ground(40, 230, 280, 120), :staggered, 4, 20),
+  (:broccoli, Ground(40, 230, 280, 120), :staggered, 5, 18),
   (:potatoes, Ground(320, 230, 120, 120), :square, 4, 20),
-  (:beans, Ground(500, 50, 170, 150), :staggered, 5, 11),
-  (:lettuce, Ground(500, 200, 170, 150), :staggered, 5, 25),
+  (:beans, Ground(500, 50, 170, 150), :staggered, 5, 25),
+  (:lettuce, Ground(500, 200, 170, 150), :staggered, 6, 15),
 ]
 
 const this_year: List<(Crop, Ground, Rows, Int, Int)> = [

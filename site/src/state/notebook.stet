@@ -1,8 +1,62 @@
-// The garden as it's saved in this browser.
+// The garden as it's saved in this browser, with its history. Every change comes through here.
 import storage
+import extra/undo { History }
+import widgets/toasts
+import ../rules/edits { Edit, edited }
 import ../rules/example { example_garden }
+import ../rules/garden { Garden, Refusal, longest_bed }
 import ./today
 
-live store = storage.slot("garden", example_garden(today.year))
+var history = History<Garden>.new(max_steps: 200)
+
+// Undo mustn't erase what another tab has done.
+live store = storage.slot("garden", example_garden(today.year), on.outside_change: @history.clear())
 
 pub live saved = @store.value
+pub live can_undo = @history.can_undo()
+pub live can_redo = @history.can_redo()
+
+// Returns false if the change is refused, and tells the gardener why.
+pub fn apply(change: Edit) -> ignorable Bool {
+  if not is_up_to_date() { return false }
+  next = edited(@saved, change) catch refusal {
+    toasts.show(refusal_text(refusal), kind: :warning)
+    return false
+  }
+
+  if next != @saved {
+    @history.record(@saved)
+    @store.set(next)
+  }
+
+  true
+}
+
+pub fn undo() {
+  var garden = copy @saved
+  if is_up_to_date() and @history.undo(edit garden) { @store.set(garden) }
+}
+
+pub fn redo() {
+  var garden = copy @saved
+  if is_up_to_date() and @history.redo(edit garden) { @store.set(garden) }
+}
+
+// A tab that was asleep may have missed another's changes, and mustn't save over them.
+fn is_up_to_date() -> Bool {
+  known = copy @saved
+  @store.read_again()
+  if known == @saved { return true }
+  toasts.show("The garden was changed in another tab. Please try that again.", kind: :warning)
+  false
+}
+
+fn refusal_text(refusal: Refusal) -> Text {
+  match refusal {
+    :outside_beds => "A patch has to fit inside one bed."
+    :off_the_land => "That's past the edge of the garden."
+    :too_long => "A bed can be up to {longest_bed / 100} m long."
+    :overlaps(bed) => "That would overlap “{bed.name}”."
+    :strands(patch) => "That would leave {patch.planted.year}’s {patch.crop.name} outside the bed."
+  }
+}

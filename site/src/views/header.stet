@@ -1,11 +1,32 @@
 import icons { Icon }
 import ../state/calendar
+import ../state/notebook
 import ./plant_art { CropIcon }
 
 pub view Header() {
   <header class="top">
     <h1><CropIcon crop={:cabbage}/>"Vegetable Beds " <em>"through summer"</em></h1>
     <YearStepper/>
+    <div class="actions">
+      <button
+        class="ghost icon"
+        aria-label="Undo"
+        data-tip="Undo"
+        disabled={not notebook.can_undo}
+        on.click={notebook.undo()}
+      >
+        <Icon name={icons.undo_2}/>
+      </button>
+      <button
+        class="ghost icon"
+        aria-label="Redo"
+        data-tip="Redo"
+        disabled={not notebook.can_redo}
+        on.click={notebook.redo()}
+      >
+        <Icon name={icons.redo_2}/>
+      </button>
+    </div>
   </header>
 }
 

@@ -1,49 +1,95 @@
 // The garden from above, in the week that's shown. One unit of the drawing is a centimeter.
 import extra/zoomable { Zoomable }
+import widgets/toasts
 import ../rules/garden { Bed }
 import ../rules/patch { Patch }
 import ../state/calendar
+import ../state/drag
+import ../state/hand
+import ../state/lawn
 import ../state/notebook
-import ./patch_shape { Area, Plants }
+import ./map_handles { Footprint, Handles }
+import ./patch_shape { Area, Plants, Tag }
+import ./words { date_text }
 
-// The lawn grows with the beds, so there's always room to draw another.
-live width = max(750, (notebook.saved.beds.map(bed => bed.ground.x.end).max() else 0) + 80)
-live depth = max(400, (notebook.saved.beds.map(bed => bed.ground.y.end).max() else 0) + 50)
-
-// Labels and handles are measured in this, so that they keep their size as the lawn grows.
-live unit = max(F64(@width) / 750.0, F64(@depth) / 400.0)
-
-live in_the_ground = notebook.saved.patches
+live in_the_ground = drag.preview.patches
   .filter(patch => patch.days().overlaps(calendar.week))
   .sorted_by(patch => patch.planted)
+
+live is_drawing = hand.choice is :spade | :seeds(_)
 
 pub view GardenMap() {
   <div class="lawn">
     <Zoomable label="Garden map" fills={true}>
       <svg
         id="map"
-        viewBox="0 0 {@width} {@depth}"
+        class.drawing={@is_drawing}
+        viewBox="0 0 {lawn.width} {lawn.depth}"
         role="group"
         aria-label="Beds"
-        style.font-size="{12.0 * @unit}px"
+        tabindex="-1"
+        style.--unit={lawn.unit}
+        on.pointerdown={press(event)}
+        on.pointermove={drag.move(lawn.point_of(event), event)}
+        on.pointerup={drag.finish(event)}
+        on.pointercancel={drag.cancel()}
       >
-        <defs>
-          <pattern id="soil" width="37" height="29" patternUnits="userSpaceOnUse">
-            <rect width="37" height="29" fill="#4d382b"/>
-            <path class="crumbs" d="M4 5h1M20 3h0M31 11h1M12 15h0M24 21h1M6 25h0M34 26h0"/>
-          </pattern>
-        </defs>
-        for bed in notebook.saved.beds { <BedShape bed={bed}/> }
+        <Patterns/>
+        for bed in drag.preview.beds { <BedShape bed={bed}/> }
         for patch in @in_the_ground { <PatchShape patch={patch}/> }
+        <Handles/>
+        <Footprint/>
       </svg>
     </Zoomable>
   </div>
 }
 
+// A bed, a patch or a handle that was pressed has already begun its own drag.
+fn press(event: PointerEvent) {
+  at = lawn.point_of(event)
+  match hand.choice {
+    :spade => drag.begin(:new_bed, at, event)
+    :seeds(crop) if notebook.saved.bed_at(at.x, at.y) is none =>
+      toasts.show("Start inside a bed to plant {crop.name}.")
+    :seeds(crop) => drag.begin(:new_patch(crop, calendar.season, calendar.week), at, event)
+    else => if event.target_is_self { hand.choose(:nothing) }
+  }
+
+  // Any other press goes on to pan the map.
+  if drag.is_held_by(event) { event.stop_propagation() }
+}
+
+// These look their bed or patch up again, since the press may just have saved a field.
+fn press_bed(id: Int, event: PointerEvent) {
+  hand.choose(:bed(id))
+  drag.begin(:bed(hand.chosen_bed else return), lawn.point_of(event), event)
+}
+
+fn press_patch(id: Int, event: PointerEvent) {
+  hand.choose(:patch(id))
+  drag.begin(:patch(hand.chosen_patch else return), lawn.point_of(event), event)
+}
+
+view Patterns() {
+  <defs>
+    <pattern id="soil" width="37" height="29" patternUnits="userSpaceOnUse">
+      <rect width="37" height="29" fill="#4d382b"/>
+      <path class="crumbs" d="M4 5h1M20 3h0M31 11h1M12 15h0M24 21h1M6 25h0M34 26h0"/>
+    </pattern>
+  </defs>
+}
+
 view BedShape(bed: Bed) {
-  <g class="bed">
+  <g
+    class="bed"
+    role="button"
+    tabindex="0"
+    aria-label={bed.name}
+    on.pointerdown={press_bed(bed.id, event)}
+    on.keydown.enter={hand.choose(:bed(bed.id))}
+  >
     <Area class="boards" ground={bed.ground} grow={6.0} rx="5"/>
-    <Area ground={bed.ground} fill="url(#soil)" rx="2"/>
+    <Area class="soil" ground={bed.ground} fill="url(#soil)" rx="2"/>
     <text x={bed.ground.x.start - 4} y={bed.ground.y.start - 6} dy="-0.5em">{bed.name}</text>
   </g>
 }
@@ -55,22 +101,17 @@ view PatchShape(patch: Patch) {
     next => next.ground.overlaps(patch.ground) and next.days().start >= patch.days().end
   )
 
-  <g class="patch family-{patch.crop.family.name}" class.replaced={@is_replaced}>
-    <Area class="edge" ground={patch.ground} grow={-1.0} rx="3"/>
+  <g
+    class="patch family-{patch.crop.family.name}"
+    class.replaced={@is_replaced}
+    role="button"
+    tabindex="0"
+    aria-label="{patch.crop.label} planted {date_text(patch.planted)}"
+    on.pointerdown={press_patch(patch.id, event)}
+    on.keydown.enter={hand.choose(:patch(patch.id))}
+  >
+    <Area class="edge" ground={patch.ground} grow={-0.5} rx="3"/>
     <Plants patch={patch} day={calendar.week.end - 1}/>
-    if not @is_replaced { <Tag patch={patch}/> }
+    if not @is_replaced { <Tag text={patch.crop.label} ground={patch.ground}/> }
   </g>
-}
-
-// The crop's name, at the foot of its patch. It's left off a patch that's too small for it.
-view Tag(patch: Patch) {
-  live tag_width = F64(patch.crop.label.size) * 6.0 + 12.0
-  live middle = (patch.ground.x.start + patch.ground.x.end) / 2
-
-  if @tag_width * @unit <= F64(patch.ground.width()) and 20.0 * @unit <= F64(patch.ground.depth()) {
-    <g class="tag" transform="translate({@middle} {patch.ground.y.end}) scale({@unit})">
-      <rect x={-@tag_width / 2.0} y="-15" width={@tag_width} height="14" rx="3"/>
-      <text y="-4.5">{patch.crop.label}</text>
-    </g>
-  }
 }

@@ -1,7 +1,8 @@
-// A patch on the map, with its plants at the size that they've reached.
+// The pieces that a patch is drawn from.
 import ../rules/patch { Patch }
 import ../rules/plants { Plant, plants_in }
 import ../rules/space { Ground }
+import ../state/lawn
 import ./plant_art { leaf_color }
 
 // A patch that has more plants than this draws each as a dot, to keep the page quick.
@@ -56,3 +57,16 @@ fn share_of_full_size(patch: Patch, day: Int) -> F64 {
 fn turn_of(plant: Plant) -> Int { (plant.row * 97 + plant.column * 137) % 360 }
 
 fn dots(plants: [Plant]) -> Text { plants.map(plant => "M{plant.x} {plant.y}h0").join("") }
+
+// A label at the foot of some ground. It's left off if it wouldn't fit.
+pub view Tag(text: Str, ground: Ground) {
+  live width = F64(text.char_count()) * 5.6 + 12.0
+  live middle = (ground.x.start + ground.x.end) / 2
+
+  if @width * lawn.unit <= F64(ground.width()) and 20.0 * lawn.unit <= F64(ground.depth()) {
+    <g class="tag" transform="translate({@middle} {ground.y.end}) scale({lawn.unit})">
+      <rect x={-@width / 2.0} y="-16" width={@width} height="14" rx="3"/>
+      <text y="-5.5">{text}</text>
+    </g>
+  }
+}

@@ -1,7 +1,7 @@
 // How dates and sizes are written.
 import locale
 import time { Date }
-import ../rules/space { Span }
+import ../rules/space { Ground, Span }
 
 pub fn date_text(date: Date) -> Text { locale.date(date, style: :month_and_day) }
 
@@ -12,3 +12,7 @@ pub fn days_text(days: Span) -> Text {
   if days.length() == 1 { return day_text(days.start) }
   "{day_text(days.start)} – {day_text(days.end - 1)}"
 }
+
+pub fn size_text(ground: Ground) -> Text { "{ground.width()} × {ground.depth()} cm" }
+
+pub fn plants_text(count: Int) -> Text { count.with_noun("plant", "plants") }

@@ -1,0 +1,30 @@
+// Steps and questions that the page tests share. Places on the map are in centimeters.
+import test_tabs { BrowserTab, css }
+
+pub fn point(tab: BrowserTab, x: Int, y: Int) { tab.point_at(css("#map"), F64(x), F64(y)) }
+
+pub fn press_at(tab: BrowserTab, x: Int, y: Int) {
+  point(tab, x, y)
+  tab.pointer_down()
+}
+
+pub fn click_at(tab: BrowserTab, x: Int, y: Int) {
+  press_at(tab, x, y)
+  tab.pointer_up()
+}
+
+pub fn drag_across(tab: BrowserTab, from: (Int, Int), to: (Int, Int)) {
+  press_at(tab, from.0, from.1)
+  point(tab, to.0, to.1)
+  tab.pointer_up()
+}
+
+pub fn plants_drawn(tab: BrowserTab, crop: Str) -> Int {
+  tab.count(css("#map [data-crop={crop}] use"))
+}
+
+// The top left corner of a crop's only patch on the map, as "X Y".
+pub fn place_of(tab: BrowserTab, crop: Str) -> Text {
+  transform = tab.attribute(css("#map [data-crop={crop}]"), "transform") else ""
+  transform.replace("translate(", "").replace(") scale(0.1)", "")
+}

@@ -1,0 +1,41 @@
+// What the gardener has picked up: a tool to draw with, or something that's already in the plan.
+import ../rules/crops { Crop }
+import ../rules/edits { Edit }
+import ../rules/garden { Bed }
+import ../rules/patch { Patch }
+import ./calendar
+import ./notebook
+
+pub type Choice = nothing | spade | seeds(Crop) | bed(id: Int) | patch(id: Int)
+
+pub var choice = Choice.nothing
+
+pub live chosen_bed: Bed? = if @choice is :bed(id) { notebook.saved.bed(id) } else { none }
+
+// A patch counts as chosen only in a year that it's in the ground.
+pub live chosen_patch: Patch? = notebook.saved.patches.first_where(
+  patch => @choice == :patch(patch.id) and patch.days().overlaps(calendar.season.days)
+)
+
+pub fn choose(next: Choice) { @choice = next }
+
+pub fn toggle(tool: Choice) {
+  @choice = if @choice == tool { :nothing } else { tool }
+}
+
+// Chooses a patch, and turns to a week that has it in the ground.
+pub fn show_patch(patch: Patch) {
+  @choice = :patch(patch.id)
+  if not patch.days().overlaps(calendar.week) { calendar.show_date(patch.planted) }
+}
+
+// Saves a change, and chooses the bed or the patch that it made.
+pub fn apply(change: Edit) {
+  if not notebook.apply(change) { return }
+  match change {
+    :put_patch(patch) => show_patch(patch)
+    :put_bed(bed) | :move_bed(bed, _, _) => @choice = :bed(bed.id)
+    :remove_patch(_) | :remove_bed(_) | :replace_all(_) => @choice = :nothing
+    :set_frosts(_) => {}
+  }
+}

@@ -1,0 +1,81 @@
+import test_tabs { css, open_tab, wait }
+import ../gardener { click_at, drag_across, place_of, plants_drawn, point, press_at }
+
+with test_tabs
+
+test "a stretched patch fills with plants as it grows, and is kept" {
+  tab = open_tab("/")
+  tab.click("Chard")
+  press_at(tab, 503, 282)
+  point(tab, 620, 380)
+  expect tab.texts(css(".footprint")) == ["120 × 70 cm · 8 plants"]
+  expect plants_drawn(tab, "chard") == 8
+  tab.pointer_up()
+  tab.reload()
+  expect place_of(tab, "chard") == "500 280" and tab.is_visible("Chard, Jul 26 – Nov 8")
+}
+
+test "a crop can't be planted on the lawn" {
+  tab = open_tab("/")
+  tab.click("Chard")
+  click_at(tab, 470, 200)
+  expect tab.is_visible("Start inside a bed to plant chard.") and tab.is_disabled("Undo")
+}
+
+test "a patch is moved by its middle and resized by a corner, each in one step to undo" {
+  tab = open_tab("/")
+  drag_across(tab, (580, 200), (580, 280))
+  expect place_of(tab, "cabbage") == "500 220"
+  drag_across(tab, (500, 220), (620, 250))
+  expect place_of(tab, "cabbage") == "620 250" and plants_drawn(tab, "cabbage") == 2
+  tab.click("Undo")
+  tab.click("Undo")
+  expect place_of(tab, "cabbage") == "500 140" and tab.is_disabled("Undo")
+  tab.click("Redo")
+  expect place_of(tab, "cabbage") == "500 220"
+}
+
+test "a bed is drawn on the lawn, but not over another" {
+  tab = open_tab("/")
+  tab.click("Draw a bed")
+  drag_across(tab, (740, 50), (600, 200))
+  expect tab.is_visible("That would overlap “By the shed”.") and tab.count(css(".bed")) == 3
+  drag_across(tab, (740, 50), (690, 200))
+  soil = css("[aria-label='Bed 4'] .soil")
+  expect ["x", "y", "width", "height"].map(name => tab.attribute(soil, name) else "")
+    == ["690", "50", "50", "150"]
+}
+
+test "a bed takes last year's patches along too" {
+  tab = open_tab("/")
+  drag_across(tab, (497, 300), (537, 310))
+  expect place_of(tab, "zucchini") == "540 60"
+  tab.click("Previous year")
+  expect place_of(tab, "beans") == "540 60"
+}
+
+test "a drag lands in the right place when the map is zoomed in" {
+  tab = open_tab("/")
+  tab.click("Zoom in")
+  wait(1s)
+  tab.click("Chard")
+  drag_across(tab, (251, 241), (340, 270))
+  expect place_of(tab, "chard") == "250 240" and plants_drawn(tab, "chard") == 3
+}
+
+test "a touch that's interrupted, or joined by a second finger, changes nothing" {
+  set_time_limit(120s)
+  tab = open_tab("/")
+  tab.finger_down(css("#map"), 580.0, 200.0)
+  tab.finger_move(css("#map"), 580.0, 280.0)
+  expect place_of(tab, "cabbage") == "500 220"
+  if each(true, false) {
+    tab.cancel_touch()
+  } else {
+    tab.finger_down(css("#map"), 100.0, 100.0, finger: 2)
+    tab.finger_up()
+    tab.finger_up(finger: 2)
+  }
+
+  expect place_of(tab, "cabbage") == "500 140" and tab.is_disabled("Undo")
+}
