@@ -3,6 +3,7 @@
 @import "./styles/toolbox.css";
 @import "./styles/map.css";
 @import "./styles/timeline.css";
+@import "./styles/panel.css";
 
 @palette { color: #3f7a3a; gray: warm }
 

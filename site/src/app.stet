@@ -1,5 +1,7 @@
+import widgets/dialog
 import widgets/toasts
 import widgets/tooltips
+import ./panels/side { SidePanel }
 import ./views/header { Header }
 import ./views/map { GardenMap }
 import ./views/plant_art { PlantArt }
@@ -14,7 +16,9 @@ view Page() {
       <Toolbox/>
       <GardenMap/>
       <Timeline/>
+      <SidePanel/>
     </main>
+    <dialog.ConfirmDialog/>
     <toasts.ToastList/>
     <tooltips.Tooltips/>
   </div>

@@ -28,3 +28,8 @@ pub fn place_of(tab: BrowserTab, crop: Str) -> Text {
   transform = tab.attribute(css("#map [data-crop={crop}]"), "transform") else ""
   transform.replace("translate(", "").replace(") scale(0.1)", "")
 }
+
+pub fn enter(tab: BrowserTab, field: Str, text: Str) {
+  tab.type(field, text)
+  tab.press("enter")
+}

@@ -23,7 +23,7 @@ body { background: var(--paper) }
   grid-template:
     "tools map side" minmax(0, 1fr)
     "tools weeks side" auto
-    / 14rem minmax(0, 1fr) 19.5rem;
+    / 14rem minmax(0, 1fr) 20rem;
 }
 
 .year { display: flex; align-items: center }

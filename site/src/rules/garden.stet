@@ -47,6 +47,10 @@ pub fn Garden.bed_under(self, ground: Ground) -> Bed? {
 pub fn Garden.next_bed_id(self) -> Int { (@beds.map(bed => bed.id).max() else 0) + 1 }
 pub fn Garden.next_patch_id(self) -> Int { (@patches.map(patch => patch.id).max() else 0) + 1 }
 
+// How far the beds reach, to the right and down.
+pub fn Garden.right_edge(self) -> Int { @beds.map(bed => bed.ground.x.end).max() else 0 }
+pub fn Garden.bottom_edge(self) -> Int { @beds.map(bed => bed.ground.y.end).max() else 0 }
+
 pub fn Garden.planted_in(self, year: Int) -> List<Patch> {
   @patches.filter(patch => patch.planted.year == year)
 }

@@ -69,6 +69,16 @@ pub fn new_bed(ground: Ground, garden: Garden) -> Bed {
   Bed { id, name: "Bed {id}", ground }
 }
 
+// Room for a bed of a common size, beside the others or below them, whichever keeps the map wide.
+pub fn spare_ground(garden: Garden) -> Ground {
+  (right, bottom) = (garden.right_edge(), garden.bottom_edge())
+  if right <= 2 * bottom {
+    Ground(right + 50, 50, 240, 120)
+  } else {
+    Ground(50, bottom + 60, 240, 120)
+  }
+}
+
 // It's planted on the week's best day, so it waits for a crop that's cleared on Wednesday.
 pub fn new_patch(crop: Crop, ground: Ground, season: Season, week: Span, garden: Garden) -> Patch {
   id = garden.next_patch_id()

@@ -29,7 +29,8 @@ pub fn Season.new(year: Year, frosts: Frosts) -> Season {
   }
 }
 
-fn new_year(year: Int) -> Date { Date { year, month: 1, day: 1 } }
+pub fn new_year(year: Int) -> Date { Date { year, month: 1, day: 1 } }
+pub fn years_end(year: Int) -> Date { Date { year, month: 12, day: 31 } }
 
 // February 29 becomes the 28th in a year that doesn't have it.
 fn in_year(date: Date, year: Year) -> Date {

@@ -7,11 +7,9 @@ const least_width = 750
 const least_depth = 400
 
 // The lawn grows with the beds, so there's always room to start another.
-pub live width =
-  max(least_width, (notebook.saved.beds.map(bed => bed.ground.x.end).max() else 0) + 80)
+pub live width = max(least_width, notebook.saved.right_edge() + 80)
 
-pub live depth =
-  max(least_depth, (notebook.saved.beds.map(bed => bed.ground.y.end).max() else 0) + 50)
+pub live depth = max(least_depth, notebook.saved.bottom_edge() + 50)
 
 // Labels and handles are measured in this, so that they keep their size as the lawn grows.
 pub live unit = max(F64(@width) / F64(least_width), F64(@depth) / F64(least_depth))

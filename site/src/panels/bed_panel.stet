@@ -1,0 +1,68 @@
+// The chosen bed, and the panel for making a new one.
+import icons { Icon }
+import unicode
+import widgets/dialog
+import ../rules/garden { Bed }
+import ../rules/gestures { new_bed, spare_ground }
+import ../rules/space { Ground }
+import ../state/hand
+import ../state/notebook
+import ./fields { PanelHeading, SizeFields }
+
+fn rename(typed: Str) {
+  name = unicode.trim(typed)
+  if not name.is_empty() {
+    hand.apply(:put_bed(Bed { ..(hand.chosen_bed else return), name }))
+  }
+}
+
+fn resize(width: Int, depth: Int) {
+  bed = hand.chosen_bed else return
+  hand.apply(:put_bed(Bed {
+    ..bed,
+    ground: Ground(bed.ground.x.start, bed.ground.y.start, width, depth),
+  }))
+}
+
+// It asks first if there are patches in the bed, since most of them won't be in sight.
+pub action remove_bed(bed: Bed) {
+  skip if running
+
+  count = notebook.saved.patches.count(patch => bed.ground.holds(patch.ground))
+  detail = "That also removes {count.with_noun("patch", "patches")}, counting every year's."
+  if count == 0
+      or await dialog.confirm(
+        "Remove “{bed.name}”?",
+        detail: detail,
+        accept: "Remove",
+        is_destructive: true,
+      ) {
+    hand.apply(:remove_bed(bed.id))
+  }
+}
+
+pub view BedPanel(bed: Bed) {
+  <PanelHeading title={bed.name} detail="{(F64(bed.ground.area()) / 10_000.0).to_fixed(1)} m²">
+    <Icon name={icons.shovel}/>
+  </PanelHeading>
+  <label>"Name" <input maxlength="40" value={bed.name} on.change={rename(value)}/></label>
+  <div class="fields"><SizeFields ground={bed.ground} on.resize={resize(value.0, value.1)}/></div>
+  <p class="muted">
+    "Drag the bed by its boards to move it, or by a corner to resize it. To plant it, choose some seeds."
+  </p>
+  <button class="ghost remove" on.click={remove_bed(bed)}>
+    <Icon name={icons.trash_2}/>"Remove bed"
+  </button>
+}
+
+pub view SpadePanel() {
+  <PanelHeading title="A new bed" detail="Drag across the lawn to draw it.">
+    <Icon name={icons.shovel}/>
+  </PanelHeading>
+  <p class="muted">
+    "The lawn grows as you add beds to the right or below. You can type an exact size afterward."
+  </p>
+  <button on.click={hand.apply(:put_bed(new_bed(spare_ground(notebook.saved), notebook.saved)))}>
+    "Place one for me"
+  </button>
+}

@@ -1,0 +1,39 @@
+import test_tabs { css, open_tab }
+import ../gardener { enter, plants_drawn }
+
+with test_tabs
+
+test "a bed can be made, named, sized and planted without a pointer" {
+  tab = open_tab("/")
+  tab.click("Draw a bed")
+  tab.click("Place one for me")
+  enter(tab, "Name", " Herbs ")
+  enter(tab, "Name", "  ")
+  enter(tab, "Width", "100")
+  expect tab.texts(css(".panel hgroup > *")) == ["Herbs", "1.2 m²"]
+  tab.click(css(".seeds button", text: "Chard"))
+  tab.click("Fill Herbs")
+  expect plants_drawn(tab, "chard") == 12
+}
+
+test "a bed can't be shrunk from under its patches" {
+  tab = open_tab("/")
+  tab.press_in("North bed", "enter")
+  enter(tab, "Width", "390")
+  expect tab.is_visible("That would leave 2026’s corn outside the bed.")
+    and tab.value("Width") == "400"
+}
+
+test "removing a planted bed asks first, and can be undone" {
+  tab = open_tab("/")
+  tab.press_in("North bed", "enter")
+  tab.click("Remove bed")
+  expect tab.is_visible("That also removes 7 patches, counting every year's.")
+  tab.click("Cancel")
+  expect tab.count(css(".bar")) == 11
+  tab.click("Remove bed")
+  tab.click("Remove")
+  expect tab.count(css(".bar")) == 6
+  tab.click("Undo")
+  expect tab.count(css(".bar")) == 11
+}

@@ -1,0 +1,42 @@
+// The crop that's in hand, as the back of its seed packet would describe it.
+import ../rules/crops { Crop }
+import ../rules/garden { Bed }
+import ../rules/gestures { new_patch }
+import ../state/calendar
+import ../state/hand
+import ../state/notebook
+import ../views/plant_art { CropIcon }
+import ../views/words { day_text, days_text }
+import ./fields { PanelHeading }
+
+fn fill(bed: Bed, crop: Crop) {
+  hand.apply(
+    :put_patch(new_patch(crop, bed.ground, calendar.season, calendar.week, notebook.saved))
+  )
+}
+
+pub view SeedsPanel(crop: Crop) {
+  <PanelHeading title={crop.label} detail={crop.family.label}><CropIcon crop={crop}/></PanelHeading>
+  <dl class="facts">
+    <div><dt>"Spacing"</dt><dd>"{crop.spacing} cm"</dd></div>
+    <div><dt>"Matures in"</dt><dd>"{crop.growing} days"</dd></div>
+    <div><dt>"Plant from"</dt><dd>{day_text(calendar.season.earliest_day(crop))}</dd></div>
+  </dl>
+  if notebook.saved.beds.is_empty() {
+    <p>"There's nowhere to plant yet. Draw a bed first."</p>
+  } else {
+    <p>
+      "Drag across a bed to plant {crop.name} in the week of "
+      <strong>{days_text(calendar.week)}</strong>
+      ". For another week, move the slider."
+    </p>
+    <h3>"Or fill a whole bed"</h3>
+    <div class="row">
+      for bed in notebook.saved.beds {
+        <button class="small" aria-label="Fill {bed.name}" on.click={fill(bed, crop)}>
+          {bed.name}
+        </button>
+      }
+    </div>
+  }
+}
