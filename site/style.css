@@ -34,3 +34,7 @@
 .family-nightshade { --hue: 25 }
 .family-onion { --hue: 305 }
 .family-squash { --hue: 90 }
+
+.tone-conflict { --tone: var(--conflict) }
+.tone-repeat { --tone: var(--repeat) }
+.tone-frost { --tone: var(--frost) }

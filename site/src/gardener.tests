@@ -33,3 +33,8 @@ pub fn enter(tab: BrowserTab, field: Str, text: Str) {
   tab.type(field, text)
   tab.press("enter")
 }
+
+// A rectangle of the map, as "X Y WIDTH DEPTH".
+pub fn box_of(tab: BrowserTab, selector: Str) -> Text {
+  ["x", "y", "width", "height"].map(name => tab.attribute(css(selector), name) else "").join(" ")
+}

@@ -37,3 +37,22 @@
 .fields label { font-size: 0.8rem }
 .fields input { width: 100%; min-width: 0 }
 .fields input[type="date"] { padding-inline: 0.45rem }
+
+.panel ul { display: grid; gap: 0.4rem; padding: 0; list-style: none }
+.panel ul:empty { display: none }
+.panel li { margin: 0 }
+.panel li > button {
+  display: flex;
+  justify-content: start;
+  gap: 0.6rem;
+  width: 100%;
+  padding: 0.45rem 0.65rem;
+  border-radius: 0.5rem;
+  text-align: left;
+  white-space: normal;
+}
+.panel li :is(strong, small) { display: block; line-height: 1.35 }
+.warnings button { align-items: start; background: color-mix(in srgb, var(--tone) 12%, var(--sheet)) }
+.warnings svg { flex: none; margin-top: 0.15rem; color: var(--tone) }
+.warnings small { color: inherit }
+.all-clear { display: flex; align-items: center; gap: 0.5rem; color: var(--primary-text) }

@@ -39,6 +39,7 @@
 .lanes button {
   display: flex;
   align-items: center;
+  justify-content: start;
   gap: 0.15rem;
   width: 100%;
   height: 100%;
@@ -55,3 +56,5 @@
   background: linear-gradient(90deg, var(--tint) var(--ripe), color-mix(in oklch, var(--tint), var(--shade) 40%) 0);
   font-weight: 600;
 }
+.bar svg { flex: none; width: 0.8rem; height: 0.8rem; color: var(--tone); stroke-width: 3 }
+.bar:not(.tone-fine) { border: 2px solid var(--tone) }

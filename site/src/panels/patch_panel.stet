@@ -4,10 +4,14 @@ import ../rules/gestures { fitted_ground }
 import ../rules/patch { Patch, Rows }
 import ../rules/plants { plant_count }
 import ../rules/season { new_year, years_end }
+import ../rules/warnings { better_date }
+import ../state/calendar
 import ../state/hand
 import ../state/notebook
+import ../state/review
 import ../views/plant_art { CropIcon }
-import ../views/words { day_text }
+import ../views/warning_list { WarningList }
+import ../views/words { date_text, day_text }
 import ./fields { DateField, PanelHeading, SizeFields, WithUnit }
 
 // This starts from the saved patch and not the one that's drawn, which may be a change behind.
@@ -79,6 +83,12 @@ pub view PatchPanel(patch: Patch) {
       </button>
     }
   </div>
+  <WarningList warnings={review.warnings_about(patch.id)}/>
+  if better_date(patch, notebook.saved.patches, calendar.season) is some(date) {
+    <button class="primary" on.click={change(it => it.planted = date)}>
+      "Plant on {date_text(date)} instead"
+    </button>
+  }
   <button class="ghost remove" on.click={hand.apply(:remove_patch(patch.id))}>
     <Icon name={icons.trash_2}/>"Remove patch"
   </button>

@@ -1,8 +1,11 @@
 // The season at a glance, which shows while nothing is chosen.
+import icons { Icon }
 import time { Date }
 import ../rules/season { Frosts, new_year, years_end }
 import ../state/calendar
 import ../state/hand
+import ../state/review
+import ../views/warning_list { WarningList }
 import ./fields { DateField }
 
 fn set_frosts(spring: Date, autumn: Date) {
@@ -12,6 +15,12 @@ fn set_frosts(spring: Date, autumn: Date) {
 pub view SeasonPanel() {
   <h2>"The {calendar.season.year} season"</h2>
   <FrostFields/>
+  if review.warnings.is_empty() {
+    <p class="all-clear"><Icon name={icons.circle_check}/>"No overlaps, repeats or frost risks."</p>
+  } else {
+    <h3>"{review.warnings.size.with_noun("thing", "things")} to look at"</h3>
+    <WarningList warnings={review.warnings}/>
+  }
 }
 
 view FrostFields() {

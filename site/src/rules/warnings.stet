@@ -1,4 +1,5 @@
 // What's wrong with a plan.
+import time { Date }
 import ./patch { Patch }
 import ./plants { plant_count }
 import ./rotation { repeats }
@@ -60,4 +61,27 @@ pub fn warnings_in(season: Season, patches: [Patch]) -> List<Warning> {
   }
 
   warnings.sorted_by(warning => warning.trouble is not :conflict(_))
+}
+
+// Whether a patch's dates keep it clear of the frosts and of every other patch.
+fn is_well_timed(patch: Patch, patches: [Patch], season: Season) -> Bool {
+  patch.planted.day_number() >= season.earliest_day(patch.crop)
+    and patch.mature_day() < season.autumn_frost.day_number()
+    and patches.all(other => other.id == patch.id or not patch.conflicts_with(other))
+}
+
+// The nearest planting date that mends a badly timed patch, if the season has one.
+pub fn better_date(patch: Patch, patches: [Patch], season: Season) -> Date? {
+  claim if result is some(planted) { is_well_timed(Patch { ..patch, planted }, patches, season) }
+
+  if patch.planted.year != season.year or is_well_timed(patch, patches, season) { return none }
+  for distance in 1..=366 {
+    for day in [patch.planted.day_number() + distance, patch.planted.day_number() - distance] {
+      if not season.days.has(day) { continue }
+      planted = Date.from_day_number(day)
+      if is_well_timed(Patch { ..patch, planted }, patches, season) { return planted }
+    }
+  }
+
+  none
 }

@@ -1,4 +1,4 @@
-import ./samples { square_meter }
+import ./samples { date, square_meter }
 import ./season { usual_frosts }
 
 fn troubles(patches: [Patch]) -> List<(Int, Trouble)> {
@@ -51,4 +51,14 @@ test "a crop that matures on the day of the frost is too late" {
 test "a patch that's narrower than its spacing has no plants" {
   expect troubles([Patch { ..square_meter(1, :beans, 0, "2027-06-01"), spacing: 101 }])
     == [(1, :no_plants)]
+}
+
+test "a better date is the nearest one, earlier or later, and there may be none" {
+  season = Season(2027, usual_frosts)
+  tomatoes = [square_meter(1, :tomatoes, 0, "2027-06-01")]
+  expect better_date(square_meter(2, :lettuce, 0, "2027-04-10"), tomatoes, season)
+    == date("2027-04-03")
+  expect better_date(square_meter(2, :beans, 100, "2027-04-10"), tomatoes, season)
+    == date("2027-05-02")
+  expect better_date(square_meter(2, :beans, 0, "2027-06-10"), tomatoes, season) is none
 }

@@ -9,6 +9,7 @@ import ../state/hand
 import ../state/lawn
 import ../state/notebook
 import ./map_handles { Footprint, Handles }
+import ./map_marks { LastYear, Relatives, Stripes, WarningMarks }
 import ./patch_shape { Area, Plants, Tag }
 import ./words { date_text }
 
@@ -19,6 +20,8 @@ live in_the_ground = drag.preview.patches
 live is_drawing = hand.choice is :spade | :seeds(_)
 
 pub view GardenMap() {
+  var shows_last_year = false
+
   <div class="lawn">
     <Zoomable label="Garden map" fills={true}>
       <svg
@@ -37,10 +40,16 @@ pub view GardenMap() {
         <Patterns/>
         for bed in drag.preview.beds { <BedShape bed={bed}/> }
         for patch in @in_the_ground { <PatchShape patch={patch}/> }
+        if @shows_last_year { <LastYear/> }
+        <Relatives/>
+        <WarningMarks/>
         <Handles/>
         <Footprint/>
       </svg>
     </Zoomable>
+    <label class="map-switch">
+      <input type="checkbox" role="switch" checked={edit @shows_last_year}/>"Show last year"
+    </label>
   </div>
 }
 
@@ -76,6 +85,8 @@ view Patterns() {
       <rect width="37" height="29" fill="#4d382b"/>
       <path class="crumbs" d="M4 5h1M20 3h0M31 11h1M12 15h0M24 21h1M6 25h0M34 26h0"/>
     </pattern>
+    <Stripes id="red-stripes" color="#ff3b30cc"/>
+    <Stripes id="amber-stripes" color="#ffb62e70"/>
   </defs>
 }
 

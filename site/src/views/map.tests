@@ -1,5 +1,5 @@
 import test_tabs { css, open_tab, wait }
-import ../gardener { click_at, drag_across, place_of, plants_drawn, point, press_at }
+import ../gardener { box_of, click_at, drag_across, place_of, plants_drawn, point, press_at }
 
 with test_tabs
 
@@ -41,9 +41,7 @@ test "a bed is drawn on the lawn, but not over another" {
   drag_across(tab, (740, 50), (600, 200))
   expect tab.is_visible("That would overlap “By the shed”.") and tab.count(css(".bed")) == 3
   drag_across(tab, (740, 50), (690, 200))
-  soil = css("[aria-label='Bed 4'] .soil")
-  expect ["x", "y", "width", "height"].map(name => tab.attribute(soil, name) else "")
-    == ["690", "50", "50", "150"]
+  expect box_of(tab, "[aria-label='Bed 4'] .soil") == "690 50 50 150"
 }
 
 test "a bed takes last year's patches along too" {

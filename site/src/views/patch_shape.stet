@@ -58,13 +58,14 @@ fn turn_of(plant: Plant) -> Int { (plant.row * 97 + plant.column * 137) % 360 }
 
 fn dots(plants: [Plant]) -> Text { plants.map(plant => "M{plant.x} {plant.y}h0").join("") }
 
-// A label at the foot of some ground. It's left off if it wouldn't fit.
-pub view Tag(text: Str, ground: Ground) {
+// A label at the foot or the top of some ground. It's left off if it wouldn't fit.
+pub view Tag(text: Str, ground: Ground, is_on_top: Bool = false) {
   live width = F64(text.char_count()) * 5.6 + 12.0
   live middle = (ground.x.start + ground.x.end) / 2
+  live foot = if is_on_top { F64(ground.y.start) + 18.0 * lawn.unit } else { F64(ground.y.end) }
 
   if @width * lawn.unit <= F64(ground.width()) and 20.0 * lawn.unit <= F64(ground.depth()) {
-    <g class="tag" transform="translate({@middle} {ground.y.end}) scale({lawn.unit})">
+    <g class="tag" transform="translate({@middle} {@foot}) scale({lawn.unit})">
       <rect x={-@width / 2.0} y="-16" width={@width} height="14" rx="3"/>
       <text y="-5.5">{text}</text>
     </g>

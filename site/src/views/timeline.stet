@@ -8,6 +8,8 @@ import ../rules/patch { Patch }
 import ../rules/space { Span }
 import ../state/calendar
 import ../state/notebook
+import ../state/review
+import ./warning_list { TroubleIcon, tone_of }
 import ./words { days_text }
 
 // How far through the year a day begins, in percent.
@@ -112,13 +114,17 @@ view BedRow(bed: Bed) {
 
 // The bar's darker end is the harvest.
 view PatchBar(patch: Patch) {
+  live trouble = review.warnings_about(patch.id).first()?.trouble
+  live tone = @trouble.map(tone_of) else "fine"
+
   shown = patch.days().shared_with(calendar.season.days) else return
 
   <button
-    class="plain bar family-{patch.crop.family.name}"
+    class="plain bar family-{patch.crop.family.name} tone-{@tone}"
     style.--ripe="{100 * (patch.mature_day() - shown.start) / shown.length()}%"
     aria-label="{patch.crop.label}, {days_text(patch.days())}"
   >
+    if @trouble is some(trouble) { <TroubleIcon trouble={trouble}/> }
     {patch.crop.label}
   </button>
 }

@@ -1,0 +1,73 @@
+// Warnings, in a gardener's words.
+import icons { Icon }
+import ../rules/patch { Patch }
+import ../rules/warnings { Trouble, Warning }
+import ../state/calendar
+import ../state/hand
+import ./words { date_text, day_text, days_text, size_text }
+
+pub table tone_of(trouble: Trouble) -> Literal {
+  :conflict(_) or :no_plants => "conflict"
+  :repeat(_)                 => "repeat"
+  :too_early or :too_late    => "frost"
+}
+
+pub view TroubleIcon(trouble: Trouble) {
+  match trouble {
+    :conflict(_) | :no_plants => <Icon name={icons.triangle_alert}/>
+    :repeat(_) => <Icon name={icons.refresh_ccw}/>
+    :too_early | :too_late => <Icon name={icons.snowflake}/>
+  }
+}
+
+fn title_of(patch: Patch, trouble: Trouble) -> Text {
+  crop = patch.crop
+  match trouble {
+    :conflict(other) => "{crop.label} and {other.crop.name} overlap"
+    :repeat(other) if other.planted.year == patch.planted.year =>
+      "{crop.label} after this year’s {other.crop.name}"
+    :repeat(other) => "{crop.label} after last year’s {other.crop.name}"
+    :too_early => "Too early for {crop.name}"
+    :too_late => "Too late for {crop.name}"
+    :no_plants => "No room for {crop.name}"
+  }
+}
+
+fn detail_of(patch: Patch, trouble: Trouble) -> Text {
+  season = calendar.season
+  match trouble {
+    :conflict(other) => {
+      shared = patch.spell().shared_with(other.spell()) else panic("a conflict shares nothing")
+      "They share {size_text(shared.ground)}, {days_text(shared.days)}."
+    }
+    :repeat(_) => "Both are in the {patch.crop.family.label}, so they share pests and diseases."
+    :too_early => "It’s likely to be too cold until {day_text(season.earliest_day(patch.crop))}."
+    :too_late => "The first harvest is {day_text(patch.mature_day())}, and the frost is {date_text(season.autumn_frost)}."
+    :no_plants => "The patch is narrower than its {patch.spacing} cm spacing."
+  }
+}
+
+// A conflict is shown in the week that it begins.
+fn show(warning: Warning) {
+  if warning.trouble is :conflict(other) and other.planted.year == warning.patch.planted.year {
+    calendar.show_date(max(warning.patch.planted, other.planted))
+  }
+
+  hand.show_patch(warning.patch)
+}
+
+pub view WarningList(warnings: [Warning]) {
+  <ul class="warnings">
+    for index, warning in warnings key index {
+      <li>
+        <button class="plain tone-{tone_of(warning.trouble)}" on.click={show(warning)}>
+          <TroubleIcon trouble={warning.trouble}/>
+          <span>
+            <strong>{title_of(warning.patch, warning.trouble)}</strong>
+            <small>{detail_of(warning.patch, warning.trouble)}</small>
+          </span>
+        </button>
+      </li>
+    }
+  </ul>
+}

@@ -1,0 +1,59 @@
+import test_tabs { css, open_tab }
+import ../gardener { box_of, drag_across, enter }
+
+with test_tabs
+
+test "an overlap is described, marked only in its own weeks, and mended by a better date" {
+  tab = open_tab("/")
+  tab.press_in("Kale planted Jun 14", "enter")
+  enter(tab, "Width", "80")
+  enter(tab, "Planting date", "2027-06-01")
+  expect tab.texts(css(".warnings :is(strong, small)"))
+    == ["Kale and peas overlap", "They share 80 × 120 cm, Jun 1 – Jun 10."]
+  expect tab.texts(css(".bar.tone-conflict")) == ["Peas", "Kale"]
+  tab.type("Week", "24")
+  expect tab.count(css(".conflict-mark")) == 0
+  tab.click(css(".warnings button"))
+  expect box_of(tab, ".conflict-mark") == "240 50 80 120"
+  tab.click("Plant on Jun 11 instead")
+  expect tab.count(css(".warnings li")) == 0 and tab.count(css(".conflict-mark")) == 0
+  expect tab.name_of(css(".replaced")) == "Peas planted Mar 22"
+}
+
+test "a repeat is marked on just the ground where the relative grew" {
+  tab = open_tab("/")
+  expect tab.texts(css(".warnings strong")) == ["Peppers after last year’s potatoes"]
+  drag_across(tab, (400, 290), (340, 290))
+  expect box_of(tab, ".repeat-mark") == "320 230 60 120"
+}
+
+test "picking up seeds shows where their relatives grew" {
+  tab = open_tab("/")
+  tab.click(css(".seeds button", text: "Beans"))
+  expect tab.texts(css(".relative")) == ["Beans 2026", "Peas 2027"]
+}
+
+test "last year's patches can be laid over the map" {
+  tab = open_tab("/")
+  tab.click("Show last year")
+  expect tab.count(css(".last-year")) == 6
+  expect box_of(tab, ".last-year.family-nightshade > rect") == "321 231 118 118"
+}
+
+test "the frost dates decide what's too early and too late" {
+  tab = open_tab("/")
+  enter(tab, "First autumn frost", "2027-08-08")
+  enter(tab, "Last spring frost", "2027-04-27")
+  expect tab.texts(css(".warnings .tone-frost :is(strong, small)")) == [
+    "Too early for spinach",
+    "It’s likely to be too cold until Mar 16.",
+    "Too early for tomatoes",
+    "It’s likely to be too cold until May 11.",
+    "Too early for peas",
+    "It’s likely to be too cold until Mar 23.",
+    "Too late for kale",
+    "The first harvest is Aug 8, and the frost is Aug 8.",
+    "Too early for peppers",
+    "It’s likely to be too cold until May 18.",
+  ]
+}
