@@ -5,7 +5,7 @@ with test_tabs
 test "a first visit shows the example garden in high summer" {
   tab = open_tab("/")
   expect tab.texts(css(".bed text")) == ["North bed", "South bed", "By the shed"]
-  expect tab.texts(css(".tag")).sorted() == [
+  expect tab.texts(css(".patch-name")).sorted() == [
     "Basil", "Beans", "Cabbage", "Carrots", "Kale", "Lettuce", "Peppers", "Tomatoes", "Zucchini",
   ]
 }
@@ -23,13 +23,13 @@ test "the slider shows what's in the ground that week" {
   tab.type("Week", "10")
   expect tab.texts(css(".week-label")) == ["Mar 8 – Mar 14"] and tab.count(css(".patch")) == 0
   tab.type("Week", "11")
-  expect tab.texts(css(".tag")) == ["Spinach"]
+  expect tab.texts(css(".patch-name")) == ["Spinach"]
   tab.type("Week", "18")
-  expect tab.texts(css(".tag")) == ["Spinach", "Peas"]
+  expect tab.texts(css(".patch-name")) == ["Spinach", "Peas"]
   expect tab.attribute(css("[data-crop=spinach] use:first-child"), "href") == "#ripe-spinach"
   expect tab.attribute(css("[data-crop=peas] use:first-child"), "href") == "#young-peas"
   tab.type("Week", "19")
-  expect tab.texts(css(".tag")) == ["Peas", "Tomatoes", "Carrots", "Cabbage"]
+  expect tab.texts(css(".patch-name")) == ["Peas", "Tomatoes", "Carrots", "Cabbage"]
 }
 
 test "playing stops at the frost, starts again from spring, and gives way to the slider" {

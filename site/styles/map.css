@@ -26,13 +26,13 @@
 
 .patch .edge { fill: #0002; stroke: oklch(0.8 0.1 var(--hue) / 0.7); stroke-width: 1 }
 .patch.replaced { opacity: 0.2 }
-.plants { pointer-events: none }
+.plants, .patch-name { pointer-events: none }
 .dots { stroke-linecap: round }
 .tag rect { fill: oklch(0.92 0.06 var(--hue)) }
 .tag text { font-size: 10px; font-weight: 600; text-anchor: middle; fill: #2a2118 }
 
 .outline { fill: none; stroke: #fff; stroke-width: calc(2px * var(--unit)); pointer-events: none }
-.handles.dragging { opacity: 0 }
+#map.dragging :is(.handles, .vacancy) { opacity: 0 }
 .handle { fill: #fff; stroke: #2f5d2b; stroke-width: 2; cursor: nwse-resize }
 .handle:is(.north_east, .south_west) { cursor: nesw-resize }
 .handle .reach { fill: transparent; stroke: none }
@@ -54,3 +54,11 @@
 .relative { --hue: 80 }
 .last-year > rect { fill: oklch(0.78 0.12 var(--hue) / 0.55); stroke: oklch(0.92 0.06 var(--hue)); stroke-dasharray: 4 3 }
 .map-switch { position: absolute; bottom: 0.6rem; left: 1rem; font-size: 0.8rem }
+
+#map .vacancy { cursor: pointer }
+.vacancy > rect { fill: #fff0; stroke: #f3e6c8aa; stroke-dasharray: 5 4 }
+.vacancy > path { stroke: #f3e6c8; stroke-width: 2; stroke-linecap: round }
+.vacancy:hover > rect { fill: #fff2 }
+.vacancy.chosen > rect { fill: #66503fee; stroke: #fff; stroke-width: 2 }
+.vacancy .tag rect { fill: none }
+.vacancy .tag text { translate: 0 -3px; fill: #f3e6c8; font-weight: 400 }

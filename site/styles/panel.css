@@ -56,3 +56,8 @@
 .warnings svg { flex: none; margin-top: 0.15rem; color: var(--tone) }
 .warnings small { color: inherit }
 .all-clear { display: flex; align-items: center; gap: 0.5rem; color: var(--primary-text) }
+
+.choices button { align-items: center; border: 1px solid var(--rule); background: var(--sheet) }
+.choices button:hover { border-color: var(--primary) }
+.choices svg { color: var(--primary-text) }
+.left-out { font-size: 0.8rem; color: var(--muted-foreground) }

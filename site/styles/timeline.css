@@ -2,7 +2,7 @@
   --names: 9.75rem;
   --lane-height: 1.35rem;
   grid-area: weeks;
-  max-height: 42dvh;
+  height: max(13rem, 38dvh);
   padding: 0 1rem 0.4rem;
   overflow: hidden auto;
   background: var(--sheet);
@@ -58,3 +58,6 @@
 }
 .bar svg { flex: none; width: 0.8rem; height: 0.8rem; color: var(--tone); stroke-width: 3 }
 .bar:not(.tone-fine) { border: 2px solid var(--tone) }
+.gap { border: 1px dashed light-dark(#b3a88e, #6d6756); color: var(--muted-foreground) }
+.gap:hover { border-color: var(--primary); color: var(--primary-text) }
+.lanes [aria-pressed="true"] { box-shadow: 0 0 0 2px var(--foreground) }

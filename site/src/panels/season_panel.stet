@@ -4,9 +4,14 @@ import time { Date }
 import ../rules/season { Frosts, new_year, years_end }
 import ../state/calendar
 import ../state/hand
+import ../state/notebook
 import ../state/review
+import ../state/vacancies
 import ../views/warning_list { WarningList }
+import ../views/words { spell_text }
 import ./fields { DateField }
+
+const most_spells_listed = 3
 
 fn set_frosts(spring: Date, autumn: Date) {
   hand.apply(:set_frosts(Frosts.between(spring, autumn) else return))
@@ -21,6 +26,7 @@ pub view SeasonPanel() {
     <h3>"{review.warnings.size.with_noun("thing", "things")} to look at"</h3>
     <WarningList warnings={review.warnings}/>
   }
+  <BiggestSpells/>
 }
 
 view FrostFields() {
@@ -42,4 +48,27 @@ view FrostFields() {
       on.pick={set_frosts(spring, value)}
     />
   </div>
+}
+
+view BiggestSpells() {
+  live by_size = vacancies.spells.sorted_by(spell => -spell.ground.area() * spell.days.length())
+
+  if @by_size.is_empty() { return }
+  <h3>"Room for more"</h3>
+  <ul class="choices">
+    for spell in @by_size[..min(@by_size.size, most_spells_listed)] key spell {
+      bed = notebook.saved.bed_under(spell.ground) else continue
+      <li>
+        <button class="plain" on.click={hand.show_spell(spell)}>
+          <Icon name={icons.sprout}/>
+          <span><strong>{bed.name}</strong><small>{spell_text(spell)}</small></span>
+        </button>
+      </li>
+    }
+  </ul>
+  if @by_size.size > most_spells_listed {
+    <small class="muted">
+      "The timeline has {@by_size.size - most_spells_listed} more, as dashed bars."
+    </small>
+  }
 }

@@ -4,6 +4,7 @@ import ./bed_panel { BedPanel, SpadePanel }
 import ./patch_panel { PatchPanel }
 import ./season_panel { SeasonPanel }
 import ./seeds_panel { SeedsPanel }
+import ./spell_panel { SpellPanel }
 
 pub view SidePanel() {
   <aside class="panel" aria-label="Details" tabindex="-1">
@@ -11,6 +12,8 @@ pub view SidePanel() {
       <PatchPanel key={patch.id} patch={patch}/>
     } else if hand.chosen_bed is some(bed) {
       <BedPanel key={bed.id} bed={bed}/>
+    } else if hand.chosen_spell is some(spell) {
+      <SpellPanel spell={spell}/>
     } else if hand.choice is :seeds(crop) {
       <SeedsPanel crop={crop}/>
     } else if hand.choice == :spade {

@@ -40,6 +40,8 @@ pub fn Patch.days(self) -> Span {
   Span { start: @planted.day_number(), end: @mature_day() + @picking }
 }
 
+pub fn Patch.harvest_days(self) -> Span { Span { start: @mature_day(), end: @days().end } }
+
 pub fn Patch.spell(self) -> Spell { Spell { ground: @ground, days: @days() } }
 
 pub fn Patch.conflicts_with(self, other: Patch) -> Bool {

@@ -27,7 +27,8 @@ pub fn show_date(date: Date) {
   @day = date
 }
 
-pub fn show_week(number: Int) { show_date(Date.from_day_number(@season.week(number).start)) }
+pub fn show_day(number: Int) { show_date(Date.from_day_number(number)) }
+pub fn show_week(number: Int) { show_day(@season.week(number).start) }
 
 pub fn step_year(years: Int) { show_date(@day.plus_months(12 * years) else return) }
 

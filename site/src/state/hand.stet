@@ -3,10 +3,12 @@ import ../rules/crops { Crop }
 import ../rules/edits { Edit }
 import ../rules/garden { Bed }
 import ../rules/patch { Patch }
+import ../rules/space { Spell }
 import ./calendar
 import ./notebook
+import ./vacancies
 
-pub type Choice = nothing | spade | seeds(Crop) | bed(id: Int) | patch(id: Int)
+pub type Choice = nothing | spade | seeds(Crop) | bed(id: Int) | patch(id: Int) | spell(Spell)
 
 pub var choice = Choice.nothing
 
@@ -16,6 +18,9 @@ pub live chosen_bed: Bed? = if @choice is :bed(id) { notebook.saved.bed(id) } el
 pub live chosen_patch: Patch? = notebook.saved.patches.first_where(
   patch => @choice == :patch(patch.id) and patch.days().overlaps(calendar.season.days)
 )
+
+// A spell stays chosen only while it's still empty.
+pub live chosen_spell: Spell? = vacancies.spells.first_where(spell => @choice == :spell(spell))
 
 pub fn choose(next: Choice) { @choice = next }
 
@@ -27,6 +32,11 @@ pub fn toggle(tool: Choice) {
 pub fn show_patch(patch: Patch) {
   @choice = :patch(patch.id)
   if not patch.days().overlaps(calendar.week) { calendar.show_date(patch.planted) }
+}
+
+pub fn show_spell(spell: Spell) {
+  @choice = :spell(spell)
+  if not spell.days.overlaps(calendar.week) { calendar.show_day(spell.days.start) }
 }
 
 // Saves a change, and chooses the bed or the patch that it made.

@@ -3,19 +3,28 @@ import extra/zoomable { Zoomable }
 import widgets/toasts
 import ../rules/garden { Bed }
 import ../rules/patch { Patch }
+import ../rules/space { Spell }
 import ../state/calendar
 import ../state/drag
 import ../state/hand
 import ../state/lawn
 import ../state/notebook
+import ../state/vacancies
 import ./map_handles { Footprint, Handles }
 import ./map_marks { LastYear, Relatives, Stripes, WarningMarks }
 import ./patch_shape { Area, Plants, Tag }
-import ./words { date_text }
+import ./words { date_text, day_text }
 
 live in_the_ground = drag.preview.patches
   .filter(patch => patch.days().overlaps(calendar.week))
   .sorted_by(patch => patch.planted)
+
+// In a spell's first or last week there may be a patch on its ground, so it shows only if it's
+// chosen.
+live vacant = vacancies.spells.filter(
+  spell => spell.days.holds(calendar.week)
+    or (hand.chosen_spell == spell and spell.days.overlaps(calendar.week))
+)
 
 live is_drawing = hand.choice is :spade | :seeds(_)
 
@@ -26,6 +35,7 @@ pub view GardenMap() {
     <Zoomable label="Garden map" fills={true}>
       <svg
         id="map"
+        class.dragging={drag.pending is not none}
         class.drawing={@is_drawing}
         viewBox="0 0 {lawn.width} {lawn.depth}"
         role="group"
@@ -40,9 +50,11 @@ pub view GardenMap() {
         <Patterns/>
         for bed in drag.preview.beds { <BedShape bed={bed}/> }
         for patch in @in_the_ground { <PatchShape patch={patch}/> }
+        <WarningMarks/>
+        <PatchNames/>
+        for spell in @vacant key spell { <Vacancy spell={spell}/> }
         if @shows_last_year { <LastYear/> }
         <Relatives/>
-        <WarningMarks/>
         <Handles/>
         <Footprint/>
       </svg>
@@ -79,6 +91,12 @@ fn press_patch(id: Int, event: PointerEvent) {
   drag.begin(:patch(hand.chosen_patch else return), lawn.point_of(event), event)
 }
 
+// A click on bare soil chooses its empty spell, and a drag moves its bed.
+fn press_spell(spell: Spell, event: PointerEvent) {
+  hand.choose(:spell(spell))
+  drag.begin(:bed(notebook.saved.bed_under(spell.ground) else return), lawn.point_of(event), event)
+}
+
 view Patterns() {
   <defs>
     <pattern id="soil" width="37" height="29" patternUnits="userSpaceOnUse">
@@ -105,16 +123,26 @@ view BedShape(bed: Bed) {
   </g>
 }
 
-view PatchShape(patch: Patch) {
-  // One that's cleared and replaced in the same week fades, so that it doesn't look like a
-  // conflict.
-  live is_replaced = @in_the_ground.any(
+// A patch that's cleared and replaced in one week fades, so that it doesn't look like a conflict.
+fn is_replaced(patch: Patch) -> Bool {
+  @in_the_ground.any(
     next => next.ground.overlaps(patch.ground) and next.days().start >= patch.days().end
   )
+}
 
+view PatchNames() {
+  for patch in @in_the_ground {
+    if is_replaced(patch) { continue }
+    <g class="patch-name family-{patch.crop.family.name}">
+      <Tag text={patch.crop.label} ground={patch.ground}/>
+    </g>
+  }
+}
+
+view PatchShape(patch: Patch) {
   <g
     class="patch family-{patch.crop.family.name}"
-    class.replaced={@is_replaced}
+    class.replaced={is_replaced(patch)}
     role="button"
     tabindex="0"
     aria-label="{patch.crop.label} planted {date_text(patch.planted)}"
@@ -123,6 +151,25 @@ view PatchShape(patch: Patch) {
   >
     <Area class="edge" ground={patch.ground} grow={-0.5} rx="3"/>
     <Plants patch={patch} day={calendar.week.end - 1}/>
-    if not @is_replaced { <Tag text={patch.crop.label} ground={patch.ground}/> }
+  </g>
+}
+
+view Vacancy(spell: Spell) {
+  live label = "Free to {day_text(spell.days.end - 1)}"
+  live x = (spell.ground.x.start + spell.ground.x.end) / 2
+  live y = (spell.ground.y.start + spell.ground.y.end) / 2
+
+  <g
+    class="vacancy"
+    class.chosen={hand.chosen_spell == spell}
+    role="button"
+    tabindex="0"
+    aria-label={@label}
+    on.pointerdown={press_spell(spell, event)}
+    on.keydown.enter={hand.choose(:spell(spell))}
+  >
+    <Area ground={spell.ground} grow={-2.0} rx="4"/>
+    <path d="M{@x - 6} {@y}h12m-6 -6v12"/>
+    <Tag text={@label} ground={spell.ground}/>
   </g>
 }

@@ -40,7 +40,7 @@ fn press_corner(corner: Corner, event: PointerEvent) {
 pub view Handles() {
   ground = @chosen_ground else return
 
-  <g class="handles" class.dragging={drag.pending is not none}>
+  <g class="handles">
     <Area class="outline" ground={ground} rx="2"/>
     for corner in Corner.all {
       at = corner_of(ground, corner.is_right, corner.is_low)

@@ -5,12 +5,14 @@ import time { Date }
 import ../rules/garden { Bed }
 import ../rules/lanes { lanes_for }
 import ../rules/patch { Patch }
-import ../rules/space { Span }
+import ../rules/space { Span, Spell }
 import ../state/calendar
+import ../state/hand
 import ../state/notebook
 import ../state/review
+import ../state/vacancies
 import ./warning_list { TroubleIcon, tone_of }
-import ./words { days_text }
+import ./words { days_text, spell_text }
 
 // How far through the year a day begins, in percent.
 fn percent_at(day: Int) -> F64 {
@@ -98,7 +100,8 @@ view BedRow(bed: Bed) {
   live patches = notebook.saved.patches.filter(
     patch => bed.ground.holds(patch.ground) and patch.days().overlaps(calendar.season.days)
   )
-  live lanes = lanes_for(@patches.map(patch => patch.spell()))
+  live gaps = vacancies.spells.filter(spell => bed.ground.holds(spell.ground))
+  live lanes = lanes_for(@patches.map(patch => patch.spell()) + @gaps)
 
   <div class="bed-row" role="group" aria-label="Timeline of {bed.name}">
     <span class="bed-name">{bed.name}</span>
@@ -106,6 +109,11 @@ view BedRow(bed: Bed) {
       for index, patch in @patches {
         <Stretch days={patch.days()} style.--lane={@lanes[index]}>
           <PatchBar patch={patch}/>
+        </Stretch>
+      }
+      for index, spell in @gaps key spell {
+        <Stretch days={spell.days} style.--lane={@lanes[@patches.size + index]}>
+          <GapBar spell={spell}/>
         </Stretch>
       }
     </div>
@@ -126,5 +134,16 @@ view PatchBar(patch: Patch) {
   >
     if @trouble is some(trouble) { <TroubleIcon trouble={trouble}/> }
     {patch.crop.label}
+  </button>
+}
+
+view GapBar(spell: Spell) {
+  <button
+    class="plain gap"
+    aria-label="Free {spell_text(spell)}"
+    aria-pressed={hand.chosen_spell == spell}
+    on.click={hand.show_spell(spell)}
+  >
+    "+ free"
   </button>
 }

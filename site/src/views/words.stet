@@ -1,7 +1,7 @@
 // How dates and sizes are written.
 import locale
 import time { Date }
-import ../rules/space { Ground, Span }
+import ../rules/space { Ground, Span, Spell }
 
 pub fn date_text(date: Date) -> Text { locale.date(date, style: :month_and_day) }
 
@@ -16,3 +16,5 @@ pub fn days_text(days: Span) -> Text {
 pub fn size_text(ground: Ground) -> Text { "{ground.width()} × {ground.depth()} cm" }
 
 pub fn plants_text(count: Int) -> Text { count.with_noun("plant", "plants") }
+
+pub fn spell_text(spell: Spell) -> Text { "{days_text(spell.days)}, {size_text(spell.ground)}" }

@@ -1,0 +1,62 @@
+import test_tabs { css, open_tab }
+import ../gardener { box_of, click_at, enter, place_of, plants_drawn }
+
+with test_tabs
+
+test "the timeline has each empty spell that something could grow in" {
+  tab = open_tab("/")
+  expect tab.count(css("[aria-label='Timeline of By the shed'] .gap")) == 5
+  expect tab.is_visible("Free Aug 31 – Oct 14, 170 × 90 cm")
+  expect tab.is_visible("Free Mar 14 – May 9, 170 × 130 cm")
+  expect tab.is_visible("Free Mar 14 – Oct 14, 170 × 80 cm")
+  expect tab.is_visible("Free Aug 7 – Oct 14, 170 × 130 cm")
+  expect tab.is_visible("Free Mar 14 – May 16, 170 × 90 cm")
+}
+
+test "the season's panel lists the biggest spells" {
+  tab = open_tab("/")
+  expect tab.texts(css(".choices small")) == [
+    "Mar 14 – Oct 14, 170 × 80 cm",
+    "Aug 7 – Oct 14, 170 × 130 cm",
+    "Mar 14 – Jun 13, 130 × 120 cm",
+  ]
+  expect tab.is_visible("The timeline has 11 more, as dashed bars.")
+}
+
+test "an offer is planted as it's described, and brings no warning" {
+  tab = open_tab("/")
+  tab.click("Free Aug 7 – Oct 14, 170 × 130 cm")
+  expect tab.texts(css(".offers :is(strong, small)")) == [
+    "Spinach, 88 plants", "Plant Aug 7, pick Sep 16 – Sep 29",
+    "Chard, 20 plants", "Plant Aug 7, pick Sep 26 – Oct 14",
+    "Beets, 221 plants", "Plant Aug 7, pick Oct 1 – Oct 14",
+    "Zucchini, 2 plants", "Plant Aug 7, pick Sep 26 – Oct 14",
+    "Cucumbers, 12 plants", "Plant Aug 7, pick Oct 1 – Oct 14",
+    "Basil, 48 plants", "Plant Aug 7, pick Sep 11 – Oct 14",
+  ]
+  expect tab.is_visible("Would repeat a family: lettuce, radishes, kale, peas, beans.")
+  tab.click("Plant chard")
+  expect plants_drawn(tab, "chard") == 20 and place_of(tab, "chard") == "500 140"
+  expect tab.is_visible("Chard, Aug 7 – Oct 14") and tab.count(css(".warnings li")) == 0
+  expect not tab.is_visible("Free Aug 7 – Oct 14, 170 × 130 cm")
+}
+
+test "the offers dwindle as the slider nears the frost" {
+  tab = open_tab("/")
+  expect box_of(tab, ".vacancy > rect") == "502 272 166 76"
+  click_at(tab, 580, 300)
+  tab.type("Week", "37")
+  expect tab.texts(css(".offers small")) == ["Plant Sep 13, pick Oct 8 – Oct 14"]
+  tab.type("Week", "38")
+  expect tab.count(css(".offers li")) == 0
+  tab.click("Start from Mar 14")
+  expect tab.count(css(".offers li")) == 20
+}
+
+test "the offers go by the frost date that's entered" {
+  tab = open_tab("/")
+  enter(tab, "First autumn frost", "2027-09-20")
+  tab.click("Free Aug 7 – Sep 19, 170 × 130 cm")
+  expect tab.texts(css(".offers :is(strong, small)"))
+    == ["Basil, 48 plants", "Plant Aug 7, pick Sep 11 – Sep 19"]
+}

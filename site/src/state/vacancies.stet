@@ -1,0 +1,16 @@
+// The empty spells of the year that's shown.
+import ../rules/gaps { empty_spells }
+import ../rules/offers { offers_for }
+import ../rules/space { Span, Spell }
+import ./calendar
+import ./notebook
+
+// A spell is only pointed out if something could be grown in it.
+pub live spells = empty_spells(notebook.saved, calendar.season)
+  .filter(spell => not offers_for(spell, notebook.saved, calendar.season).is_empty())
+
+// If the slider is partway through a spell, crops are offered for the rest of it.
+pub fn from_this_week(spell: Spell) -> Spell {
+  if not spell.days.has(calendar.week.start) { return spell }
+  Spell { ..spell, days: Span { start: calendar.week.start, end: spell.days.end } }
+}
