@@ -55,7 +55,10 @@
   border: 1px solid var(--shade);
   background: linear-gradient(90deg, var(--tint) var(--ripe), color-mix(in oklch, var(--tint), var(--shade) 40%) 0);
   font-weight: 600;
+  cursor: ew-resize;
+  touch-action: pan-y;
 }
+.stretch:has(.bar) { z-index: 1 }
 .bar svg { flex: none; width: 0.8rem; height: 0.8rem; color: var(--tone); stroke-width: 3 }
 .bar:not(.tone-fine) { border: 2px solid var(--tone) }
 .gap { border: 1px dashed light-dark(#b3a88e, #6d6756); color: var(--muted-foreground) }

@@ -1,10 +1,10 @@
-// What a click or a drag on the map means. Everything snaps to a grid, so that edges meet exactly.
+// What a click or a drag means. Everything snaps to a grid, so that edges meet exactly.
 import time { Date }
 import ./crops { Crop }
 import ./edits { Edit }
 import ./garden { Bed, Garden, land }
 import ./patch { Patch }
-import ./season { Season }
+import ./season { Season, new_year, years_end }
 import ./space { Ground, Span }
 import ./warnings { troubles_of }
 
@@ -16,6 +16,7 @@ const clicked_patch_side = 60
 pub data Point { x: Int, y: Int }
 
 // What the pointer went down on. A corner is stretched away from its `anchor`, the opposite one.
+// A `bar` is on the timeline, where a point's `x` counts days.
 pub type Grip =
   | new_bed
   | new_patch(crop: Crop, season: Season, week: Span)
@@ -23,6 +24,7 @@ pub type Grip =
   | bed_corner(bed: Bed, anchor: Point)
   | patch(Patch)
   | patch_corner(patch: Patch, anchor: Point)
+  | bar(Patch)
 
 pub fn dragged(grip: Grip, from: Point, to: Point, garden: Garden) -> Edit? {
   start = Point { x: snap(from.x), y: snap(from.y) }
@@ -48,6 +50,7 @@ pub fn dragged(grip: Grip, from: Point, to: Point, garden: Garden) -> Edit? {
       bed = try garden.bed_under(patch.ground)
       :put_patch(Patch { ..patch, ground: stretched(anchor, to, patch.spacing, bed.ground) })
     }
+    :bar(patch) => :put_patch(delayed(patch, to.x - from.x))
   }
 }
 
@@ -103,6 +106,13 @@ fn landing_bed(patch: Patch, at: Point, garden: Garden) -> Bed? {
   }
 
   garden.bed_under(patch.ground)
+}
+
+// A patch slides by whole weeks, and stays in its own year.
+fn delayed(patch: Patch, days: Int) -> Patch {
+  day = patch.planted.day_number() + (days + 3).floor_div(7) * 7
+  (first, last) = (new_year(patch.planted.year), years_end(patch.planted.year))
+  Patch { ..patch, planted: Date.from_day_number(day.clamp(first.day_number(), last.day_number())) }
 }
 
 fn snap(mark: Int) -> Int { (mark + grid / 2).floor_div(grid) * grid }

@@ -1,12 +1,15 @@
 // The week slider, and under it a bar for the days that each patch is in the ground.
 import icons { Icon }
 import locale
+import page
 import time { Date }
 import ../rules/garden { Bed }
+import ../rules/gestures { Point }
 import ../rules/lanes { lanes_for }
 import ../rules/patch { Patch }
 import ../rules/space { Span, Spell }
 import ../state/calendar
+import ../state/drag
 import ../state/hand
 import ../state/notebook
 import ../state/review
@@ -106,7 +109,9 @@ view BedRow(bed: Bed) {
   <div class="bed-row" role="group" aria-label="Timeline of {bed.name}">
     <span class="bed-name">{bed.name}</span>
     <div class="lanes" style.--lanes={(@lanes.max() else 0) + 1}>
-      for index, patch in @patches {
+      for index, saved in @patches {
+        // The lanes go by what's saved, so that they hold still while a bar is dragged.
+        patch = drag.preview.patch(saved.id) else saved
         <Stretch days={patch.days()} style.--lane={@lanes[index]}>
           <PatchBar patch={patch}/>
         </Stretch>
@@ -120,6 +125,13 @@ view BedRow(bed: Bed) {
   </div>
 }
 
+// Where the pointer is along the timeline, in days.
+fn point_of(event: PointerEvent) -> Point {
+  year = page.rect(".backdrop") else panic("the timeline isn't drawn")
+  days = (event.client_x - year.x) / year.width * F64(calendar.season.days.length())
+  Point { x: days.floor().to_int_clamped(-9999, 9999), y: 0 }
+}
+
 // The bar's darker end is the harvest.
 view PatchBar(patch: Patch) {
   live trouble = review.warnings_about(patch.id).first()?.trouble
@@ -131,6 +143,16 @@ view PatchBar(patch: Patch) {
     class="plain bar family-{patch.crop.family.name} tone-{@tone}"
     style.--ripe="{100 * (patch.mature_day() - shown.start) / shown.length()}%"
     aria-label="{patch.crop.label}, {days_text(patch.days())}"
+    aria-pressed={hand.choice == :patch(patch.id)}
+    on.pointerdown={drag.begin(
+      :bar(notebook.saved.patch(patch.id) else return),
+      point_of(event),
+      event,
+    )}
+    on.pointermove={drag.move(point_of(event), event)}
+    on.pointerup={drag.finish(event)}
+    on.pointercancel={drag.cancel()}
+    on.click={hand.show_patch(notebook.saved.patch(patch.id) else return)}
   >
     if @trouble is some(trouble) { <TroubleIcon trouble={trouble}/> }
     {patch.crop.label}

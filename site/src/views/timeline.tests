@@ -1,0 +1,38 @@
+import test_tabs { BrowserTab, css, open_tab }
+
+with test_tabs
+
+const kale = "Kale, Jun 14 – Oct 2"
+
+// Presses on the kale's bar, and moves the pointer by some days without letting go.
+fn slide_kale(tab: BrowserTab, days: F64) {
+  (year, bar) = (tab.bounding_box(css(".backdrop")), tab.bounding_box(kale))
+  tab.point_at(css(".app"), bar.x + 20.0, bar.y + 8.0)
+  tab.pointer_down()
+  tab.point_at(css(".app"), bar.x + 20.0 + days * year.width / 365.0, bar.y + 8.0)
+}
+
+test "clicking a bar turns to a week that has its patch" {
+  tab = open_tab("/")
+  tab.click("Spinach, Mar 15 – May 7")
+  expect tab.texts(css(".week-label")) == ["Mar 15 – Mar 21"] and tab.value("Spacing") == "15"
+}
+
+test "a bar slides by whole weeks, and shows a conflict before it's let go" {
+  set_time_limit(120s)
+  tab = open_tab("/")
+  slide_kale(tab, -15.0)
+  expect tab.texts(css(".bar.tone-conflict")) == ["Peas", "Kale"] and tab.is_disabled("Undo")
+  tab.pointer_up()
+  expect tab.value("Planting date") == "2027-05-31"
+}
+
+test "a bar can't be slid out of its year, but its crop can stand into the next" {
+  set_time_limit(120s)
+  tab = open_tab("/")
+  slide_kale(tab, 300.0)
+  tab.pointer_up()
+  expect tab.value("Planting date") == "2027-12-31"
+  tab.click("Next year")
+  expect tab.name_of(css(".bar")) == "Kale, Dec 31 – Apr 19"
+}
