@@ -2,6 +2,7 @@ import widgets/dialog
 import widgets/toasts
 import widgets/tooltips
 import ./panels/side { SidePanel }
+import ./state/commands
 import ./views/header { Header }
 import ./views/map { GardenMap }
 import ./views/plant_art { PlantArt }
@@ -9,7 +10,7 @@ import ./views/timeline { Timeline }
 import ./views/toolbox { Toolbox }
 
 view Page() {
-  <div class="app">
+  <div class="app" on.keydown={commands.press(event)}>
     <PlantArt/>
     <Header/>
     <main class="plan">

@@ -1,7 +1,6 @@
 // The chosen bed, and the panel for making a new one.
 import icons { Icon }
 import unicode
-import widgets/dialog
 import ../rules/garden { Bed }
 import ../rules/gestures { new_bed, spare_ground }
 import ../rules/space { Ground }
@@ -24,23 +23,6 @@ fn resize(width: Int, depth: Int) {
   }))
 }
 
-// It asks first if there are patches in the bed, since most of them won't be in sight.
-pub action remove_bed(bed: Bed) {
-  skip if running
-
-  count = notebook.saved.patches.count(patch => bed.ground.holds(patch.ground))
-  detail = "That also removes {count.with_noun("patch", "patches")}, counting every year's."
-  if count == 0
-      or await dialog.confirm(
-        "Remove “{bed.name}”?",
-        detail: detail,
-        accept: "Remove",
-        is_destructive: true,
-      ) {
-    hand.apply(:remove_bed(bed.id))
-  }
-}
-
 pub view BedPanel(bed: Bed) {
   <PanelHeading title={bed.name} detail="{(F64(bed.ground.area()) / 10_000.0).to_fixed(1)} m²">
     <Icon name={icons.shovel}/>
@@ -50,7 +32,7 @@ pub view BedPanel(bed: Bed) {
   <p class="muted">
     "Drag the bed by its boards to move it, or by a corner to resize it. To plant it, choose some seeds."
   </p>
-  <button class="ghost remove" on.click={remove_bed(bed)}>
+  <button class="ghost remove" on.click={hand.remove_chosen()}>
     <Icon name={icons.trash_2}/>"Remove bed"
   </button>
 }

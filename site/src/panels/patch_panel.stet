@@ -89,7 +89,9 @@ pub view PatchPanel(patch: Patch) {
       "Plant on {date_text(date)} instead"
     </button>
   }
-  <button class="ghost remove" on.click={hand.apply(:remove_patch(patch.id))}>
+
+  // The second half of a double click on an offer may land here.
+  <button class="ghost remove" on.click={if event.click_count < 2 { hand.remove_chosen() }}>
     <Icon name={icons.trash_2}/>"Remove patch"
   </button>
 }

@@ -23,6 +23,8 @@ data Drag {
 
 var drag: Drag? = none
 
+pub live is_under_way = @drag is not none
+
 // If the garden changes in the middle of a drag, as by Undo, the drag comes to nothing.
 pub live pending: Edit? = if @drag is some(drag) and drag.garden == notebook.saved {
   drag.pending

@@ -1,4 +1,5 @@
 // What the gardener has picked up: a tool to draw with, or something that's already in the plan.
+import widgets/dialog
 import ../rules/crops { Crop }
 import ../rules/edits { Edit }
 import ../rules/garden { Bed }
@@ -48,4 +49,35 @@ pub fn apply(change: Edit) {
     :remove_patch(_) | :remove_bed(_) | :replace_all(_) => @choice = :nothing
     :set_frosts(_) => {}
   }
+}
+
+pub fn remove_chosen() {
+  if @chosen_patch is some(patch) { apply(:remove_patch(patch.id)) }
+  if @chosen_bed is some(bed) { remove_bed(bed) }
+}
+
+// It asks first if there are patches in the bed, since most of them won't be in sight.
+action remove_bed(bed: Bed) {
+  skip if running
+
+  count = notebook.saved.patches.count(patch => bed.ground.holds(patch.ground))
+  if count > 0 {
+    question = "Remove “{bed.name}”?"
+    detail = "That also removes {count.with_noun("patch", "patches")}, counting every year's."
+    is_sure = await dialog.confirm(question, detail: detail, accept: "Remove", is_destructive: true)
+    if not is_sure { return }
+  }
+
+  apply(:remove_bed(bed.id))
+}
+
+pub fn undo() { showing_what_changes(() => notebook.undo()) }
+pub fn redo() { showing_what_changes(() => notebook.redo()) }
+
+// A step of the history may belong to another week or year, where nobody would see it.
+fn showing_what_changes(step: fn()) {
+  before = copy notebook.saved
+  step()
+  changed = notebook.saved.patches.filter(patch => not before.patches.has(patch))
+  if changed is [patch] and before.beds == notebook.saved.beds { show_patch(patch) }
 }

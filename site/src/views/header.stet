@@ -1,5 +1,6 @@
 import icons { Icon }
 import ../state/calendar
+import ../state/hand
 import ../state/notebook
 import ./plant_art { CropIcon }
 
@@ -13,7 +14,7 @@ pub view Header() {
         aria-label="Undo"
         data-tip="Undo"
         disabled={not notebook.can_undo}
-        on.click={notebook.undo()}
+        on.click={hand.undo()}
       >
         <Icon name={icons.undo_2}/>
       </button>
@@ -22,7 +23,7 @@ pub view Header() {
         aria-label="Redo"
         data-tip="Redo"
         disabled={not notebook.can_redo}
-        on.click={notebook.redo()}
+        on.click={hand.redo()}
       >
         <Icon name={icons.redo_2}/>
       </button>

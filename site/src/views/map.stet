@@ -5,6 +5,7 @@ import ../rules/garden { Bed }
 import ../rules/patch { Patch }
 import ../rules/space { Spell }
 import ../state/calendar
+import ../state/commands
 import ../state/drag
 import ../state/hand
 import ../state/lawn
@@ -46,6 +47,7 @@ pub view GardenMap() {
         on.pointermove={drag.move(lawn.point_of(event), event)}
         on.pointerup={drag.finish(event)}
         on.pointercancel={drag.cancel()}
+        on.keydown={commands.press_on_map(event)}
       >
         <Patterns/>
         for bed in drag.preview.beds { <BedShape bed={bed}/> }

@@ -1,0 +1,58 @@
+// What the keys do.
+import widgets/shortcuts { Command }
+import ../rules/gestures { Grip, Point, dragged, grid }
+import ./calendar
+import ./drag
+import ./hand
+import ./notebook
+
+pub type Order = undo | redo | earlier_week | later_week | put_down | remove
+
+pub const all: List<Command<Order>> = [
+  Command { id: :earlier_week, label: "The week before", keys: "[" },
+  Command { id: :later_week, label: "The week after", keys: "]" },
+  Command { id: :put_down, label: "Call off a drag, or put down what's chosen", keys: "escape" },
+  Command { id: :remove, label: "Remove what's chosen", keys: "delete" },
+  Command { id: :undo, label: "Undo", keys: "mod+z" },
+  Command { id: :redo, label: "Redo", keys: "mod+shift+z" },
+]
+
+var listener = shortcuts.Listener()
+
+pub fn press(event: KeyEvent) {
+  order = @listener.press(event, all) else return
+  was_dragging = drag.is_under_way
+  drag.cancel()
+  match order {
+    :undo => hand.undo()
+    :redo => hand.redo()
+    :earlier_week => calendar.show_week(max(calendar.week_number - 1, 0))
+    :later_week => calendar.show_week(min(calendar.week_number + 1, calendar.season.last_week()))
+    :put_down => if not was_dragging { hand.choose(:nothing) }
+    :remove => hand.remove_chosen()
+  }
+}
+
+table step_for(key: Str) -> (Int, Int)? {
+  "ArrowLeft"  => (-grid, 0)
+  "ArrowRight" => (grid, 0)
+  "ArrowUp"    => (0, -grid)
+  "ArrowDown"  => (0, grid)
+  else         => none
+}
+
+// On the map, an arrow moves the chosen bed or patch as a short drag would. Otherwise it pans.
+pub fn press_on_map(event: KeyEvent) {
+  (right, down) = step_for(event.key) else return
+  (grip, ground) = match (hand.chosen_patch, hand.chosen_bed) {
+    (some(patch), _) => (Grip.patch(patch), patch.ground)
+    (_, some(bed)) => (Grip.bed(bed), bed.ground)
+    else => return
+  }
+
+  event.prevent_default()
+  event.stop_propagation()
+  from = Point { x: (ground.x.start + ground.x.end) / 2, y: (ground.y.start + ground.y.end) / 2 }
+  to = Point { x: from.x + right, y: from.y + down }
+  hand.apply(dragged(grip, from, to, notebook.saved) else return)
+}

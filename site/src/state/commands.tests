@@ -1,0 +1,60 @@
+import test_tabs { css, open_tab }
+import ../gardener { place_of, plants_drawn, point, press_at }
+
+with test_tabs
+
+test "Escape calls off a drag" {
+  tab = open_tab("/")
+  press_at(tab, 580, 200)
+  point(tab, 580, 280)
+  tab.press("escape")
+  point(tab, 580, 270)
+  tab.pointer_up()
+  expect place_of(tab, "cabbage") == "500 140" and tab.is_disabled("Undo")
+}
+
+test "a patch that's deleted in the middle of a drag stays deleted" {
+  tab = open_tab("/")
+  press_at(tab, 580, 200)
+  point(tab, 580, 280)
+  tab.press("delete")
+  tab.pointer_up()
+  expect plants_drawn(tab, "cabbage") == 0
+  tab.press("ctrl+z")
+  expect place_of(tab, "cabbage") == "500 140"
+}
+
+test "the arrows move a patch within its bed, and a bed with its patches" {
+  tab = open_tab("/")
+  tab.press_in("Cabbage planted May 10", "enter")
+  for key in ["down", "down", "right"] { tab.press(key) }
+  expect place_of(tab, "cabbage") == "500 160"
+  tab.press_in("By the shed", "enter")
+  tab.press("right")
+  expect place_of(tab, "cabbage") == "510 160"
+}
+
+test "Delete in a field leaves the patch alone" {
+  tab = open_tab("/")
+  tab.press_in("Cabbage planted May 10", "enter")
+  tab.press_in("Spacing", "delete")
+  expect plants_drawn(tab, "cabbage") == 9
+}
+
+test "the brackets turn the weeks, as far as the ends of the year" {
+  tab = open_tab("/")
+  tab.type("Week", "52")
+  tab.press("]")
+  expect tab.texts(css(".week-label")) == ["Dec 27 – Dec 31"]
+  tab.press("[")
+  expect tab.texts(css(".week-label")) == ["Dec 20 – Dec 26"]
+}
+
+test "Undo turns to the patch that it changes, even in another year" {
+  tab = open_tab("/")
+  tab.press_in("Cabbage planted May 10", "enter")
+  tab.press("delete")
+  tab.click("Next year")
+  tab.click("Undo")
+  expect tab.texts(css(".year")) == ["2027"] and plants_drawn(tab, "cabbage") == 9
+}
