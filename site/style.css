@@ -4,6 +4,7 @@
 @import "./styles/map.css";
 @import "./styles/timeline.css";
 @import "./styles/panel.css";
+@import "./styles/list.css";
 
 @palette { color: #3f7a3a; gray: warm }
 

@@ -1,9 +1,11 @@
 /* The page's header, and where its parts go. */
 body { background: var(--paper) }
+h2, h3 { font-family: var(--font-heading) }
 .plant-art { position: absolute }
 .crop-icon { width: 2.1rem; height: 2.1rem; flex: none }
 
-.app { display: flex; flex-direction: column; height: 100dvh; min-height: 38rem }
+.app, .app > main { display: flex; flex: 1; flex-direction: column; min-height: 0 }
+.app:has(.plan-sheet) { height: 100dvh; min-height: 36rem }
 
 .top {
   display: flex;
@@ -16,7 +18,11 @@ body { background: var(--paper) }
 .top h1 { display: flex; align-items: center; gap: 0.4rem; margin: 0; font-size: 1.35rem; white-space: nowrap }
 .top h1 em { font-weight: 400; color: var(--primary-text) }
 
-.plan {
+.top [role="tablist"] { margin: 0; border: 0; box-shadow: none }
+
+.plan-sheet {
+  margin: 0;
+  padding: 0;
   display: grid;
   flex: 1;
   min-height: 0;

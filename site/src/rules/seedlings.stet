@@ -35,8 +35,21 @@ pub fn seedling_counts(patches: [Patch]) -> List<Tally> {
   grown.map(crop => Tally { crop, plants: count_of(crop, patches) })
 }
 
-// The day to sow a patch's seedlings indoors, or none if the crop goes straight in the ground.
-pub fn indoor_sowing(patch: Patch) -> Date? {
-  if patch.crop.indoors == 0 { return none }
-  patch.planted.plus_days(-7 * Int(patch.crop.indoors))
+pub type Work = sow_indoors | plant_out | start_outdoors
+pub data Job { date: Date, work: Work, patch: Patch }
+
+// The sowing and planting that the patches need, in order of date.
+pub fn jobs_for(patches: [Patch]) -> List<Job> {
+  var jobs = List<Job>()
+  for patch in patches {
+    if patch.crop.indoors == 0 {
+      jobs.push(Job { date: patch.planted, work: :start_outdoors, patch })
+    } else {
+      sown = Date.from_day_number(patch.planted.day_number() - 7 * Int(patch.crop.indoors))
+      jobs.push(Job { date: sown, work: :sow_indoors, patch })
+      jobs.push(Job { date: patch.planted, work: :plant_out, patch })
+    }
+  }
+
+  jobs.sorted_by(job => job.date)
 }

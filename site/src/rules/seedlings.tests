@@ -11,6 +11,12 @@ test "a crop's patches are added together, each by its own spacing and rows" {
 }
 
 test "tomatoes are sown indoors six weeks ahead, and beans aren't" {
-  expect indoor_sowing(square_meter(1, :tomatoes, 0, "2027-05-10")) == date("2027-03-29")
-  expect indoor_sowing(square_meter(1, :beans, 0, "2027-05-10")) is none
+  patches = [
+    square_meter(1, :tomatoes, 0, "2027-05-10"),
+    square_meter(2, :beans, 100, "2027-05-03"),
+  ]
+  expect jobs_for(patches).map(job => (job.date, job.work, job.patch.id)) == [
+    (date("2027-03-29"), :sow_indoors, 1), (date("2027-05-03"), :start_outdoors, 2),
+    (date("2027-05-10"), :plant_out, 1),
+  ]
 }

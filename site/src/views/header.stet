@@ -4,10 +4,12 @@ import ../state/hand
 import ../state/notebook
 import ./plant_art { CropIcon }
 
-pub view Header() {
+// `children` are the tabs.
+pub view Header(children: view()) {
   <header class="top">
     <h1><CropIcon crop={:cabbage}/>"Vegetable Beds " <em>"through summer"</em></h1>
     <YearStepper/>
+    children()
     <div class="actions">
       <button
         class="ghost icon"
