@@ -61,3 +61,6 @@
 .choices button:hover { border-color: var(--primary) }
 .choices svg { color: var(--primary-text) }
 .left-out { font-size: 0.8rem; color: var(--muted-foreground) }
+
+.next-step { padding: 0.7rem 0.8rem; border-radius: 0.5rem; background: color-mix(in srgb, var(--lawn) 55%, var(--sheet)) }
+.next-step p { margin: 0 0 0.55rem }

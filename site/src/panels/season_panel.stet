@@ -6,6 +6,8 @@ import ../state/calendar
 import ../state/hand
 import ../state/notebook
 import ../state/review
+import ../state/today
+import ../state/transfer
 import ../state/vacancies
 import ../views/warning_list { WarningList }
 import ../views/words { spell_text }
@@ -18,6 +20,10 @@ fn set_frosts(spring: Date, autumn: Date) {
 }
 
 pub view SeasonPanel() {
+  if notebook.is_unreadable {
+    <p class="alert danger">"The garden that was saved in this browser couldn't be read."</p>
+  }
+  <NextStep/>
   <h2>"The {calendar.season.year} season"</h2>
   <FrostFields/>
   if review.warnings.is_empty() {
@@ -27,6 +33,26 @@ pub view SeasonPanel() {
     <WarningList warnings={review.warnings}/>
   }
   <BiggestSpells/>
+}
+
+view NextStep() {
+  if transfer.is_example {
+    <div class="next-step">
+      <p>
+        "This is an example to play with. Slide through the weeks, or choose some seeds and drag across a bed."
+      </p>
+      <button class="primary small" on.click={transfer.start_empty()}>"Start my own garden"</button>
+    </div>
+  } else if notebook.saved.beds.is_empty() {
+    <p class="next-step">"Enter your frost dates, and then draw a bed."</p>
+  } else if notebook.saved.planted_in(calendar.season.year).is_empty() {
+    <p class="next-step">"Slide to a week, choose some seeds, and drag across a bed."</p>
+  } else if notebook.saved.planted_in(calendar.season.year - 1).is_empty()
+      and calendar.season.year >= today.year {
+    <p class="next-step">
+      "To be warned about last year's relatives, step back to {calendar.season.year - 1} and plant roughly what grew."
+    </p>
+  }
 }
 
 view FrostFields() {

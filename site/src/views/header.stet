@@ -2,6 +2,8 @@ import icons { Icon }
 import ../state/calendar
 import ../state/hand
 import ../state/notebook
+import ./garden_menu { GardenMenu }
+import ./help { HelpButton }
 import ./plant_art { CropIcon }
 
 // `children` are the tabs.
@@ -29,6 +31,8 @@ pub view Header(children: view()) {
       >
         <Icon name={icons.redo_2}/>
       </button>
+      <HelpButton/>
+      <GardenMenu/>
     </div>
   </header>
 }

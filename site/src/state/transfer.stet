@@ -1,0 +1,59 @@
+// Moving a whole garden in or out: to a file, from a file, or for a fresh start.
+import browser
+import json
+import widgets/dialog
+import widgets/toasts
+import ../rules/example { example_garden }
+import ../rules/garden { Garden }
+import ./hand
+import ./notebook
+import ./today
+
+// The example counts as untouched even if its frost dates have been set.
+pub live is_example =
+  notebook.saved.beds == @example.beds and notebook.saved.patches == @example.patches
+
+live example = example_garden(today.year)
+
+pub fn download() {
+  Files.download(File([json.encode(notebook.saved)], "vegetable-beds.json"))
+}
+
+pub action open_file(file: File) {
+  skip if running
+
+  text = await Files.read_text(file)
+  match json.try_decode<Garden>(text else "") {
+    some(garden) => _ = await replace_with(garden)
+    none => toasts.show("That file isn't a garden that was saved here.", kind: :warning)
+  }
+}
+
+pub action start_empty() {
+  skip if running
+
+  if await replace_with(Garden(notebook.saved.frosts)) { hand.choose(:spade) }
+}
+
+pub action start_from_example() {
+  skip if running
+
+  _ = await replace_with(example_garden(today.year))
+}
+
+// It asks first if there's work to lose, since Undo doesn't outlast a reload.
+fn replace_with(garden: Garden) -> Bool {
+  if not @is_example and not notebook.saved.beds.is_empty() {
+    detail = "Your beds and every year's patches will go. To keep them, save a file first."
+    is_sure = await dialog.confirm(
+      "Replace this garden?",
+      detail: detail,
+      accept: "Replace",
+      is_destructive: true,
+    )
+    if not is_sure { return false }
+  }
+
+  hand.apply(:replace_all(garden))
+  true
+}

@@ -1,0 +1,62 @@
+import test_tabs { BrowserTab, css, open_tab }
+import ../gardener { enter, plants_drawn }
+
+with test_tabs
+
+fn pick_from_menu(tab: BrowserTab, item: Str) {
+  tab.click("Garden")
+  tab.click(item)
+}
+
+fn open_from(tab: BrowserTab, contents: [u8]) {
+  pick_from_menu(tab, "Open a file…")
+  tab.add_file("garden.json", "application/json", contents)
+  tab.drop_files(css(".drop-zone"), ["garden.json"])
+}
+
+fn thin_the_tomatoes(tab: BrowserTab) {
+  tab.press_in("Tomatoes planted May 10", "enter")
+  enter(tab, "Spacing", "60")
+}
+
+test "a saved file opens in another browser" {
+  (home, away) = (open_tab("/"), open_tab("/", browser: "phone"))
+  thin_the_tomatoes(home)
+  pick_from_menu(home, "Save to a file")
+  open_from(away, home.downloads()[0].body)
+  expect plants_drawn(away, "tomatoes") == 6
+}
+
+test "a file that isn't a garden changes nothing" {
+  tab = open_tab("/")
+  open_from(tab, `{"beds": 3}`)
+  expect tab.is_visible("That file isn't a garden that was saved here.") and tab.is_disabled("Undo")
+}
+
+test "leaving the example keeps the frost dates, and hands over the spade" {
+  tab = open_tab("/")
+  enter(tab, "First autumn frost", "2027-11-03")
+  tab.click("Start my own garden")
+  expect tab.count(css(".bed")) == 0 and tab.is_visible("A new bed")
+  tab.click("Close")
+  expect tab.value("First autumn frost") == "2027-11-03"
+}
+
+test "a gardener's own work is only replaced if they say so" {
+  tab = open_tab("/")
+  thin_the_tomatoes(tab)
+  pick_from_menu(tab, "Start an empty garden")
+  tab.click("Cancel")
+  expect plants_drawn(tab, "tomatoes") == 6
+  pick_from_menu(tab, "Start from the example")
+  tab.click("Replace")
+  expect plants_drawn(tab, "tomatoes") == 8
+}
+
+test "a saved garden that can't be read is reported, and set aside at the next save" {
+  tab = open_tab("/")
+  tab.store(:local, "garden", "damaged")
+  expect tab.has_text(css(".alert"), "couldn't be read")
+  thin_the_tomatoes(tab)
+  expect tab.stored(:local, "garden.unread") == "damaged"
+}

@@ -1,0 +1,36 @@
+import icons { Icon }
+import uploads
+import widgets/dialog
+import widgets/menus { Menu, MenuItem }
+import ../state/transfer
+
+pub view GardenMenu() {
+  var is_opening = false
+
+  fn open(files: [File]) {
+    @is_opening = false
+    transfer.open_file(files.first() else return)
+  }
+
+  <Menu class="ghost" aria-label="Garden">
+    view label() {
+      <span class="wide-only">"Garden"</span><Icon name={icons.chevron_down}/>
+    }
+    <MenuItem on.click={transfer.download()}>"Save to a file"</MenuItem>
+    <MenuItem on.click={@is_opening = true}>"Open a file…"</MenuItem>
+    <MenuItem on.click={transfer.start_empty()}>"Start an empty garden"</MenuItem>
+    <MenuItem on.click={transfer.start_from_example()}>"Start from the example"</MenuItem>
+  </Menu>
+  if @is_opening {
+    <dialog.Dialog aria-label="Open a garden" on.close={@is_opening = false}>
+      <h2>"Open a garden"</h2>
+      <uploads.DropZone class="empty" on.files={open(value)}>
+        <p>"Drop a file that you saved from this page."</p>
+        <uploads.FileButton accept=".json" multiple={false} on.files={open(value)}>
+          "Choose a file"
+        </uploads.FileButton>
+      </uploads.DropZone>
+      <footer><button on.click={@is_opening = false}>"Cancel"</button></footer>
+    </dialog.Dialog>
+  }
+}
