@@ -5,6 +5,7 @@
 @import "./styles/timeline.css";
 @import "./styles/panel.css";
 @import "./styles/list.css";
+@import "./styles/narrow.css";
 
 @palette { color: #3f7a3a; gray: warm }
 

@@ -58,3 +58,12 @@ test "a bar covers its patch's days" {
   expect (365.0 * (bar.x - year.x) / year.width).round() == 129.0
   expect (365.0 * bar.width / year.width).round() == 131.0
 }
+
+test "both sheets fit a phone and a tablet" {
+  set_time_limit(120s)
+  tab = open_tab("/")
+  tab.resize(each(360, 800), 800)
+  expect not tab.overflows_horizontally(css("html"))
+  tab.click("Seedlings & dates")
+  expect not tab.overflows_horizontally(css("html"))
+}

@@ -11,6 +11,8 @@
 .list-sheet h2 { font-size: 1.9rem }
 .list-sheet h3 { margin-bottom: 0.7rem; font-size: 1.3rem }
 .list-sheet :is(ul, ol) { margin: 0; padding: 0; list-style: none }
+.list-sheet :is(thead, tr) { --row-background: var(--paper) }
+.list-sheet th { background: var(--paper) }
 
 .counts { display: grid; grid-template-columns: repeat(auto-fill, minmax(6.75rem, 1fr)); gap: 0.6rem }
 .counts li {

@@ -2,7 +2,7 @@
   grid-area: map;
   position: relative;
   min-height: 0;
-  background: repeating-linear-gradient(100deg, #ffffff0f 0 3rem, transparent 3rem 6rem) var(--lawn);
+  background: repeating-linear-gradient(100deg, light-dark(#ffffff14, #ffffff05) 0 3rem, transparent 3rem 6rem) var(--lawn);
 }
 .lawn .zoomable-frame { background: none; border-radius: 0 }
 #map {

@@ -29,7 +29,14 @@
 
 .stretch { position: absolute; top: 0; bottom: 0 }
 .backdrop { position: absolute; inset: 0 0 0 var(--names); pointer-events: none }
-.frosty { background: color-mix(in srgb, var(--frost) 11%, transparent) }
+.frosty {
+  display: grid;
+  place-items: end center;
+  overflow: hidden;
+  font: italic 0.8rem / 1.8 var(--font-heading);
+  color: var(--frost);
+  background: color-mix(in srgb, var(--frost) 11%, transparent);
+}
 .needle { z-index: 2; background: color-mix(in srgb, var(--primary) 22%, transparent); border-inline: 1px solid var(--primary) }
 
 .bed-row { padding: 0.25rem 0; border-top: 1px solid var(--rule) }

@@ -14,7 +14,7 @@ pub view GardenMenu() {
 
   <Menu class="ghost" aria-label="Garden">
     view label() {
-      <span class="wide-only">"Garden"</span><Icon name={icons.chevron_down}/>
+      <Icon name={icons.menu}/><span class="wide-only">"Garden"</span>
     }
     <MenuItem on.click={transfer.download()}>"Save to a file"</MenuItem>
     <MenuItem on.click={@is_opening = true}>"Open a file…"</MenuItem>

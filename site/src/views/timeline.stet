@@ -30,10 +30,10 @@ pub view Timeline() {
     <div class="timeline-body">
       <div class="backdrop">
         if Span.between(@season.days.start, @season.spring_frost.day_number() + 1) is some(days) {
-          <Stretch class="frosty" days={days}/>
+          <Stretch class="frosty" days={days}>"frost"</Stretch>
         }
         if Span.between(@season.autumn_frost.day_number(), @season.days.end) is some(days) {
-          <Stretch class="frosty" days={days}/>
+          <Stretch class="frosty" days={days}>"frost"</Stretch>
         }
         <Stretch class="needle" days={calendar.week}/>
       </div>

@@ -1,0 +1,30 @@
+/* On a tablet or a phone the page scrolls, and the tools are a strip above the map. */
+@media screen and (max-width: 1060px) {
+  .app:has(.plan-sheet) { height: auto }
+  .plan-sheet { grid-template: "tools tools" auto "map side" auto "weeks side" 1fr / minmax(0, 1fr) 19.5rem }
+  .toolbox { flex-direction: row; gap: 0.4rem; padding: 0.5rem; border-right: 0 }
+  .spade { flex-direction: column; height: auto; padding-inline: 0.5rem; font-size: 0.72rem }
+  .seeds { grid-auto-flow: column; grid-template-columns: none; grid-auto-columns: 4.1rem }
+  .seeds button { gap: 0; padding: 0.3rem 0 0.15rem }
+  .seeds .crop-icon { width: 2.1rem; height: 2.1rem }
+  .lawn { height: min(78vw, 24rem) }
+  .timeline { --names: 0px; --lane-height: 1.7rem; height: auto }
+  .timeline-head, .bed-row { grid-template-columns: minmax(0, 1fr) }
+}
+
+/* On a phone the details come straight after the slider, and the bars after them. */
+@media screen and (max-width: 720px) {
+  .top { gap: 0 0.25rem; padding: 0.4rem 0.5rem 0 }
+  .top h1 { font-size: 1.1rem }
+  .top h1 em { display: none }
+  .top :is(.year, [role="tablist"]) { order: 1 }
+  .actions { gap: 0 }
+  .plan-sheet { grid-template: "tools" "map" "slider" "side" "weeks" / minmax(0, 1fr) }
+  .timeline { display: contents }
+  .timeline-head { grid-area: slider / slider / weeks / weeks; align-self: start; height: 5.9rem; padding-inline: 1rem }
+  .timeline-body { grid-area: weeks; margin: 0 1rem 2rem }
+  .panel { margin-top: 5.9rem; border-top: 1px solid var(--rule); border-left: 0 }
+  #map { font-size: calc(18px * var(--unit)) }
+  .tag > * { scale: 1.35 }
+  .handle circle { scale: 2 }
+}
