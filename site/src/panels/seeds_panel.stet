@@ -30,7 +30,9 @@ pub view SeedsPanel(crop: Crop) {
       <strong>{days_text(calendar.week)}</strong>
       ". For another week, move the slider."
     </p>
-    <p class="muted">"Keep off any amber stripes that name a crop and a year. A relative grew there."</p>
+    <p class="muted">
+      "Keep off any amber stripes that name a crop and a year. A relative grew there."
+    </p>
     <h3>"Or fill a whole bed"</h3>
     <div class="row">
       for bed in notebook.saved.beds {

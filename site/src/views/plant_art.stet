@@ -1,17 +1,30 @@
 // Each crop as it looks from above. A plant is drawn round the origin, and is 100 units across.
 import ../rules/crops { Crop }
+import ./rings { ring }
+
+type Leaf = round | oval | heart | blade | frilly | feather | lobed | palm
 
 // A leaf grows upward from the origin.
-table Leaf | outline: Literal {
-  round    | "M0 0C-24-12-28-48 0-50C28-48 24-12 0 0"
-  oval     | "M0 0C-17-16-17-38 0-51C17-38 17-16 0 0"
-  heart    | "M0-6C-28-8-24-36 0-52C24-36 28-8 0-6"
-  blade    | "M0 0C-10-18-7-36 5-53C5-34 8-16 0 0"
-  frilly   | "M0 0L-15-17Q-26-22-20-30Q-26-41-14-43Q-11-54 0-49Q11-54 14-43Q26-41 20-30Q26-22 15-17Z"
-  feather  | "M0 0L-3-13L-15-20L-5-23L-17-33L-5-33L-11-44L-3-41L0-53L3-41L11-44L5-33L17-33L5-23L15-20L3-13Z"
-  lobed    | "M0 0L-4-12Q-17-12-19-24L-9-25Q-19-30-16-41L-7-37Q-7-47 0-53Q7-47 7-37L16-41Q19-30 9-25L19-24Q17-12 4-12Z"
-  palm     | "M0 0L-2-16Q-17-11-23-26L-17-30L-20-43L-8-43L0-53L8-43L20-43L17-30L23-26Q17-11 2-16Z"
+fn outline_of(leaf: Leaf) -> Text {
+  match leaf {
+    :round => "M 0,0 C -24,-12 -28,-48 0,-50 C 28,-48 24,-12 0,0"
+    :oval => "M 0,0 C -17,-16 -17,-38 0,-51 C 17,-38 17,-16 0,0"
+    :heart => "M 0,-6 C -28,-8 -24,-36 0,-52 C 24,-36 28,-8 0,-6"
+    :blade => "M 0,0 C -10,-18 -7,-36 5,-53 C 5,-34 8,-16 0,0"
+    :frilly => "M 0,0 L -15,-17 Q -26,-22 -20,-30 Q -26,-41 -14,-43 Q -11,-54 0,-49 Q 11,-54 "
+      + "14,-43 Q 26,-41 20,-30 Q 26,-22 15,-17 Z"
+    :feather => "M 0,0 L -3,-13 -15,-20 -5,-23 -17,-33 -5,-33 -11,-44 -3,-41 0,-53 3,-41 11,-44"
+      + " 5,-33 17,-33 5,-23 15,-20 3,-13 Z"
+    :lobed => "M 0,0 L -4,-12 Q -17,-12 -19,-24 L -9,-25 Q -19,-30 -16,-41 L -7,-37 Q -7,-47 "
+      + "0,-53 Q 7,-47 7,-37 L 16,-41 Q 19,-30 9,-25 L 19,-24 Q 17,-12 4,-12 Z"
+    :palm => "M 0,0 L -2,-16 Q -17,-11 -23,-26 L -17,-30 -20,-43 -8,-43 0,-53 8,-43 20,-43 "
+      + "17,-30 23,-26 Q 17,-11 2,-16 Z"
+  }
 }
+
+const midrib = "M 0,-4 L 0,-38"
+const berry = "M -9,-24 C -9,-36 9,-36 9,-24 C 9,-12 -9,-12 -9,-24"
+const pod = "M 3,-6 C -5,-10 -5,-33 3,-36 C 11,-33 11,-10 3,-6"
 
 // What shows once the crop is ready to pick.
 type Harvest = leaves | root | head | florets | berries | pods
@@ -74,6 +87,7 @@ pub view PlantArt() {
         <g id="young-{crop.name}">
           <Rosette look={look} color={look.outer} size={1.0} turn={0}/>
           <Rosette look={look} color={look.inner} size={0.72} turn={180 / look.count}/>
+          <path d={ring(midrib, look.count)} stroke={look.rib} stroke-width="1.8"/>
         </g>
         <g id="ripe-{crop.name}"><use href="#young-{crop.name}"/><Ripe look={look}/></g>
       }
@@ -88,33 +102,29 @@ pub view CropIcon(crop: Crop) {
 }
 
 view Rosette(look: Look, color: Literal, size: F64, turn: Int) {
-  for index in 0..look.count {
-    <g transform="rotate({turn + index * 360 / look.count}) scale({size})">
-      <path d={look.leaf.outline} fill={color} stroke="#12301a55" stroke-width="1.4"/>
-      <path d="M0-4V-38" stroke={look.rib} stroke-width="2" stroke-linecap="round"/>
-    </g>
-  }
+  <path
+    d={ring(outline_of(look.leaf), look.count, size: size, turn: turn)}
+    fill={color}
+    stroke="#12301a40"
+  />
 }
 
 view Ripe(look: Look) {
-  <g fill={look.ripe} stroke="#1c180c55" stroke-width="1.2">
-    match look.harvest {
-      :leaves => <Rosette look={look} color={look.ripe} size={0.42} turn={10}/>
-      :root => <circle r="17"/>
-      :head => {
-        <circle r="22"/>
-        <path d="M-20-8Q2-18 12 18M18-12Q4-14-4-9M-16 15Q-4 14 6 3" fill="none"/>
-      }
-      :florets => {
-        for turn in 0..360 by 60 { <circle cy="-13" r="9" transform="rotate({turn})"/> }
-        <circle r="10"/>
-      }
-      :berries => for turn in [20, 130, 255] {
-        <g transform="rotate({turn})"><circle cy="-28" r="8"/><circle cx="11" cy="-17" r="6.5"/></g>
-      }
-      :pods => for turn in [35, 150, 275] {
-        <ellipse cx="3" cy="-21" rx="6" ry="15" transform="rotate({turn})"/>
-      }
+  match look.harvest {
+    :leaves => <Rosette look={look} color={look.ripe} size={0.42} turn={10}/>
+    :root => <circle r="17" fill={look.ripe}/>
+    :head => {
+      <circle r="22" fill={look.ripe} stroke={look.outer}/>
+      <path d="M-20-8Q2-18 12 18M18-12Q4-14-4-9M-16 15Q-4 14 6 3" fill="none" stroke={look.outer}/>
     }
-  </g>
+    :florets => {
+      <path d={ring(berry, 7, size: 0.7)} fill={look.ripe} stroke={look.inner}/>
+      <circle r="13" fill={look.ripe} stroke={look.inner}/>
+    }
+    :berries => <path
+      d="{ring(berry, 3, size: 1.1)} {ring(berry, 2, size: 0.7, turn: 45)}"
+      fill={look.ripe}
+    />
+    :pods => <path d={ring(pod, 3, turn: 35)} fill={look.ripe}/>
+  }
 }
