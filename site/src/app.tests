@@ -1,4 +1,12 @@
+import json
 import test_tabs { css, open_tab, wait }
+import time { Date }
+import ./rules/crops { Crop }
+import ./rules/garden { Bed, Garden }
+import ./rules/patch { Patch }
+import ./rules/samples { day }
+import ./rules/season { usual_frosts }
+import ./rules/space { Ground }
 
 with test_tabs
 
@@ -66,4 +74,37 @@ test "both sheets fit a phone and a tablet" {
   expect not tab.overflows_horizontally(css("html"))
   tab.click("Seedlings & dates")
   expect not tab.overflows_horizontally(css("html"))
+}
+
+// Twenty beds, each with ten patches this year and ten last.
+fn market_garden() -> Garden {
+  var garden = Garden(usual_frosts)
+  for id in 0..20 {
+    (left, top) = (50 + id % 4 * 560, 50 + id / 4 * 200)
+    garden.put_bed(Bed { id, name: "Bed {id}", ground: Ground(left, top, 500, 120) })
+    for n in 0..20 {
+      planted = Date.from_day_number(day("2026-04-10") + n / 10 * 365 + n % 2 * 95 + id)
+      crop = Crop.all[(id * 5 + n * 8) % Crop.all.size]
+      garden.put_patch(Patch(id * 20 + n, crop, Ground(left + n % 5 * 100, top, 100, 120), planted))
+    }
+  }
+
+  garden
+}
+
+test "a market garden can be shown, changed and counted" {
+  set_time_limit(120s)
+  tab = open_tab("/")
+  tab.store(:local, "garden", json.encode(market_garden()))
+  expect tab.count(css(".bar")) == 200
+  tab.type("Week", "31")
+  tab.press_in(css(".bed[aria-label='Bed 0']"), "enter")
+  tab.press("down")
+  tab.click("Seedlings & dates")
+  expect tab.has_text(css("hgroup"), "in 200 patches") and tab.count(css(".counts li")) == 21
+}
+
+test "random use breaks nothing" {
+  set_time_limit(120s)
+  open_tab("/").run_random_steps(60)
 }

@@ -2,7 +2,7 @@
   --names: 9.75rem;
   --lane-height: 1.35rem;
   grid-area: weeks;
-  height: max(13rem, 38dvh);
+  height: clamp(13rem, 38dvh, 21rem);
   padding: 0 1rem 0.4rem;
   overflow: hidden auto;
   background: var(--sheet);

@@ -13,6 +13,9 @@ pub const grid = 10
 const narrowest_bed = 30
 const clicked_patch_side = 60
 
+// A bed is kept far enough from the top left for its boards and its name to show.
+const reachable = Ground(10, 30, land.width() - 10, land.depth() - 30)
+
 pub data Point { x: Int, y: Int }
 
 // What the pointer went down on. A corner is stretched away from its `anchor`, the opposite one.
@@ -29,7 +32,7 @@ pub type Grip =
 pub fn dragged(grip: Grip, from: Point, to: Point, garden: Garden) -> Edit? {
   start = Point { x: snap(from.x), y: snap(from.y) }
   match grip {
-    :new_bed => :put_bed(new_bed(stretched(start, to, narrowest_bed, land), garden))
+    :new_bed => :put_bed(new_bed(stretched(start, to, narrowest_bed, reachable), garden))
     :new_patch(crop, season, week) => {
       bed = try garden.bed_at(from.x, from.y)
       :put_patch(
@@ -37,11 +40,11 @@ pub fn dragged(grip: Grip, from: Point, to: Point, garden: Garden) -> Edit? {
       )
     }
     :bed(bed) => {
-      ground = carried(bed.ground, from, to, land)
+      ground = carried(bed.ground, from, to, reachable)
       :move_bed(bed, ground.x.start - bed.ground.x.start, ground.y.start - bed.ground.y.start)
     }
     :bed_corner(bed, anchor) =>
-      :put_bed(Bed { ..bed, ground: stretched(anchor, to, narrowest_bed, land) })
+      :put_bed(Bed { ..bed, ground: stretched(anchor, to, narrowest_bed, reachable) })
     :patch(patch) => {
       bed = try landing_bed(patch, to, garden)
       :put_patch(Patch { ..patch, ground: carried(patch.ground, from, to, bed.ground) })
@@ -57,7 +60,7 @@ pub fn dragged(grip: Grip, from: Point, to: Point, garden: Garden) -> Edit? {
 // A click draws a bed or a patch of a usual size, and changes nothing that's already there.
 pub fn clicked(grip: Grip, at: Point, garden: Garden) -> Edit? {
   match grip {
-    :new_bed => :put_bed(new_bed(around(at, 120, 120, land), garden))
+    :new_bed => :put_bed(new_bed(around(at, 120, 120, reachable), garden))
     :new_patch(crop, season, week) => {
       bed = try garden.bed_at(at.x, at.y)
       side = snap_up(max(clicked_patch_side, crop.spacing))

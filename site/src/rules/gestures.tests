@@ -45,3 +45,9 @@ test "wherever a patch is dragged, the garden takes it" (x: i16, y: i16) {
     expect edited(garden, :put_patch(patch)).patches.has(patch)
   }
 }
+
+test "a bed stops short of the map's top left corner" {
+  bed = Bed { id: 2, name: "Herbs", ground: Ground(400, 200, 100, 100) }
+  expect dragged(:bed(bed), at(450, 250), at(-900, -900), garden_with([]))
+    == :move_bed(bed, -390, -170)
+}

@@ -13,6 +13,7 @@ pub const all: List<Command<Order>> = [
   Command { id: :later_week, label: "The week after", keys: "]" },
   Command { id: :put_down, label: "Call off a drag, or put down what's chosen", keys: "escape" },
   Command { id: :remove, label: "Remove what's chosen", keys: "delete" },
+  Command { id: :remove, label: "The same", keys: "backspace" },
   Command { id: :undo, label: "Undo", keys: "mod+z" },
   Command { id: :redo, label: "Redo", keys: "mod+shift+z" },
 ]

@@ -29,10 +29,12 @@ pub fn toggle(tool: Choice) {
   @choice = if @choice == tool { :nothing } else { tool }
 }
 
-// Chooses a patch, and turns to a week that has it in the ground.
+// Chooses a patch, and turns to a week that has it in the ground, in this year if there is one.
 pub fn show_patch(patch: Patch) {
   @choice = :patch(patch.id)
-  if not patch.days().overlaps(calendar.week) { calendar.show_date(patch.planted) }
+  if patch.days().overlaps(calendar.week) { return }
+  days = patch.days().shared_with(calendar.season.days) else patch.days()
+  calendar.show_day(days.start)
 }
 
 pub fn show_spell(spell: Spell) {

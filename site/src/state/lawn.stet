@@ -11,8 +11,14 @@ pub live width = max(least_width, notebook.saved.right_edge() + 80)
 
 pub live depth = max(least_depth, notebook.saved.bottom_edge() + 50)
 
-// Labels and handles are measured in this, so that they keep their size as the lawn grows.
-pub live unit = max(F64(@width) / F64(least_width), F64(@depth) / F64(least_depth))
+var zoom = 1.0
+live spread = max(F64(@width) / F64(least_width), F64(@depth) / F64(least_depth))
+
+// Labels and handles are measured in this, so that they keep their size as the lawn grows. Zooming
+// in on a large garden then makes room for the labels of its small patches.
+pub live unit = max(1.0, @spread / @zoom)
+
+pub fn set_zoom(scale: F64) { @zoom = scale }
 
 // The drawing is centered in its element, at whatever scale fits. Measuring the element allows for
 // any zoom.

@@ -1,5 +1,6 @@
 // The garden from above, in the week that's shown. One unit of the drawing is a centimeter.
 import extra/zoomable { Zoomable }
+import extra/zoomable/zoom { Zoom }
 import widgets/toasts
 import ../rules/garden { Bed }
 import ../rules/patch { Patch }
@@ -31,9 +32,15 @@ live is_drawing = hand.choice is :spade | :seeds(_)
 
 pub view GardenMap() {
   var shows_last_year = false
+  var zoom = Zoom.new()
+
+  task follow_zoom {
+    restart on @zoom
+    lawn.set_zoom(@zoom.scale)
+  }
 
   <div class="lawn">
-    <Zoomable label="Garden map" fills={true}>
+    <Zoomable label="Garden map" fills={true} zoom={edit @zoom}>
       <svg
         id="map"
         class.dragging={drag.pending is not none}

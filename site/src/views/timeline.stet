@@ -132,6 +132,13 @@ fn point_of(event: PointerEvent) -> Point {
   Point { x: days.floor().to_int_clamped(-9999, 9999), y: 0 }
 }
 
+// A patch from last year can't be slid from here, since its bar could vanish from under the
+// pointer.
+fn press_bar(id: Int, event: PointerEvent) {
+  patch = notebook.saved.patch(id) else return
+  if patch.planted.year == calendar.season.year { drag.begin(:bar(patch), point_of(event), event) }
+}
+
 // The bar's darker end is the harvest.
 view PatchBar(patch: Patch) {
   live trouble = review.warnings_about(patch.id).first()?.trouble
@@ -144,11 +151,7 @@ view PatchBar(patch: Patch) {
     style.--ripe="{100 * (patch.mature_day() - shown.start) / shown.length()}%"
     aria-label="{patch.crop.label}, {days_text(patch.days())}"
     aria-pressed={hand.choice == :patch(patch.id)}
-    on.pointerdown={drag.begin(
-      :bar(notebook.saved.patch(patch.id) else return),
-      point_of(event),
-      event,
-    )}
+    on.pointerdown={press_bar(patch.id, event)}
     on.pointermove={drag.move(point_of(event), event)}
     on.pointerup={drag.finish(event)}
     on.pointercancel={drag.cancel()}

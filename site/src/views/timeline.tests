@@ -2,11 +2,9 @@ import test_tabs { BrowserTab, css, open_tab }
 
 with test_tabs
 
-const kale = "Kale, Jun 14 – Oct 2"
-
 // Presses on the kale's bar, and moves the pointer by some days without letting go.
 fn slide_kale(tab: BrowserTab, days: F64) {
-  (year, bar) = (tab.bounding_box(css(".backdrop")), tab.bounding_box(kale))
+  (year, bar) = (tab.bounding_box(css(".backdrop")), tab.bounding_box(css(".bar", text: "Kale")))
   tab.point_at(css(".app"), bar.x + 20.0, bar.y + 8.0)
   tab.pointer_down()
   tab.point_at(css(".app"), bar.x + 20.0 + days * year.width / 365.0, bar.y + 8.0)
@@ -35,4 +33,10 @@ test "a bar can't be slid out of its year, but its crop can stand into the next"
   expect tab.value("Planting date") == "2027-12-31"
   tab.click("Next year")
   expect tab.name_of(css(".bar")) == "Kale, Dec 31 – Apr 19"
+
+  // From the next year, it can be chosen but not slid.
+  slide_kale(tab, -150.0)
+  tab.pointer_up()
+  tab.click("Kale, Dec 31 – Apr 19")
+  expect tab.texts(css(".year")) == ["2028"] and tab.texts(css(".patch-name")) == ["Kale"]
 }
