@@ -2,6 +2,8 @@
   --names: 9.75rem;
   --lane-height: 1.35rem;
   grid-area: weeks;
+  display: flex;
+  flex-direction: column;
   height: clamp(13rem, 38dvh, 21rem);
   padding: 0 1rem 0.4rem;
   overflow: hidden auto;
@@ -11,7 +13,8 @@
 }
 .timeline-head, .bed-row { display: grid; grid-template-columns: var(--names) minmax(0, 1fr) }
 .timeline-head { position: sticky; top: 0; z-index: 3; padding-top: 0.35rem; background: var(--sheet) }
-.timeline-body { position: relative }
+.timeline-body { position: relative; flex: 1 }
+.no-beds { margin: 3rem 0 3rem var(--names); padding-left: 8%; text-align: center; color: var(--muted-foreground) }
 
 .week-label { display: flex; align-items: center; gap: 0.5rem; white-space: nowrap; font-variant-numeric: tabular-nums }
 .week-label button { border-radius: 50% }

@@ -5,6 +5,7 @@ import widgets/dialog
 import widgets/toasts
 import ../rules/example { example_garden }
 import ../rules/garden { Garden }
+import ./calendar
 import ./hand
 import ./notebook
 import ./today
@@ -32,7 +33,10 @@ pub action open_file(file: File) {
 pub action start_empty() {
   skip if running
 
-  if await replace_with(Garden(notebook.saved.frosts)) { hand.choose(:spade) }
+  if await replace_with(Garden(notebook.saved.frosts)) {
+    calendar.show_date(calendar.season.spring_frost)
+    hand.choose(:spade)
+  }
 }
 
 pub action start_from_example() {

@@ -38,6 +38,7 @@ test "leaving the example keeps the frost dates, and hands over the spade" {
   enter(tab, "First autumn frost", "2027-11-03")
   tab.click("Start my own garden")
   expect tab.count(css(".bed")) == 0 and tab.is_visible("A new bed")
+  expect tab.texts(css(".week-label")) == ["Apr 19 – Apr 25"]
   tab.click("Close")
   expect tab.value("First autumn frost") == "2027-11-03"
 }

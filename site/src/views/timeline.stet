@@ -38,6 +38,7 @@ pub view Timeline() {
         <Stretch class="needle" days={calendar.week}/>
       </div>
       for bed in notebook.saved.beds { <BedRow bed={bed}/> }
+      if notebook.saved.beds.is_empty() { <p class="no-beds">"Each bed's year will show here."</p> }
     </div>
   </section>
 }
