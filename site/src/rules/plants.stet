@@ -145,9 +145,12 @@ proof fn keeps_apart(pattern: Pattern, later: Plant, earlier: Plant) {
   (across, down) = ((later.x - earlier.x).abs(), later.y - earlier.y)
   if later.row == earlier.row {
     prove across >= pattern.spacing
+    prove across * across >= pattern.spacing * pattern.spacing
   } else if later.row == earlier.row + 1 {
     prove across >= pattern.shift and down == pattern.row_gap
+    prove across * across >= pattern.shift * pattern.shift
   } else {
     prove down >= pattern.spacing
+    prove down * down >= pattern.spacing * pattern.spacing
   }
 }

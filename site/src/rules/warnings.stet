@@ -2,7 +2,7 @@
 import time { Date }
 import ./patch { Patch }
 import ./plants { plant_count }
-import ./rotation { repeats }
+import ./rotation { is_last_years_relative, relative_repeats_or_conflicts, repeats }
 import ./season { Season }
 
 pub type Trouble = conflict(Patch) | repeat(Patch) | too_early | too_late | no_plants
@@ -26,17 +26,21 @@ pub fn troubles_of(patch: Patch, patches: [Patch], season: Season) -> List<Troub
 
   // Nobody plants on the ground of last year's relative without being told.
   claim every other in patches {
-    if other.id != patch.id
-        and other.planted.year == patch.planted.year - 1
-        and other.crop.family == patch.crop.family
-        and other.ground.overlaps(patch.ground) {
+    if other.id != patch.id and is_last_years_relative(other, patch) {
       result.has(:repeat(other)) or result.has(:conflict(other))
     }
   }
 
   var troubles = List<Trouble>()
-  for other in patches {
+  for index, other in patches {
+    invariant every done in patches[..index] {
+      if done.id != patch.id and is_last_years_relative(done, patch) {
+        troubles.has(:repeat(done)) or troubles.has(:conflict(done))
+      }
+    }
+
     if other.id == patch.id { continue }
+    proof relative_repeats_or_conflicts(other, patch)
     if patch.conflicts_with(other) { troubles.push(:conflict(other)) }
     if repeats(patch, other) { troubles.push(:repeat(other)) }
   }
@@ -49,6 +53,10 @@ pub fn troubles_of(patch: Patch, patches: [Patch], season: Season) -> List<Troub
 
 // The troubles of the season's patches, with the conflicts first.
 pub fn warnings_in(season: Season, patches: [Patch]) -> List<Warning> {
+  claim every warning in result {
+    if warning.trouble is :conflict(other) { warning.patch.spell().overlaps(other.spell()) }
+  }
+
   var warnings = List<Warning>()
   for patch in patches {
     if patch.planted.year != season.year { continue }

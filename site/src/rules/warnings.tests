@@ -1,4 +1,4 @@
-import ./samples { date, square_meter }
+import ./samples { Sketch, date, sketched_garden, square_meter }
 import ./season { usual_frosts }
 
 fn troubles(patches: [Patch]) -> List<(Int, Trouble)> {
@@ -61,4 +61,30 @@ test "a better date is the nearest one, earlier or later, and there may be none"
   expect better_date(square_meter(2, :beans, 100, "2027-04-10"), tomatoes, season)
     == date("2027-05-02")
   expect better_date(square_meter(2, :beans, 0, "2027-06-10"), tomatoes, season) is none
+}
+
+// Each 20 cm square that a patch covers, on each of its days.
+fn squares_and_days(patch: Patch) -> (Set<(Int, Int)>, Set<Int>) {
+  var squares = Set<(Int, Int)>(), days = Set<Int>()
+  for x in patch.ground.x.start..patch.ground.x.end by 20 {
+    for y in patch.ground.y.start..patch.ground.y.end by 20 { squares.add((x, y)) }
+  }
+
+  for n in 0..patch.growing + patch.picking { days.add(patch.planted.day_number() + n) }
+  (squares, days)
+}
+
+test "each pair that shares a square and a day is listed exactly once" (sketches: [Sketch; 5]) {
+  patches = sketched_garden(sketches).patches
+  found = troubles(patches)
+  for index, one in patches {
+    for other in patches[..index] {
+      (mine, theirs) = (squares_and_days(one), squares_and_days(other))
+      shares = mine.0.any(it => theirs.0.has(it)) and mine.1.any(it => theirs.1.has(it))
+      is_this_year = max(one.planted.year, other.planted.year) == 2027
+      listed =
+        found.count(it => it == (one.id, :conflict(other)) or it == (other.id, :conflict(one)))
+      expect listed == if shares and is_this_year { 1 } else { 0 }
+    }
+  }
 }
