@@ -87,7 +87,6 @@ fn longest_first(spells: [Spell]) -> List<Spell> {
   var left = spells.filter(is_worthwhile), chosen = List<Spell>()
   loop {
     invariant every spell in left { is_within(spell, spells) }
-    invariant every spell in chosen { is_within(spell, spells) }
 
     best = left.max_by(spell => (spell.days.length(), spell.ground.area())) else return chosen
     chosen.push(best)

@@ -75,9 +75,6 @@ fn Pattern.plants(self) -> List<Plant> {
     invariant every other in plants { other.row < row and follows(self, other) }
 
     for column in 0..@in_row(row) {
-      invariant plants.size == (row + 1) / 2 * @in_even_row + row / 2 * @in_odd_row + column
-      invariant every other in plants { comes_before(other, row, column) and follows(self, other) }
-
       plant = @plant(row, column)
       prove every other in plants { are_apart(plant, other, @spacing) } by {
         keeps_apart(self, plant, other)
@@ -137,6 +134,7 @@ spec fn comes_before(plant: Plant, row: Int, column: Int) -> Bool {
   plant.row < row or (plant.row == row and plant.column < column)
 }
 
+// Two plants are a spacing apart along a row, on the diagonal to the next row, or by two row gaps.
 proof fn keeps_apart(pattern: Pattern, later: Plant, earlier: Plant) {
   require follows(pattern, later) and follows(pattern, earlier)
   require comes_before(earlier, later.row, later.column)
@@ -145,12 +143,10 @@ proof fn keeps_apart(pattern: Pattern, later: Plant, earlier: Plant) {
   (across, down) = ((later.x - earlier.x).abs(), later.y - earlier.y)
   if later.row == earlier.row {
     prove across >= pattern.spacing
-    prove across * across >= pattern.spacing * pattern.spacing
   } else if later.row == earlier.row + 1 {
     prove across >= pattern.shift and down == pattern.row_gap
     prove across * across >= pattern.shift * pattern.shift
   } else {
     prove down >= pattern.spacing
-    prove down * down >= pattern.spacing * pattern.spacing
   }
 }

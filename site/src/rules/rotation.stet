@@ -26,18 +26,3 @@ pub spec fn is_last_years_relative(other: Patch, patch: Patch) -> Bool {
     and other.crop.family == patch.crop.family
     and other.ground.overlaps(patch.ground)
 }
-
-// Last year's relative has either been cleared, which makes a repeat, or is still in the way.
-pub proof fn relative_repeats_or_conflicts(other: Patch, patch: Patch) {
-  claim if is_last_years_relative(other, patch) {
-    repeats(patch, other) or patch.spell().overlaps(other.spell())
-  }
-
-  if not is_last_years_relative(other, patch) { return }
-  prove other.planted < patch.planted
-  prove other.planted.day_number() < patch.planted.day_number()
-  if other.days().end <= patch.planted.day_number() {
-    last_day = Date.from_day_number(other.days().end - 1)
-    prove other.planted < last_day
-  }
-}

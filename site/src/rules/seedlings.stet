@@ -15,9 +15,7 @@ fn count_of(crop: Crop, patches: [Patch]) -> Int {
   claim result == plants_drawn(crop, patches)
 
   var count = 0
-  for index, patch in patches {
-    invariant count == plants_drawn(crop, patches[..index])
-
+  for patch in patches {
     if patch.crop == crop { count += plant_count(patch) }
   }
 

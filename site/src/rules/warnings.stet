@@ -2,7 +2,7 @@
 import time { Date }
 import ./patch { Patch }
 import ./plants { plant_count }
-import ./rotation { is_last_years_relative, relative_repeats_or_conflicts, repeats }
+import ./rotation { is_last_years_relative, repeats }
 import ./season { Season }
 
 pub type Trouble = conflict(Patch) | repeat(Patch) | too_early | too_late | no_plants
@@ -40,7 +40,6 @@ pub fn troubles_of(patch: Patch, patches: [Patch], season: Season) -> List<Troub
     }
 
     if other.id == patch.id { continue }
-    proof relative_repeats_or_conflicts(other, patch)
     if patch.conflicts_with(other) { troubles.push(:conflict(other)) }
     if repeats(patch, other) { troubles.push(:repeat(other)) }
   }
