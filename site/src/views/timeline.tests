@@ -40,3 +40,18 @@ test "a bar can't be slid out of its year, but its crop can stand into the next"
   tab.click("Kale, Dec 31 – Apr 19")
   expect tab.texts(css(".year")) == ["2028"] and tab.texts(css(".patch-name")) == ["Kale"]
 }
+
+test "the week and the frosts are marked on their own days" {
+  set_time_limit(120s)
+  tab = open_tab("/")
+  year = tab.bounding_box(css(".backdrop"))
+  day_width = year.width / 365.0
+  marks = tab.bounding_boxes(css(".frosty, .needle"))
+  expect marks.map(box => ((box.x - year.x) / day_width).round()) == [0.0, 287.0, 206.0]
+  expect marks.map(box => (box.width / day_width).round()) == [115.0, 78.0, 7.0]
+}
+
+test "the tomatoes' bar darkens after 75 of its 131 days" {
+  style = open_tab("/").attribute(css(".bar", text: "Tomatoes"), "style") else ""
+  expect style.contains("57%")
+}
