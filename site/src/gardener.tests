@@ -1,5 +1,27 @@
 // Steps and questions that the page tests share. Places on the map are in centimeters.
-import test_tabs { BrowserTab, css }
+import json
+import test_tabs { BrowserTab, css, open_tab }
+import ./rules/crops { Crop }
+import ./rules/garden { Bed, Garden }
+import ./rules/patch { Patch }
+import ./rules/samples { date }
+import ./rules/season { Frosts, usual_frosts }
+import ./rules/space { Ground }
+
+// Opens the page in 2027, on a garden with one bed of 400 × 120 cm.
+pub fn open_garden(patches: [Patch], frosts: Frosts = usual_frosts) -> BrowserTab {
+  var garden = Garden(frosts)
+  garden.put_bed(Bed { id: 1, name: "Long bed", ground: Ground(40, 50, 400, 120) })
+  for patch in patches { garden.put_patch(patch) }
+  tab = open_tab("/")
+  tab.store(:local, "garden", json.encode(garden))
+  tab
+}
+
+// A patch of 200 × 120 cm, in the left half of that bed.
+pub fn half_bed(crop: Crop, planted: Str, id: Int = 1) -> Patch {
+  Patch(id, crop, Ground(40, 50, 200, 120), date(planted))
+}
 
 pub fn point(tab: BrowserTab, x: Int, y: Int) { tab.point_at(css("#map"), F64(x), F64(y)) }
 

@@ -1,5 +1,5 @@
-import test_tabs { css, open_tab }
-import ../gardener { box_of, drag_across, enter }
+import test_tabs { BrowserTab, css, open_tab }
+import ../gardener { box_of, drag_across, enter, half_bed, open_garden }
 
 with test_tabs
 
@@ -56,4 +56,18 @@ test "the frost dates decide what's too early and too late" {
     "Too early for peppers",
     "It’s likely to be too cold until May 18.",
   ]
+}
+
+const all_clear = "No overlaps, repeats or frost risks."
+
+fn warnings_on(tab: BrowserTab) -> List<Text> { tab.texts(css(".warnings :is(strong, small)")) }
+
+test "a harvest that the frost would kill is warned about, marked and counted" {
+  tab = open_garden([half_bed(:tomatoes, "2027-07-26")])
+  expect not tab.is_visible(all_clear)
+  expect warnings_on(tab)
+    == ["Frost will cut short the tomatoes", "The last harvest is Dec 3, and the frost is Oct 15."]
+  expect tab.texts(css(".bar.tone-frost")) == ["Tomatoes"] and tab.is_visible("1 thing to look at")
+  tab.click("Seedlings & dates")
+  expect tab.is_visible("The plan still has 1 thing to look at.")
 }
