@@ -56,6 +56,13 @@ pub fn warnings_in(season: Season, patches: [Patch]) -> List<Warning> {
     if warning.trouble is :conflict(other) { warning.patch.spell().overlaps(other.spell()) }
   }
 
+  // No year gets the all-clear while the frost would kill something that's planted in it.
+  claim every patch in patches {
+    if patch.planted.year == season.year and is_killed_by(season.autumn_frost, patch) {
+      any warning in result { warning.patch == patch }
+    }
+  }
+
   var warnings = List<Warning>()
   for patch in patches {
     if patch.planted.year != season.year { continue }
@@ -68,6 +75,12 @@ pub fn warnings_in(season: Season, patches: [Patch]) -> List<Warning> {
   }
 
   warnings.sorted_by(warning => warning.trouble is not :conflict(_))
+}
+
+// Whether a crop that can't stand frost is in the ground on or after the day that it comes.
+spec fn is_killed_by(frost: Date, patch: Patch) -> Bool {
+  patch.crop is :beans | :tomatoes | :peppers | :zucchini | :cucumbers | :corn | :basil
+    and any day: Int { patch.days().has(day) and day >= frost.day_number() }
 }
 
 // Whether a patch's dates keep it clear of the frosts and of every other patch.
