@@ -61,7 +61,26 @@ planting date through its last harvest.
 **Beds never overlap, and every patch is inside one.** This is proved of every garden, even one
 that's read from a file.
 
-Dragging, undo, saving, the frost warnings and the diary's dates are only tested.
+**A year never gets the all-clear while the frost would kill something that's planted in it.** Frost
+kills the seven tender crops: beans, tomatoes, peppers, zucchini, cucumbers, corn and basil. A patch
+goes by the frosts of the year that it's planted, and its frost warnings show in that year.
+
+| Warning | Crops | When |
+|-|-|-|
+| Too early | All | It's planted before its crop's earliest day, which is set by the spring frost. |
+| Too late | All | Its first harvest is on or after the autumn frost. |
+| Frost will cut short | The seven | Its first harvest is before the autumn frost, and its last is on or after it. |
+
+A harvest that's cut short has no say in the day that a new patch is planted on, or in the date in
+"Plant on … instead".
+
+- Proved: a patch of the seven that's in the ground on or after its season's autumn frost has a
+  frost warning in the season's list. A patch is found too late exactly as the table says, and cut
+  short exactly when its crop is tender and its dates are as the table says.
+- Tested: that no other crop is tender, what's too early, and that the season's list has no frost
+  warning but those that were found.
+
+Dragging, undo, saving and the diary's dates are only tested.
 
 ## Choices and limits
 

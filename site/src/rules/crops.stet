@@ -50,3 +50,8 @@ pub table Crop | label: Str | family: Family | spacing: Spacing | growing: Growi
   leeks     | "Leeks"     | :onion      | 15 | 100 | 28 | 8 | -2
   basil     | "Basil"     | :mint       | 20 | 35  | 56 | 5 | 2
 }
+
+// Whether a frost kills the crop. The others can still be picked or dug after one.
+pub fn Crop.is_tender(self) -> Bool {
+  self is :beans | :tomatoes | :peppers | :zucchini | :cucumbers | :corn | :basil
+}

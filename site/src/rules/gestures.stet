@@ -95,8 +95,9 @@ pub fn new_patch(crop: Crop, ground: Ground, season: Season, week: Span, garden:
   choices.min_by(patch => badness(patch, garden, season)) else panic("a week has no days")
 }
 
+// A harvest that's cut short doesn't count, since that's no reason to plant while it's too cold.
 fn badness(patch: Patch, garden: Garden, season: Season) -> (Int, Int) {
-  troubles = troubles_of(patch, garden.patches, season)
+  troubles = troubles_of(patch, garden.patches, season).filter(trouble => trouble != :cut_short)
   (troubles.count(trouble => trouble is :conflict(_)), troubles.size)
 }
 

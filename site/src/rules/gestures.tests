@@ -1,6 +1,6 @@
 import ./edits { edited }
 import ./samples { date, day, garden_with, square_meter }
-import ./season { usual_frosts }
+import ./season { Frosts, usual_frosts }
 
 const late_may = Span { start: day("2027-05-24"), end: day("2027-05-31") }
 const holding_kale = Grip.new_patch(:kale, Season(2027, usual_frosts), late_may)
@@ -26,6 +26,14 @@ test "a straight line makes one row of plants" {
 test "a new patch waits for ground that's cleared later in the week" {
   patch = patch_from(clicked(holding_kale, at(50, 50), garden_with([lettuce])))
   expect patch.ground == Ground(20, 20, 60, 60) and patch.planted == date("2027-05-27")
+}
+
+test "a new patch waits for the warmth, even if the frost then cuts its harvest short" {
+  // These peppers would end on Oct 1 if they went in on Monday, but it's too cold until Thursday.
+  season = Season(2027, Frosts { spring: date("2027-05-13"), autumn: date("2027-10-02") })
+  patch = new_patch(:peppers, Ground(0, 0, 100, 100), season, late_may.shifted(7), garden_with([]))
+  expect patch.planted == date("2027-06-03") and patch.picking == 49
+  expect troubles_of(patch, [], season) == [:cut_short]
 }
 
 test "a patch crosses to another bed only if it fits there" {

@@ -5,7 +5,7 @@ import ./plants { plant_count }
 import ./rotation { is_last_years_relative, repeats }
 import ./season { Season }
 
-pub type Trouble = conflict(Patch) | repeat(Patch) | too_early | too_late | no_plants
+pub type Trouble = conflict(Patch) | repeat(Patch) | too_early | too_late | cut_short | no_plants
 
 pub data Warning { patch: Patch, trouble: Trouble }
 
@@ -31,6 +31,13 @@ pub fn troubles_of(patch: Patch, patches: [Patch], season: Season) -> List<Troub
     }
   }
 
+  // The autumn frost brings one warning or the other, and never both.
+  spec frost = season.autumn_frost.day_number()
+  spec first_harvest = patch.planted.day_number() + patch.growing
+  spec last_harvest = first_harvest + patch.picking - 1
+  claim result.has(:too_late) == (frost <= first_harvest)
+  claim result.has(:cut_short) == (patch.crop.is_tender() and first_harvest < frost <= last_harvest)
+
   var troubles = List<Trouble>()
   for index, other in patches {
     invariant every done in patches[..index] {
@@ -46,8 +53,15 @@ pub fn troubles_of(patch: Patch, patches: [Patch], season: Season) -> List<Troub
 
   if patch.planted.day_number() < season.earliest_day(patch.crop) { troubles.push(:too_early) }
   if patch.mature_day() >= season.autumn_frost.day_number() { troubles.push(:too_late) }
+  if is_cut_short(patch, season) { troubles.push(:cut_short) }
   if plant_count(patch) == 0 { troubles.push(:no_plants) }
   troubles
+}
+
+// Whether the autumn frost kills a patch partway through its harvest.
+fn is_cut_short(patch: Patch, season: Season) -> Bool {
+  patch.crop.is_tender()
+    and patch.mature_day() < season.autumn_frost.day_number() < patch.days().end
 }
 
 // The troubles of the season's patches, with the conflicts first.
@@ -59,14 +73,25 @@ pub fn warnings_in(season: Season, patches: [Patch]) -> List<Warning> {
   // No year gets the all-clear while the frost would kill something that's planted in it.
   claim every patch in patches {
     if patch.planted.year == season.year and is_killed_by(season.autumn_frost, patch) {
-      any warning in result { warning.patch == patch }
+      warns_of_frost(result, patch)
     }
   }
 
   var warnings = List<Warning>()
-  for patch in patches {
+  for index, patch in patches {
+    invariant every done in patches[..index] {
+      if done.planted.year == season.year and is_killed_by(season.autumn_frost, done) {
+        warns_of_frost(warnings, done)
+      }
+    }
+
     if patch.planted.year != season.year { continue }
-    for trouble in troubles_of(patch, patches, season) {
+    troubles = troubles_of(patch, patches, season)
+    for at, trouble in troubles {
+      invariant every done in troubles[..at] {
+        if done is :too_late | :cut_short { warns_of_frost(warnings, patch) }
+      }
+
       // A conflict between two of this season's patches is listed once, under the newer.
       is_told_elsewhere =
         trouble is :conflict(other) and other.planted.year == season.year and other.id > patch.id
@@ -83,7 +108,14 @@ spec fn is_killed_by(frost: Date, patch: Patch) -> Bool {
     and any day: Int { patch.days().has(day) and day >= frost.day_number() }
 }
 
-// Whether a patch's dates keep it clear of the frosts and of every other patch.
+spec fn warns_of_frost(warnings: [Warning], patch: Patch) -> Bool {
+  any warning in warnings {
+    warning.patch == patch and warning.trouble is :too_late | :cut_short
+  }
+}
+
+// Whether a patch is neither too early nor too late, and is clear of every other patch. The frost
+// may still cut its harvest short.
 fn is_well_timed(patch: Patch, patches: [Patch], season: Season) -> Bool {
   patch.planted.day_number() >= season.earliest_day(patch.crop)
     and patch.mature_day() < season.autumn_frost.day_number()

@@ -1,3 +1,4 @@
+import ./crops { Crop }
 import ./samples { Sketch, date, sketched_garden, square_meter }
 import ./season { usual_frosts }
 
@@ -45,7 +46,16 @@ test "beans are too early until a week after the spring frost" {
 
 test "a crop that matures on the day of the frost is too late" {
   expect troubles([square_meter(1, :beans, 0, "2027-08-21")]) == [(1, :too_late)]
-  expect troubles([square_meter(1, :beans, 0, "2027-08-20")]).is_empty()
+  expect troubles([square_meter(1, :beans, 0, "2027-08-20")]) == [(1, :cut_short)]
+}
+
+test "the frost cuts short the seven tender crops, and no others" {
+  cut_short = Crop.all.filter(crop => {
+    troubles([Patch { ..square_meter(1, crop, 0, "2027-06-01"), picking: 365 }])
+      .has((1, :cut_short))
+  })
+
+  expect cut_short == [:beans, :tomatoes, :peppers, :zucchini, :cucumbers, :corn, :basil]
 }
 
 test "a patch that's narrower than its spacing has no plants" {
@@ -61,6 +71,12 @@ test "a better date is the nearest one, earlier or later, and there may be none"
   expect better_date(square_meter(2, :beans, 100, "2027-04-10"), tomatoes, season)
     == date("2027-05-02")
   expect better_date(square_meter(2, :beans, 0, "2027-06-10"), tomatoes, season) is none
+}
+
+test "a better date takes no account of a harvest that's cut short" {
+  season = Season(2027, usual_frosts)
+  expect better_date(square_meter(1, :tomatoes, 0, "2027-08-10"), [], season) == date("2027-07-31")
+  expect better_date(square_meter(1, :tomatoes, 0, "2027-07-26"), [], season) is none
 }
 
 // Each 20 cm square that a patch covers, on each of its days.

@@ -7,16 +7,16 @@ import ../state/hand
 import ./words { date_text, day_text, days_text, size_text }
 
 pub table tone_of(trouble: Trouble) -> Literal {
-  :conflict(_) or :no_plants => "conflict"
-  :repeat(_)                 => "repeat"
-  :too_early or :too_late    => "frost"
+  :conflict(_) or :no_plants            => "conflict"
+  :repeat(_)                            => "repeat"
+  :too_early or :too_late or :cut_short => "frost"
 }
 
 pub view TroubleIcon(trouble: Trouble) {
   match trouble {
     :conflict(_) | :no_plants => <Icon name={icons.triangle_alert}/>
     :repeat(_) => <Icon name={icons.refresh_ccw}/>
-    :too_early | :too_late => <Icon name={icons.snowflake}/>
+    :too_early | :too_late | :cut_short => <Icon name={icons.snowflake}/>
   }
 }
 
@@ -29,6 +29,7 @@ fn title_of(patch: Patch, trouble: Trouble) -> Text {
     :repeat(other) => "{crop.label} after last year’s {other.crop.name}"
     :too_early => "Too early for {crop.name}"
     :too_late => "Too late for {crop.name}"
+    :cut_short => "Frost will cut short the {crop.name}"
     :no_plants => "No room for {crop.name}"
   }
 }
@@ -43,6 +44,7 @@ fn detail_of(patch: Patch, trouble: Trouble) -> Text {
     :repeat(_) => "Both are in the {patch.crop.family.label}, so they share pests and diseases."
     :too_early => "It’s likely to be too cold until {day_text(season.earliest_day(patch.crop))}."
     :too_late => "The first harvest is {day_text(patch.mature_day())}, and the frost is {date_text(season.autumn_frost)}."
+    :cut_short => "The last harvest is {day_text(patch.days().end - 1)}, and the frost is {date_text(season.autumn_frost)}."
     :no_plants => "The patch is narrower than its {patch.spacing} cm spacing."
   }
 }

@@ -1,5 +1,6 @@
 import test_tabs { BrowserTab, css, open_tab }
 import ../gardener { box_of, drag_across, enter, half_bed, open_garden }
+import ../rules/crops { Crop }
 
 with test_tabs
 
@@ -49,12 +50,20 @@ test "the frost dates decide what's too early and too late" {
     "It’s likely to be too cold until Mar 16.",
     "Too early for tomatoes",
     "It’s likely to be too cold until May 11.",
+    "Frost will cut short the tomatoes",
+    "The last harvest is Sep 17, and the frost is Aug 8.",
     "Too early for peas",
     "It’s likely to be too cold until Mar 23.",
     "Too late for kale",
     "The first harvest is Aug 8, and the frost is Aug 8.",
+    "Frost will cut short the basil",
+    "The last harvest is Aug 29, and the frost is Aug 8.",
     "Too early for peppers",
     "It’s likely to be too cold until May 18.",
+    "Frost will cut short the peppers",
+    "The last harvest is Sep 17, and the frost is Aug 8.",
+    "Frost will cut short the zucchini",
+    "The last harvest is Aug 30, and the frost is Aug 8.",
   ]
 }
 
@@ -70,4 +79,37 @@ test "a harvest that the frost would kill is warned about, marked and counted" {
   expect tab.texts(css(".bar.tone-frost")) == ["Tomatoes"] and tab.is_visible("1 thing to look at")
   tab.click("Seedlings & dates")
   expect tab.is_visible("The plan still has 1 thing to look at.")
+}
+
+test "a harvest that ends before the frost, or that can stand it, gets the all-clear" {
+  (crop, planted) =
+    each((Crop.tomatoes, "2027-06-06"), (Crop.kale, "2027-08-02"), (Crop.potatoes, "2027-07-10"))
+  expect open_garden([half_bed(crop, planted)]).is_visible(all_clear)
+}
+
+test "a tender harvest is cut short if it begins before the frost, and lasts until it" {
+  (crop, planted, last_harvest) = each(
+    (Crop.tomatoes, "2027-06-07", "Oct 15"),
+    (Crop.tomatoes, "2027-07-31", "Dec 8"),
+    (Crop.basil, "2027-08-02", "Oct 31"),
+  )
+  expect warnings_on(open_garden([half_bed(crop, planted)])) == [
+    "Frost will cut short the {crop.name}",
+    "The last harvest is {last_harvest}, and the frost is Oct 15.",
+  ]
+}
+
+test "a patch that's too late isn't cut short as well" {
+  expect warnings_on(open_garden([half_bed(:tomatoes, "2027-08-01")]))
+    == ["Too late for tomatoes", "The first harvest is Oct 15, and the frost is Oct 15."]
+}
+
+test "in a short season even the earliest tomatoes are cut short, until the frost is moved" {
+  tab = open_garden([half_bed(:tomatoes, "2027-06-03")])
+  enter(tab, "Last spring frost", "2027-05-20")
+  enter(tab, "First autumn frost", "2027-09-20")
+  expect warnings_on(tab)
+    == ["Frost will cut short the tomatoes", "The last harvest is Oct 11, and the frost is Sep 20."]
+  enter(tab, "First autumn frost", "2027-10-12")
+  expect tab.is_visible(all_clear)
 }
