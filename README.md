@@ -40,9 +40,11 @@ planting date through its last harvest.
 
 - Proved: an offer lies inside its spell and inside one bed, and is at least as wide and deep as its
   spacing. It overlaps no patch of any year, isn't planted before its crop's earliest day, and
-  matures before the season's autumn frost. Every spell that's called empty is empty.
-- Tested: that the crops which fit are offered, that no four bare weeks are missed among patches on
-  a 20 cm grid, and that the season has the frost dates that were entered.
+  matures before the season's autumn frost. It has no warning of any kind, and makes no other patch
+  a repeat. Every spell that's called empty is empty.
+- Tested: that the crops which fit are offered, that taking one leaves the season's list of warnings
+  as it was, that no four bare weeks are missed among patches on a 20 cm grid, and that the season
+  has the frost dates that were entered.
 
 **Seedling counts equal the plants drawn, crop by crop.**
 

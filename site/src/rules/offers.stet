@@ -7,6 +7,7 @@ import ./patch { Patch }
 import ./rotation { repeats }
 import ./season { Season }
 import ./space { Spell }
+import ./warnings { troubles_of }
 
 // An offer's harvest may be cut short to fit, but not to less than this many days.
 const least_picking = 7
@@ -62,6 +63,9 @@ pub fn offers_for(spell: Spell, garden: Garden, season: Season) -> List<Patch> {
   claim every offer in result {
     offer.planted.day_number() + offer.growing < season.autumn_frost.day_number()
   }
+
+  // It's cleared before the frost too, and has no trouble of any other kind.
+  claim every offer in result { troubles_of(offer, garden.patches, season).is_empty() }
 
   // Taking it harms no patch that's already planned.
   claim every offer in result {

@@ -38,6 +38,9 @@ pub fn troubles_of(patch: Patch, patches: [Patch], season: Season) -> List<Troub
   claim result.has(:too_late) == (frost <= first_harvest)
   claim result.has(:cut_short) == (patch.crop.is_tender() and first_harvest < frost <= last_harvest)
 
+  // There are no false alarms.
+  claim if has_nothing_to_fear(patch, patches, season) { result.is_empty() }
+
   var troubles = List<Trouble>()
   for index, other in patches {
     invariant every done in patches[..index] {
@@ -56,6 +59,16 @@ pub fn troubles_of(patch: Patch, patches: [Patch], season: Season) -> List<Troub
   if is_cut_short(patch, season) { troubles.push(:cut_short) }
   if plant_count(patch) == 0 { troubles.push(:no_plants) }
   troubles
+}
+
+// The patch has room for a plant, keeps to the warm days, and neither meets nor repeats another.
+spec fn has_nothing_to_fear(patch: Patch, patches: [Patch], season: Season) -> Bool {
+  min(patch.ground.width(), patch.ground.depth()) >= patch.spacing
+    and season.earliest_day(patch.crop) <= patch.days().start
+    and patch.days().end <= season.autumn_frost.day_number()
+    and every other in patches {
+      not patch.spell().overlaps(other.spell()) and not repeats(patch, other)
+    }
 }
 
 // Whether the autumn frost kills a patch partway through its harvest.
