@@ -73,12 +73,14 @@ goes by the frosts of the year that it's planted, and its frost warnings show in
 | Too late | All | Its first harvest is on or after the autumn frost. |
 | Frost will cut short | The seven | Its first harvest is before the autumn frost, and its last is on or after it. |
 
-A harvest that's cut short has no say in the day that a new patch is planted on, or in the date in
-"Plant on … instead".
+While a harvest is cut short, its patch's panel has a button that ends it the day before the frost.
+The page never shortens a patch unasked. That warning has no say in the day that a new patch is
+planted on, or in the date in "Plant on … instead".
 
 - Proved: a patch of the seven that's in the ground on or after its season's autumn frost has a
   frost warning in the season's list. A patch is found too late exactly as the table says, and cut
-  short exactly when its crop is tender and its dates are as the table says.
+  short exactly when its crop is tender and its dates are as the table says. Ending such a harvest
+  makes its last day the one before the frost, and changes nothing else in the patch.
 - Tested: that no other crop is tender, what's too early, and that the season's list has no frost
   warning but those that were found.
 

@@ -4,7 +4,7 @@ import ../rules/gestures { fitted_ground }
 import ../rules/patch { Patch, Rows }
 import ../rules/plants { plant_count }
 import ../rules/season { new_year, years_end }
-import ../rules/warnings { better_date }
+import ../rules/warnings { better_date, ended_before_frost }
 import ../state/calendar
 import ../state/hand
 import ../state/notebook
@@ -23,6 +23,7 @@ fn change(make_change: fn(edit Patch)) {
 
 pub view PatchPanel(patch: Patch) {
   bed = notebook.saved.bed_under(patch.ground) else return
+  warnings = review.warnings_about(patch.id)
 
   <PanelHeading title={patch.crop.label} detail="{bed.name} · {patch.crop.family.label}">
     <CropIcon crop={patch.crop}/>
@@ -83,10 +84,16 @@ pub view PatchPanel(patch: Patch) {
       </button>
     }
   </div>
-  <WarningList warnings={review.warnings_about(patch.id)}/>
+  <WarningList warnings={warnings}/>
   if better_date(patch, notebook.saved.patches, calendar.season) is some(date) {
     <button class="primary" on.click={change(it => it.planted = date)}>
       "Plant on {date_text(date)} instead"
+    </button>
+  }
+
+  if warnings.any(warning => warning.trouble == :cut_short) {
+    <button class="primary" on.click={change(it => it = ended_before_frost(it, calendar.season))}>
+      "End the harvest on {day_text(calendar.season.autumn_frost.day_number() - 1)}"
     </button>
   }
 

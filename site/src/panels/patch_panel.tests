@@ -1,5 +1,5 @@
 import test_tabs { css, open_tab, wait }
-import ../gardener { drag_across, enter, place_of, plants_drawn }
+import ../gardener { drag_across, enter, half_bed, open_garden, place_of, plants_drawn }
 
 with test_tabs
 
@@ -75,4 +75,57 @@ test "a date that's picked takes effect after a moment, without Enter" {
   expect tab.is_visible("Tomatoes planted May 21")
   tab.click("Undo")
   expect tab.value("Planting date") == "2027-05-10" and tab.is_disabled("Undo")
+}
+
+const end_the_harvest = "End the harvest on Oct 14"
+
+test "a harvest that's cut short can be ended before the frost, in one step" {
+  tab = open_garden([half_bed(:tomatoes, "2027-07-26")])
+  tab.click(css(".bar"))
+  tab.click(end_the_harvest)
+  expect tab.texts(css(".facts dd")) == ["8", "Oct 9", "Oct 14"]
+  expect tab.value("Harvest lasts") == "6" and tab.value("Planting date") == "2027-07-26"
+  expect tab.count(css(".warnings li")) == 0 and not tab.is_visible(end_the_harvest)
+  tab.click("Undo")
+  expect tab.value("Harvest lasts") == "56" and tab.is_disabled("Undo")
+  expect tab.is_visible("Frost will cut short the tomatoes") and tab.is_visible(end_the_harvest)
+}
+
+test "a harvest can be ended after one day, but not before it begins" {
+  tab = open_garden([half_bed(:tomatoes, "2027-07-31")])
+  tab.click(css(".bar"))
+  tab.click(end_the_harvest)
+  expect tab.value("Harvest lasts") == "1"
+  tab.click("Undo")
+  enter(tab, "Planting date", "2027-08-01")
+  expect tab.is_visible("Too late for tomatoes") and not tab.is_visible(end_the_harvest)
+}
+
+test "a harvest is cut short, and can be ended, only in the year that it's planted" {
+  tab = open_garden([Patch { ..half_bed(:tomatoes, "2026-07-26"), picking: 365 }])
+  tab.click(css(".bar"))
+  expect tab.count(css(".warnings li")) == 0 and not tab.has_text(css(".panel"), "End the harvest")
+  tab.click("Previous year")
+  expect tab.is_visible("Frost will cut short the tomatoes")
+  tab.click(end_the_harvest)
+  expect tab.value("Harvest lasts") == "6"
+}
+
+test "ending a harvest goes by a growing time that was typed just before" {
+  (growing, lasts) = each(("70", "11"), ("20", "56"), ("81", "56"))
+  tab = open_garden([half_bed(:tomatoes, "2027-07-26")])
+  tab.click(css(".bar"))
+  tab.type("Growing time", growing)
+  tab.click(end_the_harvest)
+  expect tab.value("Growing time") == growing and tab.value("Harvest lasts") == lasts
+}
+
+test "a double click on a better date doesn't go on to end the harvest" {
+  set_time_limit(120s)
+  tab = open_garden([half_bed(:tomatoes, "2027-08-10")])
+  tab.click(css(".bar"))
+  first_button = tab.bounding_box("Plant on Jul 31 instead")
+  tab.double_click("Plant on Jul 31 instead")
+  expect tab.value("Planting date") == "2027-07-31" and tab.value("Harvest lasts") == "56"
+  expect tab.bounding_box(end_the_harvest).overlaps(first_button)
 }

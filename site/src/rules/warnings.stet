@@ -150,3 +150,16 @@ pub fn better_date(patch: Patch, patches: [Patch], season: Season) -> Date? {
 
   none
 }
+
+// Mends a harvest that's cut short, by ending it the day before the frost. Any other is left alone.
+pub fn ended_before_frost(patch: Patch, season: Season) -> Patch {
+  claim result == Patch { ..patch, picking: result.picking } and result.picking <= patch.picking
+  claim if is_cut_short(patch, season) {
+    result.days().end == season.autumn_frost.day_number()
+  } else {
+    result == patch
+  }
+
+  if not is_cut_short(patch, season) { return patch }
+  Patch { ..patch, picking: season.autumn_frost.day_number() - patch.mature_day() }
+}
