@@ -19,8 +19,8 @@ pub fn open_garden(patches: [Patch], frosts: Frosts = usual_frosts) -> BrowserTa
 }
 
 // A patch of 200 × 120 cm, in the left half of that bed.
-pub fn half_bed(crop: Crop, planted: Str, id: Int = 1) -> Patch {
-  Patch(id, crop, Ground(40, 50, 200, 120), date(planted))
+pub fn half_bed(crop: Crop, planted: Str) -> Patch {
+  Patch(1, crop, Ground(40, 50, 200, 120), date(planted))
 }
 
 pub fn point(tab: BrowserTab, x: Int, y: Int) { tab.point_at(css("#map"), F64(x), F64(y)) }

@@ -1,6 +1,13 @@
-import test_tabs { css }
+import json
+import test_tabs { BrowserTab, css }
 import ../gardener { half_bed, open_garden }
+import ../rules/crops { Crop, GrowingDays, PickingDays }
+import ../rules/gaps { empty_spells }
+import ../rules/garden { Garden }
 import ../rules/patch { Patch }
+import ../rules/samples { date, day }
+import ../rules/season { Frosts, Season }
+import ../rules/warnings { better_date }
 
 with test_tabs
 
@@ -24,4 +31,91 @@ test "which of a patch's dates have a year depends on the year that's shown" {
   tab.click("Previous year")
   expect tab.texts(css(".facts dd")) == ["104", "Oct 9", "Apr 26, 2027"]
   expect tab.name_of(css(".bar")) == "Leeks, Jul 1 – Apr 26, 2027"
+}
+
+const months: List<Text> = [
+  "Jan", "Feb", "Mar", "Apr", "May", "Jun", "Jul", "Aug", "Sep", "Oct", "Nov", "Dec",
+]
+
+// Each date on the screen or in a control's name, as a gardener who's looking at `year` reads it.
+fn dates_read(tab: BrowserTab, year: Int) -> List<Date> {
+  screen = tab.screen()
+  var dates = List<Date>()
+  for index, month in months {
+    for rest in screen.split_text("{month} ").list()[1..] {
+      digits = rest.bytes.find_where(byte => not byte.is_digit()) else rest.size
+      given = rest[digits..].strip_prefix(", ")?.first_bytes(4).to_int()
+      expect given != year
+      dates.push(Date {
+        year: given else year,
+        month: index + 1,
+        day: rest[..digits].to_int() else panic("a month has no day"),
+      })
+    }
+  }
+
+  dates
+}
+
+// The days that the plan has a reason to name.
+fn days_meant(garden: Garden, season: Season, week: Int) -> List<Int> {
+  frost = season.autumn_frost.day_number()
+  var days: List<Int> = [frost - 1, frost]
+  var spans = empty_spells(garden, season).map(spell => spell.days) + [season.week(week)]
+  for patch in garden.patches {
+    spans.extend([patch.days(), patch.harvest_days()])
+    days.push(season.earliest_day(patch.crop))
+    if better_date(patch, garden.patches, season) is some(better) { days.push(better.day_number()) }
+  }
+
+  for span in spans { days.extend([span.start, span.end - 1]) }
+  days
+}
+
+fn misread_dates(tab: BrowserTab, garden: Garden, year: Int) -> List<Date> {
+  week = tab.value("Week").to_int() else panic("the slider has no week")
+  (read, meant) = (dates_read(tab, year), days_meant(garden, Season(year, garden.frosts), week))
+  expect not read.is_empty()
+  read.filter(it => not meant.has(it.day_number()))
+}
+
+type DayOfYear = Int where 0 <= it < 365
+type DayOfSpring = Int where 0 <= it < 150
+data Planting { crop: Crop, day: DayOfYear, growing: GrowingDays, picking: PickingDays }
+
+test "every date on the plan reads as the day that's meant" (
+  plantings: [Planting; 2],
+  spring: DayOfSpring,
+) {
+  set_time_limit(120s)
+  var patches = List<Patch>()
+  for id, it in plantings {
+    planted = Date.from_day_number(day("2027-01-01") + it.day)
+    patches.push(Patch {
+      ..half_bed(it.crop, "{planted}"),
+      id,
+      growing: it.growing,
+      picking: it.picking,
+    })
+  }
+
+  frosts = Frosts {
+    spring: Date.from_day_number(day("2027-01-01") + spring),
+    autumn: date("2027-10-15"),
+  }
+
+  tab = open_garden(patches, frosts: frosts)
+  garden = json.decode<Garden>(tab.stored(:local, "garden") else panic("no garden is saved"))
+  for year in 2027..=2028 {
+    expect misread_dates(tab, garden, year) == []
+    for bar in 1..=tab.count(css(".bar")) {
+      tab.press_in(css(".lanes > :nth-child({bar}) .bar"), "enter")
+      expect misread_dates(tab, garden, year) == []
+    }
+
+    tab.click(css(".seeds button", text: patches[0].crop.label))
+    expect misread_dates(tab, garden, year) == []
+    tab.click("Close")
+    tab.click("Next year")
+  }
 }
