@@ -84,6 +84,9 @@ planted on, or in the date in "Plant on … instead".
 - Tested: that no other crop is tender, what's too early, and that the season's list has no frost
   warning but those that were found.
 
+**A date on the plan that has no year is in the year that's shown.** Any other has its year, as in
+"Jun 13, 2028". This is only tested. In the planting list's diary, each month's heading gives the year.
+
 Dragging, undo, saving and the diary's dates are only tested.
 
 ## Choices and limits

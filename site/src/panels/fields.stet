@@ -1,5 +1,6 @@
 // The parts that the side panels share.
 import icons { Icon }
+import locale
 import time { Date }
 import ../rules/garden { longest_bed }
 import ../rules/space { Ground }
@@ -70,7 +71,8 @@ pub view DateField(label: Str, date: Date, first: Date, last: Date, on.pick: Dat
       on.blur={if @is_in_range { pass_on() } else { @typed = date }}
     />
     if not @is_in_range {
-      <small class="danger">"Choose {date_text(first)} to {date_text(last)}, {last.year}."</small>
+      // This always ends with the year, since that may be what was mistyped.
+      <small class="danger">"Choose {date_text(first)} to {locale.date(last)}."</small>
     }
   </label>
 }

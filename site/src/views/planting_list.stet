@@ -47,11 +47,6 @@ fn line_for(patch: Patch) -> Line {
   }
 }
 
-// The year is only given for a date that's outside the one that's shown.
-fn dated(date: Date) -> Text {
-  if date.year == calendar.season.year { date_text(date) } else { locale.date(date) }
-}
-
 pub view PlantingList() {
   live tallies = seedling_counts(@patches)
   live total = @tallies.sum(tally => tally.plants)
@@ -126,7 +121,8 @@ view JobLine(job: Job) {
   crop = job.patch.crop.name
 
   <li>
-    <time datetime="{job.date}">{date_text(job.date)}</time>
+    // The month's heading gives the year.
+    <time datetime="{job.date}">{locale.date(job.date, style: :month_and_day)}</time>
     <div>
       match job.work {
         :sow_indoors => "Sow {crop} indoors"
@@ -158,9 +154,9 @@ view PatchTable() {
       view cell(line, field) {
         match field {
           "spacing" => "{line.spacing} cm"
-          "planted" => "{dated(line.planted)}"
-          "first_harvest" => "{dated(line.first_harvest)}"
-          "last_harvest" => "{dated(line.last_harvest)}"
+          "planted" => "{date_text(line.planted)}"
+          "first_harvest" => "{date_text(line.first_harvest)}"
+          "last_harvest" => "{date_text(line.last_harvest)}"
           else => "{@table.cell_text(line, field)}"
         }
       }

@@ -1,5 +1,6 @@
 import test_tabs { css, open_tab }
-import ../gardener { drag_across, enter, plants_drawn }
+import ../gardener { drag_across, enter, half_bed, open_garden, plants_drawn }
+import ../rules/patch { Patch }
 
 with test_tabs
 
@@ -50,6 +51,14 @@ test "the diary and the table give each patch's dates" {
     "Peas North bed 144 10 cm Square Mar 22 May 21 Jun 10",
     "Tomatoes North bed 8 50 cm Square May 10 Jul 24 Sep 17",
   ]
+}
+
+test "a date in another year has its year in the table, and its month's heading in the diary" {
+  tab = open_garden([Patch { ..half_bed(:leeks, "2027-02-01"), picking: 300 }])
+  tab.click("Seedlings & dates")
+  expect tab.texts(css(".diary :is(h4, time)"))
+    == ["December 2026", "Dec 7", "February 2027", "Feb 1"]
+  expect tab.texts(css("tbody tr")) == ["Leeks Long bed 104 15 cm Square Feb 1 May 12 Mar 6, 2028"]
 }
 
 test "a year with no patches says so" {

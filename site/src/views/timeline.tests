@@ -32,12 +32,12 @@ test "a bar can't be slid out of its year, but its crop can stand into the next"
   tab.pointer_up()
   expect tab.value("Planting date") == "2027-12-31"
   tab.click("Next year")
-  expect tab.name_of(css(".bar")) == "Kale, Dec 31 – Apr 19"
+  expect tab.name_of(css(".bar")) == "Kale, Dec 31, 2027 – Apr 19"
 
   // From the next year, it can be chosen but not slid.
   slide_kale(tab, -150.0)
   tab.pointer_up()
-  tab.click("Kale, Dec 31 – Apr 19")
+  tab.click("Kale, Dec 31, 2027 – Apr 19")
   expect tab.texts(css(".year")) == ["2028"] and tab.texts(css(".patch-name")) == ["Kale"]
 }
 

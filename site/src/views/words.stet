@@ -2,8 +2,12 @@
 import locale
 import time { Date }
 import ../rules/space { Ground, Span, Spell }
+import ../state/calendar
 
-pub fn date_text(date: Date) -> Text { locale.date(date, style: :month_and_day) }
+// The year is only given for a date that's outside the one that's shown.
+pub fn date_text(date: Date) -> Text {
+  locale.date(date, style: if date.year == calendar.season.year { :month_and_day } else { :medium })
+}
 
 pub fn day_text(day: Int) -> Text { date_text(Date.from_day_number(day)) }
 

@@ -1,7 +1,8 @@
 import json
+import random
 import test_tabs { BrowserTab, css }
 import ../gardener { half_bed, open_garden }
-import ../rules/crops { Crop, GrowingDays, PickingDays }
+import ../rules/crops { Crop }
 import ../rules/gaps { empty_spells }
 import ../rules/garden { Garden }
 import ../rules/patch { Patch }
@@ -31,6 +32,40 @@ test "which of a patch's dates have a year depends on the year that's shown" {
   tab.click("Previous year")
   expect tab.texts(css(".facts dd")) == ["104", "Oct 9", "Apr 26, 2027"]
   expect tab.name_of(css(".bar")) == "Leeks, Jul 1 – Apr 26, 2027"
+}
+
+test "an overlap's days have their years" {
+  tab = open_garden([
+    last_years_leeks,
+    Patch { ..winter_onions, id: 2, planted: date("2026-09-27") },
+  ])
+  tab.click("Previous year")
+  expect tab.texts(css(".warnings .tone-conflict small"))
+    == ["They share 200 × 120 cm, Sep 27 – Apr 26, 2027."]
+}
+
+test "a seed packet's earliest day has its year if it's in the year before" {
+  frosts = Frosts { spring: date("2027-01-01"), autumn: date("2027-10-15") }
+  tab = open_garden([], frosts: frosts)
+  tab.click(css(".seeds button", text: "Spinach"))
+  expect tab.texts(css(".facts dd")) == ["15 cm", "40 days", "Nov 20, 2026"]
+}
+
+test "the limits on last year's planting date each have their year once" {
+  tab = open_garden([last_years_leeks])
+  tab.click(css(".bar"))
+  tab.type("Planting date", "2027-07-01")
+  expect tab.is_visible("Choose Jan 1, 2026 to Dec 31, 2026.")
+}
+
+test "dates with years fit the panel, on a phone too" {
+  set_time_limit(120s)
+  tab = open_garden([winter_onions])
+  tab.click(css(".bar"))
+  for width in [320, 390, 800, 1280] {
+    tab.resize(width, 800)
+    expect not tab.overflows_horizontally(css(".panel, .facts, .facts dd"))
+  }
 }
 
 const months: List<Text> = [
@@ -79,31 +114,19 @@ fn misread_dates(tab: BrowserTab, garden: Garden, year: Int) -> List<Date> {
   read.filter(it => not meant.has(it.day_number()))
 }
 
-type DayOfYear = Int where 0 <= it < 365
-type DayOfSpring = Int where 0 <= it < 150
-data Planting { crop: Crop, day: DayOfYear, growing: GrowingDays, picking: PickingDays }
-
-test "every date on the plan reads as the day that's meant" (
-  plantings: [Planting; 2],
-  spring: DayOfSpring,
-) {
+// The gardens come from a few seeds, since each takes seconds in a browser.
+test "every date on the plan reads as the day that's meant" {
   set_time_limit(120s)
-  var patches = List<Patch>()
-  for id, it in plantings {
-    planted = Date.from_day_number(day("2027-01-01") + it.day)
-    patches.push(Patch {
-      ..half_bed(it.crop, "{planted}"),
-      id,
-      growing: it.growing,
-      picking: it.picking,
-    })
+  var rng = random.new(each(0..16)), patches = List<Patch>()
+  for id in 0..2 {
+    crop = Crop.all[rng.below(Crop.all.size)]
+    planted = Date.from_day_number(day("2027-01-01") + rng.below(365))
+    (growing, picking) = (7 + rng.below(359), 1 + rng.below(365))
+    patches.push(Patch { ..half_bed(crop, "{planted}"), id, growing, picking })
   }
 
-  frosts = Frosts {
-    spring: Date.from_day_number(day("2027-01-01") + spring),
-    autumn: date("2027-10-15"),
-  }
-
+  spring = Date.from_day_number(day("2027-01-01") + rng.below(150))
+  frosts = Frosts { spring, autumn: date("2027-10-15") }
   tab = open_garden(patches, frosts: frosts)
   garden = json.decode<Garden>(tab.stored(:local, "garden") else panic("no garden is saved"))
   for year in 2027..=2028 {
