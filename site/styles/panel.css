@@ -54,7 +54,7 @@
 .panel li :is(strong, small) { display: block; line-height: 1.35 }
 .warnings button { align-items: start; background: color-mix(in srgb, var(--tone) 12%, var(--sheet)) }
 .warnings svg { flex: none; margin-top: 0.15rem; color: var(--tone) }
-.warnings small { color: inherit; text-wrap: balance }
+.warnings small { color: inherit; text-wrap: pretty }
 .all-clear { display: flex; align-items: center; gap: 0.5rem; color: var(--primary-text) }
 
 .choices button { align-items: center; border: 1px solid var(--rule); background: var(--sheet) }
