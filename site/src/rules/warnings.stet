@@ -38,7 +38,7 @@ pub fn troubles_of(patch: Patch, patches: [Patch], season: Season) -> List<Troub
   claim result.has(:too_late) == (frost <= first_harvest)
   claim result.has(:cut_short) == (patch.crop.is_tender() and first_harvest < frost <= last_harvest)
 
-  // There are no false alarms.
+  // A well-placed patch, such as an offer, has no trouble at all.
   claim if has_nothing_to_fear(patch, patches, season) { result.is_empty() }
 
   var troubles = List<Trouble>()
