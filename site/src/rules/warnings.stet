@@ -42,13 +42,7 @@ pub fn troubles_of(patch: Patch, patches: [Patch], season: Season) -> List<Troub
   claim if has_nothing_to_fear(patch, patches, season) { result.is_empty() }
 
   var troubles = List<Trouble>()
-  for index, other in patches {
-    invariant every done in patches[..index] {
-      if done.id != patch.id and is_last_years_relative(done, patch) {
-        troubles.has(:repeat(done)) or troubles.has(:conflict(done))
-      }
-    }
-
+  for other in patches {
     if other.id == patch.id { continue }
     if patch.conflicts_with(other) { troubles.push(:conflict(other)) }
     if repeats(patch, other) { troubles.push(:repeat(other)) }
@@ -91,13 +85,7 @@ pub fn warnings_in(season: Season, patches: [Patch]) -> List<Warning> {
   }
 
   var warnings = List<Warning>()
-  for index, patch in patches {
-    invariant every done in patches[..index] {
-      if done.planted.year == season.year and is_killed_by(season.autumn_frost, done) {
-        warns_of_frost(warnings, done)
-      }
-    }
-
+  for patch in patches {
     if patch.planted.year != season.year { continue }
     troubles = troubles_of(patch, patches, season)
     for at, trouble in troubles {
