@@ -14,6 +14,24 @@ pub type Edit =
   | replace_all(Garden)
 
 pub fn edited(take garden: Garden, change: Edit) -> Garden {
+  // Nobody loses a patch that they didn't ask to be rid of, and nobody is left with one they did.
+  claim if succeeds and change is not :replace_all(_) {
+    every patch in old garden.patches {
+      result.patches.any(it => it.id == patch.id) != removes(change, patch, old garden.beds)
+    }
+  }
+
+  // The frosts are the last that were entered.
+  claim if succeeds {
+    match change {
+      :set_frosts(frosts) => result.frosts == frosts
+        and result.beds == old garden.beds
+        and result.patches == old garden.patches
+      :replace_all(other) => result == other
+      else => result.frosts == old garden.frosts
+    }
+  }
+
   match change {
     :put_patch(patch) => garden.put_patch(patch)
     :remove_patch(id) => garden.remove_patch(id)
@@ -25,4 +43,12 @@ pub fn edited(take garden: Garden, change: Edit) -> Garden {
   }
 
   garden
+}
+
+spec fn removes(change: Edit, patch: Patch, beds: [Bed]) -> Bool {
+  match change {
+    :remove_patch(id) => id == patch.id
+    :remove_bed(id) => any bed in beds { bed.id == id and bed.ground.holds(patch.ground) }
+    else => false
+  }
 }

@@ -60,6 +60,8 @@ pub fn Garden.put_patch(edit self, patch: Patch) {
   claim succeeds == any bed in @beds { bed.ground.holds(patch.ground) }
   claim if fails { identical(self, old self) } else { @patches.has(patch) }
   claim every other in old @patches { other.id == patch.id or @patches.has(other) }
+  claim every other in @patches { other == patch or (old @patches).has(other) }
+  claim @beds == old @beds and @frosts == old @frosts
 
   if @bed_under(patch.ground) is none { fail Refusal.outside_beds }
   match @patches.find_where(other => other.id == patch.id) {
@@ -69,14 +71,24 @@ pub fn Garden.put_patch(edit self, patch: Patch) {
 }
 
 pub fn Garden.remove_patch(edit self, id: Int) {
+  // Every other patch stays, even one on the same ground.
+  claim every patch: Patch {
+    @patches.has(patch) == ((old @patches).has(patch) and patch.id != id)
+  }
+
+  claim @beds == old @beds and @frosts == old @frosts
+
   index = @patches.find_where(patch => patch.id == id) else return
   _ = @patches.remove(index)
 }
 
 // Adds the bed, or replaces the one that has its id. Its patches stay where they are.
 pub fn Garden.put_bed(edit self, bed: Bed) {
+  claim succeeds == (has_room_for(old @beds, bed) and not strands_a_patch(old self, bed))
   claim if fails { identical(self, old self) } else { @beds.has(bed) }
-  claim @patches == old @patches
+  claim every other in old @beds { other.id == bed.id or @beds.has(other) }
+  claim every other in @beds { other == bed or (old @beds).has(other) }
+  claim @patches == old @patches and @frosts == old @frosts
 
   @check_room_for(bed)
   index = @beds.find_where(other => other.id == bed.id) else return @beds.push(bed)
@@ -89,6 +101,33 @@ pub fn Garden.put_bed(edit self, bed: Bed) {
 // Moves a bed along with every year's patches in it.
 pub fn Garden.move_bed(edit self, id: Int, right: Int, down: Int) {
   claim if fails { identical(self, old self) }
+  claim if not (old @beds).any(bed => bed.id == id) { succeeds and identical(self, old self) }
+  claim @beds.size == old @beds.size and @patches.size == old @patches.size
+  claim @frosts == old @frosts
+
+  // The bed moves if there's room for it, and no other does.
+  claim every at, bed in old @beds {
+    if bed.id != id {
+      @beds[at] == bed
+    } else {
+      moved = Bed { ..bed, ground: bed.ground.shifted(right, down) }
+      succeeds == has_room_for(old @beds, moved) and (fails or @beds[at] == moved)
+    }
+  }
+
+  // Its patches move just as far, and nothing else about any patch changes.
+  claim every bed in old @beds {
+    every at, patch in old @patches {
+      if succeeds and bed.ground.holds(patch.ground) {
+        @patches[at]
+          == if bed.id == id {
+            Patch { ..patch, ground: patch.ground.shifted(right, down) }
+          } else {
+            patch
+          }
+      }
+    }
+  }
 
   index = @beds.find_where(bed => bed.id == id) else return
   before = @beds[index].ground
@@ -106,6 +145,15 @@ pub fn Garden.move_bed(edit self, id: Int, right: Int, down: Int) {
 
 // Removes a bed along with every year's patches in it.
 pub fn Garden.remove_bed(edit self, id: Int) {
+  claim every bed: Bed { @beds.has(bed) == ((old @beds).has(bed) and bed.id != id) }
+  claim @frosts == old @frosts
+
+  // The other beds keep all their patches.
+  claim every patch: Patch {
+    @patches.has(patch)
+      == ((old @patches).has(patch) and any bed in @beds { bed.ground.holds(patch.ground) })
+  }
+
   index = @beds.find_where(bed => bed.id == id) else return
   removed = @beds.remove(index)
   @patches.retain(patch => not removed.ground.holds(patch.ground))
@@ -116,6 +164,23 @@ fn Garden.check_room_for(self, bed: Bed) {
   if max(bed.ground.width(), bed.ground.depth()) > longest_bed { fail Refusal.too_long }
   in_the_way = @beds.first_where(other => other.id != bed.id and other.ground.overlaps(bed.ground))
   if in_the_way is some(other) { fail Refusal.overlaps(other) }
+}
+
+// The bed is on the land, is at most 15 m each way, and is clear of the other beds.
+spec fn has_room_for(beds: [Bed], bed: Bed) -> Bool {
+  land.holds(bed.ground)
+    and bed.ground.width() <= 1500
+    and bed.ground.depth() <= 1500
+    and every other in beds { other.id == bed.id or not other.ground.overlaps(bed.ground) }
+}
+
+// Whether the bed with this one's id has a patch that this one has no room for.
+spec fn strands_a_patch(garden: Garden, bed: Bed) -> Bool {
+  any before in garden.beds {
+    before.id == bed.id and any patch in garden.patches {
+      before.ground.holds(patch.ground) and not bed.ground.holds(patch.ground)
+    }
+  }
 }
 
 pub data Saved { beds: List<Bed>, patches: List<Patch>, frosts: Frosts }

@@ -20,6 +20,18 @@ test "a patch replaces the one that has its id" {
   expect garden.patches.map(it => it.crop) == [:kale, :peas]
 }
 
+test "removing a patch leaves the others on its ground, in its own year and in any other" {
+  patches = [
+    square_meter(1, :lettuce, 0, "2026-04-01"),
+    square_meter(2, :lettuce, 0, "2027-04-01"),
+    square_meter(3, :lettuce, 0, "2027-04-01"),
+    square_meter(4, :beans, 0, "2027-06-01"),
+  ]
+  var garden = garden_with(patches)
+  garden.remove_patch(3)
+  expect garden == garden_with([patches[0], patches[1], patches[3]])
+}
+
 test "a bed is refused if it's on another, too long or off the land" {
   var garden = two_planted_beds()
   expect garden.move_bed(1, 1, 0) fails :overlaps(Bed { id: 2, .. })
