@@ -37,12 +37,29 @@ pub fn Patch.new(id: Int, crop: Crop, ground: Ground, planted: Date) -> Patch {
 pub fn Patch.mature_day(self) -> Int { @planted.day_number() + @growing }
 
 pub fn Patch.days(self) -> Span {
+  // It's in the ground from its planting date through its last harvest.
+  claim result.start == @planted.day_number() and result.length() == @growing + @picking
+
   Span { start: @planted.day_number(), end: @mature_day() + @picking }
 }
 
-pub fn Patch.harvest_days(self) -> Span { Span { start: @mature_day(), end: @days().end } }
+pub fn Patch.harvest_days(self) -> Span {
+  claim result.start == @planted.day_number() + @growing and result.length() == @picking
 
-pub fn Patch.spell(self) -> Spell { Spell { ground: @ground, days: @days() } }
+  Span { start: @mature_day(), end: @days().end }
+}
+
+pub fn Patch.spell(self) -> Spell {
+  // This is spelled out, since every rule about conflicts and free space rests on it.
+  claim every spot: Spot {
+    result.has(spot)
+      == (@ground.x.start <= spot.x < @ground.x.end
+        and @ground.y.start <= spot.y < @ground.y.end
+        and 0 <= spot.day - @planted.day_number() < @growing + @picking)
+  }
+
+  Spell { ground: @ground, days: @days() }
+}
 
 pub fn Patch.conflicts_with(self, other: Patch) -> Bool {
   claim result == any spot: Spot { @spell().has(spot) and other.spell().has(spot) }

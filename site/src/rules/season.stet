@@ -9,6 +9,9 @@ pub type Year = Int where 2000 <= it <= 2199
 pub data Frosts { spring: Date, autumn: Date } where spring.year == autumn.year and spring < autumn
 
 pub fn Frosts.between(spring: Date, autumn: Date) -> Frosts? {
+  claim (result is not none) == (spring.year == autumn.year and spring < autumn)
+  claim if result is some(frosts) { frosts.spring == spring and frosts.autumn == autumn }
+
   if spring.year == autumn.year and spring < autumn { Frosts { spring, autumn } } else { none }
 }
 
@@ -20,6 +23,11 @@ pub const usual_frosts = Frosts {
 pub data Season { year: Year, days: Span, spring_frost: Date, autumn_frost: Date }
 
 pub fn Season.new(year: Year, frosts: Frosts) -> Season {
+  claim result.year == year
+  claim every date: Date { result.days.has(date.day_number()) == (date.year == year) }
+  claim is_anniversary(result.spring_frost, frosts.spring, year)
+  claim is_anniversary(result.autumn_frost, frosts.autumn, year)
+
   days = Span { start: new_year(year).day_number(), end: new_year(year + 1).day_number() }
   Season {
     year,
@@ -37,14 +45,30 @@ fn in_year(date: Date, year: Year) -> Date {
   Date { year, month: date.month, day: 1 }.with_day(date.day)
 }
 
+// Whether a date is the one in `year` that has the same month and day as the one that was entered.
+pub spec fn is_anniversary(date: Date, entered: Date, year: Int) -> Bool {
+  is_leap_year = year % 4 == 0 and (year % 100 != 0 or year % 400 == 0)
+  is_missing = entered.month == 2 and entered.day == 29 and not is_leap_year
+  date.year == year
+    and date.month == entered.month
+    and date.day == if is_missing { 28 } else { entered.day }
+}
+
 // The first day that's warm enough to plant a crop.
 pub fn Season.earliest_day(self, crop: Crop) -> Int {
+  claim result - @spring_frost.day_number() == Int(crop.earliest) * 7
+
   @spring_frost.day_number() + 7 * Int(crop.earliest)
 }
 
 // The days from when the hardiest crop can be planted until the day before the autumn frost.
 pub fn Season.growing_days(self) -> Span? {
   claim if result is some(days) { days.end == @autumn_frost.day_number() }
+  claim every day: Int {
+    (result is some(days) and days.has(day))
+      == (@days.start <= day < @autumn_frost.day_number()
+        and any crop: Crop { @earliest_day(crop) <= day })
+  }
 
   earliest = Crop.all.map(crop => @earliest_day(crop)).min() else panic("there are no crops")
   Span.between(max(earliest, @days.start), @autumn_frost.day_number())

@@ -96,3 +96,14 @@ pub proof fn overlap_is_a_shared_spot(a: Spell, b: Spell) {
   spot = Spot { x, y, day }
   prove if a.overlaps(b) { a.has(spot) and b.has(spot) }
 }
+
+// One spell holds another exactly when it has all of the other's spots.
+pub proof fn holding_is_having_every_spot(outer: Spell, inner: Spell) {
+  claim outer.holds(inner) == every spot: Spot { outer.has(spot) or not inner.has(spot) }
+
+  (x, y, days) = (inner.ground.x, inner.ground.y, inner.days)
+  first = Spot { x: x.start, y: y.start, day: days.start }
+  last = Spot { x: x.end - 1, y: y.end - 1, day: days.end - 1 }
+  prove inner.has(first) and inner.has(last)
+  prove outer.holds(inner) == (outer.has(first) and outer.has(last))
+}
