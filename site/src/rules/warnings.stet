@@ -11,6 +11,10 @@ pub data Warning { patch: Patch, trouble: Trouble }
 
 // `season` is the one that the patch is planted in, and `patches` are those of every year.
 pub fn troubles_of(patch: Patch, patches: [Patch], season: Season) -> List<Trouble> {
+  claim every trouble: Trouble {
+    result.has(trouble) == is_real(trouble, patch, patches, season)
+  }
+
   // Every conflict is reported, and nothing else is called one.
   claim every other in patches {
     if other.id != patch.id and patch.spell().overlaps(other.spell()) {
@@ -42,7 +46,12 @@ pub fn troubles_of(patch: Patch, patches: [Patch], season: Season) -> List<Troub
   claim if has_nothing_to_fear(patch, patches, season) { result.is_empty() }
 
   var troubles = List<Trouble>()
-  for other in patches {
+  for at, other in patches {
+    invariant every trouble: Trouble {
+      troubles.has(trouble)
+        == (trouble is :conflict(_) | :repeat(_) and is_real(trouble, patch, patches[..at], season))
+    }
+
     if other.id == patch.id { continue }
     if patch.conflicts_with(other) { troubles.push(:conflict(other)) }
     if repeats(patch, other) { troubles.push(:repeat(other)) }
@@ -77,6 +86,23 @@ pub fn warnings_in(season: Season, patches: [Patch]) -> List<Warning> {
     if warning.trouble is :conflict(other) { warning.patch.spell().overlaps(other.spell()) }
   }
 
+  // There are no false alarms.
+  claim every warning in result {
+    patches.has(warning.patch)
+      and warning.patch.planted.year == season.year
+      and is_real(warning.trouble, warning.patch, patches, season)
+      and not is_under_a_newer_patch(warning.trouble, warning.patch)
+  }
+
+  // Nothing is left out, but for the other half of a conflict (see `no_conflict_goes_untold`).
+  claim every patch in patches {
+    every trouble: Trouble {
+      if patch.planted.year == season.year and is_real(trouble, patch, patches, season) {
+        result.has(Warning { patch, trouble }) or is_under_a_newer_patch(trouble, patch)
+      }
+    }
+  }
+
   // No year gets the all-clear while the frost would kill something that's planted in it.
   claim every patch in patches {
     if patch.planted.year == season.year and is_killed_by(season.autumn_frost, patch) {
@@ -85,12 +111,20 @@ pub fn warnings_in(season: Season, patches: [Patch]) -> List<Warning> {
   }
 
   var warnings = List<Warning>()
-  for patch in patches {
+  for index, patch in patches {
+    invariant every done in patches[..index] {
+      every trouble: Trouble {
+        if done.planted.year == season.year and is_real(trouble, done, patches, season) {
+          warnings.has(Warning { patch: done, trouble }) or is_under_a_newer_patch(trouble, done)
+        }
+      }
+    }
+
     if patch.planted.year != season.year { continue }
     troubles = troubles_of(patch, patches, season)
     for at, trouble in troubles {
       invariant every done in troubles[..at] {
-        if done is :too_late | :cut_short { warns_of_frost(warnings, patch) }
+        warnings.has(Warning { patch, trouble: done }) or is_under_a_newer_patch(done, patch)
       }
 
       // A conflict between two of this season's patches is listed once, under the newer.
@@ -100,7 +134,47 @@ pub fn warnings_in(season: Season, patches: [Patch]) -> List<Warning> {
     }
   }
 
+  prove every patch in patches {
+    if is_killed_by(season.autumn_frost, patch) {
+      is_real(:too_late, patch, patches, season) or is_real(:cut_short, patch, patches, season)
+    }
+  }
+
   warnings.sorted_by(warning => warning.trouble is not :conflict(_))
+}
+
+// A conflict is in the list of each year that one of its patches is planted in, under just one of
+// them.
+pub proof fn no_conflict_goes_untold(season: Season, patches: [Patch], one: Patch, other: Patch) {
+  require patches.has(one) and patches.has(other) and one.id != other.id
+  require one.planted.year == season.year and one.spell().overlaps(other.spell())
+  claim if warnings_in(season, patches) returns warnings {
+    warnings.has(Warning { patch: one, trouble: :conflict(other) })
+      != warnings.has(Warning { patch: other, trouble: :conflict(one) })
+  }
+
+  prove is_real(:conflict(other), one, patches, season)
+  prove is_real(:conflict(one), other, patches, season)
+}
+
+spec fn is_under_a_newer_patch(trouble: Trouble, patch: Patch) -> Bool {
+  trouble is :conflict(other) and other.planted.year == patch.planted.year and other.id > patch.id
+}
+
+// Whether a patch has this trouble, by the rules in README.md.
+spec fn is_real(trouble: Trouble, patch: Patch, patches: [Patch], season: Season) -> Bool {
+  frost = season.autumn_frost.day_number()
+  first_harvest = patch.planted.day_number() + patch.growing
+  last_harvest = first_harvest + patch.picking - 1
+  match trouble {
+    :conflict(other) =>
+      patches.has(other) and other.id != patch.id and patch.spell().overlaps(other.spell())
+    :repeat(other) => patches.has(other) and other.id != patch.id and repeats(patch, other)
+    :too_early => patch.planted.day_number() < season.earliest_day(patch.crop)
+    :too_late => frost <= first_harvest
+    :cut_short => patch.crop.is_tender() and first_harvest < frost <= last_harvest
+    :no_plants => min(patch.ground.width(), patch.ground.depth()) < patch.spacing
+  }
 }
 
 // Whether a crop that can't stand frost is in the ground on or after the day that it comes.
