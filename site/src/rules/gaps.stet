@@ -9,6 +9,11 @@ const least_days = 28
 
 // Whether a spell is in a bed, is clear of every patch, and ends before the autumn frost.
 pub fn is_free(spell: Spell, garden: Garden, season: Season) -> Bool {
+  claim result
+    == ((any bed in garden.beds { bed.ground.holds(spell.ground) })
+      and not (any patch in garden.patches { spell.overlaps(patch.spell()) })
+      and spell.days.end - 1 < season.autumn_frost.day_number())
+
   garden.beds.any(bed => bed.ground.holds(spell.ground))
     and garden.patches.all(patch => not patch.spell().overlaps(spell))
     and spell.days.end <= season.autumn_frost.day_number()

@@ -26,6 +26,12 @@ fn consider(crop: Crop, spell: Spell, garden: Garden, season: Season) -> Verdict
     patch.crop == crop and patch.ground == spell.ground and spell.holds(patch.spell())
   }
 
+  claim if result is :offered(patch) { fills(patch, spell, season) }
+  claim match obstacle_to(crop, spell, garden, season) {
+    some(obstacle) => result == :left_out(crop, obstacle)
+    none => result is :offered(_)
+  }
+
   if min(spell.ground.width(), spell.ground.depth()) < crop.spacing {
     return :left_out(crop, :too_wide)
   }
@@ -45,6 +51,17 @@ fn consider(crop: Crop, spell: Spell, garden: Garden, season: Season) -> Verdict
 
 // Each offer is a patch that's ready to be put in the garden. A spell that isn't free gets none.
 pub fn offers_for(spell: Spell, garden: Garden, season: Season) -> List<Patch> {
+  // Each crop that suits a free spell is offered once, and no other is.
+  claim if is_free(spell, garden, season) {
+    result.map(offer => offer.crop)
+      == Crop.all.filter(it => obstacle_to(it, spell, garden, season) is none)
+  } else {
+    result.is_empty()
+  }
+
+  // An offer has its crop's own figures, so the claims below can't be met by bending them.
+  claim every offer in result { fills(offer, spell, season) and offer.picking >= 7 }
+
   // An offer fits the free space, with room for at least one plant.
   claim every offer in result { spell.holds(offer.spell()) }
   claim every offer in result {
@@ -79,7 +96,10 @@ pub fn offers_for(spell: Spell, garden: Garden, season: Season) -> List<Patch> {
 
   if not is_free(spell, garden, season) { return [] }
   var offers = List<Patch>()
-  for crop in Crop.all {
+  for at, crop in Crop.all {
+    invariant offers.map(offer => offer.crop)
+      == Crop.all[..at].filter(it => obstacle_to(it, spell, garden, season) is none)
+
     if consider(crop, spell, garden, season) is :offered(patch) { offers.push(patch) }
   }
 
@@ -88,5 +108,37 @@ pub fn offers_for(spell: Spell, garden: Garden, season: Season) -> List<Patch> {
 
 // The crops that this obstacle keeps out of a free spell.
 pub fn left_out_by(obstacle: Obstacle, spell: Spell, garden: Garden, season: Season) -> List<Crop> {
+  claim every crop: Crop {
+    result.has(crop) == (obstacle_to(crop, spell, garden, season) == obstacle)
+  }
+
   Crop.all.filter(crop => consider(crop, spell, garden, season) == :left_out(crop, obstacle))
+}
+
+// Why a crop doesn't suit a spell, going by the crop's own figures.
+spec fn obstacle_to(crop: Crop, spell: Spell, garden: Garden, season: Season) -> Obstacle? {
+  if crop.spacing > spell.ground.width() or crop.spacing > spell.ground.depth() { return :too_wide }
+
+  // It needs time to mature, and then a week of picking.
+  start = max(spell.days.start, season.earliest_day(crop))
+  if start + crop.growing + 7 > spell.days.end { return :too_slow }
+
+  is_repeat = any patch: Patch {
+    patch.crop == crop
+      and fills(patch, spell, season)
+      and any other in garden.patches { repeats(patch, other) or repeats(other, patch) }
+  }
+
+  if is_repeat { :relative } else { none }
+}
+
+// The patch has its crop's own figures. It takes all of the ground as soon as it's warm enough, and
+// its harvest is only shortened to fit.
+spec fn fills(patch: Patch, spell: Spell, season: Season) -> Bool {
+  (crop, start) = (patch.crop, patch.planted.day_number())
+  patch.growing == crop.growing
+    and patch.spacing == crop.spacing
+    and patch.ground == spell.ground
+    and start == max(spell.days.start, season.earliest_day(crop))
+    and patch.picking == min(crop.picking, spell.days.end - (start + crop.growing))
 }
