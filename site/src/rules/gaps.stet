@@ -1,5 +1,6 @@
 // Finds the empty spells: the ground and the days that no patch takes up.
 import ./garden { Garden }
+import ./patch { Patch }
 import ./season { Season }
 import ./space { Ground, Span, Spell }
 
@@ -21,16 +22,45 @@ pub fn is_free(spell: Spell, garden: Garden, season: Season) -> Bool {
 
 pub fn empty_spells(garden: Garden, season: Season) -> List<Spell> {
   claim every spell in result { is_free(spell, garden, season) }
+  claim every spell in result { is_roomy(spell) and is_in_season(spell, season) }
+  claim are_all_apart(result)
+
+  // No room is missed. Any that isn't listed gave way to a spell that's at least as good.
+  claim every room: Spell {
+    if is_roomy(room) and is_in_season(room, season) and is_free(room, garden, season) {
+      gives_way(room, result)
+    }
+  }
 
   days = season.growing_days() else return []
   var spells = List<Spell>()
-  for bed in garden.beds {
+  for at, bed in garden.beds {
+    invariant are_all_apart(spells)
+    invariant every spell in spells {
+      any done in garden.beds[..at] { done.ground.holds(spell.ground) }
+    }
+
+    invariant every done in garden.beds[..at] {
+      every room: Spell {
+        if is_roomy(room) and is_clear(room, Spell { ground: done.ground, days }, garden.patches) {
+          gives_way(room, spells)
+        }
+      }
+    }
+
     var free: List<Spell> = [Spell { ground: bed.ground, days }]
     for index, patch in garden.patches {
       invariant every spell in free {
         bed.ground.holds(spell.ground)
           and days.holds(spell.days)
           and every done in garden.patches[..index] { not done.spell().overlaps(spell) }
+      }
+
+      invariant every room: Spell {
+        if is_roomy(room)
+            and is_clear(room, Spell { ground: bed.ground, days }, garden.patches[..index]) {
+          is_within(room, free)
+        }
       }
 
       if patch.ground.overlaps(bed.ground) { free = without(free, patch.spell()) }
@@ -43,6 +73,8 @@ pub fn empty_spells(garden: Garden, season: Season) -> List<Spell> {
 }
 
 fn is_worthwhile(spell: Spell) -> Bool {
+  claim result == is_roomy(spell)
+
   min(spell.ground.width(), spell.ground.depth()) >= least_width
     and spell.days.length() >= least_days
 }
@@ -50,6 +82,11 @@ fn is_worthwhile(spell: Spell) -> Bool {
 // What's left of a span on each side of a cut.
 fn sides(span: Span, cut: Span) -> List<Span> {
   claim every side in result { span.holds(side) and not side.overlaps(cut) }
+  claim every part: Span {
+    if span.holds(part) and not part.overlaps(cut) {
+      any side in result { side.holds(part) }
+    }
+  }
 
   var found = List<Span>()
   if Span.between(span.start, min(span.end, cut.start)) is some(before) { found.push(before) }
@@ -60,6 +97,9 @@ fn sides(span: Span, cut: Span) -> List<Span> {
 // The largest pieces of a spell that are left of, right of, above, below, before and after a cut.
 fn pieces(spell: Spell, cut: Spell) -> List<Spell> {
   claim every piece in result { spell.holds(piece) and not piece.overlaps(cut) }
+  claim every room: Spell {
+    if spell.holds(room) and not room.overlaps(cut) { is_within(room, result) }
+  }
 
   ground = spell.ground
   sides(ground.x, cut.ground.x).map(x => Spell { ..spell, ground: Ground { ..ground, x } })
@@ -70,11 +110,36 @@ fn pieces(spell: Spell, cut: Spell) -> List<Spell> {
 // Each spell that's left is as large as it can be, so they may overlap each other.
 fn without(spells: [Spell], cut: Spell) -> List<Spell> {
   claim every piece in result { not piece.overlaps(cut) and is_within(piece, spells) }
+  claim every piece in result { is_roomy(piece) or spells.has(piece) }
+  claim every room: Spell {
+    if is_roomy(room) and is_within(room, spells) and not room.overlaps(cut) {
+      is_within(room, result)
+    }
+  }
 
   var kept = spells.filter(spell => not spell.overlaps(cut))
-  for spell in spells {
+  for index, spell in spells {
+    invariant every at, whole in spells {
+      every room: Spell {
+        if (at < index or not whole.overlaps(cut))
+            and whole.holds(room)
+            and is_roomy(room)
+            and not room.overlaps(cut) {
+          is_within(room, kept)
+        }
+      }
+    }
+
     if not spell.overlaps(cut) { continue }
-    for piece in pieces(spell, cut) {
+    spec before = kept
+    leftovers = pieces(spell, cut)
+    for done, piece in leftovers {
+      invariant every room: Spell {
+        if is_roomy(room) and (is_within(room, before) or is_within(room, leftovers[..done])) {
+          is_within(room, kept)
+        }
+      }
+
       if not is_worthwhile(piece) or kept.any(other => other.holds(piece)) { continue }
       kept.retain(other => not piece.holds(other))
       kept.push(piece)
@@ -88,10 +153,24 @@ fn without(spells: [Spell], cut: Spell) -> List<Spell> {
 // since a slow crop needs time more than it needs width.
 fn longest_first(spells: [Spell]) -> List<Spell> {
   claim every spell in result { is_within(spell, spells) }
+  claim result.all(is_roomy) and are_all_apart(result)
+  claim every room: Spell {
+    if is_roomy(room) and is_within(room, spells) { gives_way(room, result) }
+  }
 
   var left = spells.filter(is_worthwhile), chosen = List<Spell>()
   loop {
     invariant every spell in left { is_within(spell, spells) }
+    invariant left.all(is_roomy) and chosen.all(is_roomy) and are_all_apart(chosen)
+    invariant every spell in left {
+      every other in chosen { not spell.overlaps(other) }
+    }
+
+    invariant every room: Spell {
+      if is_roomy(room) and is_within(room, spells) {
+        is_within(room, left) or gives_way(room, chosen)
+      }
+    }
 
     best = left.max_by(spell => (spell.days.length(), spell.ground.area())) else return chosen
     chosen.push(best)
@@ -101,4 +180,32 @@ fn longest_first(spells: [Spell]) -> List<Spell> {
 
 spec fn is_within(piece: Spell, spells: [Spell]) -> Bool {
   any spell in spells { spell.holds(piece) }
+}
+
+// It's at least 20 cm each way, and lasts four weeks.
+spec fn is_roomy(spell: Spell) -> Bool {
+  spell.ground.width() >= 20 and spell.ground.depth() >= 20 and spell.days.length() >= 4 * 7
+}
+
+spec fn is_in_season(spell: Spell, season: Season) -> Bool {
+  season.growing_days() is some(days) and days.holds(spell.days)
+}
+
+spec fn is_clear(room: Spell, bounds: Spell, patches: [Patch]) -> Bool {
+  bounds.holds(room) and every patch in patches { not patch.spell().overlaps(room) }
+}
+
+spec fn are_all_apart(spells: [Spell]) -> Bool {
+  every i in 0..spells.size {
+    every j in 0..i { not spells[i].overlaps(spells[j]) }
+  }
+}
+
+// One of the spells overlaps the room, and is longer, or else as long and no smaller.
+spec fn gives_way(room: Spell, spells: [Spell]) -> Bool {
+  any spell in spells {
+    spell.overlaps(room)
+      and spell.days.length() >= room.days.length()
+      and (spell.days.length() > room.days.length() or spell.ground.area() >= room.ground.area())
+  }
 }
