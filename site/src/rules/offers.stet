@@ -5,7 +5,7 @@ import ./gaps { is_free }
 import ./garden { Garden }
 import ./patch { Patch }
 import ./rotation { repeats }
-import ./season { Season }
+import ./season { Season, Year, is_anniversary }
 import ./space { Spell }
 import ./warnings { troubles_of }
 
@@ -104,6 +104,16 @@ pub fn offers_for(spell: Spell, garden: Garden, season: Season) -> List<Patch> {
   }
 
   offers
+}
+
+// Whoever goes by the seed packet gets a week of picking before the frost that they entered.
+pub proof fn offers_beat_the_frost(spell: Spell, garden: Garden, year: Year, frost: Date) {
+  require is_anniversary(frost, garden.frosts.autumn, year)
+  claim if offers_for(spell, garden, Season(year, garden.frosts)) returns offers {
+    every offer in offers {
+      frost.day_number() - offer.planted.day_number() >= offer.crop.growing + 7
+    }
+  }
 }
 
 // The crops that this obstacle keeps out of a free spell.

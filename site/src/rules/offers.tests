@@ -1,5 +1,5 @@
 import ./gaps { empty_spells }
-import ./samples { Sketch, day, garden_with, sketched_garden, square_meter }
+import ./samples { Sketch, day, garden_with, random_garden, sketched_garden, square_meter }
 import ./season { usual_frosts }
 import ./space { Ground, Span }
 import ./warnings { warnings_in }
@@ -55,6 +55,34 @@ test "taking any offer adds a patch, and no warning" (sketches: [Sketch; 5]) {
       var planted = copy garden
       planted.put_patch(offer)
       expect planted.patches.size == 6 and warnings_in(this_season, planted.patches) == before
+    }
+  }
+}
+
+test "parsnips need all of their 120 days, and a week of picking" {
+  expect offered(corner(100, "2027-06-10", "2027-10-15"), []).has(:parsnips)
+  expect not offered(corner(100, "2027-06-11", "2027-10-15"), []).has(:parsnips)
+}
+
+test "in any garden and year, an offer ripens before the entered frost, and troubles no year" (
+  seed: u32,
+  year: Year,
+) {
+  garden = random_garden(seed, year)
+  (shown, frost) = (Season(year, garden.frosts), garden.frosts.autumn)
+  seasons =
+    [year - 1, year, year + 1].filter_map(it => Year.of(it)).map(it => Season(it, garden.frosts))
+  before = seasons.map(it => warnings_in(it, garden.patches))
+  for spell in empty_spells(garden, shown) {
+    for offer in offers_for(spell, garden, shown) {
+      ripe = Date.from_day_number(offer.planted.day_number() + offer.crop.growing)
+      expect offer.planted.year == year
+      expect (ripe.year, ripe.month, ripe.day) < (year, frost.month, frost.day)
+
+      var planted = copy garden
+      planted.put_patch(offer)
+      expect planted.patches == garden.patches + [offer]
+      expect seasons.map(it => warnings_in(it, planted.patches)) == before
     }
   }
 }

@@ -1,9 +1,10 @@
 // Helpers that the rules' tests share.
+import random { Rng }
 import time { Date }
 import ./crops { Crop }
 import ./garden { Bed, Garden }
-import ./patch { Patch }
-import ./season { usual_frosts }
+import ./patch { Patch, Rows }
+import ./season { Frosts, new_year, usual_frosts }
 import ./space { Ground, Span }
 
 pub fn date(text: Str) -> Date { Date.parse(text) else panic("a test has a wrong date") }
@@ -44,8 +45,8 @@ pub fn sketched_garden(sketches: [Sketch]) -> Garden {
       y: covering(sketch.rows.0, sketch.rows.1),
     }
 
-    new_year = day(if sketch.is_last_year { "2026-01-01" } else { "2027-01-01" })
-    garden.put_patch(Patch(id, sketch.crop, ground, Date.from_day_number(new_year + sketch.day)))
+    first = day(if sketch.is_last_year { "2026-01-01" } else { "2027-01-01" })
+    garden.put_patch(Patch(id, sketch.crop, ground, Date.from_day_number(first + sketch.day)))
   }
 
   garden
@@ -53,4 +54,58 @@ pub fn sketched_garden(sketches: [Sketch]) -> Garden {
 
 fn covering(one: Int, other: Int) -> Span {
   Span { start: 20 * min(one, other), end: 20 * max(one, other) + 20 }
+}
+
+// Up to three beds of any size, which may touch, and any frosts. Its patches have their own
+// figures, and are planted from two years before `year` to the one after.
+pub fn random_garden(seed: Int, year: Int, patches: Int = 8) -> Garden {
+  var rng = random.new(seed)
+  var garden = Garden(random_frosts(edit rng))
+  for id in 1..=1 + rng.below(3) {
+    left = max(garden.right_edge(), 40) + 30 * rng.below(2)
+    garden.put_bed(Bed {
+      id,
+      name: "Bed {id}",
+      ground: Ground(left, 50, 30 + rng.below(170), 30 + rng.below(120)),
+    })
+  }
+
+  for _ in 0..patches { garden.put_patch(random_patch(edit rng, garden, year)) }
+  garden
+}
+
+// They're entered in a leap year, and the season can be anything from a day to the whole year.
+fn random_frosts(edit rng: Rng) -> Frosts {
+  (first, last) = (day("2028-01-01"), day("2028-12-31"))
+  spring = first + rng.below(180)
+  autumn = last - min(rng.below(last - spring), rng.below(last - spring))
+  Frosts { spring: Date.from_day_number(spring), autumn: Date.from_day_number(autumn) }
+}
+
+fn random_patch(edit rng: Rng, garden: Garden, year: Int) -> Patch {
+  bed = garden.beds[rng.below(garden.beds.size)].ground
+  first = new_year(year + [-2, -1, -1, 0, 0, 0, 0, 1][rng.below(8)]).day_number()
+  patch = Patch {
+    id: garden.next_patch_id(),
+    crop: Crop.all[rng.below(Crop.all.size)],
+    ground: Ground { x: random_part(edit rng, bed.x), y: random_part(edit rng, bed.y) },
+    spacing: 3 + rng.below([1, 20, 20, 198][rng.below(4)]),
+    rows: Rows.all[rng.below(2)],
+    planted: Date.from_day_number(first + rng.below(365)),
+    growing: 7 + rng.below([60, 359][rng.below(2)]),
+    picking: 1 + rng.below([30, 365][rng.below(2)]),
+  }
+
+  if garden.patches.is_empty() or rng.below(3) > 0 { return patch }
+
+  // Some sow the same crop on another's ground, within a day of when it's cleared.
+  other = garden.patches[rng.below(garden.patches.size)]
+  planted = Date.from_day_number(other.days().end - 1 + rng.below(3))
+  Patch { ..patch, crop: other.crop, ground: other.ground, planted }
+}
+
+fn random_part(edit rng: Rng, whole: Span) -> Span {
+  if rng.below(2) == 0 { return whole }
+  (one, other) = (rng.below(whole.length()), rng.below(whole.length()))
+  Span { start: whole.start + min(one, other), end: whole.start + max(one, other) + 1 }
 }

@@ -1,5 +1,5 @@
 import ./crops { Crop }
-import ./samples { Sketch, date, sketched_garden, square_meter }
+import ./samples { Sketch, date, random_garden, sketched_garden, square_meter }
 import ./season { usual_frosts }
 
 fn troubles(patches: [Patch]) -> List<(Int, Trouble)> {
@@ -102,5 +102,15 @@ test "each pair that shares a square and a day is listed exactly once" (sketches
         found.count(it => it == (one.id, :conflict(other)) or it == (other.id, :conflict(one)))
       expect listed == if shares and is_this_year { 1 } else { 0 }
     }
+  }
+}
+
+test "no warning is listed twice, and the conflicts come first" (seed: u32) {
+  garden = random_garden(seed, 2027)
+  listed = warnings_in(Season(2027, garden.frosts), garden.patches)
+  for index, warning in listed {
+    expect not listed[..index].has(warning)
+    expect (warning.trouble is :conflict(_))
+      == (index < listed.count(it => it.trouble is :conflict(_)))
   }
 }
