@@ -29,6 +29,12 @@ type Pattern {
 
 // Fits in as many rows and plants as it can, and centers them.
 fn pattern_for(patch: Patch) -> Pattern {
+  claim every row: Size {
+    every column: Size {
+      (row < result.rows and column < result.in_row(row)) == has_room_at(patch, row, column)
+    }
+  }
+
   (width, depth) = (patch.ground.width() * 10, patch.ground.depth() * 10)
   spacing = patch.spacing * 10
 
@@ -40,7 +46,8 @@ fn pattern_for(patch: Patch) -> Pattern {
   row_gap = if is_staggered { (spacing * 867).ceil_div(1000) } else { spacing }
 
   rows = if depth < spacing { 0 } else { (depth - spacing) / row_gap + 1 }
-  (in_even_row, in_odd_row) = (width / spacing, (width - shift) / spacing)
+  in_even_row = width / spacing
+  in_odd_row = if rows > 1 { (width - shift) / spacing } else { 0 }
   used_width = max(in_even_row * spacing, shift + in_odd_row * spacing)
   first_x = (width - used_width + spacing) / 2
   first_y = (depth - (rows - 1) * row_gap) / 2
@@ -68,6 +75,13 @@ fn Pattern.plants(self) -> List<Plant> {
   claim result.size == @in_first_rows(@rows)
   claim are_all_apart(result, @spacing)
   claim every plant in result { is_inside(plant, @width, @depth, @spacing) }
+  claim every plant in result {
+    0 <= plant.row < @rows and 0 <= plant.column < @in_row(plant.row)
+  }
+
+  claim every row in 0..@rows {
+    every column in 0..@in_row(row) { has_plant_at(result, row, column) }
+  }
 
   var plants = List<Plant>()
   for row in 0..@rows {
@@ -90,6 +104,7 @@ fn Pattern.plants(self) -> List<Plant> {
 pub fn plant_count(patch: Patch) -> Int {
   // A patch has plants unless it's narrower than one of them.
   claim (result > 0) == (min(patch.ground.width(), patch.ground.depth()) >= patch.spacing)
+  claim never panics
 
   pattern = pattern_for(patch)
   pattern.in_first_rows(pattern.rows)
@@ -105,7 +120,29 @@ pub fn plants_in(patch: Patch) -> List<Plant> {
     is_inside(plant, patch.ground.width() * 10, patch.ground.depth() * 10, patch.spacing * 10)
   }
 
+  // The rows are full, and there are as many as fit.
+  claim every row: Size {
+    every column: Size {
+      has_plant_at(result, row, column) == has_room_at(patch, row, column)
+    }
+  }
+
   pattern_for(patch).plants()
+}
+
+spec fn has_plant_at(plants: [Plant], row: Int, column: Int) -> Bool {
+  any plant in plants { plant.row == row and plant.column == column }
+}
+
+// Whether a gardener who began in the top left corner would have room for this plant. Staggered
+// rows are 0.867 of a spacing apart, rounded up to a millimeter, if there's room for a zigzag at
+// all.
+spec fn has_room_at(patch: Patch, row: Int, column: Int) -> Bool {
+  spacing = 10 * patch.spacing
+  zigzags = patch.rows == :staggered and 2 * patch.ground.width() >= 3 * patch.spacing
+  left = column * spacing + if zigzags and row % 2 == 1 { spacing / 2 } else { 0 }
+  top = row * if zigzags { (867 * spacing + 999) / 1000 } else { spacing }
+  left + spacing <= 10 * patch.ground.width() and top + spacing <= 10 * patch.ground.depth()
 }
 
 spec fn are_apart(a: Plant, b: Plant, distance: Int) -> Bool {
