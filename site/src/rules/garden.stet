@@ -52,6 +52,11 @@ pub fn Garden.right_edge(self) -> Int { @beds.map(bed => bed.ground.x.end).max()
 pub fn Garden.bottom_edge(self) -> Int { @beds.map(bed => bed.ground.y.end).max() else 0 }
 
 pub fn Garden.planted_in(self, year: Int) -> List<Patch> {
+  claim every patch: Patch {
+    result.count(it => it == patch)
+      == if patch.planted.year == year { @patches.count(it => it == patch) } else { 0 }
+  }
+
   @patches.filter(patch => patch.planted.year == year)
 }
 

@@ -38,6 +38,21 @@ pub data Job { date: Date, work: Work, patch: Patch }
 
 // The sowing and planting that the patches need, in order of date.
 pub fn jobs_for(patches: [Patch]) -> List<Job> {
+  // Each patch gets each job that it needs, once, and there are no others.
+  claim every patch: Patch {
+    every work: Work {
+      result.count(job => job.patch == patch and job.work == work)
+        == if needs(patch.crop, work) { patches.count(it => it == patch) } else { 0 }
+    }
+  }
+
+  claim every job in result {
+    weeks_ahead = if job.work == :sow_indoors { Int(job.patch.crop.indoors) } else { 0 }
+    job.date.day_number() + 7 * weeks_ahead == job.patch.planted.day_number()
+  }
+
+  claim every i in 1..result.size { result[i - 1].date <= result[i].date }
+
   var jobs = List<Job>()
   for patch in patches {
     if patch.crop.indoors == 0 {
@@ -50,4 +65,11 @@ pub fn jobs_for(patches: [Patch]) -> List<Job> {
   }
 
   jobs.sorted_by(job => job.date)
+}
+
+spec fn needs(crop: Crop, work: Work) -> Bool {
+  match work {
+    :sow_indoors | :plant_out => crop.indoors > 0
+    :start_outdoors => crop.indoors == 0
+  }
 }
