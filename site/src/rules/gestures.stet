@@ -30,6 +30,8 @@ pub type Grip =
   | bar(Patch)
 
 pub fn dragged(grip: Grip, from: Point, to: Point, garden: Garden) -> Edit? {
+  claim if result is some(change) { is_meant(change, grip, garden) }
+
   start = Point { x: snap(from.x), y: snap(from.y) }
   match grip {
     :new_bed => :put_bed(new_bed(stretched(start, to, narrowest_bed, reachable), garden))
@@ -59,6 +61,10 @@ pub fn dragged(grip: Grip, from: Point, to: Point, garden: Garden) -> Edit? {
 
 // A click draws a bed or a patch of a usual size, and changes nothing that's already there.
 pub fn clicked(grip: Grip, at: Point, garden: Garden) -> Edit? {
+  claim if result is some(change) {
+    grip is :new_bed | :new_patch(_, _, _) and is_meant(change, grip, garden)
+  }
+
   match grip {
     :new_bed => :put_bed(new_bed(around(at, 120, 120, reachable), garden))
     :new_patch(crop, season, week) => {
@@ -71,6 +77,8 @@ pub fn clicked(grip: Grip, at: Point, garden: Garden) -> Edit? {
 }
 
 pub fn new_bed(ground: Ground, garden: Garden) -> Bed {
+  claim result.ground == ground and every bed in garden.beds { bed.id != result.id }
+
   id = garden.next_bed_id()
   Bed { id, name: "Bed {id}", ground }
 }
@@ -87,6 +95,8 @@ pub fn spare_ground(garden: Garden) -> Ground {
 
 // It's planted on the week's best day, so it waits for a crop that's cleared on Wednesday.
 pub fn new_patch(crop: Crop, ground: Ground, season: Season, week: Span, garden: Garden) -> Patch {
+  claim result.ground == ground and is_newly_sown(result, crop, week, garden)
+
   id = garden.next_patch_id()
   choices = List.filled_by(
     week.length(),
@@ -155,4 +165,36 @@ fn reach(anchor: Int, to: Int, least: Int, bounds: Span) -> Span {
   (near, far) = (anchor.clamp(bounds.start, bounds.end), snap(to).clamp(bounds.start, bounds.end))
   length = max((far - near).abs(), snap_up(least))
   fitted(if far < near { near - length } else { near }, length, bounds)
+}
+
+// A gesture changes only what's gripped, and only in the way that the grip is for. Whatever it
+// draws replaces nothing, and a patch always lands in a bed.
+spec fn is_meant(change: Edit, grip: Grip, garden: Garden) -> Bool {
+  match (grip, change) {
+    (:new_bed, :put_bed(new)) => every bed in garden.beds { bed.id != new.id }
+    (:new_patch(crop, _, week), :put_patch(new)) =>
+      is_newly_sown(new, crop, week, garden) and is_in_a_bed(new, garden)
+    (:bed(bed), :move_bed(moved, _, _)) => moved == bed
+    (:bed_corner(bed, _), :put_bed(new)) => new == Bed { ..bed, ground: new.ground }
+    (:patch(patch), :put_patch(new)) => new == Patch { ..patch, ground: new.ground }
+      and new.ground.width() == patch.ground.width()
+      and new.ground.depth() == patch.ground.depth()
+      and is_in_a_bed(new, garden)
+    (:patch_corner(patch, _), :put_patch(new)) =>
+      new == Patch { ..patch, ground: new.ground } and is_in_a_bed(new, garden)
+    (:bar(patch), :put_patch(new)) =>
+      new == Patch { ..patch, planted: new.planted } and new.planted.year == patch.planted.year
+    else => false
+  }
+}
+
+spec fn is_newly_sown(patch: Patch, crop: Crop, week: Span, garden: Garden) -> Bool {
+  patch.crop == crop
+    and (patch.spacing, patch.growing, patch.picking) == (crop.spacing, crop.growing, crop.picking)
+    and week.has(patch.planted.day_number())
+    and every other in garden.patches { other.id != patch.id }
+}
+
+spec fn is_in_a_bed(patch: Patch, garden: Garden) -> Bool {
+  any bed in garden.beds { bed.ground.holds(patch.ground) }
 }
