@@ -192,6 +192,11 @@ spec fn warns_of_frost(warnings: [Warning], patch: Patch) -> Bool {
 // Whether a patch is neither too early nor too late, and is clear of every other patch. The frost
 // may still cut its harvest short.
 fn is_well_timed(patch: Patch, patches: [Patch], season: Season) -> Bool {
+  claim result
+    == not (is_real(:too_early, patch, patches, season)
+      or is_real(:too_late, patch, patches, season)
+      or any other in patches { is_real(:conflict(other), patch, patches, season) })
+
   patch.planted.day_number() >= season.earliest_day(patch.crop)
     and patch.mature_day() < season.autumn_frost.day_number()
     and patches.all(other => other.id == patch.id or not patch.conflicts_with(other))
@@ -200,9 +205,24 @@ fn is_well_timed(patch: Patch, patches: [Patch], season: Season) -> Bool {
 // The nearest planting date that mends a badly timed patch, if the season has one.
 pub fn better_date(patch: Patch, patches: [Patch], season: Season) -> Date? {
   claim if result is some(planted) { is_well_timed(Patch { ..patch, planted }, patches, season) }
+  spec needs_mending =
+    patch.planted.year == season.year and not is_well_timed(patch, patches, season)
+  claim if result is some(planted) { needs_mending and season.days.has(planted.day_number()) }
+
+  // No date within a year of the patch's is missed, or passed over for a farther one.
+  claim every planted: Date {
+    away = days_apart(planted, patch.planted)
+    if needs_mending and away <= 366 and would_mend(planted, patch, patches, season) {
+      result is some(found) and days_apart(found, patch.planted) <= away
+    }
+  }
 
   if patch.planted.year != season.year or is_well_timed(patch, patches, season) { return none }
-  for distance in 1..=366 {
+  for distance in 1..367 {
+    invariant every date: Date {
+      days_apart(date, patch.planted) >= distance or not would_mend(date, patch, patches, season)
+    }
+
     for day in [patch.planted.day_number() + distance, patch.planted.day_number() - distance] {
       if not season.days.has(day) { continue }
       planted = Date.from_day_number(day)
@@ -212,6 +232,13 @@ pub fn better_date(patch: Patch, patches: [Patch], season: Season) -> Date? {
 
   none
 }
+
+spec fn would_mend(planted: Date, patch: Patch, patches: [Patch], season: Season) -> Bool {
+  season.days.has(planted.day_number())
+    and is_well_timed(Patch { ..patch, planted }, patches, season)
+}
+
+spec fn days_apart(one: Date, other: Date) -> Int { (one.day_number() - other.day_number()).abs() }
 
 // Mends a harvest that's cut short, by ending it the day before the frost. Any other is left alone.
 pub fn ended_before_frost(patch: Patch, season: Season) -> Patch {
