@@ -44,8 +44,20 @@ pub fn Garden.bed_under(self, ground: Ground) -> Bed? {
   @beds.first_where(bed => bed.ground.holds(ground))
 }
 
-pub fn Garden.next_bed_id(self) -> Int { (@beds.map(bed => bed.id).max() else 0) + 1 }
-pub fn Garden.next_patch_id(self) -> Int { (@patches.map(patch => patch.id).max() else 0) + 1 }
+pub fn Garden.next_bed_id(self) -> Int { unused_id(@beds.map(bed => bed.id)) }
+pub fn Garden.next_patch_id(self) -> Int { unused_id(@patches.map(patch => patch.id)) }
+
+// Ids count upward. A file may have the largest that can be loaded, and then a gap is filled
+// instead.
+fn unused_id(ids: [Int]) -> Int {
+  claim not ids.has(result) and u32.of(result) is not none
+
+  next = (ids.max() else 0) + 1
+  if u32.of(next) is not none { return next }
+  var id: u32 = 1
+  while ids.has(id) { id += 1 }
+  id
+}
 
 // How far the beds reach, to the right and down.
 pub fn Garden.right_edge(self) -> Int { @beds.map(bed => bed.ground.x.end).max() else 0 }

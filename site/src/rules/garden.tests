@@ -1,4 +1,4 @@
-import ./samples { garden_with, square_meter }
+import ./samples { garden_with, random_garden, square_meter }
 
 const side_bed = Bed { id: 2, name: "Side bed", ground: Ground(300, 0, 100, 100) }
 
@@ -69,4 +69,27 @@ test "a saved garden reads back, unless it has been made to break a rule" {
     (`"spacing":15`, `"spacing":0`),
   )
   expect json.try_decode<Garden>(text.replace(good, bad)) is none
+}
+
+test "any garden reads back as it was saved" (seed: u32) {
+  garden = random_garden(seed, 2027)
+  expect json.try_decode<Garden>(json.encode(garden)) == garden
+}
+
+test "a garden whose file had the largest ids still reads back after it's added to" {
+  largest = Int(u32.max_value())
+  var garden = garden_with([
+    square_meter(1, :kale, 0, "2027-05-01"),
+    square_meter(largest, :peas, 100, "2027-05-01"),
+  ])
+  garden.put_bed(Bed { ..side_bed, id: largest })
+  expect json.try_decode<Garden>(json.encode(garden)) == garden
+
+  for left in [400, 500] {
+    garden.put_bed(Bed { ..side_bed, id: garden.next_bed_id(), ground: Ground(left, 0, 100, 100) })
+    garden.put_patch(square_meter(garden.next_patch_id(), :beans, left, "2027-06-01"))
+  }
+
+  expect garden.beds.size == 4 and garden.patches.size == 4
+  expect json.try_decode<Garden>(json.encode(garden)) == garden
 }
