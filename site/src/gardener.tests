@@ -13,6 +13,11 @@ pub fn open_garden(patches: [Patch], frosts: Frosts = usual_frosts) -> BrowserTa
   var garden = Garden(frosts)
   garden.put_bed(Bed { id: 1, name: "Long bed", ground: Ground(40, 50, 400, 120) })
   for patch in patches { garden.put_patch(patch) }
+  open_saved(garden)
+}
+
+// Opens the page in 2027.
+pub fn open_saved(garden: Garden) -> BrowserTab {
   tab = open_tab("/")
   tab.store(:local, "garden", json.encode(garden))
   tab
@@ -43,6 +48,20 @@ pub fn drag_across(tab: BrowserTab, from: (Int, Int), to: (Int, Int)) {
 
 pub fn plants_drawn(tab: BrowserTab, crop: Str) -> Int {
   tab.count(css("#map [data-crop={crop}] use"))
+}
+
+// A selector for each patch that's on the map.
+pub fn patches_drawn(tab: BrowserTab) -> List<Text> {
+  beds = tab.count(css(".bed"))
+  List.filled_by(tab.count(css(".patch")), n => "#map > g:nth-of-type({beds + n + 1})")
+}
+
+// The places of a dense patch's dots, each as "X Y".
+pub fn dots_in(tab: BrowserTab, patch: Str) -> List<Text> {
+  dots = css("{patch} .dots")
+  if tab.count(dots) == 0 { return [] }
+  path = tab.attribute(dots, "d") else ""
+  path.replace("h0", "").split('M').list()[1..].map(place => "{place}")
 }
 
 // The top left corner of a crop's only patch on the map, as "X Y".

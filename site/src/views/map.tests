@@ -1,7 +1,45 @@
 import test_tabs { css, open_tab, wait }
-import ../gardener { box_of, click_at, drag_across, place_of, plants_drawn, point, press_at }
+import ../gardener {
+  box_of, click_at, dots_in, drag_across, half_bed, open_garden, open_saved, patches_drawn,
+  place_of, plants_drawn, point, press_at,
+}
+import ../rules/patch { Patch }
+import ../rules/plants { plants_in }
+import ../rules/samples { day, random_garden }
 
 with test_tabs
+
+test "in any garden, each week shows just the patches that are in the ground" {
+  set_time_limit(120s)
+  garden = random_garden(each(0..4), 2027)
+  tab = open_saved(garden)
+  for week in 0..=52 {
+    tab.type("Week", "{week}")
+    monday = day("2026-12-28") + 7 * week
+    (first, last) = (max(monday, day("2027-01-01")), min(monday + 6, day("2027-12-31")))
+    growing = garden.patches.filter(
+      it => it.planted.day_number() <= last
+        and first < it.planted.day_number() + it.growing + it.picking
+    )
+    expect patches_drawn(tab)
+        .map(it => tab.attribute(css("{it} .plants"), "data-crop") else "")
+        .sorted()
+      == growing.map(it => "{it.crop.name}").sorted()
+  }
+}
+
+test "each plant is drawn at its own place, with leaves or as a dot" {
+  set_time_limit(120s)
+  patch = Patch { ..half_bed(:leeks, "2027-07-01"), spacing: each(5, 30), rows: :staggered }
+  tab = open_garden([patch])
+  var drawn = dots_in(tab, ".patch")
+  for n in 1..=tab.count(css(".patch use")) {
+    transform = tab.attribute(css(".patch use:nth-child({n})"), "transform") else ""
+    drawn.push(transform.cut(')').0.replace("translate(", ""))
+  }
+
+  expect drawn == plants_in(patch).map(plant => "{plant.x} {plant.y}")
+}
 
 test "a stretched patch fills with plants as it grows, and is kept" {
   tab = open_tab("/")

@@ -1,6 +1,9 @@
-import test_tabs { css, open_tab }
-import ../gardener { drag_across, enter, half_bed, open_garden, plants_drawn }
+import test_tabs { BrowserTab, css, open_tab }
+import ../gardener {
+  dots_in, drag_across, enter, half_bed, open_garden, open_saved, patches_drawn, plants_drawn,
+}
 import ../rules/patch { Patch }
+import ../rules/samples { random_garden }
 
 with test_tabs
 
@@ -22,6 +25,37 @@ test "each crop's count is the number of its plants that the map draws" {
     == ["113 Spinach", "120 Carrots", "144 Peas", "59 Beans"]
   expect tab.is_visible("514 plants in 11 patches, with no spares added.")
   expect tab.is_visible("The plan still has 1 thing to look at.")
+}
+
+// Slides through the year, and counts each patch's plants in the week that it first appears.
+fn count_on_the_map(tab: BrowserTab) -> Map<Text, Int> {
+  var counts = Map<Text, Int>(), seen = List<Text>()
+  for week in 0..=52 {
+    tab.type("Week", "{week}")
+    earlier = copy seen
+    for patch in patches_drawn(tab) {
+      name = tab.name_of(css(patch))
+      is_from_another_year = name.has(',')
+      if is_from_another_year or earlier.has(name) { continue }
+      counts.get_or_insert(name.cut(' ').0, 0) += tab.count(css("{patch} use"))
+        + dots_in(tab, patch).size
+      seen.push(name)
+    }
+  }
+
+  counts
+}
+
+test "in any garden and year, the list counts the plants that the map draws" {
+  set_time_limit(120s)
+  seed = each(0..8)
+  tab = open_saved(random_garden(seed, 2027 + seed % 2))
+  if seed % 2 == 1 { tab.click("Next year") }
+  drawn = count_on_the_map(tab)
+  tab.click("Seedlings & dates")
+  expect tab.texts(css(".counts li")).sorted()
+    == drawn.map((crop, count) => "{count.with_commas()} {crop}").sorted()
+  expect tab.texts(css("hgroup p"))[0].starts_with("{drawn.values().sum().with_commas()} plant")
 }
 
 test "a second patch of a crop adds to its count" {
