@@ -23,6 +23,10 @@ pub fn open_saved(garden: Garden) -> BrowserTab {
   tab
 }
 
+pub fn saved_garden(tab: BrowserTab) -> Garden {
+  json.decode<Garden>(tab.stored(:local, "garden") else panic("no garden is saved"))
+}
+
 // A patch of 200 × 120 cm, in the left half of that bed.
 pub fn half_bed(crop: Crop, planted: Str) -> Patch {
   Patch(1, crop, Ground(40, 50, 200, 120), date(planted))

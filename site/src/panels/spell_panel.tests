@@ -1,5 +1,10 @@
 import test_tabs { css, open_tab }
-import ../gardener { box_of, click_at, enter, place_of, plants_drawn }
+import ../gardener { box_of, click_at, enter, open_saved, place_of, plants_drawn, saved_garden }
+import ../rules/gaps { empty_spells }
+import ../rules/offers { offers_for }
+import ../rules/samples { date, random_garden }
+import ../rules/season { Frosts, Season }
+import ../rules/warnings { warnings_in }
 
 with test_tabs
 
@@ -59,4 +64,34 @@ test "the offers go by the frost date that's entered" {
   tab.click("Free Aug 7 – Sep 19, 170 × 130 cm")
   expect tab.texts(css(".offers :is(strong, small)"))
     == ["Basil, 48 plants", "Plant Aug 7, pick Sep 11 – Sep 19"]
+}
+
+test "in any garden, the page offers what the rules do for its year and frosts, and saves just that" {
+  set_time_limit(120s)
+  garden = random_garden(each(0..4), 2028, patches: 5)
+  tab = open_saved(garden)
+  tab.click("Next year")
+  enter(tab, "First autumn frost", "2028-11-20")
+  enter(tab, "Last spring frost", "2028-02-29")
+
+  shown = Season(2028, Frosts { spring: date("2028-02-29"), autumn: date("2028-11-20") })
+  warnings = warnings_in(shown, garden.patches)
+  by_spell = empty_spells(garden, shown)
+    .map(spell => offers_for(spell, garden, shown))
+    .filter(offers => not offers.is_empty())
+  expect tab.count(css(".gap")) == by_spell.size
+  expect tab.count(css(".warnings li")) == warnings.size
+
+  offers = by_spell.last() else panic("the garden is full")
+  bed = garden.bed_under(offers[0].ground) else panic("an offer is outside the beds")
+  tab.type("Week", "0")
+  tab.press_in(css("[aria-label='Timeline of {bed.name}'] .lanes > :last-child .gap"), "enter")
+  expect tab.texts(css(".offers strong")).map(it => "{it.cut(',').0}")
+    == offers.map(it => "{it.crop.label}")
+
+  taken = offers[offers.size / 2]
+  tab.click("Plant {taken.crop.name}")
+  expect saved_garden(tab).patches == garden.patches + [taken]
+  tab.click("Close")
+  expect tab.count(css(".warnings li")) == warnings.size
 }

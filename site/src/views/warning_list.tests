@@ -1,6 +1,7 @@
 import test_tabs { BrowserTab, css, open_tab }
 import ../gardener { box_of, drag_across, enter, half_bed, open_garden }
 import ../rules/crops { Crop }
+import ../rules/patch { Patch }
 
 with test_tabs
 
@@ -19,6 +20,17 @@ test "an overlap is described, marked only in its own weeks, and mended by a bet
   tab.click("Plant on Jun 11 instead")
   expect tab.count(css(".warnings li")) == 0 and tab.count(css(".conflict-mark")) == 0
   expect tab.name_of(css(".replaced")) == "Peas planted Mar 22"
+}
+
+test "an overlap across New Year is listed in both years, and marked on both bars" {
+  leeks = Patch { ..half_bed(:leeks, "2026-07-01"), id: each(0, 2), picking: 200 }
+  tab = open_garden([leeks, half_bed(:peas, "2027-04-01")])
+  expect tab.texts(css(".warnings strong")) == ["Peas and leeks overlap"]
+  expect tab.texts(css(".bar.tone-conflict")) == ["Leeks", "Peas"]
+  tab.click(css(".warnings button"))
+  expect box_of(tab, ".conflict-mark") == "40 50 200 120"
+  tab.click("Previous year")
+  expect tab.texts(css(".warnings strong")) == ["Leeks and peas overlap"]
 }
 
 test "a repeat is marked on just the ground where the relative grew" {
