@@ -183,12 +183,11 @@ fn Garden.check_room_for(self, bed: Bed) {
   if in_the_way is some(other) { fail Refusal.overlaps(other) }
 }
 
-// The bed is on the land, is at most 15 m each way, and is clear of the other beds.
+// The bed is within the garden's 50 m, is at most 15 m each way, and is clear of the other beds.
 spec fn has_room_for(beds: [Bed], bed: Bed) -> Bool {
-  land.holds(bed.ground)
-    and bed.ground.width() <= 1500
-    and bed.ground.depth() <= 1500
-    and every other in beds { other.id == bed.id or not other.ground.overlaps(bed.ground) }
+  [bed.ground.x, bed.ground.y].all(
+    side => 0 <= side.start and side.end <= 5000 and side.end - side.start <= 1500
+  ) and every other in beds { other.id == bed.id or not other.ground.overlaps(bed.ground) }
 }
 
 // Whether the bed with this one's id has a patch that this one has no room for.
