@@ -1,5 +1,7 @@
 import test_tabs { css, open_tab }
-import ../gardener { box_of, click_at, enter, open_saved, place_of, plants_drawn, saved_garden }
+import ../gardener {
+  box_of, click_at, enter, half_bed, open_garden, open_saved, place_of, plants_drawn, saved_garden,
+}
 import ../rules/gaps { empty_spells }
 import ../rules/offers { offers_for }
 import ../rules/samples { date, random_garden }
@@ -16,6 +18,13 @@ test "the timeline has each empty spell that something could grow in" {
   expect tab.is_visible("Free Mar 14 – Oct 14, 170 × 80 cm")
   expect tab.is_visible("Free Aug 7 – Oct 14, 170 × 130 cm")
   expect tab.is_visible("Free Mar 14 – May 16, 170 × 90 cm")
+}
+
+test "a spell that's too cold and short for any crop isn't pointed out" {
+  // Radishes are the quickest. They can go in on Mar 21, and need 32 days.
+  (planted, is_shown) = each(("2027-04-21", false), ("2027-04-22", true))
+  tab = open_garden([half_bed(:chard, planted)])
+  expect tab.count(css(".gap[aria-label^='Free Mar 14 – Apr']")) == if is_shown { 1 } else { 0 }
 }
 
 test "the season's panel lists the biggest spells" {

@@ -21,6 +21,23 @@ pub fn edited(take garden: Garden, change: Edit) -> Garden {
     }
   }
 
+  // What's put or moved arrives just as it was asked for.
+  claim if succeeds {
+    match change {
+      :put_patch(patch) => result.patches.has(patch)
+      :put_bed(bed) => result.beds.has(bed)
+      :move_bed(moved, right, down) => every bed in old garden.beds {
+        bed.id != moved.id or any now in result.beds {
+          now.id == bed.id
+            and now.ground.x.start == bed.ground.x.start + right
+            and now.ground.y.start == bed.ground.y.start + down
+        }
+      }
+      :remove_bed(id) => not result.beds.any(bed => bed.id == id)
+      else => true
+    }
+  }
+
   // The frosts are the last that were entered.
   claim if succeeds {
     match change {

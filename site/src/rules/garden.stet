@@ -33,8 +33,19 @@ pub type Garden {
 
 pub fn Garden.new(frosts: Frosts) -> Garden { Garden { beds: [], patches: [], frosts } }
 
-pub fn Garden.bed(self, id: Int) -> Bed? { @beds.first_where(bed => bed.id == id) }
-pub fn Garden.patch(self, id: Int) -> Patch? { @patches.first_where(patch => patch.id == id) }
+pub fn Garden.bed(self, id: Int) -> Bed? {
+  claim every bed: Bed { (result == bed) == (@beds.has(bed) and bed.id == id) }
+
+  @beds.first_where(bed => bed.id == id)
+}
+
+pub fn Garden.patch(self, id: Int) -> Patch? {
+  claim every patch: Patch {
+    (result == patch) == (@patches.has(patch) and patch.id == id)
+  }
+
+  @patches.first_where(patch => patch.id == id)
+}
 
 pub fn Garden.bed_at(self, x: Int, y: Int) -> Bed? {
   @beds.first_where(bed => bed.ground.has(x, y))

@@ -56,6 +56,9 @@ pub fn Ground.shared_with(self, other: Ground) -> Ground? {
 }
 
 pub fn Ground.shifted(self, right: Int, down: Int) -> Ground {
+  claim result.x.start == @x.start + right and result.width() == @width()
+  claim result.y.start == @y.start + down and result.depth() == @depth()
+
   Ground { x: @x.shifted(right), y: @y.shifted(down) }
 }
 
@@ -84,6 +87,13 @@ pub fn Spell.shared_with(self, other: Spell) -> Spell? {
   }
 
   Spell { ground: try @ground.shared_with(other.ground), days: try @days.shared_with(other.days) }
+}
+
+// The code and the claims measure ground with the same functions, so those are pinned down here.
+pub proof fn ground_is_measured_edge_to_edge(ground: Ground) {
+  claim ground.x.start + ground.width() == ground.x.end
+  claim ground.y.start + ground.depth() == ground.y.end
+  claim ground.area() == ground.width() * ground.depth()
 }
 
 // Two spells overlap exactly when some spot is in both of them.
