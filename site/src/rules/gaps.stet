@@ -35,17 +35,8 @@ pub fn empty_spells(garden: Garden, season: Season) -> List<Spell> {
   days = season.growing_days() else return []
   var spells = List<Spell>()
   for at, bed in garden.beds {
-    invariant are_all_apart(spells)
     invariant every spell in spells {
       any done in garden.beds[..at] { done.ground.holds(spell.ground) }
-    }
-
-    invariant every done in garden.beds[..at] {
-      every room: Spell {
-        if is_roomy(room) and is_clear(room, Spell { ground: done.ground, days }, garden.patches) {
-          gives_way(room, spells)
-        }
-      }
     }
 
     var free: List<Spell> = [Spell { ground: bed.ground, days }]

@@ -85,6 +85,7 @@ fn Pattern.plants(self) -> List<Plant> {
 
   var plants = List<Plant>()
   for row in 0..@rows {
+    // The rows so far are even and odd by turns, starting with an even one.
     invariant plants.size == (row + 1) / 2 * @in_even_row + row / 2 * @in_odd_row
     invariant every other in plants { other.row < row and follows(self, other) }
 
@@ -181,6 +182,7 @@ proof fn keeps_apart(pattern: Pattern, later: Plant, earlier: Plant) {
   if later.row == earlier.row {
     prove across >= pattern.spacing
   } else if later.row == earlier.row + 1 {
+    // Neighboring rows are out of step by `shift`, whichever way you look.
     prove across >= pattern.shift and down == pattern.row_gap
     prove across * across >= pattern.shift * pattern.shift
   } else {

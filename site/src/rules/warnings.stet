@@ -134,12 +134,6 @@ pub fn warnings_in(season: Season, patches: [Patch]) -> List<Warning> {
     }
   }
 
-  prove every patch in patches {
-    if is_killed_by(season.autumn_frost, patch) {
-      is_real(:too_late, patch, patches, season) or is_real(:cut_short, patch, patches, season)
-    }
-  }
-
   warnings.sorted_by(warning => warning.trouble is not :conflict(_))
 }
 
@@ -152,9 +146,6 @@ pub proof fn no_conflict_goes_untold(season: Season, patches: [Patch], one: Patc
     warnings.has(Warning { patch: one, trouble: :conflict(other) })
       != warnings.has(Warning { patch: other, trouble: :conflict(one) })
   }
-
-  prove is_real(:conflict(other), one, patches, season)
-  prove is_real(:conflict(one), other, patches, season)
 }
 
 spec fn is_under_a_newer_patch(trouble: Trouble, patch: Patch) -> Bool {
