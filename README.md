@@ -27,41 +27,72 @@ The garden is kept in the browser, and the **Garden** menu saves it to a file. H
 ## The rules
 
 The proofs are about the functions in site/src/rules, for calls that return. That the page passes
-them the right garden, and draws what they give, is only tested.
+them the right garden, year and frosts, and draws what they give, is only tested, on the example and
+on gardens drawn at random. The proofs take the table of crops as given. The ranges of numbers that
+are typed or loaded, such as a spacing, are checked at run time.
 
 **Two patches conflict only if they share both ground and days.** A patch is in the ground from its
 planting date through its last harvest.
 
-- Proved: two patches conflict exactly when some square centimeter is in both on the same day. All
-  of a patch's conflicts are found, and every conflict in the season's list is a real one.
-- Tested: that the season's list has each conflicting pair exactly once.
+- Proved: two patches conflict exactly when some square centimeter is in both on the same day. A
+  conflict is in the list of each year that one of its patches is planted in, under just one of the
+  two. Every warning in a year's list, of any kind, is a real one about a patch of that year.
+- Tested: that the same warning isn't listed twice, and that conflicts come first.
 
 **An offered crop always fits the free space, and matures before the frost date.**
 
-- Proved: an offer lies inside its spell and inside one bed, and is at least as wide and deep as its
-  spacing. It overlaps no patch of any year, isn't planted before its crop's earliest day, and
-  matures before the season's autumn frost. It has no warning of any kind, and makes no other patch
-  a repeat. Every spell that's called empty is empty.
-- Tested: that the crops which fit are offered, that taking one leaves the season's list of warnings
-  as it was, that no four bare weeks are missed among patches on a 20 cm grid, and that the season
-  has the frost dates that were entered.
+- Proved of the frost: a season's frosts have the months and days that were entered, and no edit to a
+  bed or a patch changes them. February 29 becomes the 28th in a year without one.
+- Proved of an offer: it has its crop's own spacing and growing time, and leaves at least a week of
+  picking before the autumn frost. It lies inside its spell and inside one bed, and is at least as
+  wide and deep as its spacing. It overlaps no patch of any year, and is planted on the spell's first
+  day that's warm enough. It has no warning of any kind, and makes no other patch a repeat.
+- Proved of the list of offers: a free spell gets each crop that has the room and the time and makes
+  no repeat, once. The reason that's given for leaving out any other is true.
+- Proved of the empty spells: each is empty, is at least 20 cm each way, and lasts four weeks of the
+  growing season. No two overlap. Any such room in a bed overlaps a spell in the list that's longer,
+  or else as long and no smaller. So scraps that are left beside a listed spell may go unlisted.
+- Tested: that taking an offer leaves the lists of warnings as they were, that a spell with no offer
+  is hidden, and that the offers start from the slider's week.
 
 **Seedling counts equal the plants drawn, crop by crop.**
 
-- Proved: the list of places that a patch is drawn from is as long as its count. A crop's total is
-  the sum of its patches' counts, and each crop that has a patch is listed once. No two plants of a
-  patch are closer than its spacing, and each is at least half a spacing from the edge.
-- Tested: that the map draws a plant at each place, that the list has the right year's patches, and
-  that the rows are filled as fully as they should be.
+- Proved: the list of places that a patch is drawn from is as long as its count. A year's patches are
+  just those planted in it, a crop's total is the sum of its patches' counts, and each crop that has
+  a patch is listed once. No two plants of a patch are closer than its spacing, and each is at least
+  half a spacing from the edge. Each row is full, and there are as many rows as fit, where staggered
+  rows are 0.867 of a spacing apart, rounded up to a millimeter.
+- Tested: that the plants are evenly spaced and centered, that the map draws one at each place, and
+  that what it draws over a year's weeks adds up to the list.
+
+**The diary has every planting date.**
+
+- Proved: each patch is started outdoors on its planting date, or else is sown indoors its crop's
+  number of weeks before, and planted out. Each such job is listed once, in order of date, and there
+  are no others.
+- Tested: their grouping into months, and the table of patches.
 
 **A family shouldn't follow itself on the same ground,** in the same year or the next.
 
-- Proved: a patch on ground where a relative was planted last year is always found to be a repeat
-  or a conflict, and an offer never makes a repeat.
-- Tested: what else counts as a repeat, such as a relative earlier in the same year, and what doesn't.
+- Proved: a patch repeats a relative exactly when they share ground, and the relative is gone by the
+  planting date, but was in the ground in that year or the one before. Each repeat is in the list of
+  the later patch's year. A patch on ground where a relative was planted last year is always found to
+  be a repeat or a conflict.
+- Tested: where the map draws its stripes.
 
-**Beds never overlap, and every patch is inside one.** This is proved of every garden, even one
-that's read from a file.
+**Beds never overlap, and every patch is inside one.** This is proved of every garden. One that's
+read from a file is checked as it's loaded, and is turned down if it breaks the rule.
+
+**A change touches only what it's about.**
+
+- Proved: removing a patch removes no other. Removing or moving a bed takes just its own patches with
+  it. Adding or changing a bed or a patch keeps all the others. An edit is refused exactly when it
+  would break the rule above or the limits on a bed's size and place, and then changes nothing.
+- Proved of a click or a drag: a new bed or patch replaces no old one, and a new patch has its crop's
+  figures and a date in the week that it's given. On the map, a drag changes only a patch's ground,
+  and keeps it in a bed. On the timeline it changes only the planting date, within its year.
+- Tested: just where a drag lands, undo, two tabs at once, that the page asks before it removes a
+  planted bed or replaces a garden, and that a saved garden reads back.
 
 **A year never gets the all-clear while the frost would kill something that's planted in it.** Frost
 kills the seven tender crops: beans, tomatoes, peppers, zucchini, cucumbers, corn and basil. A patch
@@ -78,16 +109,18 @@ The page never shortens a patch unasked. That warning has no say in the day that
 planted on, or in the date in "Plant on … instead".
 
 - Proved: a patch of the seven that's in the ground on or after its season's autumn frost has a
-  frost warning in the season's list. A patch is found too late exactly as the table says, and cut
-  short exactly when its crop is tender and its dates are as the table says. Ending such a harvest
-  makes its last day the one before the frost, and changes nothing else in the patch.
-- Tested: that no other crop is tender, what's too early, and that the season's list has no frost
-  warning but those that were found.
+  frost warning in the season's list. That list has too early and too late exactly as the table says,
+  and cut short exactly when the crop is tender and its dates are as the table says. Ending such a
+  harvest makes its last day the one before the frost, and changes nothing else in the patch.
+  "Plant on … instead" has the year's nearest date that's neither too early, too late nor in
+  conflict, whenever there is one.
+- Tested: that no other crop is tender.
 
 **A date on the plan that has no year is in the year that's shown.** Any other has its year, as in
 "Jun 13, 2028". This is only tested. In the planting list's diary, each month's heading gives the year.
 
-Dragging, undo, saving and the diary's dates are only tested.
+**No bar on the timeline hides another.** It's proved that two bars in one lane share no day. Where
+they're drawn, and which patches the map shows in each week, is only tested.
 
 ## Choices and limits
 
@@ -95,7 +128,8 @@ Dragging, undo, saving and the diary's dates are only tested.
   garden of 50 m each way.
 - Both frosts fall in one calendar year, so it doesn't suit a summer that spans New Year. They're
   the same every year.
-- A patch is counted in the year that it's planted, even if it stands into the next.
+- A patch is counted in the year that it's planted, even if it stands into the next. So if two of
+  last year's patches overlap into this one, that's only listed and striped in last year.
 - An empty spell is pointed out if it's at least 20 cm each way, lasts four weeks, and has an offer.
   An offer fills the spell's ground, and its harvest may be cut to as little as a week to fit.
 - A patch of more than 500 plants draws each as a dot.
