@@ -1,6 +1,6 @@
 // A change to the garden, as a value. The page can try one on a copy to preview it, and save it
 // later.
-import ./garden { Bed, Garden }
+import ./garden { Bed, Garden, has_room_for, strands_a_patch }
 import ./patch { Patch }
 import ./season { Frosts }
 
@@ -14,10 +14,24 @@ pub type Edit =
   | replace_all(Garden)
 
 pub fn edited(take garden: Garden, change: Edit) -> Garden {
+  claim succeeds == is_allowed(change, old garden)
+
   // Nobody loses a patch that they didn't ask to be rid of, and nobody is left with one they did.
   claim if succeeds and change is not :replace_all(_) {
     every patch in old garden.patches {
       result.patches.any(it => it.id == patch.id) != removes(change, patch, old garden.beds)
+    }
+  }
+
+  // A bed or a patch that the change isn't about is just as it was.
+  claim if succeeds and change is not :replace_all(_) {
+    every bed in old garden.beds {
+      is_about_bed(change, bed.id)
+        or (result.beds.has(bed) and every patch in old garden.patches {
+          if bed.ground.holds(patch.ground) {
+            is_about_patch(change, patch.id) or result.patches.has(patch)
+          }
+        })
     }
   }
 
@@ -68,4 +82,27 @@ spec fn removes(change: Edit, patch: Patch, beds: [Bed]) -> Bool {
     :remove_bed(id) => any bed in beds { bed.id == id and bed.ground.holds(patch.ground) }
     else => false
   }
+}
+
+spec fn is_allowed(change: Edit, garden: Garden) -> Bool {
+  match change {
+    :put_patch(patch) => any bed in garden.beds { bed.ground.holds(patch.ground) }
+    :put_bed(bed) => has_room_for(garden.beds, bed) and not strands_a_patch(garden, bed)
+    :move_bed(moved, right, down) => every bed in garden.beds {
+      bed.id != moved.id
+        or has_room_for(garden.beds, Bed { ..bed, ground: bed.ground.shifted(right, down) })
+    }
+    else => true
+  }
+}
+
+spec fn is_about_bed(change: Edit, id: Int) -> Bool {
+  match change {
+    :put_bed(bed) | :move_bed(bed, _, _) => bed.id == id
+    else => change == :remove_bed(id)
+  }
+}
+
+spec fn is_about_patch(change: Edit, id: Int) -> Bool {
+  change == :remove_patch(id) or (change is :put_patch(patch) and patch.id == id)
 }

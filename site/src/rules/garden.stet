@@ -195,14 +195,14 @@ fn Garden.check_room_for(self, bed: Bed) {
 }
 
 // The bed is within the garden's 50 m, is at most 15 m each way, and is clear of the other beds.
-spec fn has_room_for(beds: [Bed], bed: Bed) -> Bool {
+pub spec fn has_room_for(beds: [Bed], bed: Bed) -> Bool {
   [bed.ground.x, bed.ground.y].all(
     side => 0 <= side.start and side.end <= 5000 and side.end - side.start <= 1500
   ) and every other in beds { other.id == bed.id or not other.ground.overlaps(bed.ground) }
 }
 
 // Whether the bed with this one's id has a patch that this one has no room for.
-spec fn strands_a_patch(garden: Garden, bed: Bed) -> Bool {
+pub spec fn strands_a_patch(garden: Garden, bed: Bed) -> Bool {
   any before in garden.beds {
     before.id == bed.id and any patch in garden.patches {
       before.ground.holds(patch.ground) and not bed.ground.holds(patch.ground)
