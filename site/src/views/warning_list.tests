@@ -33,6 +33,19 @@ test "an overlap across New Year is listed in both years, and marked on both bar
   expect tab.texts(css(".warnings strong")) == ["Leeks and peas overlap"]
 }
 
+test "two of last year's patches that still overlap are listed and striped this year too" {
+  leeks = Patch { ..half_bed(:leeks, "2026-07-01"), picking: 200 }
+  tab = open_garden([leeks, Patch { ..leeks, id: 2, crop: :kale }])
+  expect warnings_on(tab)
+    == ["Kale and leeks overlap", "They share 200 × 120 cm, Jul 1, 2026 – Apr 26."]
+  expect tab.texts(css(".bar.tone-conflict")) == ["Leeks", "Kale"]
+  tab.click(css(".warnings button"))
+  expect tab.texts(css(".year, .week-label")) == ["2027", "Jan 1 – Jan 3"]
+  expect box_of(tab, ".conflict-mark") == "40 50 200 120"
+  tab.click("Next year")
+  expect tab.is_visible(all_clear)
+}
+
 test "a repeat is marked on just the ground where the relative grew" {
   tab = open_tab("/")
   expect tab.texts(css(".warnings strong")) == ["Peppers after last year’s potatoes"]
