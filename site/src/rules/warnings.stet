@@ -4,6 +4,7 @@ import ./patch { Patch }
 import ./plants { plant_count }
 import ./rotation { is_last_years_relative, repeats }
 import ./season { Season }
+import ./space { Spot }
 
 pub type Trouble = conflict(Patch) | repeat(Patch) | too_early | too_late | cut_short | no_plants
 
@@ -142,6 +143,23 @@ pub fn warnings_in(season: Season, patches: [Patch]) -> List<Warning> {
 pub proof fn no_conflict_goes_untold(season: Season, patches: [Patch], one: Patch, other: Patch) {
   require patches.has(one) and patches.has(other) and one.id != other.id
   require one.planted.year == season.year and one.spell().overlaps(other.spell())
+  claim if warnings_in(season, patches) returns warnings {
+    warnings.has(Warning { patch: one, trouble: :conflict(other) })
+      != warnings.has(Warning { patch: other, trouble: :conflict(one) })
+  }
+}
+
+// No year gets the all-clear while two patches crowd each other on one of its days, whenever they
+// were planted. The conflict is under just one of them.
+pub proof fn no_crowded_day_goes_untold(
+  season: Season,
+  patches: [Patch],
+  one: Patch,
+  other: Patch,
+  spot: Spot,
+) {
+  require patches.has(one) and patches.has(other) and one.id != other.id
+  require season.days.has(spot.day) and one.spell().has(spot) and other.spell().has(spot)
   claim if warnings_in(season, patches) returns warnings {
     warnings.has(Warning { patch: one, trouble: :conflict(other) })
       != warnings.has(Warning { patch: other, trouble: :conflict(one) })
