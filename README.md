@@ -35,8 +35,9 @@ are typed or loaded, such as a spacing, are checked at run time.
 planting date through its last harvest.
 
 - Proved: two patches conflict exactly when some square centimeter is in both on the same day. A
-  conflict is in the list of each year that one of its patches is planted in, under just one of the
-  two. Every warning in a year's list, of any kind, is a real one about a patch of that year.
+  conflict is in the list of each year that has one of its days, or that one of its patches is planted
+  in, under just one of the two. Every warning in a year's list is a real one, and is either such a
+  conflict or about a patch of that year.
 - Tested: that the same warning isn't listed twice, and that conflicts come first.
 
 **An offered crop always fits the free space, and matures before the frost date.**
@@ -128,8 +129,7 @@ they're drawn, and which patches the map shows in each week, is only tested.
   garden of 50 m each way.
 - Both frosts fall in one calendar year, so it doesn't suit a summer that spans New Year. They're
   the same every year.
-- A patch is counted in the year that it's planted, even if it stands into the next. So if two of
-  last year's patches overlap into this one, that's only listed and striped in last year.
+- A patch is counted in the year that it's planted, even if it stands into the next.
 - An empty spell is pointed out if it's at least 20 cm each way, lasts four weeks, and has an offer.
   An offer fills the spell's ground, and its harvest may be cut to as little as a week to fit.
 - A patch of more than 500 plants draws each as a dot.

@@ -81,7 +81,7 @@ fn is_cut_short(patch: Patch, season: Season) -> Bool {
     and patch.mature_day() < season.autumn_frost.day_number() < patch.days().end
 }
 
-// The troubles of the season's patches, with the conflicts first.
+// The troubles of the season's patches, and any conflict that lasts into it. Conflicts come first.
 pub fn warnings_in(season: Season, patches: [Patch]) -> List<Warning> {
   claim every warning in result {
     if warning.trouble is :conflict(other) { warning.patch.spell().overlaps(other.spell()) }
@@ -90,9 +90,10 @@ pub fn warnings_in(season: Season, patches: [Patch]) -> List<Warning> {
   // There are no false alarms.
   claim every warning in result {
     patches.has(warning.patch)
-      and warning.patch.planted.year == season.year
       and is_real(warning.trouble, warning.patch, patches, season)
-      and not is_under_a_newer_patch(warning.trouble, warning.patch)
+      and ((warning.patch.planted.year == season.year
+          and not is_under_a_newer_patch(warning.trouble, warning.patch))
+        or is_carried_over(warning.trouble, warning.patch, season))
   }
 
   // Nothing is left out, but for the other half of a conflict (see `no_conflict_goes_untold`).
@@ -100,6 +101,14 @@ pub fn warnings_in(season: Season, patches: [Patch]) -> List<Warning> {
     every trouble: Trouble {
       if patch.planted.year == season.year and is_real(trouble, patch, patches, season) {
         result.has(Warning { patch, trouble }) or is_under_a_newer_patch(trouble, patch)
+      }
+    }
+  }
+
+  claim every patch in patches {
+    every trouble: Trouble {
+      if is_carried_over(trouble, patch, season) and is_real(trouble, patch, patches, season) {
+        result.has(Warning { patch, trouble })
       }
     }
   }
@@ -115,27 +124,34 @@ pub fn warnings_in(season: Season, patches: [Patch]) -> List<Warning> {
   for index, patch in patches {
     invariant every done in patches[..index] {
       every trouble: Trouble {
-        if done.planted.year == season.year and is_real(trouble, done, patches, season) {
-          warnings.has(Warning { patch: done, trouble }) or is_under_a_newer_patch(trouble, done)
+        if is_real(trouble, done, patches, season) and is_listed(trouble, done, season) {
+          warnings.has(Warning { patch: done, trouble })
         }
       }
     }
 
-    if patch.planted.year != season.year { continue }
+    if patch.planted.year != season.year and not patch.days().overlaps(season.days) { continue }
     troubles = troubles_of(patch, patches, season)
     for at, trouble in troubles {
       invariant every done in troubles[..at] {
-        warnings.has(Warning { patch, trouble: done }) or is_under_a_newer_patch(done, patch)
+        warnings.has(Warning { patch, trouble: done }) or not is_listed(done, patch, season)
       }
 
-      // A conflict between two of this season's patches is listed once, under the newer.
-      is_told_elsewhere =
-        trouble is :conflict(other) and other.planted.year == season.year and other.id > patch.id
-      if not is_told_elsewhere { warnings.push(Warning { patch, trouble }) }
+      if is_listed(trouble, patch, season) { warnings.push(Warning { patch, trouble }) }
     }
   }
 
   warnings.sorted_by(warning => warning.trouble is not :conflict(_))
+}
+
+// Whether a season's list has this trouble under this patch. A conflict goes under the patch that's
+// planted in the season, or under the newer if both are, or neither is.
+fn is_listed(trouble: Trouble, patch: Patch, season: Season) -> Bool {
+  is_this_years = patch.planted.year == season.year
+  :conflict(other) = trouble else return is_this_years
+  if is_this_years != (other.planted.year == season.year) { return is_this_years }
+  both_stand = patch.days().overlaps(season.days) and other.days().overlaps(season.days)
+  patch.id > other.id and (is_this_years or both_stand)
 }
 
 // A conflict is in the list of each year that one of its patches is planted in, under just one of
@@ -164,6 +180,13 @@ pub proof fn no_crowded_day_goes_untold(
     warnings.has(Warning { patch: one, trouble: :conflict(other) })
       != warnings.has(Warning { patch: other, trouble: :conflict(one) })
   }
+}
+
+// A conflict with an older patch, where both stand in the season but neither is planted in it.
+spec fn is_carried_over(trouble: Trouble, patch: Patch, season: Season) -> Bool {
+  trouble is :conflict(other)
+    and other.id < patch.id
+    and [patch, other].all(it => it.planted.year != season.year and it.days().overlaps(season.days))
 }
 
 spec fn is_under_a_newer_patch(trouble: Trouble, patch: Patch) -> Bool {

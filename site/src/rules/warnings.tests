@@ -98,6 +98,7 @@ test "each pair that shares a square and a day is listed exactly once" (sketches
       (mine, theirs) = (squares_and_days(one), squares_and_days(other))
       shares = mine.0.any(it => theirs.0.has(it)) and mine.1.any(it => theirs.1.has(it))
       is_this_year = max(one.planted.year, other.planted.year) == 2027
+        or mine.1.any(it => theirs.1.has(it) and Date.from_day_number(it).year == 2027)
       listed =
         found.count(it => it == (one.id, :conflict(other)) or it == (other.id, :conflict(one)))
       expect listed == if shares and is_this_year { 1 } else { 0 }

@@ -49,10 +49,12 @@ fn detail_of(patch: Patch, trouble: Trouble) -> Text {
   }
 }
 
-// A conflict is shown in the week that it begins.
+// A conflict is shown in its first week of this year, if it has one.
 fn show(warning: Warning) {
-  if warning.trouble is :conflict(other) and other.planted.year == warning.patch.planted.year {
-    calendar.show_date(max(warning.patch.planted, other.planted))
+  if warning.trouble is :conflict(other)
+      and warning.patch.days().shared_with(other.days())?.shared_with(calendar.season.days)
+        is some(days) {
+    calendar.show_day(days.start)
   }
 
   hand.show_patch(warning.patch)
