@@ -43,6 +43,13 @@ test "leaving the example keeps the frost dates, and hands over the spade" {
   expect tab.value("First autumn frost") == "2027-11-03"
 }
 
+test "starting from the example keeps the frost date that was entered" {
+  tab = open_tab("/")
+  enter(tab, "First autumn frost", "2027-09-20")
+  pick_from_menu(tab, "Start from the example")
+  expect tab.value("First autumn frost") == "2027-09-20"
+}
+
 test "a gardener's own work is only replaced if they say so" {
   tab = open_tab("/")
   thin_the_tomatoes(tab)
