@@ -1,5 +1,7 @@
-import test_tabs { BrowserTab, css, open_tab }
-import ../gardener { enter, plants_drawn }
+import test_tabs { BrowserTab, css, open_tab, role }
+import ../gardener { enter, plants_drawn, saved_garden }
+import ../rules/samples { date }
+import ../rules/season { Frosts }
 
 with test_tabs
 
@@ -48,6 +50,31 @@ test "starting from the example keeps the frost date that was entered" {
   enter(tab, "First autumn frost", "2027-09-20")
   pick_from_menu(tab, "Start from the example")
   expect tab.value("First autumn frost") == "2027-09-20"
+}
+
+test "from any garden, nothing in the menu changes the frosts unless a file is opened" {
+  set_time_limit(120s)
+  tab = open_tab("/")
+  enter(tab, "Last spring frost", "2027-05-20")
+  enter(tab, "First autumn frost", "2027-09-20")
+  match each(0..3) {
+    0 => thin_the_tomatoes(tab)
+    1 => tab.click("Start my own garden")
+    else => {}
+  }
+
+  before = tab.stored(:local, "garden")
+  tab.click("Garden")
+  items = tab.texts(role(:menuitem))
+  expect items.size >= 4
+  for item in items {
+    tab.store(:local, "garden", before)
+    tab.reload()
+    pick_from_menu(tab, item)
+    if tab.count(role(:button, "Replace")) > 0 { tab.click("Replace") }
+    expect saved_garden(tab).frosts
+      == Frosts { spring: date("2027-05-20"), autumn: date("2027-09-20") }
+  }
 }
 
 test "a gardener's own work is only replaced if they say so" {
