@@ -22,7 +22,8 @@ The page opens on an example garden. Play with that, or choose **Start my own ga
 5. Click a dashed spell to see the crops that would fit in it.
 6. **Seedlings & dates** has the counts and a month-by-month diary, ready to print.
 
-The garden is kept in the browser, and the **Garden** menu saves it to a file. Help lists the keys.
+The garden is kept in the browser, and the **Garden** menu saves it to a file. Starting afresh,
+empty or from the example, keeps your frost dates. Help lists the keys.
 
 ## The rules
 

@@ -42,7 +42,9 @@ pub action start_empty() {
 pub action start_from_example() {
   skip if running
 
-  _ = await replace_with(example_garden(today.year))
+  var garden = example_garden(today.year)
+  garden.frosts = notebook.saved.frosts
+  _ = await replace_with(garden)
 }
 
 // It asks first if there's work to lose, since Undo doesn't outlast a reload.
