@@ -27,6 +27,15 @@ test "a drag comes to nothing if another tab changes the garden meanwhile, heard
   expect tab.stored(:local, "garden") == theirs and tab.texts(css(".bed text")) == ["Long bed"]
 }
 
+test "a yes to removing one bed doesn't remove another that has since taken its place" {
+  tab = open_tab("/")
+  tab.press_in("North bed", "enter")
+  tab.click("Remove bed")
+  tab.store(:local, "garden", json.encode(garden_with([])))
+  tab.click("Remove")
+  expect saved_garden(tab) == garden_with([])
+}
+
 test "each change is saved, touches nothing else, and is undone and redone exactly" {
   set_time_limit(120s)
   last_year = half_bed(:lettuce, "2026-04-01")
