@@ -1,6 +1,7 @@
+import json
 import test_tabs { BrowserTab, css, open_tab, role }
 import ../gardener { enter, plants_drawn, saved_garden }
-import ../rules/samples { date }
+import ../rules/samples { date, garden_with, square_meter }
 import ../rules/season { Frosts }
 
 with test_tabs
@@ -86,6 +87,34 @@ test "a gardener's own work is only replaced if they say so" {
   pick_from_menu(tab, "Start from the example")
   tab.click("Replace")
   expect plants_drawn(tab, "tomatoes") == 8
+}
+
+test "no yes takes away work that another tab did while the question was open, heard or not" {
+  set_time_limit(120s)
+  tab = open_tab("/")
+  thin_the_tomatoes(tab)
+  question = each("Remove bed", "Open a file…", "Start an empty garden", "Start from the example")
+  match question {
+    "Remove bed" => {
+      tab.press_in("North bed", "enter")
+      tab.click(question)
+    }
+    "Open a file…" => open_from(tab, json.encode(garden_with([])))
+    else => pick_from_menu(tab, question)
+  }
+
+  theirs = garden_with([square_meter(1, :kale, 0, "2027-05-01")])
+  tab.store(:local, "garden", json.encode(theirs), is_heard: each(true, false))
+  tab.click(if question == "Remove bed" { "Remove" } else { "Replace" })
+  expect saved_garden(tab) == theirs and not tab.is_visible("A new bed")
+  expect tab.is_visible("The garden was changed in another tab. Please try that again.")
+}
+
+test "a fresh start that's refused doesn't hand over the spade" {
+  tab = open_tab("/")
+  tab.store(:local, "garden", json.encode(garden_with([])), is_heard: false)
+  tab.click("Start my own garden")
+  expect saved_garden(tab) == garden_with([]) and not tab.is_visible("A new bed")
 }
 
 test "a saved garden that can't be read is reported, and set aside at the next save" {
