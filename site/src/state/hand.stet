@@ -1,5 +1,4 @@
 // What the gardener has picked up: a tool to draw with, or something that's already in the plan.
-import widgets/dialog
 import ../rules/crops { Crop }
 import ../rules/edits { Edit }
 import ../rules/garden { Bed }
@@ -66,8 +65,7 @@ action remove_bed(bed: Bed) {
   if count > 0 {
     question = "Remove “{bed.name}”?"
     detail = "That also removes {count.with_noun("patch", "patches")}, counting every year's."
-    is_sure = await dialog.confirm(question, detail: detail, accept: "Remove", is_destructive: true)
-    if not is_sure { return }
+    if not await notebook.confirm_loss(question, detail, "Remove") { return }
   }
 
   apply(:remove_bed(bed.id))

@@ -1,6 +1,7 @@
 // The garden as it's saved in this browser, with its history. Every change comes through here.
 import storage
 import extra/undo { History }
+import widgets/dialog
 import widgets/toasts
 import ../rules/edits { Edit, edited }
 import ../rules/example { example_garden }
@@ -43,9 +44,17 @@ pub fn redo() {
   if is_up_to_date() and @history.redo(edit garden) { @store.set(garden) }
 }
 
+// Asks before work is thrown away. A yes only counts for the garden that was asked about.
+pub fn confirm_loss(question: Str, detail: Str, accept: Str) -> Bool {
+  asked_about = copy @saved
+  is_sure = await dialog.confirm(question, detail: detail, accept: accept, is_destructive: true)
+  is_sure and is_still(asked_about)
+}
+
 // A tab that was asleep may have missed another's changes, and mustn't save over them.
-fn is_up_to_date() -> Bool {
-  known = copy @saved
+fn is_up_to_date() -> Bool { is_still(copy @saved) }
+
+fn is_still(known: Garden) -> Bool {
   @store.read_again()
   if known == @saved { return true }
   toasts.show("The garden was changed in another tab. Please try that again.", kind: :warning)

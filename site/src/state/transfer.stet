@@ -1,7 +1,6 @@
 // Moving a whole garden in or out: to a file, from a file, or for a fresh start.
 import browser
 import json
-import widgets/dialog
 import widgets/toasts
 import ../rules/example { example_garden }
 import ../rules/garden { Garden }
@@ -51,15 +50,9 @@ pub action start_from_example() {
 fn replace_with(garden: Garden) -> Bool {
   if not @is_example and not notebook.saved.beds.is_empty() {
     detail = "Your beds and every year's patches will go. To keep them, save a file first."
-    is_sure = await dialog.confirm(
-      "Replace this garden?",
-      detail: detail,
-      accept: "Replace",
-      is_destructive: true,
-    )
-    if not is_sure { return false }
+    if not await notebook.confirm_loss("Replace this garden?", detail, "Replace") { return false }
   }
 
   hand.apply(:replace_all(garden))
-  true
+  notebook.saved == garden
 }
