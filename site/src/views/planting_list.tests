@@ -109,3 +109,13 @@ test "Delete does nothing to a patch that was left chosen on the plan" {
   tab.press("delete")
   expect tab.is_disabled("Undo")
 }
+
+test "Backspace does nothing to a patch that Undo has just changed" {
+  tab = open_garden([half_bed(:tomatoes, "2027-05-20")])
+  tab.click(css(".bar"))
+  enter(tab, "Spacing", "100")
+  tab.click("Seedlings & dates")
+  tab.click("Undo")
+  tab.press("backspace")
+  expect tab.texts(css(".counts li")) == ["8 Tomatoes"]
+}
