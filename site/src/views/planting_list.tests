@@ -1,9 +1,11 @@
 import test_tabs { BrowserTab, css, open_tab }
 import ../gardener {
   dots_in, drag_across, enter, half_bed, open_garden, open_saved, patches_drawn, plants_drawn,
+  saved_garden,
 }
 import ../rules/patch { Patch }
 import ../rules/samples { random_garden }
+import ../state/commands
 
 with test_tabs
 
@@ -118,4 +120,22 @@ test "Backspace does nothing to a patch that Undo has just changed" {
   tab.click("Undo")
   tab.press("backspace")
   expect tab.texts(css(".counts li")) == ["8 Tomatoes"]
+}
+
+test "on the list, no two keys make a garden that isn't in the history" {
+  set_time_limit(120s)
+  tab = open_garden([half_bed(:tomatoes, "2027-05-20")])
+  first = saved_garden(tab)
+  tab.click(css(".bar"))
+  enter(tab, "Spacing", "100")
+  history = [first, saved_garden(tab)]
+  tab.click("Seedlings & dates")
+  for one in commands.all {
+    for other in commands.all {
+      for command in [one, other] {
+        tab.press(command.keys.replace("mod", "ctrl"))
+        expect history.has(saved_garden(tab))
+      }
+    }
+  }
 }
