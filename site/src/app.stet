@@ -19,14 +19,14 @@ table Sheet | label: Str {
 
 var sheet = Sheet.plan
 
-// Whatever was chosen is put down, so that no key can change it while it's out of sight.
+// Whatever was chosen is put down, so that the plan comes back with the season's warnings showing.
 fn turn_to(next: Sheet) {
   hand.choose(:nothing)
   @sheet = next
 }
 
 view Page() {
-  <div class="app" on.keydown={commands.press(event)}>
+  <div class="app" on.keydown={commands.press(event, @sheet == :plan)}>
     <PlantArt/>
     <Header>
       <tabs.Tabs

@@ -20,7 +20,8 @@ pub const all: List<Command<Order>> = [
 
 var listener = shortcuts.Listener()
 
-pub fn press(event: KeyEvent) {
+// Undo chooses the patch that it changes on any sheet, but only the plan shows what's chosen.
+pub fn press(event: KeyEvent, is_plan_shown: Bool) {
   order = @listener.press(event, all) else return
   was_dragging = drag.is_under_way
   drag.cancel()
@@ -30,7 +31,7 @@ pub fn press(event: KeyEvent) {
     :earlier_week => calendar.show_week(max(calendar.week_number - 1, 0))
     :later_week => calendar.show_week(min(calendar.week_number + 1, calendar.season.last_week()))
     :put_down => if not was_dragging { hand.choose(:nothing) }
-    :remove => hand.remove_chosen()
+    :remove => if is_plan_shown { hand.remove_chosen() }
   }
 }
 
