@@ -58,3 +58,12 @@ test "Undo turns to the patch that it changes, even in another year" {
   tab.click("Undo")
   expect tab.texts(css(".year")) == ["2027"] and plants_drawn(tab, "cabbage") == 9
 }
+
+test "Undo turns to the year of a patch that it takes away" {
+  tab = open_tab("/")
+  tab.click("Chard")
+  tab.click("Fill North bed")
+  tab.click("Next year")
+  tab.click("Undo")
+  expect tab.texts(css(".year")) == ["2027"]
+}
