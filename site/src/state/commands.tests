@@ -1,5 +1,5 @@
 import test_tabs { css, open_tab }
-import ../gardener { place_of, plants_drawn, point, press_at }
+import ../gardener { enter, open_garden, place_of, plants_drawn, point, press_at }
 
 with test_tabs
 
@@ -66,4 +66,23 @@ test "Undo turns to the year of a patch that it takes away" {
   tab.click("Next year")
   tab.click("Undo")
   expect tab.texts(css(".year")) == ["2027"]
+}
+
+test "whatever Undo or Redo does to a patch, it turns to a week where that shows" {
+  set_time_limit(120s)
+  tab = open_garden([])
+  tab.click("Chard")
+  tab.click("Fill Long bed")
+  enter(tab, "Spacing", "60")
+  tab.click("Remove patch")
+
+  is_another_year = each(true, false)
+  for (step, plants) in [
+    ("Undo", 12), ("Undo", 52), ("Undo", 0), ("Redo", 52), ("Redo", 12), ("Redo", 0),
+  ] {
+    if is_another_year { tab.click("Next year") } else { tab.type("Week", "3") }
+    tab.click(step)
+    expect tab.texts(css(".year, .week-label")) == ["2027", "Jul 26 – Aug 1"]
+    expect plants_drawn(tab, "chard") == plants
+  }
 }
