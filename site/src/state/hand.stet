@@ -28,9 +28,13 @@ pub fn toggle(tool: Choice) {
   @choice = if @choice == tool { :nothing } else { tool }
 }
 
-// Chooses a patch, and turns to a week that has it in the ground, in this year if there is one.
 pub fn show_patch(patch: Patch) {
   @choice = :patch(patch.id)
+  show_week_of(patch)
+}
+
+// Turns to a week that has the patch in the ground, in this year if there is one.
+fn show_week_of(patch: Patch) {
   if patch.days().overlaps(calendar.week) { return }
   days = patch.days().shared_with(calendar.season.days) else patch.days()
   calendar.show_day(days.start)
@@ -78,6 +82,8 @@ pub fn redo() { showing_what_changes(() => notebook.redo()) }
 fn showing_what_changes(step: fn()) {
   before = copy notebook.saved
   step()
-  changed = notebook.saved.patches.filter(patch => not before.patches.has(patch))
-  if changed is [patch] and before.beds == notebook.saved.beds { show_patch(patch) }
+  if before.beds != notebook.saved.beds { return }
+  arrived = notebook.saved.patches.filter(patch => not before.patches.has(patch))
+  gone = before.patches.filter(patch => not notebook.saved.patches.has(patch))
+  if arrived is [patch] { show_patch(patch) } else if gone is [patch] { show_week_of(patch) }
 }
