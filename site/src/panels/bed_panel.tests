@@ -1,5 +1,7 @@
 import test_tabs { css, open_tab }
-import ../gardener { enter, plants_drawn }
+import ../gardener { enter, open_saved, plants_drawn }
+import ../rules/garden { Garden }
+import ../rules/season { usual_frosts }
 
 with test_tabs
 
@@ -14,6 +16,15 @@ test "a bed can be made, named, sized and planted without a pointer" {
   tab.click(css(".seeds button", text: "Chard"))
   tab.click("Fill Herbs")
   expect plants_drawn(tab, "chard") == 12
+}
+
+test "a bed can still be placed when another is in the garden's far corner" {
+  var garden = Garden(usual_frosts)
+  garden.put_bed(Bed { id: 1, name: "Far bed", ground: Ground(4700, 4800, 240, 120) })
+  tab = open_saved(garden)
+  tab.click("Draw a bed")
+  tab.click("Place one for me")
+  expect tab.count(css(".bed")) == 2
 }
 
 test "a bed can't be shrunk from under its patches" {
