@@ -2,7 +2,7 @@
 import time { Date }
 import ./crops { Crop }
 import ./edits { Edit }
-import ./garden { Bed, Garden, land }
+import ./garden { Bed, Garden, has_room_for, land }
 import ./patch { Patch }
 import ./season { Season, new_year, years_end }
 import ./space { Ground, Span }
@@ -85,6 +85,10 @@ pub fn new_bed(ground: Ground, garden: Garden) -> Bed {
 
 // Room for a bed of a common size, beside the others or below them, whichever keeps the map wide.
 pub fn spare_ground(garden: Garden) -> Ground {
+  claim every bed: Bed {
+    if result == bed.ground { has_room_for(garden.beds, bed) }
+  }
+
   (right, bottom) = (garden.right_edge(), garden.bottom_edge())
   if right <= 2 * bottom {
     Ground(right + 50, 50, 240, 120)
