@@ -1,6 +1,7 @@
 // The chosen bed, and the panel for making a new one.
 import icons { Icon }
 import unicode
+import widgets/toasts
 import ../rules/garden { Bed }
 import ../rules/gestures { new_bed, spare_ground }
 import ../rules/space { Ground }
@@ -37,6 +38,13 @@ pub view BedPanel(bed: Bed) {
   </button>
 }
 
+fn place_a_bed() {
+  match spare_ground(notebook.saved) {
+    some(ground) => hand.apply(:put_bed(new_bed(ground, notebook.saved)))
+    none => toasts.show("There's no room for another bed with a path round it.", kind: :warning)
+  }
+}
+
 pub view SpadePanel() {
   <PanelHeading title="A new bed" detail="Drag across the lawn to draw it.">
     <Icon name={icons.shovel}/>
@@ -44,7 +52,5 @@ pub view SpadePanel() {
   <p class="muted">
     "The lawn grows as you add beds to the right or below. You can type an exact size afterward."
   </p>
-  <button on.click={hand.apply(:put_bed(new_bed(spare_ground(notebook.saved), notebook.saved)))}>
-    "Place one for me"
-  </button>
+  <button on.click={place_a_bed()}>"Place one for me"</button>
 }

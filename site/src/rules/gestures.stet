@@ -12,6 +12,7 @@ import ./warnings { troubles_of }
 pub const grid = 10
 const narrowest_bed = 30
 const clicked_patch_side = 60
+const path = 50
 
 // A bed is kept far enough from the top left for its boards and its name to show.
 const reachable = Ground(10, 30, land.width() - 10, land.depth() - 30)
@@ -84,18 +85,36 @@ pub fn new_bed(ground: Ground, garden: Garden) -> Bed {
 }
 
 // Room for a bed of a common size, beside the others or below them, whichever keeps the map wide.
-pub fn spare_ground(garden: Garden) -> Ground {
+// If that's past the garden's edge, it's the first room from the top left that leaves a path.
+pub fn spare_ground(garden: Garden) -> Ground? {
   claim every bed: Bed {
     if result == bed.ground { has_room_for(garden.beds, bed) }
   }
 
   (right, bottom) = (garden.right_edge(), garden.bottom_edge())
-  if right <= 2 * bottom {
-    Ground(right + 50, 50, 240, 120)
+  beyond = if right <= 2 * bottom {
+    common_bed(right + 50, 50)
   } else {
-    Ground(50, bottom + 60, 240, 120)
+    common_bed(50, bottom + 60)
   }
+
+  if land.holds(beyond) { return beyond }
+
+  for top in path..land.depth() by path {
+    for left in path..land.width() by path {
+      ground = common_bed(left, top)
+      with_paths =
+        Ground(left - path, top - path, ground.width() + 2 * path, ground.depth() + 2 * path)
+      if land.holds(ground) and not garden.beds.any(bed => bed.ground.overlaps(with_paths)) {
+        return ground
+      }
+    }
+  }
+
+  none
 }
+
+fn common_bed(left: Int, top: Int) -> Ground { Ground(left, top, 240, 120) }
 
 // It's planted on the week's best day, so it waits for a crop that's cleared on Wednesday.
 pub fn new_patch(crop: Crop, ground: Ground, season: Season, week: Span, garden: Garden) -> Patch {
