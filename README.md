@@ -48,7 +48,8 @@ planting date through its last harvest.
 - Proved of an offer: it has its crop's own spacing and growing time, and leaves at least a week of
   picking before the autumn frost. It lies inside its spell and inside one bed, and is at least as
   wide and deep as its spacing. It overlaps no patch of any year, and is planted on the spell's first
-  day that's warm enough. It has no warning of any kind, and makes no other patch a repeat.
+  day that's warm enough, which for a tender crop is after the spring frost. It has no warning of any
+  kind, and makes no other patch a repeat.
 - Proved of the list of offers: a free spell gets each crop that has the room and the time and makes
   no repeat, once. The reason that's given for leaving out any other is true.
 - Proved of the empty spells: each is empty, is at least 20 cm each way, and lasts four weeks of the
@@ -88,8 +89,9 @@ read from a file is checked as it's loaded, and is turned down if it breaks the 
 **A change touches only what it's about.**
 
 - Proved: removing a patch removes no other. Removing or moving a bed takes just its own patches with
-  it. Adding or changing a bed or a patch keeps all the others. An edit is refused exactly when it
-  would break the rule above or the limits on a bed's size and place, and then changes nothing.
+  it. Adding or changing a bed or a patch keeps all the others, and no edit adds one unasked. An edit
+  is refused exactly when it would break the rule above or the limits on a bed's size and place, and
+  then changes nothing.
 - Proved of a click or a drag: a new bed or patch replaces no old one, and a new patch has its crop's
   figures and a date in the week that it's given. On the map, a drag changes only a patch's ground,
   and keeps it in a bed. On the timeline it changes only the planting date, within its year.
@@ -116,6 +118,7 @@ planted on, or in the date in "Plant on … instead".
   harvest makes its last day the one before the frost, and changes nothing else in the patch.
   "Plant on … instead" has the year's nearest date that's neither too early, too late nor in
   conflict, whenever there is one.
+- Proved: a tender crop that's planted on or before the spring frost is listed as too early.
 - Tested: that no other crop is tender.
 
 **A date on the plan that has no year is in the year that's shown.** Any other has its year, as in

@@ -23,6 +23,16 @@ pub fn edited(take garden: Garden, change: Edit) -> Garden {
     }
   }
 
+  // No bed or patch appears unasked.
+  claim if succeeds and change is not :replace_all(_) {
+    (every bed in result.beds {
+      change == :put_bed(bed) or (old garden.beds).any(it => it.id == bed.id)
+    })
+      and every patch in result.patches {
+        change == :put_patch(patch) or (old garden.patches).any(it => it.id == patch.id)
+      }
+  }
+
   // A bed or a patch that the change isn't about is just as it was.
   claim if succeeds and change is not :replace_all(_) {
     every bed in old garden.beds {

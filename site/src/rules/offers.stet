@@ -81,6 +81,12 @@ pub fn offers_for(spell: Spell, garden: Garden, season: Season) -> List<Patch> {
     offer.planted.day_number() + offer.growing < season.autumn_frost.day_number()
   }
 
+  claim every offer in result {
+    if offer.crop.is_tender() {
+      offer.planted.day_number() > season.spring_frost.day_number()
+    }
+  }
+
   // It's cleared before the frost too, and has no trouble of any other kind.
   claim every offer in result { troubles_of(offer, garden.patches, season).is_empty() }
 

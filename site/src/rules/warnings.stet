@@ -215,6 +215,17 @@ spec fn is_killed_by(frost: Date, patch: Patch) -> Bool {
     and any day: Int { patch.days().has(day) and day >= frost.day_number() }
 }
 
+// No year gets the all-clear if a tender crop goes in on or before its spring frost. That rests
+// on the table of crops, so a slip there is caught here.
+pub proof fn no_spring_frost_goes_untold(season: Season, patches: [Patch], patch: Patch) {
+  require patches.has(patch) and patch.planted.year == season.year
+  require patch.crop.is_tender()
+  require patch.planted.day_number() <= season.spring_frost.day_number()
+  claim if warnings_in(season, patches) returns warnings {
+    warnings.has(Warning { patch, trouble: :too_early })
+  }
+}
+
 spec fn warns_of_frost(warnings: [Warning], patch: Patch) -> Bool {
   any warning in warnings {
     warning.patch == patch and warning.trouble is :too_late | :cut_short
