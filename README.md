@@ -10,6 +10,16 @@ It's written in Stet, whose pages are experimental. It has only been tried in Ch
     stet prove
     stet release        # writes the site to site/dist
 
+## Open questions
+
+- **Should a crop be offered for just part of an empty spell?** An offer fills all of a spell's ground,
+  so a relative in one corner rules out its family, and a spell that's left with no offer is hidden.
+  A 3 m bed that's free for the season's last 39 days gets no radishes if kale grew on 40 × 40 cm of
+  it last year. A bare bed in which all ten families grew shows no empty spell at all.
+- **Should the page hand back a saved garden that it can't read?** It says so and shows the example.
+  The old text stays in the browser's storage, as `garden.unread` after the next save, but nothing on
+  the page can fetch it.
+
 ## Using it
 
 The page opens on an example garden. Play with that, or choose **Start my own garden**.
@@ -95,8 +105,12 @@ read from a file is checked as it's loaded, and is turned down if it breaks the 
 - Proved of a click or a drag: a new bed or patch replaces no old one, and a new patch has its crop's
   figures and a date in the week that it's given. On the map, a drag changes only a patch's ground,
   and keeps it in a bed. On the timeline it changes only the planting date, within its year.
-- Tested: just where a drag lands, undo, two tabs at once, that the page asks before it removes a
-  planted bed or replaces a garden, and that a saved garden reads back.
+- Proved: the garden has room for a bed wherever "Place one for me" puts it. That it finds such a
+  place is only tested.
+- Tested: just where a drag lands, two tabs at once, and that a saved garden reads back. Undo and Redo
+  turn to the patch that they change. What's typed is saved before a press on the map or a bar takes
+  effect. The page asks before it removes a planted bed or replaces a garden, and a yes is turned down
+  if another tab has changed the garden meanwhile.
 
 **A year never gets the all-clear while the frost would kill something that's planted in it.** Frost
 kills the seven tender crops: beans, tomatoes, peppers, zucchini, cucumbers, corn and basil. A patch
@@ -136,6 +150,7 @@ they're drawn, and which patches the map shows in each week, is only tested.
 - A patch is counted in the year that it's planted, even if it stands into the next.
 - An empty spell is pointed out if it's at least 20 cm each way, lasts four weeks, and has an offer.
   An offer fills the spell's ground, and its harvest may be cut to as little as a week to fit.
+- A browser that crashes can lose its last minute of changes.
 - A patch of more than 500 plants draws each as a dot.
 - The figures for the 21 crops are usual ones for a temperate garden. They know about cold, but not
   about heat or short autumn days, so trust your seed packet over them.
