@@ -10,16 +10,6 @@ It's written in Stet, whose pages are experimental. It has only been tried in Ch
     stet prove
     stet release        # writes the site to site/dist
 
-## Open questions
-
-- **Should a crop be offered for just part of an empty spell?** An offer fills all of a spell's ground,
-  so a relative in one corner rules out its family, and a spell that's left with no offer is hidden.
-  A 3 m bed that's free for the season's last 39 days gets no radishes if kale grew on 40 × 40 cm of
-  it last year. A bare bed in which all ten families grew shows no empty spell at all.
-- **Should the page hand back a saved garden that it can't read?** It says so and shows the example.
-  The old text stays in the browser's storage, as `garden.unread` after the next save, but nothing on
-  the page can fetch it.
-
 ## Using it
 
 The page opens on an example garden. Play with that, or choose **Start my own garden**.
@@ -34,6 +24,10 @@ The page opens on an example garden. Play with that, or choose **Start my own ga
 
 The garden is kept in the browser, and the **Garden** menu saves it to a file. Starting afresh,
 empty or from the example, keeps your frost dates. Help lists the keys.
+
+If the saved garden can't be read, the page says so and shows the example. For as long as the browser
+holds such a garden, the menu has **Save the unreadable garden**. That saves its text, exactly as it
+was stored, and changes nothing. If there has been more than one, it gives the latest.
 
 ## The rules
 
@@ -51,7 +45,11 @@ planting date through its last harvest.
   conflict or about a patch of that year.
 - Tested: that the same warning isn't listed twice, and that conflicts come first.
 
-**An offered crop always fits the free space, and matures before the frost date.**
+**An offered crop always fits the free space, and matures before the frost date.** It takes the
+spell's largest rectangle that's at least its spacing each way, and on which it neither repeats a
+relative nor makes another patch a repeat. Among equal areas, that's the one that starts furthest
+left, then the one nearest the top, then the widest. A crop is only left out for its family if there's
+no such rectangle.
 
 - Proved of the frost: a season's frosts have the months and days that were entered, and no edit to a
   bed or a patch changes them. February 29 becomes the 28th in a year without one.
@@ -149,7 +147,8 @@ they're drawn, and which patches the map shows in each week, is only tested.
   the same every year.
 - A patch is counted in the year that it's planted, even if it stands into the next.
 - An empty spell is pointed out if it's at least 20 cm each way, lasts four weeks, and has an offer.
-  An offer fills the spell's ground, and its harvest may be cut to as little as a week to fit.
+  An offer for only part of the ground gives its size. Its harvest may be cut to as little as a week
+  to fit.
 - A browser that crashes can lose its last minute of changes.
 - A patch of more than 500 plants draws each as a dot.
 - The figures for the 21 crops are usual ones for a temperate garden. They know about cold, but not
