@@ -1,5 +1,8 @@
 import test_tabs { css, open_tab }
 import ../gardener { enter, open_garden, place_of, plants_drawn, point, press_at }
+import ../rules/patch { Patch }
+import ../rules/samples { date }
+import ../rules/space { Ground }
 
 with test_tabs
 
@@ -32,6 +35,18 @@ test "the arrows move a patch within its bed, and a bed with its patches" {
   tab.press_in("By the shed", "enter")
   tab.press("right")
   expect place_of(tab, "cabbage") == "510 160"
+}
+
+test "Down doesn't push a patch that's off the grid into the one beside it" {
+  tab = open_garden([
+    Patch(1, :lettuce, Ground(40, 50, 73, 60), date("2027-06-01")),
+    Patch(2, :carrots, Ground(113, 50, 60, 60), date("2027-06-01")),
+  ])
+  tab.press_in("Carrots planted Jun 1", "enter")
+  tab.press("down")
+  expect place_of(tab, "carrots") == "113 60"
+  tab.click("Close")
+  expect tab.is_visible("No overlaps, repeats or frost risks.")
 }
 
 test "Delete in a field leaves the patch alone" {
