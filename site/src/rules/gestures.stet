@@ -1,4 +1,5 @@
-// What a click or a drag means. Everything snaps to a grid, so that edges meet exactly.
+// What a click, a drag or an arrow key means. Everything snaps to a grid, so that edges meet
+// exactly.
 import time { Date }
 import ./crops { Crop }
 import ./edits { Edit }
@@ -9,7 +10,7 @@ import ./space { Ground, Span }
 import ./warnings { troubles_of }
 
 // These are in centimeters.
-pub const grid = 10
+const grid = 10
 const narrowest_bed = 30
 const clicked_patch_side = 60
 const path = 50
@@ -29,6 +30,13 @@ pub type Grip =
   | patch(Patch)
   | patch_corner(patch: Patch, anchor: Point)
   | bar(Patch)
+
+pub table Arrow | x: Int | y: Int {
+  left          | -1     | 0
+  right         | 1      | 0
+  up            | 0      | -1
+  down          | 0      | 1
+}
 
 pub fn dragged(grip: Grip, from: Point, to: Point, garden: Garden) -> Edit? {
   claim if result is some(change) { is_meant(change, grip, garden) }
@@ -75,6 +83,22 @@ pub fn clicked(grip: Grip, at: Point, garden: Garden) -> Edit? {
     }
     else => none
   }
+}
+
+// An arrow key moves a bed or a patch as a short drag would.
+pub fn nudged(grip: Grip, arrow: Arrow, garden: Garden) -> Edit? {
+  claim if result is some(change) {
+    is_meant(change, grip, garden) and goes_only_along(arrow, change, grip)
+  }
+
+  ground = match grip {
+    :bed(bed) => bed.ground
+    :patch(patch) => patch.ground
+    else => return none
+  }
+
+  from = Point { x: (ground.x.start + ground.x.end) / 2, y: (ground.y.start + ground.y.end) / 2 }
+  dragged(grip, from, Point { x: from.x + grid * arrow.x, y: from.y + grid * arrow.y }, garden)
 }
 
 pub fn new_bed(ground: Ground, garden: Garden) -> Bed {
@@ -208,6 +232,23 @@ spec fn is_meant(change: Edit, grip: Grip, garden: Garden) -> Bool {
     (:bar(patch), :put_patch(new)) =>
       new == Patch { ..patch, planted: new.planted } and new.planted.year == patch.planted.year
     else => false
+  }
+}
+
+// What's gripped goes the way that the arrow points, if it moves at all.
+spec fn goes_only_along(arrow: Arrow, change: Edit, grip: Grip) -> Bool {
+  (right, down) = match (grip, change) {
+    (:bed(_), :move_bed(_, x, y)) => (x, y)
+    (:patch(patch), :put_patch(new)) =>
+      (new.ground.x.start - patch.ground.x.start, new.ground.y.start - patch.ground.y.start)
+    else => return false
+  }
+
+  match arrow {
+    :left => right <= 0 and down == 0
+    :right => right >= 0 and down == 0
+    :up => down <= 0 and right == 0
+    :down => down >= 0 and right == 0
   }
 }
 

@@ -1,6 +1,6 @@
 // What the keys do.
 import widgets/shortcuts { Command }
-import ../rules/gestures { Grip, Point, dragged, grid }
+import ../rules/gestures { Arrow, Grip, nudged }
 import ./calendar
 import ./drag
 import ./hand
@@ -35,26 +35,24 @@ pub fn press(event: KeyEvent, is_plan_shown: Bool) {
   }
 }
 
-table step_for(key: Str) -> (Int, Int)? {
-  "ArrowLeft"  => (-grid, 0)
-  "ArrowRight" => (grid, 0)
-  "ArrowUp"    => (0, -grid)
-  "ArrowDown"  => (0, grid)
+table arrow_for(key: Str) -> Arrow? {
+  "ArrowLeft"  => :left
+  "ArrowRight" => :right
+  "ArrowUp"    => :up
+  "ArrowDown"  => :down
   else         => none
 }
 
-// On the map, an arrow moves the chosen bed or patch as a short drag would. Otherwise it pans.
+// On the map, an arrow moves the chosen bed or patch. Otherwise it pans.
 pub fn press_on_map(event: KeyEvent) {
-  (right, down) = step_for(event.key) else return
-  (grip, ground) = match (hand.chosen_patch, hand.chosen_bed) {
-    (some(patch), _) => (Grip.patch(patch), patch.ground)
-    (_, some(bed)) => (Grip.bed(bed), bed.ground)
+  arrow = arrow_for(event.key) else return
+  grip = match (hand.chosen_patch, hand.chosen_bed) {
+    (some(patch), _) => Grip.patch(patch)
+    (_, some(bed)) => Grip.bed(bed)
     else => return
   }
 
   event.prevent_default()
   event.stop_propagation()
-  from = Point { x: (ground.x.start + ground.x.end) / 2, y: (ground.y.start + ground.y.end) / 2 }
-  to = Point { x: from.x + right, y: from.y + down }
-  hand.apply(dragged(grip, from, to, notebook.saved) else return)
+  hand.apply(nudged(grip, arrow, notebook.saved) else return)
 }
