@@ -103,6 +103,9 @@ read from a file is checked as it's loaded, and is turned down if it breaks the 
 - Proved of a click or a drag: a new bed or patch replaces no old one, and a new patch has its crop's
   figures and a date in the week that it's given. On the map, a drag changes only a patch's ground,
   and keeps it in a bed. On the timeline it changes only the planting date, within its year.
+- Proved of an arrow key: it moves a bed or a patch only the way that it points, and keeps its size.
+  How far is only tested. It's as far as a drag of 10 cm would take it, and what can't go that far in
+  a straight line stays where it is.
 - Proved: the garden has room for a bed wherever "Place one for me" puts it. That it finds such a
   place is only tested.
 - Tested: just where a drag lands, two tabs at once, and that a saved garden reads back. Undo and Redo

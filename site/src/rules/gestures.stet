@@ -85,7 +85,8 @@ pub fn clicked(grip: Grip, at: Point, garden: Garden) -> Edit? {
   }
 }
 
-// An arrow key moves a bed or a patch as a short drag would.
+// An arrow key moves a bed or a patch as far as a short drag would. The drag may also snap it
+// sideways, or pull it back within bounds, and that part is left out.
 pub fn nudged(grip: Grip, arrow: Arrow, garden: Garden) -> Edit? {
   claim if result is some(change) {
     is_meant(change, grip, garden) and goes_only_along(arrow, change, grip)
@@ -98,7 +99,29 @@ pub fn nudged(grip: Grip, arrow: Arrow, garden: Garden) -> Edit? {
   }
 
   from = Point { x: (ground.x.start + ground.x.end) / 2, y: (ground.y.start + ground.y.end) / 2 }
-  dragged(grip, from, Point { x: from.x + grid * arrow.x, y: from.y + grid * arrow.y }, garden)
+  to = Point { x: from.x + grid * arrow.x, y: from.y + grid * arrow.y }
+  match try dragged(grip, from, to, garden) {
+    :move_bed(bed, right, down) => {
+      step = arrow.part_of(right, down)
+      :move_bed(bed, step.x, step.y)
+    }
+    :put_patch(patch) => {
+      step =
+        arrow.part_of(patch.ground.x.start - ground.x.start, patch.ground.y.start - ground.y.start)
+      moved = ground.shifted(step.x, step.y)
+
+      // The next bed may only have room for it off to one side.
+      if garden.bed_under(moved) is none { return none }
+      :put_patch(Patch { ..patch, ground: moved })
+    }
+    else => panic("carrying a bed or a patch made some other edit")
+  }
+}
+
+// As much of a move as goes the arrow's way.
+fn Arrow.part_of(self, right: Int, down: Int) -> Point {
+  distance = max(0, right * @x + down * @y)
+  Point { x: distance * @x, y: distance * @y }
 }
 
 pub fn new_bed(ground: Ground, garden: Garden) -> Bed {

@@ -1,5 +1,5 @@
 import ./edits { edited }
-import ./samples { date, day, garden_with, square_meter }
+import ./samples { date, day, garden_with, random_garden, square_meter }
 import ./season { Frosts, usual_frosts }
 
 const late_may = Span { start: day("2027-05-24"), end: day("2027-05-31") }
@@ -58,6 +58,44 @@ test "a bed stops short of the map's top left corner" {
   bed = Bed { id: 2, name: "Herbs", ground: Ground(400, 200, 100, 100) }
   expect dragged(:bed(bed), at(450, 250), at(-900, -900), garden_with([]))
     == :move_bed(bed, -390, -170)
+}
+
+test "an arrow steps to the grid along its own line, and stops at the bed's edge" {
+  patch = Patch { ..lettuce, ground: Ground(73, 4, 60, 60) }
+  moved = Arrow.all.map(arrow => patch_from(nudged(:patch(patch), arrow, garden_with([patch]))))
+  expect moved.map(it => (it.ground.x.start, it.ground.y.start))
+    == [(60, 4), (80, 4), (73, 0), (73, 10)]
+}
+
+test "an arrow takes a thin patch into the next bed only if it can go straight there" {
+  var garden = garden_with([])
+  garden.put_bed(new_bed(Ground(50, 100, 200, 100), garden))
+  (within, astride) = (Ground(53, 90, 100, 10), Ground(43, 90, 100, 10))
+  expect patch_from(nudged(:patch(Patch { ..lettuce, ground: within }), :down, garden)).ground
+    == within.shifted(0, 10)
+  expect nudged(:patch(Patch { ..lettuce, ground: astride }), :down, garden) is none
+}
+
+test "an arrow never pulls a bed out of the map's corner sideways or backward" {
+  bed = Bed { id: 1, name: "Herbs", ground: Ground(3, 0, 100, 100) }
+  expect Arrow.all.map(arrow => nudged(:bed(bed), arrow, garden_with([])))
+    == [:move_bed(bed, 0, 0), :move_bed(bed, 7, 0), :move_bed(bed, 0, 0), :move_bed(bed, 0, 30)]
+}
+
+test "in any garden, a patch that has room takes a step of 5 to 15 cm, to a grid line" (
+  seed: u32,
+  arrow: Arrow,
+) {
+  garden = random_garden(seed, 2027)
+  for patch in garden.patches {
+    bed = garden.bed_under(patch.ground) else panic("a patch is outside the beds")
+    if not bed.ground.holds(patch.ground.shifted(15 * arrow.x, 15 * arrow.y)) { continue }
+    moved = patch_from(nudged(:patch(patch), arrow, garden)).ground
+    expect (if arrow is :left | :right { moved.x } else { moved.y }).start % 10 == 0
+    step =
+      (moved.x.start - patch.ground.x.start).abs() + (moved.y.start - patch.ground.y.start).abs()
+    expect 5 <= step <= 15
+  }
 }
 
 test "spare ground only runs out when the garden is full" {
