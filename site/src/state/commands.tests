@@ -56,6 +56,15 @@ test "Delete in a field leaves the patch alone" {
   expect plants_drawn(tab, "cabbage") == 9
 }
 
+test "Backspace and Delete leave the chosen patch alone while the Garden menu is open" {
+  tab = open_tab("/")
+  tab.press_in("Cabbage planted May 10", "enter")
+  tab.click("Garden")
+  tab.press("backspace")
+  tab.press("delete")
+  expect plants_drawn(tab, "cabbage") == 9
+}
+
 test "the brackets turn the weeks, as far as the ends of the year" {
   tab = open_tab("/")
   tab.type("Week", "52")
