@@ -1,5 +1,7 @@
-import test_tabs { css, open_tab }
-import ../gardener { enter, open_garden, place_of, plants_drawn, point, press_at }
+import test_tabs { css, open_tab, role }
+import ../gardener {
+  enter, half_bed, open_garden, place_of, plants_drawn, point, press_at, saved_garden,
+}
 import ../rules/patch { Patch }
 import ../rules/samples { date }
 import ../rules/space { Ground }
@@ -63,6 +65,36 @@ test "Backspace and Delete leave the chosen patch alone while the Garden menu is
   tab.press("backspace")
   tab.press("delete")
   expect plants_drawn(tab, "cabbage") == 9
+}
+
+// What's clicked to open each menu or dialog.
+const popups: List<List<Text>> = [
+  ["Help"],
+  ["Garden"],
+  ["Garden", "Open a file…"],
+  ["Garden", "Start an empty garden"],
+]
+
+test "no key removes a bed or a patch from behind a menu or a dialog, and both do once it's shut" {
+  set_time_limit(120s)
+  is_bed_chosen = each(true, false)
+  tab = open_garden(if is_bed_chosen { [] } else { [half_bed(:kale, "2027-06-01")] })
+  before = saved_garden(tab)
+  for key in ["backspace", "delete"] {
+    tab.press_in(css(if is_bed_chosen { ".bed" } else { ".patch" }), "enter")
+    for clicks in popups {
+      for target in clicks { tab.click(target) }
+      tab.press(key)
+      tab.press("down")
+      tab.press(key)
+      expect tab.count(role(:menu)) + tab.count(css("dialog")) == 1 and saved_garden(tab) == before
+      tab.press("escape")
+    }
+
+    tab.press(key)
+    expect tab.count(css(".patch")) == 0 and saved_garden(tab) != before
+    tab.click("Undo")
+  }
 }
 
 test "the brackets turn the weeks, as far as the ends of the year" {
