@@ -1,4 +1,5 @@
 // What the keys do.
+import browser
 import widgets/shortcuts { Command }
 import ../rules/gestures { Arrow, Grip, nudged }
 import ./calendar
@@ -31,8 +32,13 @@ pub fn press(event: KeyEvent, is_plan_shown: Bool) {
     :earlier_week => calendar.show_week(max(calendar.week_number - 1, 0))
     :later_week => calendar.show_week(min(calendar.week_number + 1, calendar.season.last_week()))
     :put_down => if not was_dragging { hand.choose(:nothing) }
-    :remove => if is_plan_shown { hand.remove_chosen() }
+    :remove => if is_plan_shown and not is_popup_open() { hand.remove_chosen() }
   }
+}
+
+// Menus and dialogs keep their own state, so this asks the document.
+fn is_popup_open() -> Bool {
+  document.query_selector("[role=menu], dialog[open]") is not none
 }
 
 table arrow_for(key: Str) -> Arrow? {
