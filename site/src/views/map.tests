@@ -53,6 +53,12 @@ test "a stretched patch fills with plants as it grows, and is kept" {
   expect place_of(tab, "chard") == "500 280" and tab.is_visible("Chard, Jul 26 – Nov 8")
 }
 
+test "Space chooses the patch that has the focus" {
+  tab = open_tab("/")
+  tab.press_in("Cabbage planted May 10", "space")
+  expect tab.texts(css(".panel h2")) == ["Cabbage"]
+}
+
 test "a crop can't be planted on the lawn" {
   tab = open_tab("/")
   tab.click("Chard")
