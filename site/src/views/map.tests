@@ -59,6 +59,26 @@ test "Space chooses the patch that has the focus" {
   expect tab.texts(css(".panel h2")) == ["Cabbage"]
 }
 
+test "whatever takes the focus on the map, Space chooses it just as Enter does" {
+  set_time_limit(120s)
+  tab = open_tab("/")
+  stops = List
+    .filled_by(tab.count(css("#map > g")), n => "#map > g:nth-of-type({n + 1})[tabindex]")
+    .filter(it => tab.count(css(it)) == 1)
+  expect stops.size == tab.count(css("#map [tabindex]")) and stops.size == 13
+  for stop in stops {
+    name = tab.name_of(css(stop))
+    var panels = List<List<Text>>()
+    for key in ["enter", "space"] {
+      tab.press_in(name, key)
+      panels.push(tab.texts(css(".panel hgroup")))
+      tab.press("escape")
+    }
+
+    expect panels[0].size == 1 and panels[1] == panels[0]
+  }
+}
+
 test "a crop can't be planted on the lawn" {
   tab = open_tab("/")
   tab.click("Chard")
