@@ -112,7 +112,7 @@ read from a file is checked as it's loaded, and is turned down if it breaks the 
   turn to the patch that they change. What's typed is saved before a press on the map or a bar takes
   effect. The page asks before it removes a planted bed or replaces a garden, and a yes is turned down
   if another tab has changed the garden meanwhile. Backspace and Delete remove nothing while a menu or
-  a dialog is open.
+  a dialog is open. Space chooses whatever Enter does on the map.
 
 **A year never gets the all-clear while the frost would kill something that's planted in it.** Frost
 kills the seven tender crops: beans, tomatoes, peppers, zucchini, cucumbers, corn and basil. A patch

@@ -60,7 +60,8 @@ test "Delete in a field leaves the patch alone" {
 
 test "Backspace and Delete leave the chosen patch alone while the Garden menu is open" {
   tab = open_tab("/")
-  tab.press_in("Cabbage planted May 10", "enter")
+  tab.press_in("Cabbage planted May 10", "space")
+  expect tab.texts(css(".panel h2")) == ["Cabbage"]
   tab.click("Garden")
   tab.press("backspace")
   tab.press("delete")

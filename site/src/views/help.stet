@@ -26,7 +26,7 @@ pub view HelpButton() {
         </li>
       </ol>
       <h3>"Keys"</h3>
-      <p>"On the map, Enter chooses a bed or a patch, and the arrows move it."</p>
+      <p>"On the map, Enter or Space chooses a bed or a patch, and the arrows move it."</p>
       <shortcuts.Sheet commands={commands.all}/>
       <footer><button class="primary" on.click={@is_open = false}>"Done"</button></footer>
     </dialog.Dialog>

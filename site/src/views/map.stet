@@ -8,7 +8,7 @@ import ../rules/space { Spell }
 import ../state/calendar
 import ../state/commands
 import ../state/drag
-import ../state/hand
+import ../state/hand { Choice }
 import ../state/lawn
 import ../state/notebook
 import ../state/vacancies
@@ -117,19 +117,30 @@ view Patterns() {
   </defs>
 }
 
-view BedShape(bed: Bed) {
+// A drawing can't have a real button, so this one is given the keys by hand.
+view Choosable(choice: Choice, children: view(), ...g) {
   <g
-    class="bed"
     role="button"
     tabindex="0"
+    on.keydown.enter={hand.choose(choice)}
+    on.keydown.space.prevent={hand.choose(choice)}
+    ...
+  >
+    children()
+  </g>
+}
+
+view BedShape(bed: Bed) {
+  <Choosable
+    choice={:bed(bed.id)}
+    class="bed"
     aria-label={bed.name}
     on.pointerdown={press_bed(bed.id, event)}
-    on.keydown.enter={hand.choose(:bed(bed.id))}
   >
     <Area class="boards" ground={bed.ground} grow={6.0} rx="5"/>
     <Area class="soil" ground={bed.ground} fill="url(#soil)" rx="2"/>
     <text x={bed.ground.x.start - 4} y={bed.ground.y.start - 6} dy="-0.5em">{bed.name}</text>
-  </g>
+  </Choosable>
 }
 
 // A patch that's cleared and replaced in one week fades, so that it doesn't look like a conflict.
@@ -149,18 +160,16 @@ view PatchNames() {
 }
 
 view PatchShape(patch: Patch) {
-  <g
+  <Choosable
+    choice={:patch(patch.id)}
     class="patch family-{patch.crop.family.name}"
     class.replaced={is_replaced(patch)}
-    role="button"
-    tabindex="0"
     aria-label="{patch.crop.label} planted {date_text(patch.planted)}"
     on.pointerdown={press_patch(patch.id, event)}
-    on.keydown.enter={hand.choose(:patch(patch.id))}
   >
     <Area class="edge" ground={patch.ground} grow={-0.5} rx="3"/>
     <Plants patch={patch} day={calendar.week.end - 1}/>
-  </g>
+  </Choosable>
 }
 
 view Vacancy(spell: Spell) {
@@ -168,17 +177,15 @@ view Vacancy(spell: Spell) {
   live x = (spell.ground.x.start + spell.ground.x.end) / 2
   live y = (spell.ground.y.start + spell.ground.y.end) / 2
 
-  <g
+  <Choosable
+    choice={:spell(spell)}
     class="vacancy"
     class.chosen={hand.chosen_spell == spell}
-    role="button"
-    tabindex="0"
     aria-label={@label}
     on.pointerdown={press_spell(spell, event)}
-    on.keydown.enter={hand.choose(:spell(spell))}
   >
     <Area ground={spell.ground} grow={-2.0} rx="4"/>
     <path d="M{@x - 6} {@y}h12m-6 -6v12"/>
     <Tag text={@label} ground={spell.ground}/>
-  </g>
+  </Choosable>
 }
