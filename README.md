@@ -27,7 +27,8 @@ empty or from the example, keeps your frost dates. Help lists the keys.
 
 If the saved garden can't be read, the page says so and shows the example. For as long as the browser
 holds such a garden, the menu has **Save the unreadable garden**. That saves its text, exactly as it
-was stored, and changes nothing. If there has been more than one, it gives the latest.
+was stored, and changes nothing. If there has been more than one, it gives the latest. This is only
+tested.
 
 ## The rules
 

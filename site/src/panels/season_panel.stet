@@ -21,7 +21,9 @@ fn set_frosts(spring: Date, autumn: Date) {
 
 pub view SeasonPanel() {
   if notebook.is_unreadable {
-    <p class="alert danger">"The garden that was saved in this browser couldn't be read."</p>
+    <p class="alert danger">
+      "The garden that was saved in this browser couldn't be read. To keep a copy, choose “Save the unreadable garden” in the Garden menu."
+    </p>
   }
   <NextStep/>
   <h2>"The {calendar.season.year} season"</h2>

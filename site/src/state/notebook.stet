@@ -7,6 +7,7 @@ import ../rules/edits { Edit, edited }
 import ../rules/example { example_garden }
 import ../rules/garden { Garden, Refusal, longest_bed }
 import ./today
+import ./unread
 
 var history = History<Garden>.new(max_steps: 200)
 
@@ -28,7 +29,7 @@ pub fn apply(change: Edit) -> ignorable Bool {
 
   if next != @saved {
     @history.record(@saved)
-    @store.set(next)
+    save(next)
   }
 
   true
@@ -36,12 +37,17 @@ pub fn apply(change: Edit) -> ignorable Bool {
 
 pub fn undo() {
   var garden = copy @saved
-  if is_up_to_date() and @history.undo(edit garden) { @store.set(garden) }
+  if is_up_to_date() and @history.undo(edit garden) { save(garden) }
 }
 
 pub fn redo() {
   var garden = copy @saved
-  if is_up_to_date() and @history.redo(edit garden) { @store.set(garden) }
+  if is_up_to_date() and @history.redo(edit garden) { save(garden) }
+}
+
+fn save(garden: Garden) {
+  if @is_unreadable { unread.set_aside() }
+  @store.set(garden)
 }
 
 // Asks before work is thrown away. A yes only counts for the garden that was asked about.

@@ -8,6 +8,7 @@ import ./calendar
 import ./hand
 import ./notebook
 import ./today
+import ./unread
 
 // The example counts as untouched even if its frost dates have been set.
 pub live is_example =
@@ -17,6 +18,10 @@ live example = example_garden(today.year)
 
 pub fn download() {
   Files.download(File([json.encode(notebook.saved)], "vegetable-beds.json"))
+}
+
+pub fn download_unread() {
+  Files.download(File([unread.latest() else return], "vegetable-beds-unread.json"))
 }
 
 pub action open_file(file: File) {

@@ -3,6 +3,7 @@ import uploads
 import widgets/dialog
 import widgets/menus { Menu, MenuItem }
 import ../state/transfer
+import ../state/unread
 
 pub view GardenMenu() {
   var is_opening = false
@@ -17,6 +18,7 @@ pub view GardenMenu() {
       <Icon name={icons.menu}/><span class="wide-only">"Garden"</span>
     }
     <MenuItem on.click={transfer.download()}>"Save to a file"</MenuItem>
+    <UnreadItem/>
     <MenuItem on.click={@is_opening = true}>"Open a file…"</MenuItem>
     <MenuItem on.click={transfer.start_empty()}>"Start an empty garden"</MenuItem>
     <MenuItem on.click={transfer.start_from_example()}>"Start from the example"</MenuItem>
@@ -32,5 +34,14 @@ pub view GardenMenu() {
       </uploads.DropZone>
       <footer><button on.click={@is_opening = false}>"Cancel"</button></footer>
     </dialog.Dialog>
+  }
+}
+
+// It's drawn afresh, and so looks again, each time that the menu opens.
+view UnreadItem() {
+  var is_held = unread.latest() is not none
+
+  if @is_held {
+    <MenuItem on.click={transfer.download_unread()}>"Save the unreadable garden"</MenuItem>
   }
 }
