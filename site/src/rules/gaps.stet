@@ -2,7 +2,7 @@
 import ./garden { Garden }
 import ./patch { Patch }
 import ./season { Season }
-import ./space { Ground, Span, Spell }
+import ./space { Ground, Spell, sides }
 
 // Anything narrower, in centimeters, or shorter, in days, isn't worth pointing out.
 const least_width = 20
@@ -68,21 +68,6 @@ fn is_worthwhile(spell: Spell) -> Bool {
 
   min(spell.ground.width(), spell.ground.depth()) >= least_width
     and spell.days.length() >= least_days
-}
-
-// What's left of a span on each side of a cut.
-fn sides(span: Span, cut: Span) -> List<Span> {
-  claim every side in result { span.holds(side) and not side.overlaps(cut) }
-  claim every part: Span {
-    if span.holds(part) and not part.overlaps(cut) {
-      any side in result { side.holds(part) }
-    }
-  }
-
-  var found = List<Span>()
-  if Span.between(span.start, min(span.end, cut.start)) is some(before) { found.push(before) }
-  if Span.between(max(span.start, cut.end), span.end) is some(after) { found.push(after) }
-  found
 }
 
 // The largest pieces of a spell that are left of, right of, above, below, before and after a cut.

@@ -32,6 +32,21 @@ pub fn Span.shifted(self, distance: Int) -> Span {
   Span { start: @start + distance, end: @end + distance }
 }
 
+// What's left of a span on each side of a cut.
+pub fn sides(span: Span, cut: Span) -> List<Span> {
+  claim every side in result { span.holds(side) and not side.overlaps(cut) }
+  claim every part: Span {
+    if span.holds(part) and not part.overlaps(cut) {
+      any side in result { side.holds(part) }
+    }
+  }
+
+  var found = List<Span>()
+  if Span.between(span.start, min(span.end, cut.start)) is some(before) { found.push(before) }
+  if Span.between(max(span.start, cut.end), span.end) is some(after) { found.push(after) }
+  found
+}
+
 // A rectangle of ground, in centimeters from the garden's top left corner.
 pub data Ground { x: Span, y: Span }
 
