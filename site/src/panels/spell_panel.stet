@@ -34,7 +34,9 @@ pub view SpellPanel(spell: Spell) {
     }
   </p>
   <ul class="choices offers">
-    for offer in @offers key offer.crop { <li><Offer offer={offer}/></li> }
+    for offer in @offers key offer.crop {
+      <li><Offer offer={offer} is_part={offer.ground != spell.ground}/></li>
+    }
   </ul>
   for obstacle in Obstacle.all {
     crops = left_out_by(obstacle, @rest, notebook.saved, calendar.season)
@@ -45,7 +47,7 @@ pub view SpellPanel(spell: Spell) {
   }
 }
 
-view Offer(offer: Patch) {
+view Offer(offer: Patch, is_part: Bool) {
   <button
     class="plain"
     aria-label="Plant {offer.crop.name}"
@@ -55,6 +57,7 @@ view Offer(offer: Patch) {
     <span>
       <strong>"{offer.crop.label}, {plants_text(plant_count(offer))}"</strong>
       <small>"Plant {date_text(offer.planted)}, pick {days_text(offer.harvest_days())}"</small>
+      if is_part { <small>"On {size_text(offer.ground)} of it"</small> }
     </span>
   </button>
 }

@@ -1,11 +1,14 @@
-import test_tabs { css, open_tab }
+import test_tabs { BrowserTab, css, open_tab }
 import ../gardener {
   box_of, click_at, enter, half_bed, open_garden, open_saved, place_of, plants_drawn, saved_garden,
 }
+import ../rules/crops { Crop }
 import ../rules/gaps { empty_spells }
 import ../rules/offers { offers_for }
+import ../rules/patch { Patch }
 import ../rules/samples { date, random_garden }
 import ../rules/season { Frosts, Season }
+import ../rules/space { Ground }
 import ../rules/warnings { warnings_in }
 
 with test_tabs
@@ -41,14 +44,17 @@ test "an offer is planted as it's described, and brings no warning" {
   tab = open_tab("/")
   tab.click("Free Aug 7 – Oct 14, 170 × 130 cm")
   expect tab.texts(css(".offers :is(strong, small)")) == [
+    "Lettuce, 12 plants", "Plant Aug 7, pick Sep 21 – Oct 4", "On 170 × 60 cm of it",
     "Spinach, 88 plants", "Plant Aug 7, pick Sep 16 – Sep 29",
     "Chard, 20 plants", "Plant Aug 7, pick Sep 26 – Oct 14",
     "Beets, 221 plants", "Plant Aug 7, pick Oct 1 – Oct 14",
+    "Peas, 119 plants", "Plant Aug 7, pick Oct 6 – Oct 14", "On 170 × 70 cm of it",
+    "Beans, 44 plants", "Plant Aug 7, pick Oct 1 – Oct 14", "On 170 × 70 cm of it",
     "Zucchini, 2 plants", "Plant Aug 7, pick Sep 26 – Oct 14",
     "Cucumbers, 12 plants", "Plant Aug 7, pick Oct 1 – Oct 14",
     "Basil, 48 plants", "Plant Aug 7, pick Sep 11 – Oct 14",
   ]
-  expect tab.is_visible("Would repeat a family: lettuce, radishes, kale, peas, beans.")
+  expect tab.is_visible("Would repeat a family: radishes, kale.")
   tab.click("Plant chard")
   expect plants_drawn(tab, "chard") == 20 and place_of(tab, "chard") == "500 140"
   expect tab.is_visible("Chard, Aug 7 – Oct 14") and tab.count(css(".warnings li")) == 0
@@ -73,6 +79,79 @@ test "the offers go by the frost date that's entered" {
   tab.click("Free Aug 7 – Sep 19, 170 × 130 cm")
   expect tab.texts(css(".offers :is(strong, small)"))
     == ["Basil, 48 plants", "Plant Aug 7, pick Sep 11 – Sep 19"]
+}
+
+// Its top left corner is `left` from that of the long bed.
+fn along_the_top(crop: Crop, planted: Str, left: Int, width: Int, depth: Int) -> Patch {
+  Patch(9, crop, Ground(40 + left, 50, width, depth), date(planted))
+}
+
+// Opens a spell of the whole bed, on its first day.
+fn open_spell(patches: [Patch], days: Str = "Mar 14 – Oct 14") -> BrowserTab {
+  tab = open_garden(patches)
+  tab.type("Week", "0")
+  tab.click("Free {days}, 400 × 120 cm")
+  tab
+}
+
+// An offer's count, and then its size if it gives one.
+fn offer_of(tab: BrowserTab, crop: Str) -> List<Text> {
+  tab.texts(css("[aria-label='Plant {crop}'] :is(strong, small + small)"))
+}
+
+test "a relative in one corner leaves the rest of the bed to its family" {
+  tab = open_spell([along_the_top(:kale, "2026-05-01", 0, 40, 40)])
+  expect tab.count(css(".offers li")) == 21 and tab.count(css(".left-out")) == 0
+  expect offer_of(tab, "radishes") == ["Radishes, 675 plants", "On 360 × 120 cm of it"]
+  expect offer_of(tab, "kale") == ["Kale, 27 plants", "On 360 × 120 cm of it"]
+  expect offer_of(tab, "cabbage") == ["Cabbage, 16 plants", "On 360 × 120 cm of it"]
+  expect offer_of(tab, "broccoli") == ["Broccoli, 16 plants", "On 360 × 120 cm of it"]
+  expect offer_of(tab, "lettuce") == ["Lettuce, 64 plants"]
+}
+
+test "a spell whose only offer is for a part is shown, and just that part is planted" {
+  potatoes = Patch { ..along_the_top(:potatoes, "2027-05-26", 0, 400, 120), id: 1 }
+  tab = open_spell(
+    [along_the_top(:kale, "2026-05-01", 0, 40, 40), potatoes],
+    days: "Sep 7 – Oct 14",
+  )
+  expect tab.texts(css(".offers :is(strong, small)"))
+    == ["Radishes, 675 plants", "Plant Sep 7, pick Oct 2 – Oct 11", "On 360 × 120 cm of it"]
+  tab.click("Plant radishes")
+  expect saved_garden(tab).patches[2].ground == Ground(80, 50, 360, 120)
+  tab.click("Close")
+  expect tab.is_visible("No overlaps, repeats or frost risks.")
+  tab.click("Seedlings & dates")
+  expect tab.texts(css(".counts li")).has("675 Radishes")
+}
+
+test "of two equal sides of a relative, the left one is offered" {
+  tab = open_spell([along_the_top(:kale, "2026-05-01", 180, 40, 120)])
+  expect offer_of(tab, "radishes") == ["Radishes, 330 plants", "On 180 × 120 cm of it"]
+  tab.click("Plant radishes")
+  expect place_of(tab, "radishes") == "40 50"
+}
+
+test "a crop would repeat its family only if what's left is too narrow for it" {
+  tab = open_spell([along_the_top(:kale, "2026-05-01", 0, 360, 120)])
+  expect offer_of(tab, "radishes") == ["Radishes, 75 plants", "On 40 × 120 cm of it"]
+  expect offer_of(tab, "kale") == ["Kale, 3 plants", "On 40 × 120 cm of it"]
+  expect tab.texts(css(".left-out")) == ["Would repeat a family: cabbage, broccoli."]
+}
+
+test "each crop keeps off next year's relative, on the largest part that's wide enough for it" {
+  (crop, count, size, place) = each(
+    ("potatoes", "Potatoes, 11 plants", "On 400 × 40 cm of it", "40 130"),
+    ("peppers", "Peppers, 10 plants", "On 400 × 40 cm of it", "40 130"),
+    ("tomatoes", "Tomatoes, 2 plants", "On 60 × 120 cm of it", "380 50"),
+  )
+  tab = open_spell([along_the_top(:tomatoes, "2028-05-15", 0, 340, 80)])
+  expect offer_of(tab, crop) == [count, size]
+  tab.click("Plant {crop}")
+  expect place_of(tab, crop) == place
+  tab.click("Close")
+  tab.click("Next year")
+  expect tab.is_visible("No overlaps, repeats or frost risks.")
 }
 
 test "in any garden, the page offers what the rules do for its year and frosts, and saves just that" {

@@ -1,5 +1,6 @@
 // Which crops to offer for an empty spell.
 import time { Date }
+import ./clearing { is_no_worse, largest_clearing }
 import ./crops { Crop }
 import ./gaps { is_free }
 import ./garden { Garden }
@@ -20,13 +21,12 @@ pub table Obstacle | label: Str {
 
 type Verdict = offered(Patch) | left_out(Crop, Obstacle)
 
-// Tries filling the spell with a crop, from the first day that's warm enough.
+// Tries a crop on as much of the spell as its relatives leave, from the first day that's warm
+// enough.
 fn consider(crop: Crop, spell: Spell, garden: Garden, season: Season) -> Verdict {
-  claim if result is :offered(patch) {
-    patch.crop == crop and patch.ground == spell.ground and spell.holds(patch.spell())
-  }
+  claim if result is :offered(patch) { patch.crop == crop and spell.holds(patch.spell()) }
 
-  claim if result is :offered(patch) { fills(patch, spell, season) }
+  claim if result is :offered(patch) { is_best(patch, spell, garden, season) }
   claim match obstacle_to(crop, spell, garden, season) {
     some(obstacle) => result == :left_out(crop, obstacle)
     none => result is :offered(_)
@@ -41,12 +41,11 @@ fn consider(crop: Crop, spell: Spell, garden: Garden, season: Season) -> Verdict
   if picking < least_picking { return :left_out(crop, :too_slow) }
 
   usual = Patch(garden.next_patch_id(), crop, spell.ground, Date.from_day_number(first_day))
-  patch = Patch { ..usual, picking }
-  if garden.patches.any(other => repeats(patch, other) or repeats(other, patch)) {
-    return :left_out(crop, :relative)
-  }
-
-  :offered(patch)
+  whole = Patch { ..usual, picking }
+  relatives = garden.patches.filter(other => repeats(whole, other) or repeats(other, whole))
+  ground = largest_clearing(spell.ground, relatives.map(other => other.ground), crop.spacing)
+    else return :left_out(crop, :relative)
+  :offered(Patch { ..whole, ground })
 }
 
 // Each offer is a patch that's ready to be put in the garden. A spell that isn't free gets none.
@@ -60,7 +59,10 @@ pub fn offers_for(spell: Spell, garden: Garden, season: Season) -> List<Patch> {
   }
 
   // An offer has its crop's own figures, so the claims below can't be met by bending them.
-  claim every offer in result { fills(offer, spell, season) and offer.picking >= 7 }
+  claim every offer in result { fits(offer, spell, season) and offer.picking >= 7 }
+
+  // It has the best rectangle that makes no repeat.
+  claim every offer in result { is_best(offer, spell, garden, season) }
 
   // An offer fits the free space, with room for at least one plant.
   claim every offer in result { spell.holds(offer.spell()) }
@@ -139,22 +141,32 @@ spec fn obstacle_to(crop: Crop, spell: Spell, garden: Garden, season: Season) ->
   start = max(spell.days.start, season.earliest_day(crop))
   if start + crop.growing + 7 > spell.days.end { return :too_slow }
 
-  is_repeat = any patch: Patch {
-    patch.crop == crop
-      and fills(patch, spell, season)
-      and any other in garden.patches { repeats(patch, other) or repeats(other, patch) }
-  }
-
-  if is_repeat { :relative } else { none }
+  has_a_place = any patch: Patch { patch.crop == crop and suits(patch, spell, garden, season) }
+  if has_a_place { none } else { :relative }
 }
 
-// The patch has its crop's own figures. It takes all of the ground as soon as it's warm enough, and
-// its harvest is only shortened to fit.
-spec fn fills(patch: Patch, spell: Spell, season: Season) -> Bool {
+// The patch suits the spell, and no other of its crop that does has better ground.
+spec fn is_best(patch: Patch, spell: Spell, garden: Garden, season: Season) -> Bool {
+  suits(patch, spell, garden, season) and every rival: Patch {
+    if rival.crop == patch.crop and suits(rival, spell, garden, season) {
+      is_no_worse(patch.ground, rival.ground)
+    }
+  }
+}
+
+spec fn suits(patch: Patch, spell: Spell, garden: Garden, season: Season) -> Bool {
+  fits(patch, spell, season)
+    and every other in garden.patches { not repeats(patch, other) and not repeats(other, patch) }
+}
+
+// The patch has its crop's own figures, and some of the spell's ground that's at least its spacing
+// each way. It goes in as soon as it's warm enough, and its harvest is only shortened to fit.
+spec fn fits(patch: Patch, spell: Spell, season: Season) -> Bool {
   (crop, start) = (patch.crop, patch.planted.day_number())
   patch.growing == crop.growing
     and patch.spacing == crop.spacing
-    and patch.ground == spell.ground
+    and spell.ground.holds(patch.ground)
+    and min(patch.ground.width(), patch.ground.depth()) >= crop.spacing
     and start == max(spell.days.start, season.earliest_day(crop))
     and patch.picking == min(crop.picking, spell.days.end - (start + crop.growing))
 }
