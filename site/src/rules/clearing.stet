@@ -10,8 +10,20 @@ pub fn largest_clearing(whole: Ground, cuts: [Ground], least: Int) -> Ground? {
     if is_clearing(room, whole, cuts, least) { result is some(best) and is_no_worse(best, room) }
   }
 
+  // The cuts are made from left to right, so a room that ends before one is safe from the rest.
+  // Only the best of those is kept, or a crowded bed would have thousands to compare.
   var rooms: List<Ground> = if is_wide(whole, least) { [whole] } else { [] }
-  for cut in cuts { rooms = without(rooms, cut, least) }
+  var best: Ground? = none
+  for cut in cuts.sorted_by(cut => cut.x.start) {
+    best = best_of(best, rooms.filter(room => room.x.end <= cut.x.start))
+    rooms = without(rooms.filter(room => room.x.end > cut.x.start), cut, least)
+  }
+
+  best_of(best, rooms)
+}
+
+fn best_of(so_far: Ground?, take rooms: List<Ground>) -> Ground? {
+  if so_far is some(room) { rooms.push(room) }
   rooms.max_by(room => (room.area(), -room.x.start, -room.y.start, room.width()))
 }
 

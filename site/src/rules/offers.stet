@@ -114,6 +114,14 @@ pub fn offers_for(spell: Spell, garden: Garden, season: Season) -> List<Patch> {
   offers
 }
 
+// Whether any crop suits a free spell. It stops at the first, since every spell is asked after each
+// edit.
+pub fn has_offer(spell: Spell, garden: Garden, season: Season) -> Bool {
+  claim result == any crop: Crop { obstacle_to(crop, spell, garden, season) is none }
+
+  Crop.all.any(crop => consider(crop, spell, garden, season) is :offered(_))
+}
+
 // Whoever goes by the seed packet gets a week of picking before the frost that they entered.
 pub proof fn offers_beat_the_frost(spell: Spell, garden: Garden, year: Year, frost: Date) {
   require is_anniversary(frost, garden.frosts.autumn, year)

@@ -1,13 +1,13 @@
 // The empty spells of the year that's shown.
 import ../rules/gaps { empty_spells }
-import ../rules/offers { offers_for }
+import ../rules/offers { has_offer }
 import ../rules/space { Span, Spell }
 import ./calendar
 import ./notebook
 
 // A spell is only pointed out if something could be grown in it.
 pub live spells = empty_spells(notebook.saved, calendar.season)
-  .filter(spell => not offers_for(spell, notebook.saved, calendar.season).is_empty())
+  .filter(spell => has_offer(spell, notebook.saved, calendar.season))
 
 // If the slider is partway through a spell, crops are offered for the rest of it.
 pub fn from_this_week(spell: Spell) -> Spell {
