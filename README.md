@@ -58,14 +58,14 @@ no such rectangle.
   picking before the autumn frost. It lies inside its spell and inside one bed, and is at least as
   wide and deep as its spacing. It overlaps no patch of any year, and is planted on the spell's first
   day that's warm enough, which for a tender crop is after the spring frost. It has no warning of any
-  kind, and makes no other patch a repeat.
-- Proved of the list of offers: a free spell gets each crop that has the room and the time and makes
-  no repeat, once. The reason that's given for leaving out any other is true.
+  kind, and makes no other patch a repeat. No rectangle that would do is larger, or wins the tie.
+- Proved of the list of offers: a free spell gets each crop that has the time, and some rectangle on
+  which it makes no repeat, once. The reason that's given for leaving out any other is true.
 - Proved of the empty spells: each is empty, is at least 20 cm each way, and lasts four weeks of the
   growing season. No two overlap. Any such room in a bed overlaps a spell in the list that's longer,
   or else as long and no smaller. So scraps that are left beside a listed spell may go unlisted.
 - Tested: that taking an offer leaves the lists of warnings as they were, that a spell with no offer
-  is hidden, and that the offers start from the slider's week.
+  is hidden, that an offer for a part gives its size, and that the offers start from the slider's week.
 
 **Seedling counts equal the plants drawn, crop by crop.**
 

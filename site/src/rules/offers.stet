@@ -41,11 +41,26 @@ fn consider(crop: Crop, spell: Spell, garden: Garden, season: Season) -> Verdict
   if picking < least_picking { return :left_out(crop, :too_slow) }
 
   usual = Patch(garden.next_patch_id(), crop, spell.ground, Date.from_day_number(first_day))
-  whole = Patch { ..usual, picking }
-  relatives = garden.patches.filter(other => repeats(whole, other) or repeats(other, whole))
-  ground = largest_clearing(spell.ground, relatives.map(other => other.ground), crop.spacing)
+  patch = clear_of_relatives(Patch { ..usual, picking }, garden.patches)
     else return :left_out(crop, :relative)
-  :offered(Patch { ..whole, ground })
+  :offered(patch)
+}
+
+// Shrinks a patch to the best part of its ground on which it's no repeat, and makes none.
+fn clear_of_relatives(whole: Patch, patches: [Patch]) -> Patch? {
+  claim if result is some(patch) {
+    patch == Patch { ..whole, ground: patch.ground } and is_clear_part(patch, whole, patches)
+  }
+
+  claim every rival: Patch {
+    if is_clear_part(rival, whole, patches) {
+      result is some(patch) and is_no_worse(patch.ground, rival.ground)
+    }
+  }
+
+  relatives = patches.filter(other => repeats(whole, other) or repeats(other, whole))
+  ground = try largest_clearing(whole.ground, relatives.map(other => other.ground), whole.spacing)
+  Patch { ..whole, ground }
 }
 
 // Each offer is a patch that's ready to be put in the garden. A spell that isn't free gets none.
@@ -177,4 +192,14 @@ spec fn fits(patch: Patch, spell: Spell, season: Season) -> Bool {
     and min(patch.ground.width(), patch.ground.depth()) >= crop.spacing
     and start == max(spell.days.start, season.earliest_day(crop))
     and patch.picking == min(crop.picking, spell.days.end - (start + crop.growing))
+}
+
+spec fn is_clear_part(part: Patch, whole: Patch, patches: [Patch]) -> Bool {
+  part.crop == whole.crop
+    and part.planted == whole.planted
+    and part.growing == whole.growing
+    and part.picking == whole.picking
+    and whole.ground.holds(part.ground)
+    and min(part.ground.width(), part.ground.depth()) >= whole.spacing
+    and every other in patches { not repeats(part, other) and not repeats(other, part) }
 }
