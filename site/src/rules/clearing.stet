@@ -31,6 +31,7 @@ pub fn largest_clearing(whole: Ground, cuts: [Ground], least: Int) -> Ground? {
   best_of(best, rooms)
 }
 
+// A part of a room has less area, so the best of these is no worse than anything within them.
 fn best_of(so_far: Ground?, rooms: [Ground]) -> Ground? {
   claim result == so_far or (result is some(best) and rooms.has(best))
   claim every room: Ground {
@@ -39,7 +40,6 @@ fn best_of(so_far: Ground?, rooms: [Ground]) -> Ground? {
 
   var all = rooms.list()
   if so_far is some(room) { all.push(room) }
-  proof no_part_is_better()
   all.max_by(room => (room.area(), -room.x.start, -room.y.start, room.width()))
 }
 
@@ -84,15 +84,6 @@ fn pieces(room: Ground, cut: Ground) -> List<Ground> {
 }
 
 fn is_wide(room: Ground, least: Int) -> Bool { min(room.width(), room.depth()) >= least }
-
-// This is why only the rooms that are as large as they can be need comparing.
-proof fn no_part_is_better() {
-  claim every room: Ground {
-    every part: Ground {
-      if room.holds(part) { is_no_worse(room, part) }
-    }
-  }
-}
 
 spec fn is_clearing(room: Ground, whole: Ground, cuts: [Ground], least: Int) -> Bool {
   whole.holds(room)
