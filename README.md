@@ -10,6 +10,12 @@ It's written in Stet, whose pages are experimental. It has only been tried in Ch
     stet prove
     stet release        # writes the site to site/dist
 
+## Open questions
+
+- **Should a crop whose whole harvest is under a week need a week's room to be offered?** For now it
+  does, since every offer is promised a week between its first harvest and the frost. The offer keeps
+  the crop's own shorter harvest.
+
 ## Using it
 
 The page opens on an example garden. Play with that, or choose **Start my own garden**.
@@ -22,8 +28,13 @@ The page opens on an example garden. Play with that, or choose **Start my own ga
 5. Click a dashed spell to see the crops that would fit in it.
 6. **Seedlings & dates** has the counts and a month-by-month diary, ready to print.
 
-The garden is kept in the browser, and the **Garden** menu saves it to a file. Starting afresh,
-empty or from the example, keeps your frost dates. Help lists the keys.
+**Add a crop**, beside the seeds, makes one of your own from one of the usual 21. With some seeds
+chosen, **Edit crop** changes them to match your packet.
+
+The garden is kept in the browser with your crops and figures, and the **Garden** menu saves it all to
+a file. Starting afresh, empty or from the example, keeps your frost dates, crops and figures. Opening
+a file replaces them with the file's, and asks first if you have any crops or figures of your own. A
+garden that was saved before there were any opens with the usual 21. Help lists the keys.
 
 If the saved garden can't be read, the page says so and shows the example. For as long as the browser
 holds such a garden, the menu has **Save the unreadable garden**. That saves its text, exactly as it
@@ -36,6 +47,23 @@ The proofs are about the functions in site/src/rules, for calls that return. Tha
 them the right garden, year and frosts, and draws what they give, is only tested, on the example and
 on gardens drawn at random. The proofs take the table of crops as given. The ranges of numbers that
 are typed or loaded, such as a spacing, are checked at run time.
+
+**A garden has the usual 21 crops, and then up to 100 of your own,** in the order that they were added.
+An entry that breaks one of these rules is refused with the reason, and a file that does is turned down.
+
+| A crop's | Is |
+|-|-|
+| Name | 1 to 24 characters, once spaces at its ends are dropped. No two crops share one, ignoring case. |
+| Family | One of the ten, or a family of its own, whose only relative is itself. |
+| Five figures | A spacing of 3 to 200 cm, 7 to 365 days of growing, 1 to 365 of harvest, 0 to 16 weeks indoors, and an earliest planting up to 12 weeks before or after the spring frost. |
+| Hardiness | Tender, hardy, or stands the winter. A tender crop's earliest planting is at least a week after the spring frost. |
+
+Of the 21, only the five figures can be changed, and none can be removed. A crop of your own can be
+removed while no patch of any year has it. Adding, changing or removing a crop is one step for Undo.
+
+**Every patch has a crop that the garden knows, and no change to a crop moves, removes or redates a
+patch, or changes its number of plants.** A patch keeps its own spacing, growing time and length of
+harvest. Everything else follows its crop at once, in every year.
 
 **Two patches conflict only if they share both ground and days.** A patch is in the ground from its
 planting date through its last harvest.
@@ -50,7 +78,8 @@ planting date through its last harvest.
 spell's largest rectangle that's at least its spacing each way, and on which it neither repeats a
 relative nor makes another patch a repeat. Among equal areas, that's the one that starts furthest
 left, then the one nearest the top, then the widest. A crop is only left out for its family if there's
-no such rectangle.
+no such rectangle. The rules are the same for every crop, even one that stands the winter. Empty spells
+start from the earliest planting of any crop, within the year.
 
 - Proved of the frost: a season's frosts have the months and days that were entered, and no edit to a
   bed or a patch changes them. February 29 becomes the 28th in a year without one.
@@ -116,27 +145,28 @@ read from a file is checked as it's loaded, and is turned down if it breaks the 
   a dialog is open. Space chooses whatever Enter does on the map.
 
 **A year never gets the all-clear while the frost would kill something that's planted in it.** Frost
-kills the seven tender crops: beans, tomatoes, peppers, zucchini, cucumbers, corn and basil. A patch
-goes by the frosts of the year that it's planted, and its frost warnings show in that year.
+kills the tender crops: beans, tomatoes, peppers, zucchini, cucumbers, corn, basil, and any of your own
+that you call tender. A patch goes by the frosts of the year that it's planted, and its frost warnings
+show in that year.
 
 | Warning | Crops | When |
 |-|-|-|
 | Too early | All | It's planted before its crop's earliest day, which is set by the spring frost. |
-| Too late | All | Its first harvest is on or after the autumn frost. |
-| Frost will cut short | The seven | Its first harvest is before the autumn frost, and its last is on or after it. |
+| Too late | All but those that stand the winter | Its first harvest is on or after the autumn frost. |
+| Frost will cut short | The tender ones | Its first harvest is before the autumn frost, and its last is on or after it. |
 
 While a harvest is cut short, its patch's panel has a button that ends it the day before the frost.
 The page never shortens a patch unasked. That warning has no say in the day that a new patch is
 planted on, or in the date in "Plant on … instead".
 
-- Proved: a patch of the seven that's in the ground on or after its season's autumn frost has a
+- Proved: a patch of a tender crop that's in the ground on or after its season's autumn frost has a
   frost warning in the season's list. That list has too early and too late exactly as the table says,
   and cut short exactly when the crop is tender and its dates are as the table says. Ending such a
   harvest makes its last day the one before the frost, and changes nothing else in the patch.
   "Plant on … instead" has the year's nearest date that's neither too early, too late nor in
   conflict, whenever there is one.
 - Proved: a tender crop that's planted on or before the spring frost is listed as too early.
-- Tested: that no other crop is tender.
+- Tested: that just those seven of the 21 are tender.
 
 **A date on the plan that has no year is in the year that's shown.** Any other has its year, as in
 "Jun 13, 2028". This is only tested. In the planting list's diary, each month's heading gives the year.
