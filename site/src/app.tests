@@ -1,7 +1,7 @@
 import json
 import test_tabs { css, open_tab, wait }
 import time { Date }
-import ./rules/crops { Crop }
+import ./rules/crops { Crop, usual_crops }
 import ./rules/garden { Bed, Garden }
 import ./rules/patch { Patch }
 import ./rules/samples { day }
@@ -84,7 +84,7 @@ fn market_garden() -> Garden {
     garden.put_bed(Bed { id, name: "Bed {id}", ground: Ground(left, top, 500, 120) })
     for n in 0..20 {
       planted = Date.from_day_number(day("2026-04-10") + n / 10 * 365 + n % 2 * 95 + id)
-      crop = Crop.all[(id * 5 + n * 8) % Crop.all.size]
+      crop = usual_crops[(id * 5 + n * 8) % usual_crops.size]
       garden.put_patch(Patch(id * 20 + n, crop, Ground(left + n % 5 * 100, top, 100, 120), planted))
     }
   }

@@ -1,7 +1,7 @@
 // Steps and questions that the page tests share. Places on the map are in centimeters.
 import json
 import test_tabs { BrowserTab, css, open_tab }
-import ./rules/crops { Crop }
+import ./rules/crops { Crop, Staple }
 import ./rules/garden { Bed, Garden }
 import ./rules/patch { Patch }
 import ./rules/samples { date }
@@ -28,8 +28,8 @@ pub fn saved_garden(tab: BrowserTab) -> Garden {
 }
 
 // A patch of 200 × 120 cm, in the left half of that bed.
-pub fn half_bed(crop: Crop, planted: Str) -> Patch {
-  Patch(1, crop, Ground(40, 50, 200, 120), date(planted))
+pub fn half_bed(staple: Staple, planted: Str) -> Patch {
+  Patch(1, Crop(staple), Ground(40, 50, 200, 120), date(planted))
 }
 
 pub fn point(tab: BrowserTab, x: Int, y: Int) { tab.point_at(css("#map"), F64(x), F64(y)) }

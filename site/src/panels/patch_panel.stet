@@ -26,7 +26,7 @@ pub view PatchPanel(patch: Patch) {
   warnings = review.warnings_about(patch.id)
 
   <PanelHeading title={patch.crop.label} detail="{bed.name} · {patch.crop.family.label}">
-    <CropIcon crop={patch.crop}/>
+    <CropIcon picture={patch.crop.picture}/>
   </PanelHeading>
   <dl class="facts">
     <div><dt>"Plants"</dt><dd>{plant_count(patch).with_commas()}</dd></div>

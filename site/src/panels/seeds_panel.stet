@@ -16,7 +16,9 @@ fn fill(bed: Bed, crop: Crop) {
 }
 
 pub view SeedsPanel(crop: Crop) {
-  <PanelHeading title={crop.label} detail={crop.family.label}><CropIcon crop={crop}/></PanelHeading>
+  <PanelHeading title={crop.label} detail={crop.family.label}>
+    <CropIcon picture={crop.picture}/>
+  </PanelHeading>
   <dl class="facts">
     <div><dt>"Spacing"</dt><dd>"{crop.spacing} cm"</dd></div>
     <div><dt>"Matures in"</dt><dd>"{crop.growing} days"</dd></div>
@@ -26,7 +28,7 @@ pub view SeedsPanel(crop: Crop) {
     <p>"There's nowhere to plant yet. Draw a bed first."</p>
   } else {
     <p>
-      "Drag across a bed to plant {crop.name} in the week of "
+      "Drag across a bed to plant {crop.name()} in the week of "
       <strong>{days_text(calendar.week)}</strong>
       ". For another week, move the slider."
     </p>

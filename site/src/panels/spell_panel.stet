@@ -42,7 +42,7 @@ pub view SpellPanel(spell: Spell) {
     crops = left_out_by(obstacle, @rest, notebook.saved, calendar.season)
     if crops.is_empty() { continue }
     <p class="left-out">
-      <strong>"{obstacle.label}: "</strong>"{crops.map(crop => crop.name).join(", ")}."
+      <strong>"{obstacle.label}: "</strong>"{crops.map(crop => crop.name()).join(", ")}."
     </p>
   }
 }
@@ -50,10 +50,10 @@ pub view SpellPanel(spell: Spell) {
 view Offer(offer: Patch, is_part: Bool) {
   <button
     class="plain"
-    aria-label="Plant {offer.crop.name}"
+    aria-label="Plant {offer.crop.name()}"
     on.click={hand.apply(:put_patch(offer))}
   >
-    <CropIcon crop={offer.crop}/>
+    <CropIcon picture={offer.crop.picture}/>
     <span>
       <strong>"{offer.crop.label}, {plants_text(plant_count(offer))}"</strong>
       <small>"Plant {date_text(offer.planted)}, pick {days_text(offer.harvest_days())}"</small>

@@ -2,7 +2,7 @@ import test_tabs { BrowserTab, css, open_tab }
 import ../gardener {
   box_of, click_at, enter, half_bed, open_garden, open_saved, place_of, plants_drawn, saved_garden,
 }
-import ../rules/crops { Crop }
+import ../rules/crops { Crop, Staple }
 import ../rules/gaps { empty_spells }
 import ../rules/offers { offers_for }
 import ../rules/patch { Patch }
@@ -82,8 +82,8 @@ test "the offers go by the frost date that's entered" {
 }
 
 // Its top left corner is `left` from that of the long bed.
-fn along_the_top(crop: Crop, planted: Str, left: Int, width: Int, depth: Int) -> Patch {
-  Patch(9, crop, Ground(40 + left, 50, width, depth), date(planted))
+fn along_the_top(staple: Staple, planted: Str, left: Int, width: Int, depth: Int) -> Patch {
+  Patch(9, Crop(staple), Ground(40 + left, 50, width, depth), date(planted))
 }
 
 // Opens a spell of the whole bed, on its first day.
@@ -178,7 +178,7 @@ test "in any garden, the page offers what the rules do for its year and frosts, 
     == offers.map(it => "{it.crop.label}")
 
   taken = offers[offers.size / 2]
-  tab.click("Plant {taken.crop.name}")
+  tab.click("Plant {taken.crop.name()}")
   expect saved_garden(tab).patches == garden.patches + [taken]
   tab.click("Close")
   expect tab.count(css(".warnings li")) == warnings.size

@@ -1,5 +1,5 @@
-// What the page knows about each crop. These are usual figures for a temperate garden, and each
-// patch has its own copy of them to edit.
+// What the page knows about a crop. Each patch has its own spacing, growing time and length of
+// harvest, which start as its crop's.
 
 pub table Family | label: Str {
   beet           | "beet family"
@@ -23,11 +23,22 @@ pub type GrowingDays = Int where 7 <= it <= 365, "Enter from 7 to 365 days."
 // The days from the first harvest to the last, counting both.
 pub type PickingDays = Int where 1 <= it <= 365, "Enter from 1 to 365 days."
 
-// `indoors` is how many weeks a crop is raised before it's planted out, or 0 if it goes straight in
-// the ground. `earliest` is how many weeks after the last spring frost it can first be planted,
-// which is negative for one that stands some cold.
-pub table Crop | label: Str | family: Family | spacing: Spacing | growing: GrowingDays
-    | picking: PickingDays | indoors: u8 | earliest: i8 {
+// How long a crop is raised before it's planted out. It's 0 if it goes straight in the ground.
+pub type WeeksIndoors = Int where 0 <= it <= 16, "Enter from 0 to 16 weeks."
+
+// How many weeks after the last spring frost a crop can first be planted. It's negative for one
+// that stands some cold.
+pub type EarliestWeek = Int where -12 <= it <= 12, "Choose a week within 12 of the frost."
+
+// A frost kills a tender crop. The others can still be picked or dug after one.
+pub table Hardiness | label: Str {
+  tender            | "Tender"
+  hardy             | "Hardy"
+}
+
+// The 21 crops that every garden has, with their usual figures for a temperate climate.
+pub table Staple | label: Str | family: Family | spacing: Spacing | growing: GrowingDays
+    | picking: PickingDays | indoors: WeeksIndoors | earliest: EarliestWeek {
   lettuce   | "Lettuce"   | :daisy      | 25 | 45  | 14 | 4 | -4
   spinach   | "Spinach"   | :beet       | 15 | 40  | 14 | 0 | -6
   chard     | "Chard"     | :beet       | 30 | 50  | 56 | 4 | -2
@@ -51,7 +62,49 @@ pub table Crop | label: Str | family: Family | spacing: Spacing | growing: Growi
   basil     | "Basil"     | :mint       | 20 | 35  | 56 | 5 | 2
 }
 
-// Whether a frost kills the crop. The others can still be picked or dug after one.
-pub fn Crop.is_tender(self) -> Bool {
-  self is :beans | :tomatoes | :peppers | :zucchini | :cucumbers | :corn | :basil
+table hardiness_of(staple: Staple) -> Hardiness {
+  :beans or :tomatoes or :peppers or :zucchini or :cucumbers or :corn or :basil => :tender
+  else => :hardy
 }
+
+pub type CropId = staple(Staple) | own(u32)
+
+pub data Crop {
+  key id: CropId,
+  label: Text,
+  picture: Staple,
+  family: Family,
+  hardiness: Hardiness,
+  spacing: Spacing,
+  growing: GrowingDays,
+  picking: PickingDays,
+  indoors: WeeksIndoors,
+  earliest: EarliestWeek,
+}
+  where hardiness != :tender or earliest >= 1,
+    "A tender crop's earliest planting has to be at least a week after the spring frost."
+
+// A staple with its usual figures.
+pub fn Crop.new(staple: Staple) -> Crop {
+  Crop {
+    id: :staple(staple),
+    label: staple.label,
+    picture: staple,
+    family: staple.family,
+    hardiness: hardiness_of(staple),
+    spacing: staple.spacing,
+    growing: staple.growing,
+    picking: staple.picking,
+    indoors: staple.indoors,
+    earliest: staple.earliest,
+  }
+}
+
+pub const usual_crops: List<Crop> = Staple.all.map(staple => Crop(staple))
+
+// What it's called in the middle of a sentence. A name that was typed keeps its capitals.
+pub fn Crop.name(self) -> Text {
+  if @id is :staple(staple) { staple.name } else { @label }
+}
+
+pub fn Crop.is_tender(self) -> Bool { @hardiness == :tender }

@@ -1,7 +1,7 @@
 // The garden that a first visit shows. It leaves some spells empty, and has one mistake to find:
 // the peppers follow last year's potatoes.
 import time { Date }
-import ./crops { Crop }
+import ./crops { Crop, Staple }
 import ./garden { Bed, Garden }
 import ./patch { Patch, Rows }
 import ./season { Year, usual_frosts }
@@ -14,7 +14,7 @@ const beds = [
 ]
 
 // Each planting ends with its month and day.
-const last_year: List<(Crop, Ground, Rows, Int, Int)> = [
+const last_year: List<(Staple, Ground, Rows, Int, Int)> = [
   (:onions, Ground(40, 50, 200, 120), :square, 4, 6),
   (:corn, Ground(240, 50, 200, 120), :staggered, 5, 18),
   (:broccoli, Ground(40, 230, 280, 120), :staggered, 5, 18),
@@ -23,7 +23,7 @@ const last_year: List<(Crop, Ground, Rows, Int, Int)> = [
   (:lettuce, Ground(500, 200, 170, 150), :staggered, 6, 15),
 ]
 
-const this_year: List<(Crop, Ground, Rows, Int, Int)> = [
+const this_year: List<(Staple, Ground, Rows, Int, Int)> = [
   (:spinach, Ground(40, 50, 200, 120), :staggered, 3, 15),
   (:tomatoes, Ground(40, 50, 200, 120), :square, 5, 10),
   (:peas, Ground(240, 50, 120, 120), :square, 3, 22),
@@ -49,9 +49,9 @@ fn build(year: Year) -> Garden {
   garden
 }
 
-fn plant(edit garden: Garden, plantings: [(Crop, Ground, Rows, Int, Int)], year: Int) {
-  for (crop, ground, rows, month, day) in plantings {
-    patch = Patch(garden.next_patch_id(), crop, ground, Date { year, month, day })
+fn plant(edit garden: Garden, plantings: [(Staple, Ground, Rows, Int, Int)], year: Int) {
+  for (staple, ground, rows, month, day) in plantings {
+    patch = Patch(garden.next_patch_id(), Crop(staple), ground, Date { year, month, day })
     garden.put_patch(Patch { ..patch, rows })
   }
 }

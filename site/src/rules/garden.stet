@@ -1,6 +1,7 @@
 // The whole plan: the beds, every year's patches, and the frost dates.
 import json { Json }
-import ./patch { Patch }
+import ./crops { usual_crops }
+import ./patch { Patch, SavedPatch }
 import ./season { Frosts }
 import ./space { Ground }
 
@@ -210,11 +211,13 @@ pub spec fn strands_a_patch(garden: Garden, bed: Bed) -> Bool {
   }
 }
 
-pub data Saved { beds: List<Bed>, patches: List<Patch>, frosts: Frosts }
+pub data Saved { beds: List<Bed>, patches: List<SavedPatch>, frosts: Frosts }
 
 // A garden is loaded a bed and a patch at a time, so one that breaks the rules is turned down.
 pub Garden is StandIn {
-  fn stand_in(self) -> Saved { Saved { beds: @beds, patches: @patches, frosts: @frosts } }
+  fn stand_in(self) -> Saved {
+    Saved { beds: @beds, patches: @patches.map(patch => patch.saved()), frosts: @frosts }
+  }
 
   fn from_stand_in(take saved: Saved) -> Garden? {
     // A huge id would leave no room for the next one.
@@ -227,7 +230,7 @@ pub Garden is StandIn {
     }
 
     for patch in saved.patches {
-      garden.put_patch(patch) catch _ { return none }
+      garden.put_patch(try patch.loaded(usual_crops)) catch _ { return none }
     }
 
     // They differ if an id was used twice.

@@ -1,4 +1,5 @@
-import ./samples { garden_with, random_garden, square_meter }
+import ./crops { Crop }
+import ./samples { garden_with, random_garden, saved_with_the_21, square_meter }
 
 const side_bed = Bed { id: 2, name: "Side bed", ground: Ground(300, 0, 100, 100) }
 
@@ -17,7 +18,7 @@ test "a patch has to lie within one bed" {
 test "a patch replaces the one that has its id" {
   var garden = two_planted_beds()
   garden.put_patch(square_meter(2, :peas, 0, "2027-04-01"))
-  expect garden.patches.map(it => it.crop) == [:kale, :peas]
+  expect garden.patches.map(it => it.crop) == [Crop(:kale), Crop(:peas)]
 }
 
 test "removing a patch leaves the others on its ground, in its own year and in any other" {
@@ -42,7 +43,7 @@ test "a bed is refused if it's on another, too long or off the land" {
 test "a bed can't shrink out from under a patch of any year" {
   var garden = two_planted_beds()
   shorter = Bed { ..garden.beds[0], ground: Ground(0, 0, 290, 100) }
-  expect garden.put_bed(shorter) fails :strands(Patch { crop: :kale, .. })
+  expect garden.put_bed(shorter) fails :strands(Patch { id: 1, .. })
 }
 
 test "a bed moves with its own patches, and no others" {
@@ -54,7 +55,7 @@ test "a bed moves with its own patches, and no others" {
 test "a bed is removed with its own patches, and no others" {
   var garden = two_planted_beds()
   garden.remove_bed(1)
-  expect garden.beds == [side_bed] and garden.patches.map(it => it.crop) == [:beans]
+  expect garden.beds == [side_bed] and garden.patches.map(it => it.crop) == [Crop(:beans)]
 }
 
 test "a saved garden reads back, unless it has been made to break a rule" {
@@ -69,6 +70,11 @@ test "a saved garden reads back, unless it has been made to break a rule" {
     (`"spacing":15`, `"spacing":0`),
   )
   expect json.try_decode<Garden>(text.replace(good, bad)) is none
+}
+
+test "a garden that was saved before gardeners had their own crops reads as it was" {
+  garden = json.decode<Garden>(saved_with_the_21)
+  expect garden == garden_with([Patch { ..square_meter(4, :kale, 200, "2026-05-01"), spacing: 33 }])
 }
 
 test "any garden reads back as it was saved" (seed: u32) {

@@ -3,7 +3,7 @@ import ./samples { date, day, garden_with, random_garden, square_meter }
 import ./season { Frosts, usual_frosts }
 
 const late_may = Span { start: day("2027-05-24"), end: day("2027-05-31") }
-const holding_kale = Grip.new_patch(:kale, Season(2027, usual_frosts), late_may)
+const holding_kale = Grip.new_patch(Crop(:kale), Season(2027, usual_frosts), late_may)
 const lettuce = square_meter(1, :lettuce, 0, "2027-03-29")
 
 fn at(x: Int, y: Int) -> Point { Point { x, y } }
@@ -31,7 +31,8 @@ test "a new patch waits for ground that's cleared later in the week" {
 test "a new patch waits for the warmth, even if the frost then cuts its harvest short" {
   // These peppers would end on Oct 1 if they went in on Monday, but it's too cold until Thursday.
   season = Season(2027, Frosts { spring: date("2027-05-13"), autumn: date("2027-10-02") })
-  patch = new_patch(:peppers, Ground(0, 0, 100, 100), season, late_may.shifted(7), garden_with([]))
+  patch =
+    new_patch(Crop(:peppers), Ground(0, 0, 100, 100), season, late_may.shifted(7), garden_with([]))
   expect patch.planted == date("2027-06-03") and patch.picking == 49
   expect troubles_of(patch, [], season) == [:cut_short]
 }

@@ -1,7 +1,7 @@
 // Which crops to offer for an empty spell.
 import time { Date }
 import ./clearing { is_no_worse, largest_clearing }
-import ./crops { Crop }
+import ./crops { Crop, usual_crops }
 import ./gaps { is_free }
 import ./garden { Garden }
 import ./patch { Patch }
@@ -68,7 +68,7 @@ pub fn offers_for(spell: Spell, garden: Garden, season: Season) -> List<Patch> {
   // Each crop that suits a free spell is offered once, and no other is.
   claim if is_free(spell, garden, season) {
     result.map(offer => offer.crop)
-      == Crop.all.filter(it => obstacle_to(it, spell, garden, season) is none)
+      == usual_crops.filter(it => obstacle_to(it, spell, garden, season) is none)
   } else {
     result.is_empty()
   }
@@ -119,9 +119,9 @@ pub fn offers_for(spell: Spell, garden: Garden, season: Season) -> List<Patch> {
 
   if not is_free(spell, garden, season) { return [] }
   var offers = List<Patch>()
-  for at, crop in Crop.all {
+  for at, crop in usual_crops {
     invariant offers.map(offer => offer.crop)
-      == Crop.all[..at].filter(it => obstacle_to(it, spell, garden, season) is none)
+      == usual_crops[..at].filter(it => obstacle_to(it, spell, garden, season) is none)
 
     if consider(crop, spell, garden, season) is :offered(patch) { offers.push(patch) }
   }
@@ -134,7 +134,7 @@ pub fn offers_for(spell: Spell, garden: Garden, season: Season) -> List<Patch> {
 pub fn has_offer(spell: Spell, garden: Garden, season: Season) -> Bool {
   claim result == any crop: Crop { obstacle_to(crop, spell, garden, season) is none }
 
-  Crop.all.any(crop => consider(crop, spell, garden, season) is :offered(_))
+  usual_crops.any(crop => consider(crop, spell, garden, season) is :offered(_))
 }
 
 // Whoever goes by the seed packet gets a week of picking before the frost that they entered.
@@ -153,7 +153,7 @@ pub fn left_out_by(obstacle: Obstacle, spell: Spell, garden: Garden, season: Sea
     result.has(crop) == (obstacle_to(crop, spell, garden, season) == obstacle)
   }
 
-  Crop.all.filter(crop => consider(crop, spell, garden, season) == :left_out(crop, obstacle))
+  usual_crops.filter(crop => consider(crop, spell, garden, season) == :left_out(crop, obstacle))
 }
 
 // Why a crop doesn't suit a spell, going by the crop's own figures.

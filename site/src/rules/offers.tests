@@ -1,3 +1,4 @@
+import ./crops { Staple }
 import ./gaps { empty_spells }
 import ./samples { Sketch, day, garden_with, random_garden, sketched_garden, square_meter }
 import ./season { usual_frosts }
@@ -10,8 +11,8 @@ fn corner(width: Int, from: Str, until: Str) -> Spell {
   Spell { ground: Ground(0, 0, width, 100), days: Span { start: day(from), end: day(until) } }
 }
 
-fn offered(spell: Spell, patches: [Patch]) -> List<Crop> {
-  offers_for(spell, garden_with(patches), this_season).map(offer => offer.crop)
+fn offered(spell: Spell, patches: [Patch]) -> List<Staple> {
+  offers_for(spell, garden_with(patches), this_season).map(offer => offer.crop.picture)
 }
 
 test "late in the season, only the quick crops are offered" {
@@ -22,21 +23,22 @@ test "late in the season, only the quick crops are offered" {
 
 test "a tender crop waits for the warmth, and its harvest is cut short to fit" {
   offers = offers_for(corner(100, "2027-03-14", "2027-08-01"), garden_with([]), this_season)
-  tomatoes = offers.first_where(offer => offer.crop == :tomatoes) else panic("no tomatoes")
+  tomatoes = offers.first_where(offer => offer.crop == Crop(:tomatoes)) else panic("no tomatoes")
   expect tomatoes.days() == Span { start: day("2027-05-09"), end: day("2027-08-01") }
   expect tomatoes.growing == 75 and tomatoes.picking == 9
 }
 
 test "a narrow strip leaves out the wide crops" {
   strip = corner(45, "2027-03-14", "2027-10-15")
-  expect left_out_by(:too_wide, strip, garden_with([]), this_season) == [:tomatoes, :zucchini]
+  expect left_out_by(:too_wide, strip, garden_with([]), this_season)
+    == [Crop(:tomatoes), Crop(:zucchini)]
 }
 
 test "a family is left out if it came before, or is planned for afterward" {
   garden =
     garden_with([square_meter(1, :peas, 0, "2026-04-01"), square_meter(2, :leeks, 0, "2028-05-01")])
   expect left_out_by(:relative, corner(100, "2027-03-14", "2027-10-15"), garden, this_season)
-    == [:peas, :beans, :onions, :leeks]
+    == [Crop(:peas), Crop(:beans), Crop(:onions), Crop(:leeks)]
 }
 
 test "nothing is offered for ground that's taken or outside the beds, or for after the frost" {

@@ -1,6 +1,6 @@
 // A patch is one crop on one rectangle of ground, from the day it's planted to its last harvest.
 import time { Date }
-import ./crops { Crop, GrowingDays, PickingDays, Spacing }
+import ./crops { Crop, CropId, GrowingDays, PickingDays, Spacing, Staple }
 import ./space { Ground, Span, Spell, Spot }
 
 pub table Rows | label: Str {
@@ -19,7 +19,7 @@ pub data Patch {
   picking: PickingDays,
 }
 
-// A patch with the crop's usual figures.
+// A patch with its crop's figures.
 pub fn Patch.new(id: Int, crop: Crop, ground: Ground, planted: Date) -> Patch {
   Patch {
     id,
@@ -70,4 +70,41 @@ pub fn Patch.conflicts_with(self, other: Patch) -> Bool {
 
   proof space.overlap_is_a_shared_spot(@spell(), other.spell())
   @spell().overlaps(other.spell())
+}
+
+// A patch as it's saved, which only says which crop it has. That's either `crop` or `own_crop`,
+// since the first is all that older gardens have.
+pub data SavedPatch {
+  key id: Int,
+  crop: Staple?,
+  own_crop: u32? = none,
+  ground: Ground,
+  spacing: Spacing,
+  rows: Rows,
+  planted: Date,
+  growing: GrowingDays,
+  picking: PickingDays,
+}
+
+pub fn Patch.saved(self) -> SavedPatch {
+  (crop, own_crop): (Staple?, u32?) = match @crop.id {
+    :staple(staple) => (staple, none)
+    :own(number) => (none, number)
+  }
+
+  Patch { id, ground, spacing, rows, planted, growing, picking, .. } = self
+  SavedPatch { id, crop, own_crop, ground, spacing, rows, planted, growing, picking }
+}
+
+// It's none if the patch's crop isn't one of these.
+pub fn SavedPatch.loaded(self, crops: [Crop]) -> Patch? {
+  wanted = match (@crop, @own_crop) {
+    (some(staple), none) => CropId.staple(staple)
+    (none, some(number)) => CropId.own(number)
+    else => return none
+  }
+
+  crop = try crops.first_where(it => it.id == wanted)
+  SavedPatch { id, ground, spacing, rows, planted, growing, picking, .. } = self
+  Patch { id, crop, ground, spacing, rows, planted, growing, picking }
 }

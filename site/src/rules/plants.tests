@@ -1,10 +1,14 @@
-import ./crops { Spacing }
+import ./crops { Crop, Spacing }
 import ./patch { Rows }
 import ./samples { date }
 import ./space { Ground }
 
 fn sized(width: Int, depth: Int, spacing: Spacing, rows: Rows) -> Patch {
-  Patch { ..Patch(1, :lettuce, Ground(70, 30, width, depth), date("2027-04-01")), spacing, rows }
+  Patch {
+    ..Patch(1, Crop(:lettuce), Ground(70, 30, width, depth), date("2027-04-01")),
+    spacing,
+    rows,
+  }
 }
 
 fn places(patch: Patch) -> List<(Int, Int)> { plants_in(patch).map(plant => (plant.x, plant.y)) }

@@ -1,7 +1,7 @@
 // Helpers that the rules' tests share.
 import random { Rng }
 import time { Date }
-import ./crops { Crop }
+import ./crops { Crop, Staple, usual_crops }
 import ./garden { Bed, Garden }
 import ./patch { Patch, Rows }
 import ./season { Frosts, new_year, usual_frosts }
@@ -12,8 +12,8 @@ pub fn date(text: Str) -> Date { Date.parse(text) else panic("a test has a wrong
 pub fn day(text: Str) -> Int { date(text).day_number() }
 
 // A patch of one square meter, along the top of the garden.
-pub fn square_meter(id: Int, crop: Crop, left: Int, planted: Str) -> Patch {
-  Patch(id, crop, Ground(left, 0, 100, 100), date(planted))
+pub fn square_meter(id: Int, staple: Staple, left: Int, planted: Str) -> Patch {
+  Patch(id, Crop(staple), Ground(left, 0, 100, 100), date(planted))
 }
 
 // A garden with one bed, which is three meters by one.
@@ -24,13 +24,21 @@ pub fn garden_with(patches: [Patch]) -> Garden {
   garden
 }
 
+// The page wrote this before a gardener could add or change a crop.
+pub const saved_with_the_21 = `{"beds":[{"id":1,"name":"Long bed",`
+  + `"ground":{"x":{"start":0,"end":300},"y":{"start":0,"end":100}}}],`
+  + `"patches":[{"id":4,"crop":"kale",`
+  + `"ground":{"x":{"start":200,"end":300},"y":{"start":0,"end":100}},`
+  + `"spacing":33,"rows":"square","planted":"2026-05-01","growing":55,"picking":56}],`
+  + `"frosts":{"spring":"2000-04-25","autumn":"2000-10-15"}}`
+
 type Column = Int where 0 <= it < 15
 type Row = Int where 0 <= it < 5
 type DayOfYear = Int where 0 <= it < 365
 
 // A patch to generate. These lie on a grid of 20 cm, so that they often touch and overlap.
 pub data Sketch {
-  crop: Crop,
+  staple: Staple,
   columns: (Column, Column),
   rows: (Row, Row),
   day: DayOfYear,
@@ -46,7 +54,9 @@ pub fn sketched_garden(sketches: [Sketch]) -> Garden {
     }
 
     first = day(if sketch.is_last_year { "2026-01-01" } else { "2027-01-01" })
-    garden.put_patch(Patch(id, sketch.crop, ground, Date.from_day_number(first + sketch.day)))
+    garden.put_patch(
+      Patch(id, Crop(sketch.staple), ground, Date.from_day_number(first + sketch.day))
+    )
   }
 
   garden
@@ -87,7 +97,7 @@ fn random_patch(edit rng: Rng, garden: Garden, year: Int) -> Patch {
   first = new_year(year + [-2, -1, -1, 0, 0, 0, 0, 1][rng.below(8)]).day_number()
   patch = Patch {
     id: garden.next_patch_id(),
-    crop: Crop.all[rng.below(Crop.all.size)],
+    crop: usual_crops[rng.below(usual_crops.size)],
     ground: Ground { x: random_part(edit rng, bed.x), y: random_part(edit rng, bed.y) },
     spacing: 3 + rng.below([1, 20, 20, 198][rng.below(4)]),
     rows: Rows.all[rng.below(2)],

@@ -1,6 +1,6 @@
 // The gardening year, with its weeks and its two frost dates.
 import time { Date }
-import ./crops { Crop }
+import ./crops { Crop, usual_crops }
 import ./space { Span }
 
 pub type Year = Int where 2000 <= it <= 2199
@@ -56,9 +56,9 @@ pub spec fn is_anniversary(date: Date, entered: Date, year: Int) -> Bool {
 
 // The first day that's warm enough to plant a crop.
 pub fn Season.earliest_day(self, crop: Crop) -> Int {
-  claim result - @spring_frost.day_number() == Int(crop.earliest) * 7
+  claim result - @spring_frost.day_number() == crop.earliest * 7
 
-  @spring_frost.day_number() + 7 * Int(crop.earliest)
+  @spring_frost.day_number() + 7 * crop.earliest
 }
 
 // The days from when the hardiest crop can be planted until the day before the autumn frost.
@@ -70,7 +70,7 @@ pub fn Season.growing_days(self) -> Span? {
         and any crop: Crop { @earliest_day(crop) <= day })
   }
 
-  earliest = Crop.all.map(crop => @earliest_day(crop)).min() else panic("there are no crops")
+  earliest = usual_crops.map(crop => @earliest_day(crop)).min() else panic("there are no crops")
   Span.between(max(earliest, @days.start), @autumn_frost.day_number())
 }
 

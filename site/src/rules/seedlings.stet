@@ -1,6 +1,6 @@
 // How many plants of each crop to raise, and when to start them.
 import time { Date }
-import ./crops { Crop }
+import ./crops { Crop, usual_crops }
 import ./patch { Patch }
 import ./plants { plant_count }
 
@@ -27,9 +27,9 @@ pub fn seedling_counts(patches: [Patch]) -> List<Tally> {
 
   // Each crop that has a patch is listed once, and no other is.
   claim result.map(tally => tally.crop)
-    == Crop.all.filter(crop => patches.any(patch => patch.crop == crop))
+    == usual_crops.filter(crop => patches.any(patch => patch.crop == crop))
 
-  grown = Crop.all.filter(crop => patches.any(patch => patch.crop == crop))
+  grown = usual_crops.filter(crop => patches.any(patch => patch.crop == crop))
   grown.map(crop => Tally { crop, plants: count_of(crop, patches) })
 }
 
@@ -47,7 +47,7 @@ pub fn jobs_for(patches: [Patch]) -> List<Job> {
   }
 
   claim every job in result {
-    weeks_ahead = if job.work == :sow_indoors { Int(job.patch.crop.indoors) } else { 0 }
+    weeks_ahead = if job.work == :sow_indoors { job.patch.crop.indoors } else { 0 }
     job.date.day_number() + 7 * weeks_ahead == job.patch.planted.day_number()
   }
 
@@ -58,7 +58,7 @@ pub fn jobs_for(patches: [Patch]) -> List<Job> {
     if patch.crop.indoors == 0 {
       jobs.push(Job { date: patch.planted, work: :start_outdoors, patch })
     } else {
-      sown = Date.from_day_number(patch.planted.day_number() - 7 * Int(patch.crop.indoors))
+      sown = Date.from_day_number(patch.planted.day_number() - 7 * patch.crop.indoors)
       jobs.push(Job { date: sown, work: :sow_indoors, patch })
       jobs.push(Job { date: patch.planted, work: :plant_out, patch })
     }

@@ -7,7 +7,7 @@ test "a crop's patches are added together, each by its own spacing and rows" {
     Patch { ..square_meter(3, :lettuce, 200, "2027-08-01"), spacing: 20, rows: :staggered },
   ]
   expect seedling_counts(patches)
-    == [Tally { crop: :lettuce, plants: 16 + 23 }, Tally { crop: :tomatoes, plants: 4 }]
+    == [Tally { crop: Crop(:lettuce), plants: 16 + 23 }, Tally { crop: Crop(:tomatoes), plants: 4 }]
 }
 
 test "tomatoes are sown indoors six weeks ahead, and beans aren't" {

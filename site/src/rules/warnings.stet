@@ -211,7 +211,7 @@ spec fn is_real(trouble: Trouble, patch: Patch, patches: [Patch], season: Season
 
 // Whether a crop that can't stand frost is in the ground on or after the day that it comes.
 spec fn is_killed_by(frost: Date, patch: Patch) -> Bool {
-  patch.crop is :beans | :tomatoes | :peppers | :zucchini | :cucumbers | :corn | :basil
+  patch.crop.hardiness == :tender
     and any day: Int { patch.days().has(day) and day >= frost.day_number() }
 }
 

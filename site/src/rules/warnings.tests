@@ -1,4 +1,4 @@
-import ./crops { Crop }
+import ./crops { Staple }
 import ./samples { Sketch, date, random_garden, sketched_garden, square_meter }
 import ./season { usual_frosts }
 
@@ -50,7 +50,7 @@ test "a crop that matures on the day of the frost is too late" {
 }
 
 test "the frost cuts short the seven tender crops, and no others" {
-  cut_short = Crop.all.filter(crop => {
+  cut_short = Staple.all.filter(crop => {
     troubles([Patch { ..square_meter(1, crop, 0, "2027-06-01"), picking: 365 }])
       .has((1, :cut_short))
   })

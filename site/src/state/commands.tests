@@ -5,6 +5,7 @@ import ../gardener {
 import ../rules/patch { Patch }
 import ../rules/samples { date }
 import ../rules/space { Ground }
+import ../rules/crops { Crop }
 
 with test_tabs
 
@@ -41,8 +42,8 @@ test "the arrows move a patch within its bed, and a bed with its patches" {
 
 test "Down doesn't push a patch that's off the grid into the one beside it" {
   tab = open_garden([
-    Patch(1, :lettuce, Ground(40, 50, 73, 60), date("2027-06-01")),
-    Patch(2, :carrots, Ground(113, 50, 60, 60), date("2027-06-01")),
+    Patch(1, Crop(:lettuce), Ground(40, 50, 73, 60), date("2027-06-01")),
+    Patch(2, Crop(:carrots), Ground(113, 50, 60, 60), date("2027-06-01")),
   ])
   tab.press_in("Carrots planted Jun 1", "enter")
   tab.press("down")

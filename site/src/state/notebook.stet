@@ -73,6 +73,7 @@ fn refusal_text(refusal: Refusal) -> Text {
     :off_the_land => "That's past the edge of the garden."
     :too_long => "A bed can be up to {longest_bed / 100} m long."
     :overlaps(bed) => "That would overlap “{bed.name}”."
-    :strands(patch) => "That would leave {patch.planted.year}’s {patch.crop.name} outside the bed."
+    :strands(patch) =>
+      "That would leave {patch.planted.year}’s {patch.crop.name()} outside the bed."
   }
 }

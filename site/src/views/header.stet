@@ -9,7 +9,7 @@ import ./plant_art { CropIcon }
 // `children` are the tabs.
 pub view Header(children: view()) {
   <header class="top">
-    <h1><CropIcon crop={:cabbage}/>"Vegetable Beds " <em>"through summer"</em></h1>
+    <h1><CropIcon picture={:cabbage}/>"Vegetable Beds " <em>"through summer"</em></h1>
     <YearStepper/>
     children()
     <div class="actions">

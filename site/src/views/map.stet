@@ -80,7 +80,7 @@ fn press(event: PointerEvent) {
   match hand.choice {
     :spade => drag.begin(:new_bed, at, event)
     :seeds(crop) if notebook.saved.bed_at(at.x, at.y) is none =>
-      toasts.show("Start inside a bed to plant {crop.name}.")
+      toasts.show("Start inside a bed to plant {crop.name()}.")
     :seeds(crop) => drag.begin(:new_patch(crop, calendar.season, calendar.week), at, event)
     else => if event.target_is_self { hand.choose(:nothing) }
   }

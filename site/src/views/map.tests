@@ -24,7 +24,7 @@ test "in any garden, each week shows just the patches that are in the ground" {
     expect patches_drawn(tab)
         .map(it => tab.attribute(css("{it} .plants"), "data-crop") else "")
         .sorted()
-      == growing.map(it => "{it.crop.name}").sorted()
+      == growing.map(it => "{it.crop.name()}").sorted()
   }
 }
 

@@ -27,20 +27,20 @@ pub view Plants(patch: Patch, day: Int) {
 
   <g
     class="plants"
-    data-crop={patch.crop.name}
+    data-crop={patch.crop.name()}
     transform="translate({patch.ground.x.start} {patch.ground.y.start}) scale(0.1)"
   >
     if @plants.size > most_leafy_plants {
       <path
         class="dots"
         d={dots(@plants)}
-        stroke={leaf_color(patch.crop)}
+        stroke={leaf_color(patch.crop.picture)}
         stroke-width={@diameter * 0.8}
       />
     } else {
       for index, plant in @plants key index {
         <use
-          href="#{if @is_ripe { "ripe" } else { "young" }}-{patch.crop.name}"
+          href="#{if @is_ripe { "ripe" } else { "young" }}-{patch.crop.picture.name}"
           transform="translate({plant.x} {plant.y}) rotate({turn_of(plant)}) scale({(@diameter / 100.0).to_fixed(2)})"
         />
       }

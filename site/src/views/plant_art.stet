@@ -1,5 +1,5 @@
-// Each crop as it looks from above. A plant is drawn round the origin, and is 100 units across.
-import ../rules/crops { Crop }
+// Each staple as it looks from above. A plant is drawn round the origin, and is 100 units across.
+import ../rules/crops { Staple }
 import ./rings { ring }
 
 type Leaf = round | oval | heart | blade | frilly | feather | lobed | palm
@@ -51,7 +51,7 @@ fn Look.new(
   Look { leaf, count, outer, inner, rib, harvest, ripe }
 }
 
-table look_of(crop: Crop) -> Look {
+table look_of(picture: Staple) -> Look {
   :lettuce   => Look(:frilly, 7, "#86bd45", "#b3dc68", "#dcf0a8", :leaves, "#dbef9b")
   :spinach   => Look(:round, 6, "#35803f", "#4fa052", "#9ed096", :leaves, "#72ba68")
   :chard     => Look(:round, 6, "#3b7d45", "#58a055", "#f0566a", :leaves, "#e8b73c")
@@ -76,28 +76,28 @@ table look_of(crop: Crop) -> Look {
 }
 
 // The color of a plant that's too small to draw its leaves.
-pub fn leaf_color(crop: Crop) -> Literal { look_of(crop).inner }
+pub fn leaf_color(picture: Staple) -> Literal { look_of(picture).inner }
 
-// This is drawn once. Every plant on the page is a <use> of "#young-CROP" or "#ripe-CROP".
+// This is drawn once. Every plant on the page is a <use> of "#young-NAME" or "#ripe-NAME".
 pub view PlantArt() {
   <svg class="plant-art" width="0" height="0" aria-hidden="true">
     <defs>
-      for crop in Crop.all {
-        look = look_of(crop)
-        <g id="young-{crop.name}">
+      for picture in Staple.all {
+        look = look_of(picture)
+        <g id="young-{picture.name}">
           <Rosette look={look} color={look.outer} size={1.0} turn={0}/>
           <Rosette look={look} color={look.inner} size={0.72} turn={180 / look.count}/>
           <path d={ring(midrib, look.count)} stroke={look.rib} stroke-width="1.8"/>
         </g>
-        <g id="ripe-{crop.name}"><use href="#young-{crop.name}"/><Ripe look={look}/></g>
+        <g id="ripe-{picture.name}"><use href="#young-{picture.name}"/><Ripe look={look}/></g>
       }
     </defs>
   </svg>
 }
 
-pub view CropIcon(crop: Crop) {
+pub view CropIcon(picture: Staple) {
   <svg class="crop-icon" viewBox="-54 -54 108 108" aria-hidden="true">
-    <use href="#ripe-{crop.name}"/>
+    <use href="#ripe-{picture.name}"/>
   </svg>
 }
 

@@ -87,7 +87,7 @@ view Counts(title: Str, tallies: [Tally]) {
     <ul class="counts">
       for tally in tallies {
         <li class="family-{tally.crop.family.name}">
-          <CropIcon crop={tally.crop}/>
+          <CropIcon picture={tally.crop.picture}/>
           <strong>{tally.plants.with_commas()}</strong>
           " {tally.crop.label}"
         </li>
@@ -118,7 +118,7 @@ view Diary() {
 }
 
 view JobLine(job: Job) {
-  crop = job.patch.crop.name
+  crop = job.patch.crop.name()
 
   <li>
     // The month's heading gives the year.

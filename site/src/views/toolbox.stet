@@ -1,6 +1,6 @@
 // The things to draw with: a spade for beds, and seeds of each crop.
 import icons { Icon }
-import ../rules/crops { Crop }
+import ../rules/crops { Crop, usual_crops }
 import ../state/hand
 import ./plant_art { CropIcon }
 
@@ -10,13 +10,13 @@ pub view Toolbox() {
       <Icon name={icons.shovel}/>"Draw a bed"
     </button>
     <div class="seeds">
-      for crop in Crop.all {
+      for crop in usual_crops {
         <button
           class="plain family-{crop.family.name}"
           aria-pressed={hand.choice == :seeds(crop)}
           on.click={hand.toggle(:seeds(crop))}
         >
-          <CropIcon crop={crop}/>{crop.label}
+          <CropIcon picture={crop.picture}/>{crop.label}
         </button>
       }
     </div>

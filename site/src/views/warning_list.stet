@@ -23,14 +23,14 @@ pub view TroubleIcon(trouble: Trouble) {
 fn title_of(patch: Patch, trouble: Trouble) -> Text {
   crop = patch.crop
   match trouble {
-    :conflict(other) => "{crop.label} and {other.crop.name} overlap"
+    :conflict(other) => "{crop.label} and {other.crop.name()} overlap"
     :repeat(other) if other.planted.year == patch.planted.year =>
-      "{crop.label} after this year’s {other.crop.name}"
-    :repeat(other) => "{crop.label} after last year’s {other.crop.name}"
-    :too_early => "Too early for {crop.name}"
-    :too_late => "Too late for {crop.name}"
-    :cut_short => "Frost will cut short the {crop.name}"
-    :no_plants => "No room for {crop.name}"
+      "{crop.label} after this year’s {other.crop.name()}"
+    :repeat(other) => "{crop.label} after last year’s {other.crop.name()}"
+    :too_early => "Too early for {crop.name()}"
+    :too_late => "Too late for {crop.name()}"
+    :cut_short => "Frost will cut short the {crop.name()}"
+    :no_plants => "No room for {crop.name()}"
   }
 }
 

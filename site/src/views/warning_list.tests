@@ -1,6 +1,6 @@
 import test_tabs { BrowserTab, css, open_tab }
 import ../gardener { box_of, drag_across, enter, half_bed, open_garden }
-import ../rules/crops { Crop }
+import ../rules/crops { Crop, Staple }
 import ../rules/patch { Patch }
 
 with test_tabs
@@ -35,7 +35,7 @@ test "an overlap across New Year is listed in both years, and marked on both bar
 
 test "two of last year's patches that still overlap are listed and striped this year too" {
   leeks = Patch { ..half_bed(:leeks, "2026-07-01"), picking: 200 }
-  tab = open_garden([leeks, Patch { ..leeks, id: 2, crop: :kale }])
+  tab = open_garden([leeks, Patch { ..leeks, id: 2, crop: Crop(:kale) }])
   expect warnings_on(tab)
     == ["Kale and leeks overlap", "They share 200 × 120 cm, Jul 1, 2026 – Apr 26."]
   expect tab.texts(css(".bar.tone-conflict")) == ["Leeks", "Kale"]
@@ -107,16 +107,19 @@ test "a harvest that the frost would kill is warned about, marked and counted" {
 }
 
 test "a harvest that ends before the frost, or that can stand it, gets the all-clear" {
-  (crop, planted) =
-    each((Crop.tomatoes, "2027-06-06"), (Crop.kale, "2027-08-02"), (Crop.potatoes, "2027-07-10"))
+  (crop, planted) = each(
+    (Staple.tomatoes, "2027-06-06"),
+    (Staple.kale, "2027-08-02"),
+    (Staple.potatoes, "2027-07-10"),
+  )
   expect open_garden([half_bed(crop, planted)]).is_visible(all_clear)
 }
 
 test "a tender harvest is cut short if it begins before the frost, and lasts until it" {
   (crop, planted, last_harvest) = each(
-    (Crop.tomatoes, "2027-06-07", "Oct 15"),
-    (Crop.tomatoes, "2027-07-31", "Dec 8"),
-    (Crop.basil, "2027-08-02", "Oct 31"),
+    (Staple.tomatoes, "2027-06-07", "Oct 15"),
+    (Staple.tomatoes, "2027-07-31", "Dec 8"),
+    (Staple.basil, "2027-08-02", "Oct 31"),
   )
   expect warnings_on(open_garden([half_bed(crop, planted)])) == [
     "Frost will cut short the {crop.name}",

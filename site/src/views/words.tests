@@ -2,7 +2,7 @@ import json
 import random
 import test_tabs { BrowserTab, css }
 import ../gardener { half_bed, open_garden }
-import ../rules/crops { Crop }
+import ../rules/crops { Staple }
 import ../rules/gaps { empty_spells }
 import ../rules/garden { Garden }
 import ../rules/patch { Patch }
@@ -119,7 +119,7 @@ test "every date on the plan reads as the day that's meant" {
   set_time_limit(120s)
   var rng = random.new(each(0..16)), patches = List<Patch>()
   for id in 0..2 {
-    crop = Crop.all[rng.below(Crop.all.size)]
+    crop = Staple.all[rng.below(Staple.all.size)]
     planted = Date.from_day_number(day("2027-01-01") + rng.below(365))
     (growing, picking) = (7 + rng.below(359), 1 + rng.below(365))
     patches.push(Patch { ..half_bed(crop, "{planted}"), id, growing, picking })
