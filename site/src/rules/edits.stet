@@ -96,7 +96,8 @@ spec fn removes(change: Edit, patch: Patch, beds: [Bed]) -> Bool {
 
 spec fn is_allowed(change: Edit, garden: Garden) -> Bool {
   match change {
-    :put_patch(patch) => any bed in garden.beds { bed.ground.holds(patch.ground) }
+    :put_patch(patch) => garden.catalog.crops.has(patch.crop)
+      and any bed in garden.beds { bed.ground.holds(patch.ground) }
     :put_bed(bed) => has_room_for(garden.beds, bed) and not strands_a_patch(garden, bed)
     :move_bed(moved, right, down) => every bed in garden.beds {
       bed.id != moved.id

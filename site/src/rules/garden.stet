@@ -1,6 +1,7 @@
-// The whole plan: the beds, every year's patches, and the frost dates.
+// The whole plan: the beds, every year's patches, the frost dates and the crops.
 import json { Json }
-import ./crops { usual_crops }
+import ./catalog { Catalog, is_put, may_have }
+import ./crops { Crop, CropId }
 import ./patch { Patch, SavedPatch }
 import ./season { Frosts }
 import ./space { Ground }
@@ -11,14 +12,23 @@ pub const land = Ground(0, 0, 5000, 5000)
 
 pub data Bed { key id: Int, name: Text, ground: Ground }
 
-// `strands` has a patch that the change would leave outside its bed.
-pub type Refusal = outside_beds | off_the_land | too_long | overlaps(Bed) | strands(Patch)
+// `strands` has a patch that the change would leave outside its bed, and `in_use` has all the
+// patches of a crop that was to be removed.
+pub type Refusal =
+  | outside_beds
+  | off_the_land
+  | too_long
+  | overlaps(Bed)
+  | strands(Patch)
+  | unknown_crop
+  | in_use(List<Patch>)
 
 // Patches may conflict, since a gardener has to be able to try things. The page points those out.
 pub type Garden {
   pub readonly beds: List<Bed>,
   pub readonly patches: List<Patch>,
   pub frosts: Frosts,
+  pub readonly catalog: Catalog,
 }
   claim every i in 0..@beds.size {
     every j in 0..i {
@@ -31,8 +41,12 @@ pub type Garden {
   claim every patch in @patches {
     any bed in @beds { bed.ground.holds(patch.ground) }
   }
+  // A patch has its crop as the garden knows it now, so no rule has to look one up.
+  claim every patch in @patches { @catalog.crops.has(patch.crop) }
 
-pub fn Garden.new(frosts: Frosts) -> Garden { Garden { beds: [], patches: [], frosts } }
+pub fn Garden.new(frosts: Frosts, catalog: Catalog = Catalog()) -> Garden {
+  Garden { beds: [], patches: [], frosts, catalog }
+}
 
 pub fn Garden.bed(self, id: Int) -> Bed? {
   claim every bed: Bed { (result == bed) == (@beds.has(bed) and bed.id == id) }
@@ -86,13 +100,15 @@ pub fn Garden.planted_in(self, year: Int) -> List<Patch> {
 
 // Adds the patch, or replaces the one that has its id.
 pub fn Garden.put_patch(edit self, patch: Patch) {
-  claim succeeds == any bed in @beds { bed.ground.holds(patch.ground) }
+  claim succeeds
+    == (@catalog.crops.has(patch.crop) and any bed in @beds { bed.ground.holds(patch.ground) })
   claim if fails { identical(self, old self) } else { @patches.has(patch) }
   claim every other in old @patches { other.id == patch.id or @patches.has(other) }
   claim every other in @patches { other == patch or (old @patches).has(other) }
-  claim @beds == old @beds and @frosts == old @frosts
+  claim @beds == old @beds and @frosts == old @frosts and @catalog == old @catalog
 
   if @bed_under(patch.ground) is none { fail Refusal.outside_beds }
+  if @catalog.crop(patch.crop.id) != patch.crop { fail Refusal.unknown_crop }
   match @patches.find_where(other => other.id == patch.id) {
     some(index) => @patches[index] = patch
     none => @patches.push(patch)
@@ -105,7 +121,7 @@ pub fn Garden.remove_patch(edit self, id: Int) {
     @patches.has(patch) == ((old @patches).has(patch) and patch.id != id)
   }
 
-  claim @beds == old @beds and @frosts == old @frosts
+  claim @beds == old @beds and @frosts == old @frosts and @catalog == old @catalog
 
   index = @patches.find_where(patch => patch.id == id) else return
   _ = @patches.remove(index)
@@ -117,7 +133,7 @@ pub fn Garden.put_bed(edit self, bed: Bed) {
   claim if fails { identical(self, old self) } else { @beds.has(bed) }
   claim every other in old @beds { other.id == bed.id or @beds.has(other) }
   claim every other in @beds { other == bed or (old @beds).has(other) }
-  claim @patches == old @patches and @frosts == old @frosts
+  claim @patches == old @patches and @frosts == old @frosts and @catalog == old @catalog
 
   @check_room_for(bed)
   index = @beds.find_where(other => other.id == bed.id) else return @beds.push(bed)
@@ -132,7 +148,7 @@ pub fn Garden.move_bed(edit self, id: Int, right: Int, down: Int) {
   claim if fails { identical(self, old self) }
   claim if not (old @beds).any(bed => bed.id == id) { succeeds and identical(self, old self) }
   claim @beds.size == old @beds.size and @patches.size == old @patches.size
-  claim @frosts == old @frosts
+  claim @frosts == old @frosts and @catalog == old @catalog
 
   // The bed moves if there's room for it, and no other does.
   claim every at, bed in old @beds {
@@ -175,7 +191,7 @@ pub fn Garden.move_bed(edit self, id: Int, right: Int, down: Int) {
 // Removes a bed along with every year's patches in it.
 pub fn Garden.remove_bed(edit self, id: Int) {
   claim every bed: Bed { @beds.has(bed) == ((old @beds).has(bed) and bed.id != id) }
-  claim @frosts == old @frosts
+  claim @frosts == old @frosts and @catalog == old @catalog
 
   // The other beds keep all their patches.
   claim every patch: Patch {
@@ -186,6 +202,42 @@ pub fn Garden.remove_bed(edit self, id: Int) {
   index = @beds.find_where(bed => bed.id == id) else return
   removed = @beds.remove(index)
   @patches.retain(patch => not removed.ground.holds(patch.ground))
+}
+
+// Adds the crop, or replaces the one that has its id, in every year's patches too.
+pub fn Garden.put_crop(edit self, crop: Crop) {
+  claim succeeds == may_have(old @catalog, crop)
+  claim if fails {
+    identical(self, old self)
+  } else {
+    is_put(crop, old @catalog.crops, @catalog.crops)
+  }
+
+  claim @beds == old @beds and @frosts == old @frosts
+
+  // Its patches follow it, and keep their own ground, dates and figures.
+  claim @patches.size == old @patches.size
+  claim every at, patch in old @patches {
+    @patches[at]
+      == if succeeds and patch.crop.id == crop.id { Patch { ..patch, crop } } else { patch }
+  }
+
+  @catalog.put(crop)
+  @patches = @patches.map(it => if it.crop.id == crop.id { Patch { ..it, crop } } else { it })
+}
+
+pub fn Garden.remove_crop(edit self, id: CropId) {
+  claim succeeds == (id is :own(_) and every patch in @patches { patch.crop.id != id })
+  claim if fails { identical(self, old self) }
+  claim if succeeds {
+    @catalog.crops == (old @catalog.crops).filter(crop => crop.id != id)
+  }
+
+  claim @beds == old @beds and @patches == old @patches and @frosts == old @frosts
+
+  planted = @patches.filter(patch => patch.crop.id == id)
+  if not planted.is_empty() { fail Refusal.in_use(planted) }
+  @catalog.remove(id)
 }
 
 fn Garden.check_room_for(self, bed: Bed) {
@@ -211,12 +263,23 @@ pub spec fn strands_a_patch(garden: Garden, bed: Bed) -> Bool {
   }
 }
 
-pub data Saved { beds: List<Bed>, patches: List<SavedPatch>, frosts: Frosts }
+// `crops` leaves out the staples that have their usual figures.
+pub data Saved {
+  beds: List<Bed>,
+  patches: List<SavedPatch>,
+  frosts: Frosts,
+  crops: List<Crop> = [],
+}
 
-// A garden is loaded a bed and a patch at a time, so one that breaks the rules is turned down.
+// A garden is loaded a piece at a time, so one that breaks the rules is turned down.
 pub Garden is StandIn {
   fn stand_in(self) -> Saved {
-    Saved { beds: @beds, patches: @patches.map(patch => patch.saved()), frosts: @frosts }
+    Saved {
+      beds: @beds,
+      patches: @patches.map(patch => patch.saved()),
+      frosts: @frosts,
+      crops: @catalog.unusual(),
+    }
   }
 
   fn from_stand_in(take saved: Saved) -> Garden? {
@@ -225,16 +288,23 @@ pub Garden is StandIn {
     if ids.any(id => u32.of(id) is none) { return none }
 
     var garden = Garden(saved.frosts)
+    for crop in saved.crops {
+      garden.put_crop(crop) catch _ { return none }
+    }
+
     for bed in saved.beds {
       garden.put_bed(bed) catch _ { return none }
     }
 
     for patch in saved.patches {
-      garden.put_patch(try patch.loaded(usual_crops)) catch _ { return none }
+      garden.put_patch(try patch.loaded(garden.catalog.crops)) catch _ { return none }
     }
 
-    // They differ if an id was used twice.
-    if garden.stand_in() == saved { garden } else { none }
+    // Something is missing if an id was used twice.
+    is_whole = garden.beds.size == saved.beds.size
+      and garden.patches.size == saved.patches.size
+      and Set.of(saved.crops.map(crop => crop.id)).size == saved.crops.size
+    if is_whole { garden } else { none }
   }
 }
 

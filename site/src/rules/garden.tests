@@ -1,5 +1,6 @@
-import ./crops { Crop }
-import ./samples { garden_with, random_garden, saved_with_the_21, square_meter }
+import ./samples {
+  garden_with, garlic, numbered_crop, pumpkins, random_garden, saved_with_the_21, square_meter,
+}
 
 const side_bed = Bed { id: 2, name: "Side bed", ground: Ground(300, 0, 100, 100) }
 
@@ -98,4 +99,68 @@ test "a garden whose file had the largest ids still reads back after it's added 
 
   expect garden.beds.size == 4 and garden.patches.size == 4
   expect json.try_decode<Garden>(json.encode(garden)) == garden
+}
+
+fn of_crop(crop: Crop, id: Int, planted: Str) -> Patch {
+  Patch { ..square_meter(id, :kale, 0, planted), crop }
+}
+
+test "a patch can only have a crop as the garden knows it" {
+  var garden = garden_with([])
+  crop = each(garlic, Crop { ..Crop(:kale), indoors: 1 })
+  expect garden.put_patch(of_crop(crop, 1, "2027-05-01")) fails :unknown_crop
+}
+
+test "every year's patches follow their crop, and keep their own figures" {
+  patches = [
+    of_crop(pumpkins, 1, "2025-05-20"),
+    square_meter(2, :zucchini, 0, "2026-05-20"),
+    of_crop(pumpkins, 3, "2027-05-20"),
+  ]
+  var garden = garden_with(patches)
+  crop = Crop { ..garlic, id: pumpkins.id }
+  garden.put_crop(crop)
+  expect garden.patches == [Patch { ..patches[0], crop }, patches[1], Patch { ..patches[2], crop }]
+}
+
+test "a crop can't be removed until the last of its patches has been" {
+  var garden = garden_with([of_crop(pumpkins, 1, "2020-05-20")])
+  expect garden.remove_crop(pumpkins.id) fails :in_use([Patch { id: 1, .. }])
+  garden.remove_patch(1)
+  garden.remove_crop(pumpkins.id)
+  expect garden == garden_with([])
+}
+
+test "a garden reads back with its crops, unless one breaks a rule or a patch's is missing" {
+  var garden = garden_with([of_crop(pumpkins, 1, "2027-05-20")])
+  garden.put_crop(garlic)
+  garden.put_crop(Crop { ..Crop(:tomatoes), spacing: 60, earliest: 3 })
+  text = json.encode(garden)
+  expect json.try_decode<Garden>(text) == garden
+
+  (good, bad) = each(
+    (`"Garlic"`, `""`),
+    (`"Garlic"`, `"kale"`),
+    (`"Garlic"`, `"PUMPKINS"`),
+    (`"Garlic"`, `"Abcdefghijklmnopqrstuvwxy"`),
+    (`"Tomatoes"`, `"Love apples"`),
+    (`"nightshade"`, `"mint"`),
+    (`"indoors":0`, `"indoors":17`),
+    (`"earliest":-6`, `"earliest":-13`),
+    (`"earliest":2`, `"earliest":0`),
+    (`"earliest":3`, `"earliest":0`),
+    (`"own":2`, `"own":1`),
+    (`"own_crop":1`, `"own_crop":3`),
+    (`"own_crop":1`, `"own_crop":1,"crop":"kale"`),
+    (`"own_crop":1`, `"crop":"garlic"`),
+    (`"own_crop":1,`, ""),
+  )
+  expect json.try_decode<Garden>(text.replace(good, bad)) is none
+}
+
+test "a file may have a hundred crops of its own, and no more" {
+  count = each(100, 101)
+  crops = List.filled_by(count, n => numbered_crop(n))
+  text = json.encode(Saved { ..garden_with([]).stand_in(), crops })
+  expect (json.try_decode<Garden>(text) is none) == (count == 101)
 }

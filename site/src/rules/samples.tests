@@ -11,16 +11,44 @@ pub fn date(text: Str) -> Date { Date.parse(text) else panic("a test has a wrong
 
 pub fn day(text: Str) -> Int { date(text).day_number() }
 
+pub const pumpkins = Crop {
+  ..Crop(:zucchini),
+  id: :own(1),
+  label: "Pumpkins",
+  spacing: 100,
+  growing: 100,
+  picking: 21,
+}
+
+pub const garlic = Crop {
+  ..Crop(:onions),
+  id: :own(2),
+  label: "Garlic",
+  spacing: 15,
+  growing: 260,
+  indoors: 0,
+  earliest: -6,
+}
+
+// A gardener's own crop, which is like one of the 21.
+pub fn numbered_crop(number: Int) -> Crop {
+  Crop { ..usual_crops[number % 21], id: :own(u32(number)), label: "Crop {number}" }
+}
+
 // A patch of one square meter, along the top of the garden.
 pub fn square_meter(id: Int, staple: Staple, left: Int, planted: Str) -> Patch {
   Patch(id, Crop(staple), Ground(left, 0, 100, 100), date(planted))
 }
 
-// A garden with one bed, which is three meters by one.
+// A garden with one bed, which is three meters by one. It knows its patches' crops.
 pub fn garden_with(patches: [Patch]) -> Garden {
   var garden = Garden(usual_frosts)
   garden.put_bed(Bed { id: 1, name: "Long bed", ground: Ground(0, 0, 300, 100) })
-  for patch in patches { garden.put_patch(patch) }
+  for patch in patches {
+    garden.put_crop(patch.crop)
+    garden.put_patch(patch)
+  }
+
   garden
 }
 

@@ -1,4 +1,5 @@
 // The garden as it's saved in this browser, with its history. Every change comes through here.
+import locale
 import storage
 import extra/undo { History }
 import widgets/dialog
@@ -6,6 +7,7 @@ import widgets/toasts
 import ../rules/edits { Edit, edited }
 import ../rules/example { example_garden }
 import ../rules/garden { Garden, Refusal, longest_bed }
+import ../rules/patch { Patch }
 import ./today
 import ./unread
 
@@ -75,5 +77,13 @@ fn refusal_text(refusal: Refusal) -> Text {
     :overlaps(bed) => "That would overlap “{bed.name}”."
     :strands(patch) =>
       "That would leave {patch.planted.year}’s {patch.crop.name()} outside the bed."
+    :unknown_crop => "That crop has been changed or removed."
+    :in_use(patches) => in_use_text(patches)
   }
+}
+
+fn in_use_text(patches: [Patch]) -> Text {
+  years = Set.of(patches.map(patch => patch.planted.year).sorted()).map(year => "{year}")
+  count = patches.size.with_noun("patch has", "patches have")
+  "This crop can't be removed while it's planted. {count} it, in {locale.list(years)}."
 }
