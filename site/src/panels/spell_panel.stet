@@ -34,7 +34,7 @@ pub view SpellPanel(spell: Spell) {
     }
   </p>
   <ul class="choices offers">
-    for offer in @offers key offer.crop {
+    for offer in @offers key offer.crop.id {
       <li><Offer offer={offer} is_part={offer.ground != spell.ground}/></li>
     }
   </ul>

@@ -22,17 +22,17 @@ pub fn is_free(spell: Spell, garden: Garden, season: Season) -> Bool {
 
 pub fn empty_spells(garden: Garden, season: Season) -> List<Spell> {
   claim every spell in result { is_free(spell, garden, season) }
-  claim every spell in result { is_roomy(spell) and is_in_season(spell, season) }
+  claim every spell in result { is_roomy(spell) and is_in_season(spell, garden, season) }
   claim are_all_apart(result)
 
   // No room is missed. Any that isn't listed gave way to a spell that's at least as good.
   claim every room: Spell {
-    if is_roomy(room) and is_in_season(room, season) and is_free(room, garden, season) {
+    if is_roomy(room) and is_in_season(room, garden, season) and is_free(room, garden, season) {
       gives_way(room, result)
     }
   }
 
-  days = season.growing_days() else return []
+  days = season.growing_days(garden.catalog.crops) else return []
   var spells = List<Spell>()
   for at, bed in garden.beds {
     invariant every spell in spells {
@@ -163,8 +163,8 @@ spec fn is_roomy(spell: Spell) -> Bool {
   spell.ground.width() >= 20 and spell.ground.depth() >= 20 and spell.days.length() >= 4 * 7
 }
 
-spec fn is_in_season(spell: Spell, season: Season) -> Bool {
-  season.growing_days() is some(days) and days.holds(spell.days)
+spec fn is_in_season(spell: Spell, garden: Garden, season: Season) -> Bool {
+  season.growing_days(garden.catalog.crops) is some(days) and days.holds(spell.days)
 }
 
 spec fn is_clear(room: Spell, bounds: Spell, patches: [Patch]) -> Bool {

@@ -1,7 +1,7 @@
 // Which crops to offer for an empty spell.
 import time { Date }
 import ./clearing { is_no_worse, largest_clearing }
-import ./crops { Crop, usual_crops }
+import ./crops { Crop }
 import ./gaps { is_free }
 import ./garden { Garden }
 import ./patch { Patch }
@@ -10,7 +10,7 @@ import ./season { Season, Year, is_anniversary }
 import ./space { Spell }
 import ./warnings { troubles_of }
 
-// An offer's harvest may be cut short to fit, but not to less than this many days.
+// An offer has room for this many days of picking. A longer harvest may be cut short to fit.
 const least_picking = 7
 
 pub table Obstacle | label: Str {
@@ -37,8 +37,9 @@ fn consider(crop: Crop, spell: Spell, garden: Garden, season: Season) -> Verdict
   }
 
   first_day = max(spell.days.start, season.earliest_day(crop))
-  picking = min(spell.days.end - first_day - crop.growing, crop.picking)
-  if picking < least_picking { return :left_out(crop, :too_slow) }
+  days_to_pick = spell.days.end - first_day - crop.growing
+  if days_to_pick < least_picking { return :left_out(crop, :too_slow) }
+  picking = min(days_to_pick, crop.picking)
 
   usual = Patch(garden.next_patch_id(), crop, spell.ground, Date.from_day_number(first_day))
   patch = clear_of_relatives(Patch { ..usual, picking }, garden.patches)
@@ -68,13 +69,19 @@ pub fn offers_for(spell: Spell, garden: Garden, season: Season) -> List<Patch> {
   // Each crop that suits a free spell is offered once, and no other is.
   claim if is_free(spell, garden, season) {
     result.map(offer => offer.crop)
-      == usual_crops.filter(it => obstacle_to(it, spell, garden, season) is none)
+      == garden.catalog.crops.filter(it => obstacle_to(it, spell, garden, season) is none)
   } else {
     result.is_empty()
   }
 
   // An offer has its crop's own figures, so the claims below can't be met by bending them.
-  claim every offer in result { fits(offer, spell, season) and offer.picking >= 7 }
+  claim every offer in result {
+    fits(offer, spell, season) and offer.picking >= min(7, offer.crop.picking)
+  }
+
+  claim every offer in result {
+    offer.planted.day_number() + offer.growing + 7 <= spell.days.end
+  }
 
   // It has the best rectangle that makes no repeat.
   claim every offer in result { is_best(offer, spell, garden, season) }
@@ -119,9 +126,9 @@ pub fn offers_for(spell: Spell, garden: Garden, season: Season) -> List<Patch> {
 
   if not is_free(spell, garden, season) { return [] }
   var offers = List<Patch>()
-  for at, crop in usual_crops {
+  for at, crop in garden.catalog.crops {
     invariant offers.map(offer => offer.crop)
-      == usual_crops[..at].filter(it => obstacle_to(it, spell, garden, season) is none)
+      == garden.catalog.crops[..at].filter(it => obstacle_to(it, spell, garden, season) is none)
 
     if consider(crop, spell, garden, season) is :offered(patch) { offers.push(patch) }
   }
@@ -132,9 +139,10 @@ pub fn offers_for(spell: Spell, garden: Garden, season: Season) -> List<Patch> {
 // Whether any crop suits a free spell. It stops at the first, since every spell is asked after each
 // edit.
 pub fn has_offer(spell: Spell, garden: Garden, season: Season) -> Bool {
-  claim result == any crop: Crop { obstacle_to(crop, spell, garden, season) is none }
+  claim result
+    == any crop in garden.catalog.crops { obstacle_to(crop, spell, garden, season) is none }
 
-  usual_crops.any(crop => consider(crop, spell, garden, season) is :offered(_))
+  garden.catalog.crops.any(crop => consider(crop, spell, garden, season) is :offered(_))
 }
 
 // Whoever goes by the seed packet gets a week of picking before the frost that they entered.
@@ -150,10 +158,13 @@ pub proof fn offers_beat_the_frost(spell: Spell, garden: Garden, year: Year, fro
 // The crops that this obstacle keeps out of a free spell.
 pub fn left_out_by(obstacle: Obstacle, spell: Spell, garden: Garden, season: Season) -> List<Crop> {
   claim every crop: Crop {
-    result.has(crop) == (obstacle_to(crop, spell, garden, season) == obstacle)
+    result.has(crop)
+      == (garden.catalog.crops.has(crop) and obstacle_to(crop, spell, garden, season) == obstacle)
   }
 
-  usual_crops.filter(crop => consider(crop, spell, garden, season) == :left_out(crop, obstacle))
+  garden.catalog.crops.filter(
+    crop => consider(crop, spell, garden, season) == :left_out(crop, obstacle)
+  )
 }
 
 // Why a crop doesn't suit a spell, going by the crop's own figures.

@@ -1,6 +1,8 @@
 import ./crops { Staple }
 import ./gaps { empty_spells }
-import ./samples { Sketch, day, garden_with, random_garden, sketched_garden, square_meter }
+import ./samples {
+  Sketch, day, garden_with, pumpkins, random_garden, sketched_garden, square_meter,
+}
 import ./season { usual_frosts }
 import ./space { Ground, Span }
 import ./warnings { warnings_in }
@@ -64,6 +66,16 @@ test "taking any offer adds a patch, and no warning" (sketches: [Sketch; 5]) {
 test "parsnips need all of their 120 days, and a week of picking" {
   expect offered(corner(100, "2027-06-10", "2027-10-15"), []).has(:parsnips)
   expect not offered(corner(100, "2027-06-11", "2027-10-15"), []).has(:parsnips)
+}
+
+test "a crop that's picked in under a week is offered with its own harvest, given a week's room" {
+  var garden = garden_with([])
+  crop = Crop { ..pumpkins, picking: each(1, 6) }
+  garden.put_crop(crop)
+  offer = offers_for(corner(100, "2027-06-30", "2027-10-15"), garden, this_season).last()
+  expect offer?.crop == crop and offer?.picking == crop.picking
+  late = corner(100, "2027-07-01", "2027-10-15")
+  expect left_out_by(:too_slow, late, garden, this_season).last() == crop
 }
 
 test "in any garden and year, an offer ripens before the entered frost, and troubles no year" (

@@ -1,7 +1,7 @@
 // Helpers that the rules' tests share.
 import random { Rng }
 import time { Date }
-import ./crops { Crop, Staple, usual_crops }
+import ./crops { Crop, Family, Hardiness, Staple, usual_crops }
 import ./garden { Bed, Garden }
 import ./patch { Patch, Rows }
 import ./season { Frosts, new_year, usual_frosts }
@@ -94,8 +94,9 @@ fn covering(one: Int, other: Int) -> Span {
   Span { start: 20 * min(one, other), end: 20 * max(one, other) + 20 }
 }
 
-// Up to three beds of any size, which may touch, and any frosts. Its patches have their own
-// figures, and are planted from two years before `year` to the one after.
+// Up to three beds of any size, which may touch, any frosts, and some crops and figures of the
+// gardener's. Its patches have their own figures, and are planted from two years before `year`
+// to the one after.
 pub fn random_garden(seed: Int, year: Int, patches: Int = 8) -> Garden {
   var rng = random.new(seed)
   var garden = Garden(random_frosts(edit rng))
@@ -109,7 +110,36 @@ pub fn random_garden(seed: Int, year: Int, patches: Int = 8) -> Garden {
   }
 
   for _ in 0..patches { garden.put_patch(random_patch(edit rng, garden, year)) }
+
+  // The crops come last, and take over some of the patches.
+  for number in 1..=rng.below(5) {
+    crop = random_crop(edit rng, number)
+    garden.put_crop(crop)
+    for patch in copy garden.patches {
+      if rng.below(4) == 0 { garden.put_patch(Patch { ..patch, crop }) }
+    }
+  }
+
   garden
+}
+
+// It's one of the gardener's own or a staple, with any figures that could be entered.
+fn random_crop(edit rng: Rng, number: Int) -> Crop {
+  staple = usual_crops[rng.below(21)]
+  is_own = rng.below(4) > 0
+  hardiness = if is_own { Hardiness.all[rng.below(Hardiness.all.size)] } else { staple.hardiness }
+  Crop {
+    id: if is_own { :own(u32(number)) } else { staple.id },
+    label: if is_own { "Crop{number}" } else { staple.label },
+    picture: staple.picture,
+    family: if is_own { Family.all[rng.below(Family.all.size)] } else { staple.family },
+    hardiness,
+    spacing: 3 + rng.below([30, 198][rng.below(2)]),
+    growing: 7 + rng.below([60, 359][rng.below(2)]),
+    picking: 1 + rng.below([10, 365][rng.below(2)]),
+    indoors: rng.below(17),
+    earliest: if hardiness == :tender { 1 + rng.below(12) } else { rng.below(25) - 12 },
+  }
 }
 
 // They're entered in a leap year, and the season can be anything from a day to the whole year.

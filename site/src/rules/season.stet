@@ -1,6 +1,6 @@
 // The gardening year, with its weeks and its two frost dates.
 import time { Date }
-import ./crops { Crop, usual_crops }
+import ./crops { Crop }
 import ./space { Span }
 
 pub type Year = Int where 2000 <= it <= 2199
@@ -61,16 +61,17 @@ pub fn Season.earliest_day(self, crop: Crop) -> Int {
   @spring_frost.day_number() + 7 * crop.earliest
 }
 
-// The days from when the hardiest crop can be planted until the day before the autumn frost.
-pub fn Season.growing_days(self) -> Span? {
+// The days from when the earliest of the crops can be planted until the day before the autumn
+// frost.
+pub fn Season.growing_days(self, crops: [Crop]) -> Span? {
   claim if result is some(days) { days.end == @autumn_frost.day_number() }
   claim every day: Int {
     (result is some(days) and days.has(day))
       == (@days.start <= day < @autumn_frost.day_number()
-        and any crop: Crop { @earliest_day(crop) <= day })
+        and any crop in crops { @earliest_day(crop) <= day })
   }
 
-  earliest = usual_crops.map(crop => @earliest_day(crop)).min() else panic("there are no crops")
+  earliest = try crops.map(crop => @earliest_day(crop)).min()
   Span.between(max(earliest, @days.start), @autumn_frost.day_number())
 }
 

@@ -1,9 +1,18 @@
-import ./samples { date, day }
+import ./crops { usual_crops }
+import ./samples { date, day, garlic }
 
 test "the frosts fall on the same dates every year" {
   season = Season(2027, usual_frosts)
   expect season.spring_frost == date("2027-04-25") and season.autumn_frost == date("2027-10-15")
-  expect season.growing_days() == Span { start: day("2027-03-14"), end: day("2027-10-15") }
+  expect season.growing_days(usual_crops)
+    == Span { start: day("2027-03-14"), end: day("2027-10-15") }
+}
+
+test "the growing days start with the earliest of any crop, but not before New Year" {
+  crops = usual_crops + [Crop { ..garlic, earliest: -12 }]
+  (spring, first) = each(("2027-04-25", "2027-01-31"), ("2027-03-01", "2027-01-01"))
+  season = Season(2027, Frosts { spring: date(spring), autumn: date("2027-10-15") })
+  expect season.growing_days(crops)?.start == day(first)
 }
 
 test "a frost on a leap day falls on February 28 in other years" {

@@ -1,6 +1,6 @@
 // How many plants of each crop to raise, and when to start them.
 import time { Date }
-import ./crops { Crop, usual_crops }
+import ./crops { Crop }
 import ./patch { Patch }
 import ./plants { plant_count }
 
@@ -22,14 +22,15 @@ fn count_of(crop: Crop, patches: [Patch]) -> Int {
   count
 }
 
-pub fn seedling_counts(patches: [Patch]) -> List<Tally> {
+// `crops` are the garden's, in the order to list them.
+pub fn seedling_counts(patches: [Patch], crops: [Crop]) -> List<Tally> {
   claim every tally in result { tally.plants == plants_drawn(tally.crop, patches) }
 
   // Each crop that has a patch is listed once, and no other is.
   claim result.map(tally => tally.crop)
-    == usual_crops.filter(crop => patches.any(patch => patch.crop == crop))
+    == crops.filter(crop => patches.any(patch => patch.crop == crop))
 
-  grown = usual_crops.filter(crop => patches.any(patch => patch.crop == crop))
+  grown = crops.filter(crop => patches.any(patch => patch.crop == crop))
   grown.map(crop => Tally { crop, plants: count_of(crop, patches) })
 }
 

@@ -1,4 +1,5 @@
-import ./samples { date, square_meter }
+import ./crops { usual_crops }
+import ./samples { date, garlic, pumpkins, square_meter }
 
 test "a crop's patches are added together, each by its own spacing and rows" {
   patches = [
@@ -6,8 +7,17 @@ test "a crop's patches are added together, each by its own spacing and rows" {
     square_meter(2, :lettuce, 100, "2027-04-01"),
     Patch { ..square_meter(3, :lettuce, 200, "2027-08-01"), spacing: 20, rows: :staggered },
   ]
-  expect seedling_counts(patches)
+  expect seedling_counts(patches, usual_crops)
     == [Tally { crop: Crop(:lettuce), plants: 16 + 23 }, Tally { crop: Crop(:tomatoes), plants: 4 }]
+}
+
+test "a gardener's crop is counted apart from the one that it started from, and after it" {
+  patches = [
+    Patch { ..square_meter(1, :onions, 0, "2027-05-10"), crop: garlic },
+    square_meter(2, :onions, 100, "2027-04-01"),
+  ]
+  expect seedling_counts(patches, usual_crops + [pumpkins, garlic])
+    == [Tally { crop: Crop(:onions), plants: 100 }, Tally { crop: garlic, plants: 100 }]
 }
 
 test "tomatoes are sown indoors six weeks ahead, and beans aren't" {

@@ -36,7 +36,7 @@ pub fn step_year(years: Int) { show_date(@day.plus_months(12 * years) else retur
 pub action play() {
   skip if running
 
-  days = @season.growing_days() else return
+  days = @season.growing_days(notebook.crops) else return
   if not days.has(@week.end) { @day = Date.from_day_number(days.start) }
   loop {
     await sleep(300ms)

@@ -17,6 +17,7 @@ var history = History<Garden>.new(max_steps: 200)
 live store = storage.slot("garden", example_garden(today.year), on.outside_change: @history.clear())
 
 pub live saved = @store.value
+pub live crops = @saved.catalog.crops
 pub live is_unreadable = @store.is_unreadable
 pub live can_undo = @history.can_undo()
 pub live can_redo = @history.can_redo()

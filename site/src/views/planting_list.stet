@@ -48,7 +48,7 @@ fn line_for(patch: Patch) -> Line {
 }
 
 pub view PlantingList() {
-  live tallies = seedling_counts(@patches)
+  live tallies = seedling_counts(@patches, notebook.crops)
   live total = @tallies.sum(tally => tally.plants)
 
   <header>
