@@ -35,6 +35,7 @@
 .family-mint { --hue: 165 }
 .family-nightshade { --hue: 25 }
 .family-onion { --hue: 305 }
+.family-own { --hue: 280 }
 .family-squash { --hue: 90 }
 
 .tone-conflict { --tone: var(--conflict) }

@@ -12,6 +12,7 @@ pub table Family | label: Str {
   nightshade     | "nightshade family"
   onion          | "onion family"
   squash         | "squash family"
+  own            | "a family of its own"
 }
 
 // The centimeters from a plant to its neighbors.
@@ -30,10 +31,12 @@ pub type WeeksIndoors = Int where 0 <= it <= 16, "Enter from 0 to 16 weeks."
 // that stands some cold.
 pub type EarliestWeek = Int where -12 <= it <= 12, "Choose a week within 12 of the frost."
 
-// A frost kills a tender crop. The others can still be picked or dug after one.
+// A frost kills a tender crop. A hardy one can still be picked or dug after one, and one that
+// stands the winter goes on ripening too.
 pub table Hardiness | label: Str {
   tender            | "Tender"
   hardy             | "Hardy"
+  winter            | "Stands the winter"
 }
 
 // The 21 crops that every garden has, with their usual figures for a temperate climate.
@@ -108,3 +111,15 @@ pub fn Crop.name(self) -> Text {
 }
 
 pub fn Crop.is_tender(self) -> Bool { @hardiness == :tender }
+pub fn Crop.stands_the_winter(self) -> Bool { @hardiness == :winter }
+
+pub fn Crop.is_related_to(self, other: Crop) -> Bool {
+  // A crop with a family of its own has no relative but itself.
+  claim if @family == :own or other.family == :own {
+    result == (@family == other.family and @id == other.id)
+  } else {
+    result == (@family == other.family)
+  }
+
+  @family == other.family and (@family != :own or @id == other.id)
+}

@@ -1,6 +1,6 @@
 // Relatives share pests and diseases, so a family shouldn't follow itself on the same ground.
 import time { Date }
-import ./crops { Family }
+import ./crops { Crop }
 import ./patch { Patch }
 
 // Whether a patch has grown and been cleared, this year or last, by the time something is planted.
@@ -14,23 +14,25 @@ fn is_recent(patch: Patch, planted: Date) -> Bool {
 
 pub fn repeats(later: Patch, earlier: Patch) -> Bool {
   claim result
-    == (earlier.crop.family == later.crop.family
+    == (earlier.crop.is_related_to(later.crop)
       and earlier.ground.overlaps(later.ground)
       and was_lately_cleared(earlier, later.planted))
 
-  later.crop.family == earlier.crop.family
+  later.crop.is_related_to(earlier.crop)
     and later.ground.overlaps(earlier.ground)
     and is_recent(earlier, later.planted)
 }
 
-// The patches whose ground a family should keep off, if it's planted on this date.
-pub fn recent_relatives(patches: [Patch], family: Family, planted: Date) -> List<Patch> {
+// The patches whose ground a crop should keep off, if it's planted on this date.
+pub fn recent_relatives(patches: [Patch], crop: Crop, planted: Date) -> List<Patch> {
   claim every patch: Patch {
     result.has(patch)
-      == (patches.has(patch) and patch.crop.family == family and was_lately_cleared(patch, planted))
+      == (patches.has(patch)
+        and patch.crop.is_related_to(crop)
+        and was_lately_cleared(patch, planted))
   }
 
-  patches.filter(patch => patch.crop.family == family and is_recent(patch, planted))
+  patches.filter(patch => patch.crop.is_related_to(crop) and is_recent(patch, planted))
 }
 
 // The patch is gone by `today`, but was in the ground on some day of that year or the one before.
@@ -44,6 +46,6 @@ spec fn was_lately_cleared(patch: Patch, today: Date) -> Bool {
 
 pub spec fn is_last_years_relative(other: Patch, patch: Patch) -> Bool {
   other.planted.year == patch.planted.year - 1
-    and other.crop.family == patch.crop.family
+    and other.crop.is_related_to(patch.crop)
     and other.ground.overlaps(patch.ground)
 }

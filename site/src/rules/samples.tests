@@ -24,6 +24,7 @@ pub const garlic = Crop {
   ..Crop(:onions),
   id: :own(2),
   label: "Garlic",
+  hardiness: :winter,
   spacing: 15,
   growing: 260,
   indoors: 0,

@@ -40,7 +40,7 @@ pub fn troubles_of(patch: Patch, patches: [Patch], season: Season) -> List<Troub
   spec frost = season.autumn_frost.day_number()
   spec first_harvest = patch.planted.day_number() + patch.growing
   spec last_harvest = first_harvest + patch.picking - 1
-  claim result.has(:too_late) == (frost <= first_harvest)
+  claim result.has(:too_late) == (patch.crop.hardiness != :winter and frost <= first_harvest)
   claim result.has(:cut_short) == (patch.crop.is_tender() and first_harvest < frost <= last_harvest)
 
   // A well-placed patch, such as an offer, has no trouble at all.
@@ -59,7 +59,7 @@ pub fn troubles_of(patch: Patch, patches: [Patch], season: Season) -> List<Troub
   }
 
   if patch.planted.day_number() < season.earliest_day(patch.crop) { troubles.push(:too_early) }
-  if patch.mature_day() >= season.autumn_frost.day_number() { troubles.push(:too_late) }
+  if is_too_late(patch, season) { troubles.push(:too_late) }
   if is_cut_short(patch, season) { troubles.push(:cut_short) }
   if plant_count(patch) == 0 { troubles.push(:no_plants) }
   troubles
@@ -73,6 +73,10 @@ spec fn has_nothing_to_fear(patch: Patch, patches: [Patch], season: Season) -> B
     and every other in patches {
       not patch.spell().overlaps(other.spell()) and not repeats(patch, other)
     }
+}
+
+fn is_too_late(patch: Patch, season: Season) -> Bool {
+  not patch.crop.stands_the_winter() and patch.mature_day() >= season.autumn_frost.day_number()
 }
 
 // Whether the autumn frost kills a patch partway through its harvest.
@@ -203,7 +207,7 @@ spec fn is_real(trouble: Trouble, patch: Patch, patches: [Patch], season: Season
       patches.has(other) and other.id != patch.id and patch.spell().overlaps(other.spell())
     :repeat(other) => patches.has(other) and other.id != patch.id and repeats(patch, other)
     :too_early => patch.planted.day_number() < season.earliest_day(patch.crop)
-    :too_late => frost <= first_harvest
+    :too_late => patch.crop.hardiness != :winter and frost <= first_harvest
     :cut_short => patch.crop.is_tender() and first_harvest < frost <= last_harvest
     :no_plants => min(patch.ground.width(), patch.ground.depth()) < patch.spacing
   }
@@ -216,7 +220,7 @@ spec fn is_killed_by(frost: Date, patch: Patch) -> Bool {
 }
 
 // No year gets the all-clear if a tender crop goes in on or before its spring frost. That rests
-// on the table of crops, so a slip there is caught here.
+// on what a crop may be, so a slip there is caught here.
 pub proof fn no_spring_frost_goes_untold(season: Season, patches: [Patch], patch: Patch) {
   require patches.has(patch) and patch.planted.year == season.year
   require patch.crop.is_tender()
@@ -241,7 +245,7 @@ fn is_well_timed(patch: Patch, patches: [Patch], season: Season) -> Bool {
       or any other in patches { is_real(:conflict(other), patch, patches, season) })
 
   patch.planted.day_number() >= season.earliest_day(patch.crop)
-    and patch.mature_day() < season.autumn_frost.day_number()
+    and not is_too_late(patch, season)
     and patches.all(other => other.id == patch.id or not patch.conflicts_with(other))
 }
 

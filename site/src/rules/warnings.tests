@@ -1,6 +1,7 @@
-import ./crops { Staple }
-import ./samples { Sketch, date, random_garden, sketched_garden, square_meter }
+import ./crops { Crop, Staple }
+import ./samples { Sketch, date, garlic, pumpkins, random_garden, sketched_garden, square_meter }
 import ./season { usual_frosts }
+import ./space { Ground }
 
 fn troubles(patches: [Patch]) -> List<(Int, Trouble)> {
   warnings_in(Season(2027, usual_frosts), patches).map(it => (it.patch.id, it.trouble))
@@ -77,6 +78,31 @@ test "a better date takes no account of a harvest that's cut short" {
   season = Season(2027, usual_frosts)
   expect better_date(square_meter(1, :tomatoes, 0, "2027-08-10"), [], season) == date("2027-07-31")
   expect better_date(square_meter(1, :tomatoes, 0, "2027-07-26"), [], season) is none
+}
+
+fn sown(id: Int, crop: Crop, planted: Str) -> Patch {
+  Patch(id, crop, Ground(0, 0, 100, 100), date(planted))
+}
+
+test "a crop with a family of its own repeats itself, and no other such crop" {
+  alone = Crop { ..pumpkins, family: :own }
+  (last_year, this_year) = (sown(1, alone, "2026-05-20"), sown(2, alone, "2027-05-20"))
+  expect troubles([last_year, this_year]) == [(2, :repeat(last_year))]
+  for other in [Crop(:zucchini), Crop { ..alone, id: :own(7), label: "Gourds" }] {
+    expect troubles([sown(1, other, "2026-05-20"), this_year]).is_empty()
+  }
+}
+
+test "a crop that stands the winter is never too late, but may be too early" {
+  expect troubles([sown(1, garlic, each("2027-03-14", "2027-10-20", "2027-12-31"))]).is_empty()
+  expect troubles([sown(1, garlic, "2027-03-13")]) == [(1, :too_early)]
+  expect troubles([sown(1, Crop { ..garlic, hardiness: :hardy }, "2027-10-20")]) == [(1, :too_late)]
+}
+
+test "a better date for a crop that stands the winter can be after the frost" {
+  kale = square_meter(1, :kale, 0, "2027-07-10")
+  expect better_date(sown(2, garlic, "2027-10-20"), [kale], Season(2027, usual_frosts))
+    == date("2027-10-29")
 }
 
 // Each 20 cm square that a patch covers, on each of its days.

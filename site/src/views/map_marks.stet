@@ -10,9 +10,9 @@ import ./patch_shape { Area, Tag }
 
 // The ground that the crop in hand, or the patch that's being dragged, should keep off.
 live relatives: List<Patch> = if drag.pending is some(:put_patch(patch)) {
-  recent_relatives(drag.preview.patches, patch.crop.family, patch.planted)
+  recent_relatives(drag.preview.patches, patch.crop, patch.planted)
 } else if hand.choice is :seeds(crop) {
-  recent_relatives(drag.preview.patches, crop.family, Date.from_day_number(calendar.week.end - 1))
+  recent_relatives(drag.preview.patches, crop, Date.from_day_number(calendar.week.end - 1))
 } else {
   []
 }

@@ -41,6 +41,8 @@ fn detail_of(patch: Patch, trouble: Trouble) -> Text {
       shared = patch.spell().shared_with(other.spell()) else panic("a conflict shares nothing")
       "They share {size_text(shared.ground)}, {days_text(shared.days)}."
     }
+    :repeat(_) if patch.crop.family == :own =>
+      "It’s the same crop, so it has the same pests and diseases."
     :repeat(_) => "Both are in the {patch.crop.family.label}, so they share pests and diseases."
     :too_early => "It’s likely to be too cold until {day_text(season.earliest_day(patch.crop))}."
     :too_late => "The first harvest is {day_text(patch.mature_day())}, and the frost is {date_text(season.autumn_frost)}."
