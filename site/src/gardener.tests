@@ -12,7 +12,11 @@ import ./rules/space { Ground }
 pub fn open_garden(patches: [Patch], frosts: Frosts = usual_frosts) -> BrowserTab {
   var garden = Garden(frosts)
   garden.put_bed(Bed { id: 1, name: "Long bed", ground: Ground(40, 50, 400, 120) })
-  for patch in patches { garden.put_patch(patch) }
+  for patch in patches {
+    garden.put_crop(patch.crop)
+    garden.put_patch(patch)
+  }
+
   open_saved(garden)
 }
 
@@ -31,6 +35,30 @@ pub fn saved_garden(tab: BrowserTab) -> Garden {
 pub fn half_bed(staple: Staple, planted: Str) -> Patch {
   Patch(1, Crop(staple), Ground(40, 50, 200, 120), date(planted))
 }
+
+// The same, for any crop.
+pub fn half_bed_of(crop: Crop, planted: Str) -> Patch {
+  Patch(1, crop, Ground(40, 50, 200, 120), date(planted))
+}
+
+pub fn choose_seeds(tab: BrowserTab, seeds: Str) {
+  if tab.texts(css(".seeds [aria-pressed=true]")) != [seeds] { tab.click(seeds) }
+}
+
+// Draws such a patch, and leaves it chosen.
+pub fn plant(tab: BrowserTab, seeds: Str, planted: Str) {
+  choose_seeds(tab, seeds)
+  drag_across(tab, (41, 51), (240, 170))
+  enter(tab, "Planting date", planted)
+}
+
+// Opens a spell from its first day.
+pub fn open_free(tab: BrowserTab, spell: Str) {
+  tab.type("Week", "0")
+  tab.click("Free {spell}")
+}
+
+pub fn warning_titles(tab: BrowserTab) -> List<Text> { tab.texts(css(".warnings strong")) }
 
 pub fn point(tab: BrowserTab, x: Int, y: Int) { tab.point_at(css("#map"), F64(x), F64(y)) }
 
@@ -82,4 +110,31 @@ pub fn enter(tab: BrowserTab, field: Str, text: Str) {
 // A rectangle of the map, as "X Y WIDTH DEPTH".
 pub fn box_of(tab: BrowserTab, selector: Str) -> Text {
   ["x", "y", "width", "height"].map(name => tab.attribute(css(selector), name) else "").join(" ")
+}
+
+// What's typed to add each crop. `figures` are the spacing, the growing time, the harvest and the
+// weeks indoors.
+pub table Packet | label: Str | start: Str | family: Str | figures: Str | earliest: Str | hardiness: Str {
+  pumpkins | "Pumpkins" | "Zucchini" | "Squash family" | "100 100 21 3" | "2 weeks after" | "Tender"
+  garlic | "Garlic" | "Onions" | "Onion family" | "15 260 14 0" | "6 weeks before" | "Stands the winter"
+  broad_beans | "Broad beans" | "Peas" | "Bean family" | "20 90 21 0" | "10 weeks before" | "Hardy"
+}
+
+// Leaves the form open.
+pub fn fill_in(tab: BrowserTab, packet: Packet) {
+  tab.click("Add a crop")
+  tab.type("Name", packet.label)
+  tab.type("Start from", packet.start)
+  tab.type("Family", packet.family)
+  tab.type("Hardiness", packet.hardiness)
+  for at, figure in packet.figures.words().list() {
+    tab.type(["Spacing", "Growing time", "Harvest lasts", "Weeks indoors"][at], figure)
+  }
+
+  tab.type("Earliest planting", "{packet.earliest} the spring frost")
+}
+
+pub fn add_crop(tab: BrowserTab, packet: Packet) {
+  fill_in(tab, packet)
+  tab.click("Add crop")
 }

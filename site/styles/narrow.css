@@ -3,7 +3,7 @@
   .app:has(.plan-sheet) { height: auto }
   .plan-sheet { grid-template: "tools tools" auto "map side" auto "weeks side" 1fr / minmax(0, 1fr) 19.5rem }
   .toolbox { flex-direction: row; gap: 0.4rem; padding: 0.5rem; border-right: 0 }
-  .spade { flex-direction: column; height: auto; padding-inline: 0.5rem; font-size: 0.72rem }
+  .spade, .add-crop { flex-direction: column; height: auto; padding-inline: 0.5rem; font-size: 0.72rem }
   .seeds { grid-auto-flow: column; grid-template-columns: none; grid-auto-columns: 4.1rem }
   .seeds button { gap: 0; padding: 0.3rem 0 0.15rem }
   .seeds .crop-icon { width: 2.1rem; height: 2.1rem }
@@ -24,6 +24,7 @@
   .timeline-head { grid-area: slider / slider / weeks / weeks; align-self: start; height: 5.9rem; padding-inline: 1rem }
   .timeline-body { grid-area: weeks; margin: 0 1rem 2rem }
   .panel { margin-top: 5.9rem; border-top: 1px solid var(--rule); border-left: 0 }
+  .fields .wordy { grid-column: 1 / -1 }
   #map { font-size: calc(18px * var(--unit)) }
   .tag > * { scale: 1.35 }
   .handle circle { scale: 2 }

@@ -36,6 +36,8 @@
 .fields { display: grid; grid-template-columns: repeat(2, minmax(0, 1fr)); gap: 0.6rem; align-items: start }
 .fields label { font-size: 0.8rem }
 .fields input { width: 100%; min-width: 0 }
+.fields select { width: 100%; min-width: 0 }
+.fields .whole-row { grid-column: 1 / -1 }
 .fields input[type="date"] { padding-inline: 0.45rem }
 
 .panel ul { display: grid; gap: 0.4rem; padding: 0; list-style: none }
@@ -64,3 +66,6 @@
 
 .next-step { padding: 0.7rem 0.8rem; border-radius: 0.5rem; background: color-mix(in srgb, var(--lawn) 55%, var(--sheet)) }
 .next-step p { margin: 0 0 0.55rem }
+
+.crop-dialog header { display: flex; align-items: center; gap: 0.65rem }
+.crop-dialog h2 { margin: 0; overflow-wrap: anywhere }

@@ -7,7 +7,7 @@
   overflow: auto;
   border-right: 1px solid var(--rule);
 }
-.spade { flex: none }
+.spade, .add-crop { flex: none }
 .spade[aria-pressed="true"] { background: var(--primary); color: var(--primary-foreground) }
 
 .seeds { display: grid; grid-template-columns: repeat(3, minmax(0, 1fr)); gap: 0.35rem }

@@ -14,7 +14,7 @@ pub view SidePanel() {
       <BedPanel key={bed.id} bed={bed}/>
     } else if hand.chosen_spell is some(spell) {
       <SpellPanel spell={spell}/>
-    } else if hand.choice is :seeds(crop) {
+    } else if hand.chosen_crop is some(crop) {
       <SeedsPanel crop={crop}/>
     } else if hand.choice == :spade {
       <SpadePanel/>

@@ -1,7 +1,10 @@
 // A change to the garden, as a value. The page can try one on a copy to preview it, and save it
 // later.
+import ./catalog { is_put, may_have }
+import ./crops { Crop, CropId }
 import ./garden { Bed, Garden, has_room_for, strands_a_patch }
 import ./patch { Patch }
+import ./plants { plant_count }
 import ./season { Frosts }
 
 pub type Edit =
@@ -10,6 +13,8 @@ pub type Edit =
   | put_bed(Bed)
   | move_bed(bed: Bed, right: Int, down: Int)
   | remove_bed(id: Int)
+  | put_crop(Crop)
+  | remove_crop(CropId)
   | set_frosts(Frosts)
   | replace_all(Garden)
 
@@ -39,7 +44,7 @@ pub fn edited(take garden: Garden, change: Edit) -> Garden {
       is_about_bed(change, bed.id)
         or (result.beds.has(bed) and every patch in old garden.patches {
           if bed.ground.holds(patch.ground) {
-            is_about_patch(change, patch.id) or result.patches.has(patch)
+            is_about_patch(change, patch) or result.patches.has(patch)
           }
         })
     }
@@ -73,12 +78,31 @@ pub fn edited(take garden: Garden, change: Edit) -> Garden {
     }
   }
 
+  // The crops change only as they're asked to.
+  claim if succeeds {
+    match change {
+      :put_crop(crop) => is_put(crop, old garden.catalog.crops, result.catalog.crops)
+      :remove_crop(id) => result.catalog.crops == (old garden.catalog.crops).filter(it => it.id != id)
+      :replace_all(_) => true
+      else => result.catalog == old garden.catalog
+    }
+  }
+
+  // No change to a crop moves, removes or redates a patch, or changes its number of plants.
+  claim if succeeds and change is :put_crop(_) | :remove_crop(_) {
+    result.patches.size == old garden.patches.size and every at, patch in old garden.patches {
+      is_undisturbed(patch, result.patches[at])
+    }
+  }
+
   match change {
     :put_patch(patch) => garden.put_patch(patch)
     :remove_patch(id) => garden.remove_patch(id)
     :put_bed(bed) => garden.put_bed(bed)
     :move_bed(bed, right, down) => garden.move_bed(bed.id, right, down)
     :remove_bed(id) => garden.remove_bed(id)
+    :put_crop(crop) => garden.put_crop(crop)
+    :remove_crop(id) => garden.remove_crop(id)
     :set_frosts(frosts) => garden.frosts = frosts
     :replace_all(other) => return other
   }
@@ -103,8 +127,16 @@ spec fn is_allowed(change: Edit, garden: Garden) -> Bool {
       bed.id != moved.id
         or has_room_for(garden.beds, Bed { ..bed, ground: bed.ground.shifted(right, down) })
     }
+    :put_crop(crop) => may_have(garden.catalog, crop)
+    :remove_crop(id) => id is :own(_) and every patch in garden.patches { patch.crop.id != id }
     else => true
   }
+}
+
+spec fn is_undisturbed(before: Patch, after: Patch) -> Bool {
+  after.crop.id == before.crop.id
+    and after == Patch { ..before, crop: after.crop }
+    and plant_count(after) == plant_count(before)
 }
 
 spec fn is_about_bed(change: Edit, id: Int) -> Bool {
@@ -114,6 +146,10 @@ spec fn is_about_bed(change: Edit, id: Int) -> Bool {
   }
 }
 
-spec fn is_about_patch(change: Edit, id: Int) -> Bool {
-  change == :remove_patch(id) or (change is :put_patch(patch) and patch.id == id)
+spec fn is_about_patch(change: Edit, patch: Patch) -> Bool {
+  match change {
+    :put_patch(new) => new.id == patch.id
+    :put_crop(crop) => crop.id == patch.crop.id
+    else => change == :remove_patch(patch.id)
+  }
 }

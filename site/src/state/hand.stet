@@ -1,5 +1,5 @@
 // What the gardener has picked up: a tool to draw with, or something that's already in the plan.
-import ../rules/crops { Crop }
+import ../rules/crops { Crop, CropId }
 import ../rules/edits { Edit }
 import ../rules/garden { Bed }
 import ../rules/patch { Patch }
@@ -8,9 +8,11 @@ import ./calendar
 import ./notebook
 import ./vacancies
 
-pub type Choice = nothing | spade | seeds(Crop) | bed(id: Int) | patch(id: Int) | spell(Spell)
+pub type Choice = nothing | spade | seeds(CropId) | bed(id: Int) | patch(id: Int) | spell(Spell)
 
 pub var choice = Choice.nothing
+
+pub live chosen_crop: Crop? = if @choice is :seeds(id) { notebook.saved.catalog.crop(id) } else { none }
 
 pub live chosen_bed: Bed? = if @choice is :bed(id) { notebook.saved.bed(id) } else { none }
 
@@ -45,15 +47,19 @@ pub fn show_spell(spell: Spell) {
   if not spell.days.overlaps(calendar.week) { calendar.show_day(spell.days.start) }
 }
 
-// Saves a change, and chooses the bed or the patch that it made.
-pub fn apply(change: Edit) {
-  if not notebook.apply(change) { return }
+// Saves a change, and chooses the bed, the patch or the crop that it made. Returns false if it's
+// refused.
+pub fn apply(change: Edit) -> ignorable Bool {
+  if not notebook.apply(change) { return false }
   match change {
     :put_patch(patch) => show_patch(patch)
     :put_bed(bed) | :move_bed(bed, _, _) => @choice = :bed(bed.id)
-    :remove_patch(_) | :remove_bed(_) | :replace_all(_) => @choice = :nothing
+    :put_crop(crop) => @choice = :seeds(crop.id)
+    :remove_patch(_) | :remove_bed(_) | :remove_crop(_) | :replace_all(_) => @choice = :nothing
     :set_frosts(_) => {}
   }
+
+  true
 }
 
 pub fn remove_chosen() {

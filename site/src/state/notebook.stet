@@ -4,6 +4,7 @@ import storage
 import extra/undo { History }
 import widgets/dialog
 import widgets/toasts
+import ../rules/catalog { CropRefusal, longest_name, most_own_crops }
 import ../rules/edits { Edit, edited }
 import ../rules/example { example_garden }
 import ../rules/garden { Garden, Refusal, longest_bed }
@@ -25,8 +26,8 @@ pub live can_redo = @history.can_redo()
 // Returns false if the change is refused, and tells the gardener why.
 pub fn apply(change: Edit) -> ignorable Bool {
   if not is_up_to_date() { return false }
-  next = edited(@saved, change) catch refusal {
-    toasts.show(refusal_text(refusal), kind: :warning)
+  next = attempt(change) catch refused {
+    toasts.show(refused.reason, kind: :warning)
     return false
   }
 
@@ -36,6 +37,25 @@ pub fn apply(change: Edit) -> ignorable Bool {
   }
 
   true
+}
+
+// Why a change would be refused, for a form to show beside its fields.
+pub fn objection_to(change: Edit) -> Text? {
+  _ = attempt(change) catch refused { return refused.reason }
+  none
+}
+
+data Refused { reason: Text }
+
+fn attempt(change: Edit) -> Garden {
+  edited(@saved, change) catch refusal {
+    fail Refused {
+      reason: match refusal {
+        Refusal(it) => refusal_text(it)
+        CropRefusal(it) => crop_refusal_text(it)
+      },
+    }
+  }
 }
 
 pub fn undo() {
@@ -80,6 +100,15 @@ fn refusal_text(refusal: Refusal) -> Text {
       "That would leave {patch.planted.year}’s {patch.crop.name()} outside the bed."
     :unknown_crop => "That crop has been changed or removed."
     :in_use(patches) => in_use_text(patches)
+  }
+}
+
+pub fn crop_refusal_text(refusal: CropRefusal) -> Text {
+  match refusal {
+    :bad_name => "Enter a name of 1 to {longest_name} characters."
+    :name_taken(other) => "There's already a crop called “{other.label}”."
+    :too_many => "You can add up to {most_own_crops} crops. To add another, remove one first."
+    :fixed => "Only the figures of the usual crops can be changed."
   }
 }
 

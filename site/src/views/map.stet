@@ -28,7 +28,7 @@ live vacant = vacancies.spells.filter(
     or (hand.chosen_spell == spell and spell.days.overlaps(calendar.week))
 )
 
-live is_drawing = hand.choice is :spade | :seeds(_)
+live is_drawing = hand.choice == :spade or hand.chosen_crop is not none
 
 pub view GardenMap() {
   var shows_last_year = false
@@ -77,12 +77,12 @@ pub view GardenMap() {
 // A bed, a patch or a handle that was pressed has already begun its own drag.
 fn press(event: PointerEvent) {
   at = lawn.point_of(event)
-  match hand.choice {
-    :spade => drag.begin(:new_bed, at, event)
-    :seeds(crop) if notebook.saved.bed_at(at.x, at.y) is none =>
+  match hand.chosen_crop {
+    none if hand.choice == :spade => drag.begin(:new_bed, at, event)
+    some(crop) if notebook.saved.bed_at(at.x, at.y) is none =>
       toasts.show("Start inside a bed to plant {crop.name()}.")
-    :seeds(crop) => drag.begin(:new_patch(crop, calendar.season, calendar.week), at, event)
-    else => if event.target_is_self { hand.choose(:nothing) }
+    some(crop) => drag.begin(:new_patch(crop, calendar.season, calendar.week), at, event)
+    none => if event.target_is_self { hand.choose(:nothing) }
   }
 
   // Any other press goes on to pan the map.

@@ -11,7 +11,7 @@ import ./patch_shape { Area, Tag }
 // The ground that the crop in hand, or the patch that's being dragged, should keep off.
 live relatives: List<Patch> = if drag.pending is some(:put_patch(patch)) {
   recent_relatives(drag.preview.patches, patch.crop, patch.planted)
-} else if hand.choice is :seeds(crop) {
+} else if hand.chosen_crop is some(crop) {
   recent_relatives(drag.preview.patches, crop, Date.from_day_number(calendar.week.end - 1))
 } else {
   []

@@ -1,7 +1,9 @@
 // The things to draw with: a spade for beds, and seeds of each crop.
 import icons { Icon }
-import ../rules/crops { Crop, usual_crops }
+import widgets/toasts
+import ../panels/crop_dialog { CropDialog }
 import ../state/hand
+import ../state/notebook
 import ./plant_art { CropIcon }
 
 pub view Toolbox() {
@@ -9,16 +11,32 @@ pub view Toolbox() {
     <button class="spade" aria-pressed={hand.choice == :spade} on.click={hand.toggle(:spade)}>
       <Icon name={icons.shovel}/>"Draw a bed"
     </button>
+    <AddCropButton/>
     <div class="seeds">
-      for crop in usual_crops {
+      for crop in notebook.crops {
         <button
           class="plain family-{crop.family.name}"
-          aria-pressed={hand.choice == :seeds(crop)}
-          on.click={hand.toggle(:seeds(crop))}
+          aria-pressed={hand.choice == :seeds(crop.id)}
+          on.click={hand.toggle(:seeds(crop.id))}
         >
-          <CropIcon picture={crop.picture}/>{crop.label}
+          <CropIcon picture={crop.picture}/><span>{crop.label}</span>
         </button>
       }
     </div>
   </section>
+}
+
+view AddCropButton() {
+  var is_adding = false
+
+  fn open() {
+    if notebook.saved.catalog.is_full() {
+      toasts.show(notebook.crop_refusal_text(:too_many), kind: :warning)
+    } else {
+      @is_adding = true
+    }
+  }
+
+  <button class="add-crop" on.click={open()}><Icon name={icons.plus}/>"Add a crop"</button>
+  if @is_adding { <CropDialog on.close={@is_adding = false}/> }
 }

@@ -1,0 +1,113 @@
+// The form for adding a crop, from its seed packet.
+import editing { Draft }
+import unicode
+import widgets/dialog
+import ../rules/crops { Crop, Family, Hardiness, Staple }
+import ../rules/edits { Edit }
+import ../state/hand
+import ../state/notebook
+import ../views/plant_art { CropIcon }
+import ./fields { WithUnit }
+
+// A crop with no name yet, which is otherwise like the staple as this garden has it.
+fn started_from(staple: Staple) -> Crop {
+  model = notebook.saved.catalog.crop(:staple(staple)) else panic("a staple is missing")
+  Crop { ..model, id: notebook.saved.catalog.next_id(), label: "" }
+}
+
+pub view CropDialog(on.close) {
+  live crop = started_from(:lettuce)
+  var draft = Draft<Crop>.blank().preset((edit new) => new.set(@crop))
+  var problem: Text? = none
+
+  fn start_from(staple: Staple) {
+    @draft.set(Crop { ..started_from(staple), label: @draft.label.text() })
+  }
+
+  fn save(entry: Crop) {
+    change = Edit.put_crop(Crop { ..entry, id: @crop.id, label: unicode.trim(entry.label) })
+    @problem = notebook.objection_to(change)
+    if @problem is none and hand.apply(change) { on.close() }
+  }
+
+  <dialog.AlertDialog class="crop-dialog" aria-label="Add a crop" on.close={on.close()}>
+    <form edits={edit @draft} key="crop" on.submit={save(form)} on.input={@problem = none}>
+      <header>
+        if @draft.picture.value() is some(picture) { <CropIcon picture={picture}/> }
+        <h2>"Add a crop"</h2>
+      </header>
+      <div class="fields">
+        <label>"Name" <input autocomplete="off" value={edit @draft.label}/></label>
+        <label>
+          "Start from"
+          <select
+            value={edit @draft.picture}
+            on.change={start_from(@draft.picture.value() else return)}
+          >
+            for staple in Staple.all { <option value={staple.name}>{staple.label}</option> }
+          </select>
+        </label>
+        <KindFields draft={edit @draft}/>
+        <FigureFields draft={edit @draft}/>
+      </div>
+      if @problem is some(text) { <p class="form-error" role="alert">{text}</p> }
+      <footer>
+        <button type="button" on.click={on.close()}>"Cancel"</button>
+        <button class="primary">"Add crop"</button>
+      </footer>
+    </form>
+  </dialog.AlertDialog>
+}
+
+view KindFields(edit draft: Draft<Crop>) {
+  <label class="wordy">
+    "Family"
+    <select value={edit @draft.family}>
+      for family in Family.all.sorted_by(it => (it == :own, it.label)) {
+        <option value={family.name}>"{family.label[..1].upper_ascii()}{family.label[1..]}"</option>
+      }
+    </select>
+  </label>
+  <label class="wordy">
+    "Hardiness"
+    <select value={edit @draft.hardiness}>
+      for hardiness in Hardiness.all {
+        <option value={hardiness.name}>{hardiness.label}</option>
+      }
+    </select>
+  </label>
+}
+
+fn week_text(week: Int) -> Text {
+  "{week.abs().with_noun("week", "weeks")} {if week < 0 { "before" } else { "after" }} the spring frost"
+}
+
+// Each number has a cell to itself, since its message is put just after its label.
+view FigureFields(edit draft: Draft<Crop>) {
+  <div>
+    <WithUnit label="Spacing" unit="cm">
+      <input type="number" aria-label="Spacing" value={edit @draft.spacing}/>
+    </WithUnit>
+  </div>
+  <div>
+    <WithUnit label="Growing time" unit="days">
+      <input type="number" aria-label="Growing time" value={edit @draft.growing}/>
+    </WithUnit>
+  </div>
+  <div>
+    <WithUnit label="Harvest lasts" unit="days">
+      <input type="number" aria-label="Harvest lasts" value={edit @draft.picking}/>
+    </WithUnit>
+  </div>
+  <div>
+    <WithUnit label="Weeks indoors" unit="weeks">
+      <input type="number" aria-label="Weeks indoors" value={edit @draft.indoors}/>
+    </WithUnit>
+  </div>
+  <label class="whole-row">
+    "Earliest planting"
+    <select value={edit @draft.earliest}>
+      for week in -12..=12 { <option value={week}>{week_text(week)}</option> }
+    </select>
+  </label>
+}
