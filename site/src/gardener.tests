@@ -138,3 +138,15 @@ pub fn add_crop(tab: BrowserTab, packet: Packet) {
   fill_in(tab, packet)
   tab.click("Add crop")
 }
+
+// Each entry is a field and what's typed in it.
+pub fn edit_crop(tab: BrowserTab, seeds: Str, entries: [(Str, Str)]) {
+  choose_seeds(tab, seeds)
+  tab.click("Edit crop")
+  for (field, text) in entries { tab.type(field, text) }
+  tab.click("Save")
+}
+
+pub fn edit_tomatoes(tab: BrowserTab) {
+  edit_crop(tab, "Tomatoes", [("Spacing", "60"), ("Growing time", "90"), ("Weeks indoors", "8")])
+}

@@ -8,7 +8,7 @@
   outline: none;
   border-left: 1px solid var(--rule);
 }
-.panel > * { flex: none; margin: 0 }
+.panel > :not(dialog) { flex: none; margin: 0 }
 .panel h2 { font-size: 1.35rem; line-height: 1.15; overflow-wrap: anywhere }
 .panel h3 { margin-top: 0.3rem; font-size: 1.05rem }
 .panel > header { display: flex; align-items: center; gap: 0.65rem }

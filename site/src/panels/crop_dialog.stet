@@ -1,4 +1,4 @@
-// The form for adding a crop, from its seed packet.
+// The form for adding or changing a crop, from its seed packet.
 import editing { Draft }
 import unicode
 import widgets/dialog
@@ -15,8 +15,10 @@ fn started_from(staple: Staple) -> Crop {
   Crop { ..model, id: notebook.saved.catalog.next_id(), label: "" }
 }
 
-pub view CropDialog(on.close) {
-  live crop = started_from(:lettuce)
+// It adds a crop, unless it's given one to change.
+pub view CropDialog(saved: Crop? = none, on.close) {
+  live crop = saved else started_from(:lettuce)
+  live title = if saved is none { "Add a crop" } else { "Edit {@crop.name()}" }
   var draft = Draft<Crop>.blank().preset((edit new) => new.set(@crop))
   var problem: Text? = none
 
@@ -30,30 +32,47 @@ pub view CropDialog(on.close) {
     if @problem is none and hand.apply(change) { on.close() }
   }
 
-  <dialog.AlertDialog class="crop-dialog" aria-label="Add a crop" on.close={on.close()}>
-    <form edits={edit @draft} key="crop" on.submit={save(form)} on.input={@problem = none}>
+  <dialog.AlertDialog class="crop-dialog" aria-label={@title} on.close={on.close()}>
+    // If another tab changes the crop, the form starts again from that.
+    <form edits={edit @draft} key={saved} on.submit={save(form)} on.input={@problem = none}>
       <header>
         if @draft.picture.value() is some(picture) { <CropIcon picture={picture}/> }
-        <h2>"Add a crop"</h2>
+        <h2>{@title}</h2>
       </header>
       <div class="fields">
-        <label>"Name" <input autocomplete="off" value={edit @draft.label}/></label>
-        <label>
-          "Start from"
-          <select
-            value={edit @draft.picture}
-            on.change={start_from(@draft.picture.value() else return)}
-          >
-            for staple in Staple.all { <option value={staple.name}>{staple.label}</option> }
-          </select>
-        </label>
-        <KindFields draft={edit @draft}/>
+        if @crop.id is :own(_) {
+          <label>"Name" <input autocomplete="off" value={edit @draft.label}/></label>
+          <label>
+            if saved is none { "Start from" } else { "Picture" }
+            <select
+              value={edit @draft.picture}
+              on.change={if saved is none { start_from(@draft.picture.value() else return) }}
+            >
+              for staple in Staple.all { <option value={staple.name}>{staple.label}</option> }
+            </select>
+          </label>
+          <KindFields draft={edit @draft}/>
+        }
         <FigureFields draft={edit @draft}/>
       </div>
+      if saved is not none {
+        <small class="muted">
+          "Patches that are already drawn keep their own spacing, growing time and length of harvest."
+        </small>
+      }
+      if @crop.id is :staple(staple) {
+        <p>
+          <button type="button" class="small" on.click={save(Crop(staple))}>
+            "Use the usual figures"
+          </button>
+        </p>
+      }
       if @problem is some(text) { <p class="form-error" role="alert">{text}</p> }
       <footer>
         <button type="button" on.click={on.close()}>"Cancel"</button>
-        <button class="primary">"Add crop"</button>
+        <button class="primary">
+          if saved is none { "Add crop" } else { "Save" }
+        </button>
       </footer>
     </form>
   </dialog.AlertDialog>

@@ -1,9 +1,10 @@
 import json
 import test_tabs { BrowserTab, css }
 import ../gardener {
-  add_crop, enter, fill_in, half_bed, open_free, open_garden, open_saved, plant, plants_drawn,
-  saved_garden, warning_titles,
+  add_crop, choose_seeds, edit_crop, edit_tomatoes, enter, fill_in, half_bed, half_bed_of,
+  open_free, open_garden, open_saved, plant, plants_drawn, saved_garden, warning_titles,
 }
+import ../rules/patch { Patch }
 import ../rules/samples { garden_with, garlic, numbered_crop, pumpkins }
 
 with test_tabs
@@ -178,4 +179,139 @@ test "a crop that another tab adds while the form is open is kept, heard or not"
 
   tab.click("Add crop")
   expect saved_garden(tab).catalog.unusual() == [pumpkins, garlic]
+}
+
+fn first_job(tab: BrowserTab) -> Text {
+  tab.click("Seedlings & dates")
+  job = tab.texts(css(".diary li"))[0]
+  tab.click("Plan")
+  job
+}
+
+test "a packet's figures go to offers and the diary, but not to a patch, and can be put back" {
+  set_time_limit(120s)
+  right_half = "Mar 14 – Oct 14, 200 × 120 cm"
+  tab = open_garden([half_bed(:tomatoes, "2027-05-10")])
+  before = saved_garden(tab)
+  edit_tomatoes(tab)
+  expect tab.texts(css(".facts dd")) == ["60 cm", "90 days", "May 9"]
+  tab.click(css(".bar"))
+  expect tab.texts(css(".facts dd")) == ["8", "Jul 24", "Sep 17"]
+  expect first_job(tab) == "Mar 15 Sow tomatoes indoors 8 plants · Long bed"
+  open_free(tab, right_half)
+  expect offer_of(tab, "tomatoes") == ["Tomatoes, 6 plants", "Plant May 9, pick Aug 7 – Oct 1"]
+
+  choose_seeds(tab, "Tomatoes")
+  tab.click("Edit crop")
+  tab.click("Use the usual figures")
+  expect first_job(tab) == "Mar 29 Sow tomatoes indoors 8 plants · Long bed"
+  open_free(tab, right_half)
+  expect offer_of(tab, "tomatoes") == ["Tomatoes, 8 plants", "Plant May 9, pick Jul 23 – Sep 16"]
+  expect saved_garden(tab) == before
+}
+
+test "a new patch has the packet's figures, and so does a new crop that starts from it" {
+  set_time_limit(120s)
+  tab = open_garden([])
+  edit_tomatoes(tab)
+  tab.click("Fill Long bed")
+  expect tab.value("Spacing") == "60" and tab.value("Growing time") == "90"
+  tab.click("Close")
+  tab.click("Add a crop")
+  tab.type("Start from", "Tomatoes")
+  expect tab.value("Spacing") == "60" and tab.value("Weeks indoors") == "8"
+}
+
+test "one of the 21 has just its five figures to change, and can't be removed" {
+  tab = open_garden([])
+  choose_seeds(tab, "Kale")
+  expect not tab.is_visible("Remove crop")
+  tab.click("Edit crop")
+  expect tab.count(css("dialog :is(input, select)")) == 5
+}
+
+test "anything about a gardener's own crop can change, in one step, and its patch follows" {
+  set_time_limit(120s)
+  patch = half_bed_of(pumpkins, "2027-05-20")
+  tab = open_garden([patch])
+  edit_crop(tab, "Pumpkins", [
+    ("Name", "Garlic"),
+    ("Family", "Onion family"),
+    ("Hardiness", "Stands the winter"),
+    ("Spacing", "15"),
+    ("Growing time", "260"),
+    ("Harvest lasts", "14"),
+    ("Weeks indoors", "0"),
+    ("Earliest planting", "6 weeks before the spring frost"),
+    ("Picture", "Onions"),
+  ])
+  expect saved_garden(tab).patches == [Patch { ..patch, crop: Crop { ..garlic, id: pumpkins.id } }]
+  expect tab.texts(css(".bar.family-onion")) == ["Garlic"] and plants_drawn(tab, "Garlic") == 2
+  expect tab.attribute(css(".plants use:first-child"), "href") == "#young-onions"
+  tab.click("Undo")
+  expect saved_garden(tab).patches == [patch] and tab.is_disabled("Undo")
+}
+
+test "a family of its own ends a repeat of another crop, but not of itself" {
+  set_time_limit(120s)
+  (last_year, warning, left): (Crop, Str, List<Text>) = each(
+    (Crop(:cucumbers), "Pumpkins after last year’s cucumbers", []),
+    (
+      pumpkins,
+      "Pumpkins after last year’s Pumpkins",
+      [
+        "Pumpkins after last year’s Pumpkins",
+        "It’s the same crop, so it has the same pests and diseases.",
+      ],
+    ),
+  )
+  tab = open_garden([
+    half_bed_of(last_year, "2026-05-20"),
+    Patch { ..half_bed_of(pumpkins, "2027-05-20"), id: 2 },
+  ])
+  expect warning_titles(tab) == [warning]
+  edit_crop(tab, "Pumpkins", [("Family", "A family of its own")])
+  tab.click("Close")
+  expect tab.texts(css(".warnings :is(strong, small)")) == left
+}
+
+test "garlic that's made hardy is too late" {
+  tab = open_garden([half_bed_of(garlic, "2027-10-20")])
+  edit_crop(tab, "Garlic", [("Hardiness", "Hardy")])
+  tab.click("Close")
+  expect warning_titles(tab) == ["Too late for Garlic"]
+}
+
+test "no change lets a tender crop go in before the frost, but a name can change its case" {
+  set_time_limit(120s)
+  tab = open_garden([half_bed_of(garlic, "2027-10-20")])
+  before = saved_garden(tab)
+  for (seeds, field, text, reason) in [
+    ("Garlic", "Hardiness", "Tender", too_tender),
+    ("Tomatoes", "Earliest planting", "0 weeks after the spring frost", too_tender),
+    ("Garlic", "Name", "leeks", "There's already a crop called “Leeks”."),
+  ] {
+    edit_crop(tab, seeds, [(field, text)])
+    expect reasons(tab) == [reason] and saved_garden(tab) == before
+    tab.click("Cancel")
+  }
+
+  edit_crop(tab, "Garlic", [("Name", "garlic")])
+  expect tab.texts(css(".bar")) == ["garlic"]
+}
+
+test "a form that's open doesn't undo what another tab does to its crop, heard or not" {
+  set_time_limit(120s)
+  tab = open_garden([half_bed_of(garlic, "2027-10-20")])
+  choose_seeds(tab, "Garlic")
+  tab.click("Edit crop")
+  tab.type("Spacing", "20")
+  var theirs = saved_garden(tab)
+  theirs.put_crop(Crop { ..garlic, indoors: 2 })
+  is_heard = each(true, false)
+  tab.store(:local, "garden", json.encode(theirs), is_heard: is_heard)
+  if not is_heard { tab.click("Save") }
+  tab.type("Spacing", "25")
+  tab.click("Save")
+  expect saved_garden(tab).catalog.unusual() == [Crop { ..garlic, indoors: 2, spacing: 25 }]
 }

@@ -1,4 +1,5 @@
 // The crop that's in hand, as the back of its seed packet would describe it.
+import icons { Icon }
 import ../rules/crops { Crop }
 import ../rules/garden { Bed }
 import ../rules/gestures { new_patch }
@@ -7,6 +8,7 @@ import ../state/hand
 import ../state/notebook
 import ../views/plant_art { CropIcon }
 import ../views/words { day_text, days_text }
+import ./crop_dialog { CropDialog }
 import ./fields { PanelHeading }
 
 fn fill(bed: Bed, crop: Crop) {
@@ -24,6 +26,7 @@ pub view SeedsPanel(crop: Crop) {
     <div><dt>"Matures in"</dt><dd>"{crop.growing} days"</dd></div>
     <div><dt>"Plant from"</dt><dd>{day_text(calendar.season.earliest_day(crop))}</dd></div>
   </dl>
+  <CropButtons key={crop.id} crop={crop}/>
   if notebook.saved.beds.is_empty() {
     <p>"There's nowhere to plant yet. Draw a bed first."</p>
   } else {
@@ -43,5 +46,23 @@ pub view SeedsPanel(crop: Crop) {
         </button>
       }
     </div>
+  }
+}
+
+view CropButtons(crop: Crop) {
+  var is_editing = false
+
+  <div class="row">
+    <button class="small" on.click={@is_editing = true}>
+      <Icon name={icons.pencil}/>"Edit crop"
+    </button>
+    if crop.id is :own(_) {
+      <button class="ghost small remove" on.click={hand.apply(:remove_crop(crop.id))}>
+        <Icon name={icons.trash_2}/>"Remove crop"
+      </button>
+    }
+  </div>
+  if @is_editing {
+    <CropDialog saved={crop} on.close={@is_editing = false}/>
   }
 }

@@ -88,7 +88,7 @@ pub fn redo() { showing_what_changes(() => notebook.redo()) }
 fn showing_what_changes(step: fn()) {
   before = copy notebook.saved
   step()
-  if before.beds != notebook.saved.beds { return }
+  if before.beds != notebook.saved.beds or before.catalog != notebook.saved.catalog { return }
   arrived = notebook.saved.patches.filter(patch => not before.patches.has(patch))
   gone = before.patches.filter(patch => not notebook.saved.patches.has(patch))
   if arrived is [patch] { show_patch(patch) } else if gone is [patch] { show_week_of(patch) }
