@@ -11,8 +11,8 @@ import ./fields { WithUnit }
 
 // A crop with no name yet, which is otherwise like the staple as this garden has it.
 fn started_from(staple: Staple) -> Crop {
-  model = notebook.saved.catalog.crop(:staple(staple)) else panic("a staple is missing")
-  Crop { ..model, id: notebook.saved.catalog.next_id(), label: "" }
+  catalog = notebook.saved.catalog
+  Crop { ..catalog.staple(staple), id: catalog.next_id(), label: "" }
 }
 
 // It adds a crop, unless it's given one to change.

@@ -25,6 +25,11 @@ pub fn Catalog.crop(self, id: CropId) -> Crop? {
   @crops.first_where(crop => crop.id == id)
 }
 
+// The staple with the figures that it has here.
+pub fn Catalog.staple(self, staple: Staple) -> Crop {
+  @crop(:staple(staple)) else panic("a staple is missing")
+}
+
 pub fn Catalog.is_full(self) -> Bool { @crops.size >= usual_crops.size + most_own_crops }
 
 pub fn Catalog.next_id(self) -> CropId {

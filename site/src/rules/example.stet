@@ -1,6 +1,7 @@
 // The garden that a first visit shows. It leaves some spells empty, and has one mistake to find:
 // the peppers follow last year's potatoes.
 import time { Date }
+import ./catalog { Catalog }
 import ./crops { Crop, Staple }
 import ./garden { Bed, Garden }
 import ./patch { Patch, Rows }
@@ -37,12 +38,13 @@ const this_year: List<(Staple, Ground, Rows, Int, Int)> = [
   (:cabbage, Ground(500, 140, 170, 130), :staggered, 5, 10),
 ]
 
-pub fn example_garden(year: Year) -> Garden {
-  build(year) catch _ { panic("the example breaks the garden's rules") }
+// Its patches have the usual figures, whatever the catalog says.
+pub fn example_garden(year: Year, catalog: Catalog = Catalog()) -> Garden {
+  build(year, catalog) catch _ { panic("the example breaks the garden's rules") }
 }
 
-fn build(year: Year) -> Garden {
-  var garden = Garden(usual_frosts)
+fn build(year: Year, catalog: Catalog) -> Garden {
+  var garden = Garden(usual_frosts, catalog: catalog)
   for bed in beds { garden.put_bed(bed) }
   plant(edit garden, last_year, year - 1)
   plant(edit garden, this_year, year)
@@ -52,6 +54,6 @@ fn build(year: Year) -> Garden {
 fn plant(edit garden: Garden, plantings: [(Staple, Ground, Rows, Int, Int)], year: Int) {
   for (staple, ground, rows, month, day) in plantings {
     patch = Patch(garden.next_patch_id(), Crop(staple), ground, Date { year, month, day })
-    garden.put_patch(Patch { ..patch, rows })
+    garden.put_patch(Patch { ..patch, rows, crop: garden.catalog.staple(staple) })
   }
 }

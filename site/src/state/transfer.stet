@@ -10,9 +10,9 @@ import ./notebook
 import ./today
 import ./unread
 
-// The example counts as untouched even if its frost dates have been set.
-pub live is_example =
-  notebook.saved.beds == @example.beds and notebook.saved.patches == @example.patches
+// The example counts as untouched even if its frost dates have been set, or its crops changed.
+pub live is_example = notebook.saved.beds == @example.beds
+  and notebook.saved.patches.map(it => it.saved()) == @example.patches.map(it => it.saved())
 
 live example = example_garden(today.year)
 
@@ -29,7 +29,7 @@ pub action open_file(file: File) {
 
   text = await Files.read_text(file)
   match json.try_decode<Garden>(text else "") {
-    some(garden) => _ = await replace_with(garden)
+    some(garden) => _ = await replace_with(garden, replaces_crops: true)
     none => toasts.show("That file isn't a garden that was saved here.", kind: :warning)
   }
 }
@@ -37,7 +37,7 @@ pub action open_file(file: File) {
 pub action start_empty() {
   skip if running
 
-  if await replace_with(Garden(notebook.saved.frosts)) {
+  if await replace_with(Garden(notebook.saved.frosts, catalog: notebook.saved.catalog)) {
     calendar.show_date(calendar.season.spring_frost)
     hand.choose(:spade)
   }
@@ -46,18 +46,27 @@ pub action start_empty() {
 pub action start_from_example() {
   skip if running
 
-  var garden = example_garden(today.year)
+  var garden = example_garden(today.year, catalog: notebook.saved.catalog)
   garden.frosts = notebook.saved.frosts
   _ = await replace_with(garden)
 }
 
 // It asks first if there's work to lose, since Undo doesn't outlast a reload.
-fn replace_with(garden: Garden) -> Bool {
-  if not @is_example and not notebook.saved.beds.is_empty() {
-    detail = "Your beds and every year's patches will go. To keep them, save a file first."
+fn replace_with(garden: Garden, replaces_crops: Bool = false) -> Bool {
+  loses_beds = not @is_example and not notebook.saved.beds.is_empty()
+  loses_crops = replaces_crops and not notebook.saved.catalog.unusual().is_empty()
+  if loss_of(loses_beds, loses_crops) is some(loss) {
+    detail = "{loss} will go. To keep them, save a file first."
     if not await notebook.confirm_loss("Replace this garden?", detail, "Replace") { return false }
   }
 
   hand.apply(:replace_all(garden))
   notebook.saved == garden
+}
+
+table loss_of(beds: Bool, crops: Bool) -> Str? {
+  true  | true  => "Your beds, every year's patches, and your own crops and figures"
+  true  | false => "Your beds and every year's patches"
+  false | true  => "Your own crops and figures"
+  false | false => none
 }

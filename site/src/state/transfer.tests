@@ -1,7 +1,11 @@
 import json
 import test_tabs { BrowserTab, css, open_tab, role }
-import ../gardener { enter, plants_drawn, saved_garden }
-import ../rules/samples { date, garden_with, square_meter }
+import ../gardener {
+  add_crop, edit_tomatoes, enter, open_garden, plant, plants_drawn, saved_garden,
+}
+import ../rules/crops { Crop, usual_crops }
+import ../rules/example { example_garden }
+import ../rules/samples { date, garden_with, garlic, saved_with_the_21, square_meter }
 import ../rules/season { Frosts }
 
 with test_tabs
@@ -123,4 +127,71 @@ test "a saved garden that can't be read is reported, and set aside at the next s
   expect tab.has_text(css(".alert"), "couldn't be read")
   thin_the_tomatoes(tab)
   expect tab.stored(:local, "garden.unread") == "damaged"
+}
+
+const my_tomatoes = Crop { ..Crop(:tomatoes), spacing: 60, growing: 90, indoors: 8 }
+const my_garlic = Crop { ..garlic, id: :own(1) }
+
+fn seeds_and_bars(tab: BrowserTab) -> List<Text> {
+  tab.click("Tomatoes")
+  tab.texts(css(".seeds button:nth-child(n + 22), .bar, .facts dd"))
+}
+
+test "crops and figures outlast a reload, a file and a fresh start, until a file replaces them" {
+  set_time_limit(120s)
+  home = open_garden([])
+  add_crop(home, :garlic)
+  plant(home, "Garlic", "2027-10-20")
+  edit_tomatoes(home)
+  home.reload()
+  expect seeds_and_bars(home) == ["Garlic", "Garlic", "60 cm", "90 days", "May 9"]
+
+  pick_from_menu(home, "Save to a file")
+  away = open_tab("/", browser: "phone")
+  open_from(away, home.downloads()[0].body)
+  expect seeds_and_bars(away) == ["Garlic", "Garlic", "60 cm", "90 days", "May 9"]
+  expect saved_garden(away) == saved_garden(home)
+
+  pick_from_menu(home, "Start an empty garden")
+  expect home.has_text(css("dialog"), "Your beds and every year's patches will go.")
+  home.click("Replace")
+  expect saved_garden(home).beds.is_empty()
+  expect saved_garden(home).catalog.unusual() == [my_tomatoes, my_garlic]
+
+  open_from(home, saved_with_the_21)
+  expect home.has_text(css("dialog"), "Your own crops and figures will go.")
+  home.click("Replace")
+  expect saved_garden(home) == json.decode<Garden>(saved_with_the_21)
+  expect saved_garden(home).catalog.crops == usual_crops and home.count(css(".seeds button")) == 21
+}
+
+test "the example is the same with a gardener's figures, and keeps them without asking" {
+  set_time_limit(120s)
+  tab = open_tab("/")
+  add_crop(tab, :garlic)
+  edit_tomatoes(tab)
+  tab.click("Close")
+  tab.click("Start my own garden")
+  pick_from_menu(tab, "Start from the example")
+  expect saved_garden(tab).catalog.unusual() == [my_tomatoes, my_garlic]
+  expect saved_garden(tab).stand_in().patches == example_garden(2027).stand_in().patches
+  tab.type("Week", "30")
+  expect plants_drawn(tab, "tomatoes") == 8 and tab.is_visible("Start my own garden")
+}
+
+test "a file asks before it replaces just a crop or just some figures, and a no keeps them" {
+  set_time_limit(120s)
+  tab = open_tab("/")
+  if each(true, false) { add_crop(tab, :garlic) } else { edit_tomatoes(tab) }
+  before = saved_garden(tab)
+  open_from(tab, saved_with_the_21)
+  tab.click("Cancel")
+  expect saved_garden(tab) == before
+}
+
+test "a browser's garden from before there were crops to add opens with the usual 21" {
+  tab = open_tab("/")
+  tab.store(:local, "garden", saved_with_the_21)
+  tab.click("Previous year")
+  expect plants_drawn(tab, "kale") == 9 and tab.count(css(".seeds button")) == 21
 }
