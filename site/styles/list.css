@@ -17,6 +17,7 @@
 .counts { display: grid; grid-template-columns: repeat(auto-fill, minmax(6.75rem, 1fr)); gap: 0.6rem }
 .counts li {
   display: grid;
+  align-content: start;
   justify-items: center;
   margin: 0;
   padding: 0.7rem 0.5rem 0.55rem;
@@ -24,6 +25,8 @@
   border-radius: 0.5rem;
   background: var(--sheet);
   box-shadow: 0 0 0 1px var(--rule);
+  text-align: center;
+  overflow-wrap: anywhere;
   break-inside: avoid;
 }
 .counts .crop-icon { width: 3.4rem; height: 3.4rem }
@@ -32,7 +35,7 @@
 .diary { display: grid; grid-template-columns: repeat(auto-fill, minmax(15rem, 1fr)); gap: 1.25rem }
 .diary article { break-inside: avoid }
 .diary h4 { margin-bottom: 0.5rem; padding-bottom: 0.25rem; border-bottom: 2px solid var(--primary) }
-.diary li { display: grid; grid-template-columns: 3.7rem minmax(0, 1fr); margin: 0 0 0.4rem; line-height: 1.3 }
+.diary li { display: grid; grid-template-columns: 3.7rem minmax(0, 1fr); margin: 0 0 0.4rem; line-height: 1.3; overflow-wrap: anywhere }
 .diary time { font-weight: 600; color: var(--primary-text) }
 .diary small { display: block; color: var(--muted-foreground) }
 

@@ -1,11 +1,12 @@
-/* On a tablet or a phone the page scrolls, and the tools are a strip above the map. */
+/* On a tablet or a phone the page scrolls, and the seeds are a strip above the map. */
 @media screen and (max-width: 1060px) {
   .app:has(.plan-sheet) { height: auto }
   .plan-sheet { grid-template: "tools tools" auto "map side" auto "weeks side" 1fr / minmax(0, 1fr) 19.5rem }
-  .toolbox { flex-direction: row; gap: 0.4rem; padding: 0.5rem; border-right: 0 }
-  .spade, .add-crop { flex-direction: column; height: auto; padding-inline: 0.5rem; font-size: 0.72rem }
-  .seeds { grid-auto-flow: column; grid-template-columns: none; grid-auto-columns: 4.1rem }
-  .seeds button { gap: 0; padding: 0.3rem 0 0.15rem }
+  .toolbox { flex-flow: row wrap; gap: 0.2rem 0.4rem; padding-top: 0.5rem; border-right: 0 }
+  .spade, .add-crop { gap: 0.25rem; padding-inline: 0.5rem; font-size: 0.8rem }
+  .finder { flex: 1; min-width: 0; max-width: 20rem }
+  .seeds { flex: 1 0 100%; grid-auto-flow: column; grid-template-columns: none; grid-auto-columns: max-content; padding-bottom: 0.5rem }
+  .seeds button { gap: 0; min-width: 4.1rem; padding: 0.3rem 0.25rem 0.25rem }
   .seeds .crop-icon { width: 2.1rem; height: 2.1rem }
   .lawn { height: min(78vw, 24rem) }
   .timeline { --names: 0px; --lane-height: 1.7rem; height: auto }

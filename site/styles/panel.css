@@ -5,6 +5,7 @@
   gap: 0.8rem;
   padding: 1rem;
   overflow: hidden auto;
+  overflow-wrap: anywhere;
   outline: none;
   border-left: 1px solid var(--rule);
 }

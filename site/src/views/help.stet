@@ -25,6 +25,10 @@ pub view HelpButton() {
           "Click a dashed spell to see what would fit, and then print your seedlings and dates."
         </li>
       </ol>
+      <h3>"Your own crops"</h3>
+      <p>
+        "“Add a crop” makes one from any of the usual 21, and you can add 100. With some seeds chosen, “Edit crop” takes your packet's figures for new patches and offers, and “Remove crop” removes one of yours that no patch has. They're saved with the garden, and kept when you start afresh."
+      </p>
       <h3>"Keys"</h3>
       <p>"On the map, Enter or Space chooses a bed or a patch, and the arrows move it."</p>
       <shortcuts.Sheet commands={commands.all}/>

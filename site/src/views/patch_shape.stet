@@ -1,4 +1,5 @@
 // The pieces that a patch is drawn from.
+import unicode
 import ../rules/patch { Patch }
 import ../rules/plants { Plant, plants_in }
 import ../rules/space { Ground }
@@ -58,9 +59,16 @@ fn turn_of(plant: Plant) -> Int { (plant.row * 97 + plant.column * 137) % 360 }
 
 fn dots(plants: [Plant]) -> Text { plants.map(plant => "M{plant.x} {plant.y}h0").join("") }
 
+// A usual label has a capital or two, but a name that was typed may be all capitals, or in a script
+// whose letters are twice as wide.
+fn width_of(text: Str) -> F64 {
+  capitals = text.chars.list().count(letter => unicode.is_upper(letter))
+  5.6 * F64(unicode.display_width(text)) + 4.0 * F64(max(0, capitals - 2))
+}
+
 // A label at the foot or the top of some ground. It's left off if it wouldn't fit.
 pub view Tag(text: Str, ground: Ground, is_on_top: Bool = false) {
-  live width = F64(text.char_count()) * 5.6 + 12.0
+  live width = width_of(text) + 12.0
   live middle = (ground.x.start + ground.x.end) / 2
   live foot = if is_on_top { F64(ground.y.start) + 18.0 * lawn.unit } else { F64(ground.y.end) }
 
