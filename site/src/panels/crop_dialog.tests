@@ -106,6 +106,7 @@ test "broad beans bring the spell forward for themselves alone, until they're un
   set_time_limit(120s)
   tab = open_garden([])
   add_crop(tab, :broad_beans)
+  expect tab.texts(css(".gap")) == ["+ 400 × 120 cm"]
   open_free(tab, "Feb 14 – Oct 14, 400 × 120 cm")
   expect offer_of(tab, "Broad beans")
     == ["Broad beans, 120 plants", "Plant Feb 14, pick May 15 – Jun 4"]

@@ -15,7 +15,7 @@ import ../state/notebook
 import ../state/review
 import ../state/vacancies
 import ./warning_list { TroubleIcon, tone_of }
-import ./words { days_text, spell_text }
+import ./words { days_text, size_text, spell_text }
 
 // How far through the year a day begins, in percent.
 fn percent_at(day: Int) -> F64 {
@@ -163,13 +163,17 @@ view PatchBar(patch: Patch) {
   </button>
 }
 
+// The styles show its size where that fits, and otherwise "free".
 view GapBar(spell: Spell) {
+  live label = "+ {size_text(spell.ground)}"
+
   <button
     class="plain gap"
+    style.--letters={@label.char_count()}
     aria-label="Free {spell_text(spell)}"
     aria-pressed={hand.chosen_spell == spell}
     on.click={hand.show_spell(spell)}
   >
-    "+ free"
+    <span class="sized">{@label}</span><span class="brief">"+ free"</span>
   </button>
 }

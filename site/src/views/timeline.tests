@@ -55,3 +55,23 @@ test "the tomatoes' bar darkens after 75 of its 131 days" {
   style = open_tab("/").attribute(css(".bar", text: "Tomatoes"), "style") else ""
   expect style.contains("57%")
 }
+
+test "a free bar gives its size where that fits, and never cuts it off" {
+  set_time_limit(120s)
+  tab = open_tab("/")
+  south_bed = css("[aria-label='Timeline of South bed'] .gap")
+  expect tab.texts(south_bed) == [
+    "+ 130 × 120 cm", "+ 110 × 120 cm", "+ 110 × 120 cm", "+ 70 × 120 cm", "+ 130 × 120 cm",
+    "+ 90 × 120 cm", "+ 70 × 120 cm",
+  ]
+  for width in [1000, 800, 390, 320] {
+    tab.resize(width, 800)
+    bars = tab.bounding_boxes(css(".gap"))
+    for size in tab.bounding_boxes(css(".gap .sized")) {
+      expect bars.any(bar => bar.overlaps(size) and size.x + size.width < bar.x + bar.width)
+    }
+  }
+
+  expect tab.texts(south_bed)[6] == "+ free"
+  expect tab.texts(css(".gap[aria-label^='Free Mar 14 – Oct 14']")) == ["+ 170 × 80 cm"]
+}
