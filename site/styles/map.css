@@ -60,5 +60,10 @@
 .vacancy > path { stroke: #f3e6c8; stroke-width: 2; stroke-linecap: round }
 .vacancy:hover > rect { fill: #fff2 }
 .vacancy.chosen > rect { fill: #66503fee; stroke: #fff; stroke-width: 2 }
+.vacancy .tag > * { translate: 0 -3px }
 .vacancy .tag rect { fill: none }
-.vacancy .tag text { translate: 0 -3px; fill: #f3e6c8; font-weight: 400 }
+.vacancy .tag text { fill: #f3e6c8; font-weight: 400 }
+
+/* Over last year's colors, a spell's label brings its own soil, and choosing it doesn't hide them. */
+.last-year ~ .vacancy .tag rect { fill: #4d382b }
+.last-year ~ .vacancy.chosen > rect { fill: #fff2 }

@@ -60,9 +60,10 @@ pub view GardenMap() {
         for bed in drag.preview.beds { <BedShape bed={bed}/> }
         for patch in @in_the_ground { <PatchShape patch={patch}/> }
         <WarningMarks/>
+        // This goes under this year's labels, so that it doesn't wash them out.
+        if @shows_last_year { <LastYear/> }
         <PatchNames/>
         for spell in @vacant key spell { <Vacancy spell={spell}/> }
-        if @shows_last_year { <LastYear/> }
         <Relatives/>
         <Handles/>
         <Footprint/>

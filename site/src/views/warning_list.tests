@@ -66,6 +66,15 @@ test "last year's patches can be laid over the map" {
   expect box_of(tab, ".last-year.family-nightshade > rect") == "321 231 118 118"
 }
 
+test "last year's patches are drawn over this year's plants, but under all of its labels" {
+  tab = open_tab("/")
+  labels = tab.texts(css(".tag"))
+  tab.click("Show last year")
+  expect labels.size == 10
+  expect tab.texts(css(".last-year ~ :not(.last-year) .tag")) == labels
+  expect tab.count(css(":is(.patch-name, .vacancy) ~ .last-year, .last-year ~ .patch")) == 0
+}
+
 test "the frost dates decide what's too early and too late" {
   tab = open_tab("/")
   enter(tab, "First autumn frost", "2027-08-08")
