@@ -16,6 +16,9 @@ pub view SpellPanel(spell: Spell) {
   live rest = vacancies.from_this_week(spell)
   live offers = offers_for(@rest, notebook.saved, calendar.season)
 
+  // Only these are tried again for a reason, since that's slow in a bed that's full of relatives.
+  live unoffered = notebook.crops.filter(crop => not @offers.any(offer => offer.crop.id == crop.id))
+
   bed = notebook.saved.bed_under(spell.ground) else return
 
   <PanelHeading
@@ -39,7 +42,7 @@ pub view SpellPanel(spell: Spell) {
     }
   </ul>
   for obstacle in Obstacle.all {
-    crops = left_out_by(obstacle, @rest, notebook.saved, calendar.season)
+    crops = left_out_by(obstacle, @unoffered, @rest, notebook.saved, calendar.season)
     if crops.is_empty() { continue }
     <p class="left-out">
       <strong>"{obstacle.label}: "</strong>"{crops.map(crop => crop.name()).join(", ")}."

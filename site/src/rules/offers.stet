@@ -155,16 +155,19 @@ pub proof fn offers_beat_the_frost(spell: Spell, garden: Garden, year: Year, fro
   }
 }
 
-// The crops that this obstacle keeps out of a free spell.
-pub fn left_out_by(obstacle: Obstacle, spell: Spell, garden: Garden, season: Season) -> List<Crop> {
+// Those of the crops that this obstacle keeps out of a free spell.
+pub fn left_out_by(
+  obstacle: Obstacle,
+  crops: [Crop],
+  spell: Spell,
+  garden: Garden,
+  season: Season,
+) -> List<Crop> {
   claim every crop: Crop {
-    result.has(crop)
-      == (garden.catalog.crops.has(crop) and obstacle_to(crop, spell, garden, season) == obstacle)
+    result.has(crop) == (crops.has(crop) and obstacle_to(crop, spell, garden, season) == obstacle)
   }
 
-  garden.catalog.crops.filter(
-    crop => consider(crop, spell, garden, season) == :left_out(crop, obstacle)
-  )
+  crops.filter(crop => consider(crop, spell, garden, season) == :left_out(crop, obstacle))
 }
 
 // Why a crop doesn't suit a spell, going by the crop's own figures.

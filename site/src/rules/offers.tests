@@ -1,4 +1,4 @@
-import ./crops { Staple }
+import ./crops { Staple, usual_crops }
 import ./gaps { empty_spells }
 import ./samples {
   Sketch, day, garden_with, pumpkins, random_garden, sketched_garden, square_meter,
@@ -32,15 +32,20 @@ test "a tender crop waits for the warmth, and its harvest is cut short to fit" {
 
 test "a narrow strip leaves out the wide crops" {
   strip = corner(45, "2027-03-14", "2027-10-15")
-  expect left_out_by(:too_wide, strip, garden_with([]), this_season)
+  expect left_out_by(:too_wide, usual_crops, strip, garden_with([]), this_season)
     == [Crop(:tomatoes), Crop(:zucchini)]
 }
 
 test "a family is left out if it came before, or is planned for afterward" {
   garden =
     garden_with([square_meter(1, :peas, 0, "2026-04-01"), square_meter(2, :leeks, 0, "2028-05-01")])
-  expect left_out_by(:relative, corner(100, "2027-03-14", "2027-10-15"), garden, this_season)
-    == [Crop(:peas), Crop(:beans), Crop(:onions), Crop(:leeks)]
+  expect left_out_by(
+    :relative,
+    usual_crops,
+    corner(100, "2027-03-14", "2027-10-15"),
+    garden,
+    this_season,
+  ) == [Crop(:peas), Crop(:beans), Crop(:onions), Crop(:leeks)]
 }
 
 test "nothing is offered for ground that's taken or outside the beds, or for after the frost" {
@@ -75,7 +80,7 @@ test "a crop that's picked in under a week is offered with its own harvest, give
   offer = offers_for(corner(100, "2027-06-30", "2027-10-15"), garden, this_season).last()
   expect offer?.crop == crop and offer?.picking == crop.picking
   late = corner(100, "2027-07-01", "2027-10-15")
-  expect left_out_by(:too_slow, late, garden, this_season).last() == crop
+  expect left_out_by(:too_slow, garden.catalog.crops, late, garden, this_season).last() == crop
 }
 
 test "in any garden and year, an offer ripens before the entered frost, and troubles no year" (
