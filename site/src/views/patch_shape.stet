@@ -1,5 +1,4 @@
 // The pieces that a patch is drawn from.
-import unicode
 import ../rules/patch { Patch }
 import ../rules/plants { Plant, plants_in }
 import ../rules/space { Ground }
@@ -59,11 +58,13 @@ fn turn_of(plant: Plant) -> Int { (plant.row * 97 + plant.column * 137) % 360 }
 
 fn dots(plants: [Plant]) -> Text { plants.map(plant => "M{plant.x} {plant.y}h0").join("") }
 
-// A usual label has a capital or two, but a name that was typed may be all capitals, or in a script
-// whose letters are twice as wide.
+// A usual label has a capital or two, but a name that was typed may be all capitals, or in an East
+// Asian script, whose letters are twice as wide.
 fn width_of(text: Str) -> F64 {
-  capitals = text.chars.list().count(letter => unicode.is_upper(letter))
-  5.6 * F64(unicode.display_width(text)) + 4.0 * F64(max(0, capitals - 2))
+  letters = text.chars.list()
+  capitals = letters.count(letter => letter is 'A'..='Z')
+  wide = letters.count(letter => letter >= '\u{2e80}')
+  5.6 * F64(letters.size + wide) + 4.0 * F64(max(0, capitals - 2))
 }
 
 // A label at the foot or the top of some ground. It's left off if it wouldn't fit.
