@@ -114,10 +114,11 @@ pub fn box_of(tab: BrowserTab, selector: Str) -> Text {
 
 // What's typed to add each crop. `figures` are the spacing, the growing time, the harvest and the
 // weeks indoors.
-pub table Packet | label: Str | start: Str | family: Str | figures: Str | earliest: Str | hardiness: Str {
-  pumpkins | "Pumpkins" | "Zucchini" | "Squash family" | "100 100 21 3" | "2 weeks after" | "Tender"
-  garlic | "Garlic" | "Onions" | "Onion family" | "15 260 14 0" | "6 weeks before" | "Stands the winter"
-  broad_beans | "Broad beans" | "Peas" | "Bean family" | "20 90 21 0" | "10 weeks before" | "Hardy"
+pub table Packet | label: Str | start: Str | family: Str | figures: Str | earliest: Str
+    | hardiness: Str {
+  pumpkins    | "Pumpkins"    | "Zucchini" | "Squash family" | "100 100 21 3" | "2 weeks after"   | "Tender"
+  garlic      | "Garlic"      | "Onions"   | "Onion family"  | "15 260 14 0"  | "6 weeks before"  | "Stands the winter"
+  broad_beans | "Broad beans" | "Peas"     | "Bean family"   | "20 90 21 0"   | "10 weeks before" | "Hardy"
 }
 
 // Leaves the form open.

@@ -11,10 +11,15 @@ pub type CropRefusal = bad_name | name_taken(Crop) | too_many | fixed
 pub type Catalog { pub readonly crops: List<Crop> }
   claim 21 <= @crops.size <= 21 + 100
   claim every at, crop in @crops {
-    if at < 21 { is_refigured(crop, Staple.all[at]) } else { crop.id is :own(_) }
+    if at < 21 { is_staple(crop, Staple.all[at]) } else { crop.id is :own(_) }
   }
   claim every i in 0..@crops.size {
     every j in 0..i { @crops[i].id != @crops[j].id }
+  }
+  // The gardener's names are of 1 to 24 characters, and each differs from all those before it.
+  claim every i in 21..@crops.size {
+    is_a_name(@crops[i].label)
+      and every j in 0..i { not is_same_name(@crops[i].label, @crops[j].label) }
   }
 
 pub fn Catalog.new() -> Catalog { Catalog { crops: usual_crops } }
@@ -91,13 +96,29 @@ fn is_refigured(crop: Crop, staple: Staple) -> Bool {
 // Whether the crop can be added or changed to, by the rules in README.md.
 pub spec fn may_have(catalog: Catalog, crop: Crop) -> Bool {
   others = catalog.crops.filter(other => other.id != crop.id)
-  (if crop.id is :staple(staple) { is_refigured(crop, staple) })
-    and unicode.trim(crop.label) == crop.label
-    and 1 <= unicode.grapheme_count(crop.label) <= 24
-    and (every other in others {
-      unicode.name_key(other.label) != unicode.name_key(crop.label)
-    })
+  (if crop.id is :staple(staple) { is_staple(crop, staple) })
+    and is_a_name(crop.label)
+    and (every other in others { not is_same_name(other.label, crop.label) })
     and (catalog.crops.size < 21 + 100 or any other in catalog.crops { other.id == crop.id })
+}
+
+// Whatever its figures are, the rest of the crop is as the table of staples has it.
+spec fn is_staple(crop: Crop, staple: Staple) -> Bool {
+  is_one_of_the_seven =
+    staple is :beans | :tomatoes | :peppers | :zucchini | :cucumbers | :corn | :basil
+  crop.id == :staple(staple)
+    and crop.label == staple.label
+    and crop.picture == staple
+    and crop.family == staple.family
+    and crop.hardiness == if is_one_of_the_seven { :tender } else { :hardy }
+}
+
+spec fn is_a_name(text: Str) -> Bool {
+  unicode.trim(text) == text and 1 <= unicode.grapheme_count(text) <= 24
+}
+
+spec fn is_same_name(one: Str, other: Str) -> Bool {
+  unicode.name_key(one) == unicode.name_key(other)
 }
 
 // The crop takes the place of the one that has its id, or else comes last. No other changes.

@@ -82,7 +82,8 @@ pub fn edited(take garden: Garden, change: Edit) -> Garden {
   claim if succeeds {
     match change {
       :put_crop(crop) => is_put(crop, old garden.catalog.crops, result.catalog.crops)
-      :remove_crop(id) => result.catalog.crops == (old garden.catalog.crops).filter(it => it.id != id)
+      :remove_crop(id) =>
+        result.catalog.crops == (old garden.catalog.crops).filter(it => it.id != id)
       :replace_all(_) => true
       else => result.catalog == old garden.catalog
     }
@@ -90,9 +91,8 @@ pub fn edited(take garden: Garden, change: Edit) -> Garden {
 
   // No change to a crop moves, removes or redates a patch, or changes its number of plants.
   claim if succeeds and change is :put_crop(_) | :remove_crop(_) {
-    result.patches.size == old garden.patches.size and every at, patch in old garden.patches {
-      is_undisturbed(patch, result.patches[at])
-    }
+    result.patches.size == old garden.patches.size
+      and every at, patch in old garden.patches { is_undisturbed(patch, result.patches[at]) }
   }
 
   match change {

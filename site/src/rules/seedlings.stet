@@ -1,6 +1,7 @@
 // How many plants of each crop to raise, and when to start them.
 import time { Date }
 import ./crops { Crop }
+import ./garden { Garden }
 import ./patch { Patch }
 import ./plants { plant_count }
 
@@ -32,6 +33,18 @@ pub fn seedling_counts(patches: [Patch], crops: [Crop]) -> List<Tally> {
 
   grown = crops.filter(crop => patches.any(patch => patch.crop == crop))
   grown.map(crop => Tally { crop, plants: count_of(crop, patches) })
+}
+
+// Whatever a gardener does to their crops, none that's planted is left off the list or split in
+// two.
+pub proof fn no_patch_goes_uncounted(garden: Garden, patches: [Patch], patch: Patch) {
+  require garden.patches.has(patch) and patches.has(patch)
+  claim if seedling_counts(patches, garden.catalog.crops) returns tallies {
+    (any tally in tallies { tally.crop == patch.crop })
+      and (every other in garden.patches {
+        other.crop.id != patch.crop.id or other.crop == patch.crop
+      })
+  }
 }
 
 pub type Work = sow_indoors | plant_out | start_outdoors

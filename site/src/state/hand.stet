@@ -12,7 +12,11 @@ pub type Choice = nothing | spade | seeds(CropId) | bed(id: Int) | patch(id: Int
 
 pub var choice = Choice.nothing
 
-pub live chosen_crop: Crop? = if @choice is :seeds(id) { notebook.saved.catalog.crop(id) } else { none }
+pub live chosen_crop: Crop? = if @choice is :seeds(id) {
+  notebook.saved.catalog.crop(id)
+} else {
+  none
+}
 
 pub live chosen_bed: Bed? = if @choice is :bed(id) { notebook.saved.bed(id) } else { none }
 
