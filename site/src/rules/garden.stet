@@ -1,5 +1,6 @@
 // The whole plan: the beds, every year's patches, the frost dates and the crops.
 import json { Json }
+import unicode
 import ./catalog { Catalog, is_put, may_have }
 import ./crops { Crop, CropId }
 import ./patch { Patch, SavedPatch }
@@ -289,7 +290,7 @@ pub Garden is StandIn {
 
     var garden = Garden(saved.frosts)
     for crop in saved.crops {
-      garden.put_crop(crop) catch _ { return none }
+      garden.put_crop(Crop { ..crop, label: unicode.trim(crop.label) }) catch _ { return none }
     }
 
     for bed in saved.beds {

@@ -158,6 +158,11 @@ test "a garden reads back with its crops, unless one breaks a rule or a patch's 
   expect json.try_decode<Garden>(text.replace(good, bad)) is none
 }
 
+test "a name in a file has the spaces at its ends dropped, as one that's typed does" {
+  garden = garden_with([of_crop(garlic, 1, "2027-10-20")])
+  expect json.try_decode<Garden>(json.encode(garden).replace("Garlic", " Garlic ")) == garden
+}
+
 test "a file may have a hundred crops of its own, and no more" {
   count = each(100, 101)
   crops = List.filled_by(count, n => numbered_crop(n))
