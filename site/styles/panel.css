@@ -38,7 +38,7 @@
 .fields label { font-size: 0.8rem }
 .fields input { width: 100%; min-width: 0 }
 .fields select { width: 100%; min-width: 0 }
-.fields .whole-row { grid-column: 1 / -1 }
+.fields > :is(.whole-row, .field-error) { grid-column: 1 / -1 }
 .fields input[type="date"] { padding-inline: 0.45rem }
 
 .panel ul { display: grid; gap: 0.4rem; padding: 0; list-style: none }

@@ -29,7 +29,8 @@ pub view CropDialog(saved: Crop? = none, on.close) {
   fn save(entry: Crop) {
     change = Edit.put_crop(Crop { ..entry, id: @crop.id, label: unicode.trim(entry.label) })
     @problem = notebook.objection_to(change)
-    if @problem is none and hand.apply(change) { on.close() }
+    if @problem is not none { return Window.scroll_into_view("crop-problem") }
+    if hand.apply(change) { on.close() }
   }
 
   <dialog.AlertDialog class="crop-dialog" aria-label={@title} on.close={on.close()}>
@@ -67,7 +68,9 @@ pub view CropDialog(saved: Crop? = none, on.close) {
           </button>
         </p>
       }
-      if @problem is some(text) { <p class="form-error" role="alert">{text}</p> }
+      if @problem is some(text) {
+        <p id="crop-problem" class="form-error" role="alert">{text}</p>
+      }
       <footer>
         <button type="button" on.click={on.close()}>"Cancel"</button>
         <button class="primary">

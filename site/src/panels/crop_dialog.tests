@@ -153,6 +153,16 @@ test "a new crop that breaks a rule is refused with the reason, and changes noth
 const too_tender =
   "A tender crop's earliest planting has to be at least a week after the spring frost."
 
+test "on a small phone, the reason for a refusal is brought into sight" {
+  set_time_limit(120s)
+  tab = open_garden([])
+  tab.resize(320, 480)
+  tab.click("Add a crop")
+  enter(tab, "Name", "Kale")
+  reason = tab.bounding_box(css(".form-error"))
+  expect reason.y + reason.height <= 480.0
+}
+
 test "the hundredth crop can be added, and then the page says that there's no more room" {
   set_time_limit(120s)
   var garden = garden_with([])

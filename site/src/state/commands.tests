@@ -72,6 +72,7 @@ test "Backspace and Delete leave the chosen patch alone while the Garden menu is
 // What's clicked to open each menu or dialog.
 const popups: List<List<Text>> = [
   ["Help"],
+  ["Add a crop"],
   ["Garden"],
   ["Garden", "Open a file…"],
   ["Garden", "Start an empty garden"],
