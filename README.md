@@ -29,7 +29,8 @@ The page opens on an example garden. Play with that, or choose **Start my own ga
 6. **Seedlings & dates** has the counts and a month-by-month diary, ready to print.
 
 **Add a crop**, beside the seeds, makes one of your own from one of the usual 21. With some seeds
-chosen, **Edit crop** changes them to match your packet.
+chosen, **Edit crop** changes them to match your packet, and **Remove crop** removes one of yours.
+**Find a crop** picks seeds by part of their name.
 
 The garden is kept in the browser with your crops and figures, and the **Garden** menu saves it all to
 a file. Starting afresh, empty or from the example, keeps your frost dates, crops and figures. Opening
@@ -45,8 +46,9 @@ tested.
 
 The proofs are about the functions in site/src/rules, for calls that return. That the page passes
 them the right garden, year and frosts, and draws what they give, is only tested, on the example and
-on gardens drawn at random. The proofs take the table of crops as given. The ranges of numbers that
-are typed or loaded, such as a spacing, are checked at run time.
+on gardens drawn at random. The proofs hold for any crop that can be entered, and take the table of
+the usual 21 as given. The ranges of numbers that are typed or loaded, such as a spacing, are checked
+at run time, and so is a tender crop's earliest week.
 
 **A garden has the usual 21 crops, and then up to 100 of your own,** in the order that they were added.
 An entry that breaks one of these rules is refused with the reason, and a file that does is turned down.
@@ -61,9 +63,20 @@ An entry that breaks one of these rules is refused with the reason, and a file t
 Of the 21, only the five figures can be changed, and none can be removed. A crop of your own can be
 removed while no patch of any year has it. Adding, changing or removing a crop is one step for Undo.
 
+- Proved of every garden: it has the 21 first, with their own names, pictures, families and hardiness,
+  and at most 100 more, whose names keep to the table. A change to a crop is refused exactly when it
+  would break these rules, and then changes nothing. A new crop comes last, and no other edit to the
+  garden changes its crops.
+- Tested: that the form saves what was typed and gives the right reason, that a file is turned down,
+  Undo, two tabs at once, and what a fresh start or a file does to your crops.
+
 **Every patch has a crop that the garden knows, and no change to a crop moves, removes or redates a
 patch, or changes its number of plants.** A patch keeps its own spacing, growing time and length of
 harvest. Everything else follows its crop at once, in every year.
+
+- Proved: each patch's crop is one of the garden's, as it is now. Changing or removing a crop leaves
+  each patch with the same crop, ground, dates, figures, rows and number of plants.
+- Tested: that the names, pictures, warnings and diary on the page follow.
 
 **Two patches conflict only if they share both ground and days.** A patch is in the ground from its
 planting date through its last harvest.
@@ -83,7 +96,7 @@ start from the earliest planting of any crop, within the year.
 
 - Proved of the frost: a season's frosts have the months and days that were entered, and no edit to a
   bed or a patch changes them. February 29 becomes the 28th in a year without one.
-- Proved of an offer: it has its crop's own spacing and growing time, and leaves at least a week of
+- Proved of an offer: it has its crop's own spacing and growing time, and leaves at least a week for
   picking before the autumn frost. It lies inside its spell and inside one bed, and is at least as
   wide and deep as its spacing. It overlaps no patch of any year, and is planted on the spell's first
   day that's warm enough, which for a tender crop is after the spring frost. It has no warning of any
@@ -119,6 +132,8 @@ start from the earliest planting of any crop, within the year.
   planting date, but was in the ground in that year or the one before. Each repeat is in the list of
   the later patch's year. A patch on ground where a relative was planted last year is always found to
   be a repeat or a conflict.
+- Proved: two crops are relatives exactly when they have one of the ten families in common, or are
+  the same crop with a family of its own.
 - Tested: where the map draws its stripes.
 
 **Beds never overlap, and every patch is inside one.** This is proved of every garden. One that's
@@ -166,7 +181,7 @@ planted on, or in the date in "Plant on … instead".
   "Plant on … instead" has the year's nearest date that's neither too early, too late nor in
   conflict, whenever there is one.
 - Proved: a tender crop that's planted on or before the spring frost is listed as too early.
-- Tested: that just those seven of the 21 are tender.
+- Proved: just those seven of the 21 are tender.
 
 **A date on the plan that has no year is in the year that's shown.** Any other has its year, as in
 "Jun 13, 2028". This is only tested. In the planting list's diary, each month's heading gives the year.
@@ -182,8 +197,12 @@ they're drawn, and which patches the map shows in each week, is only tested.
   the same every year.
 - A patch is counted in the year that it's planted, even if it stands into the next.
 - An empty spell is pointed out if it's at least 20 cm each way, lasts four weeks, and has an offer.
-  An offer for only part of the ground gives its size. Its harvest may be cut to as little as a week
-  to fit.
+  Its bar gives its size where that fits. An offer for only part of the ground gives its size. Its
+  harvest may be cut to as little as a week to fit.
+- A new crop starts from one of the 21 as your garden has it, with any figures that you gave it.
+- A name's characters are counted as they're seen, so an accented letter or an emoji is one. Accents
+  tell two names apart.
+- When a crop can't be removed, the years that are named are those that its patches are planted in.
 - A browser that crashes can lose its last minute of changes.
 - A patch of more than 500 plants draws each as a dot.
 - The figures for the 21 crops are usual ones for a temperate garden. They know about cold, but not
@@ -195,9 +214,8 @@ In site/src, rules/ has the types and plain functions, state/ has the vars, and 
 draw them. The styles are in site/styles.
 
 It uses Stet's look, data_table, zoomable, undo, uploads, icons, dialog, toasts, tabs, menus,
-tooltips and shortcuts. These parts were left:
+tooltips, combobox and shortcuts. These parts were left:
 
 - **panes,** since on a phone the same parts are put in another order in one scrolling column.
 - **sortable,** since things are dragged to a place or a date, and not into an order.
-- **combobox,** since all the crops fit in view as pictures.
 - **range_slider,** since a patch's bar slides as a whole and keeps its length.
