@@ -143,6 +143,13 @@ pub fn warnings_in(season: Season, patches: [Patch]) -> List<Warning> {
 
       if is_listed(trouble, patch, season) { warnings.push(Warning { patch, trouble }) }
     }
+
+    // This patch is done. Without this step, only the prover's longer search finds that.
+    prove every trouble: Trouble {
+      if is_real(trouble, patch, patches, season) and is_listed(trouble, patch, season) {
+        warnings.has(Warning { patch, trouble })
+      }
+    }
   }
 
   warnings.sorted_by(warning => warning.trouble is not :conflict(_))
