@@ -65,8 +65,8 @@ removed while no patch of any year has it. Adding, changing or removing a crop i
 
 - Proved of every garden: it has the 21 first, with their own names, pictures, families and hardiness,
   and at most 100 more, whose names keep to the table. A change to a crop is refused exactly when it
-  would break these rules, and then changes nothing. A new crop comes last, and no other edit to the
-  garden changes its crops.
+  would break these rules, and then changes nothing. A new crop comes last, and no edit to a bed, a
+  patch or the frosts changes the crops.
 - Tested: that the form saves what was typed and gives the right reason, that a file is turned down,
   Undo, two tabs at once, and what a fresh start or a file does to your crops.
 
