@@ -12,15 +12,17 @@ It's written in Stet, whose pages are experimental. It has only been tried in Ch
 
 ## Open questions
 
-- **Should a crop whose whole harvest is under a week need a week's room to be offered?** For now it
-  does, since every offer is promised a week between its first harvest and the frost. The offer keeps
-  the crop's own shorter harvest.
+- **Should an empty spell still be shown if waiting for the planting day leaves no crop the time?** For
+  now it's hidden, like any other spell that has no offer. The spells that are shown keep their dates.
+- **Where should a bar stop when it's slid past the end of its year?** With a planting day chosen, it
+  stops at the last whole week, so it keeps its day of the week. With "Any day" it still stops on
+  Jan 1 or Dec 31.
 
 ## Using it
 
 The page opens on an example garden. Play with that, or choose **Start my own garden**.
 
-1. Enter your frost dates, and draw your beds.
+1. Enter your frost dates and any planting day, and draw your beds.
 2. Step back a year, and plant roughly what grew.
 3. In this year, slide to a week, choose some seeds and drag across a bed. The panel edits the
    patch's spacing, rows and growing time, and its bar on the timeline slides to other dates.
@@ -33,9 +35,10 @@ chosen, **Edit crop** changes them to match your packet, and **Remove crop** rem
 **Find a crop** picks seeds by part of their name.
 
 The garden is kept in the browser with your crops and figures, and the **Garden** menu saves it all to
-a file. Starting afresh, empty or from the example, keeps your frost dates, crops and figures. Opening
-a file replaces them with the file's, and asks first if you have any crops or figures of your own. A
-garden that was saved before there were any opens with the usual 21. Help lists the keys.
+a file. Starting afresh, empty or from the example, keeps your frost dates, planting day, crops and
+figures. Opening a file replaces them with the file's, and asks first if you have any crops or figures
+of your own. A garden that was saved before there were any opens with the usual 21, and one from before
+there was a planting day opens with "Any day". Help lists the keys.
 
 If the saved garden can't be read, the page says so and shows the example. For as long as the browser
 holds such a garden, the menu has **Save the unreadable garden**. That saves its text, exactly as it
@@ -77,6 +80,19 @@ harvest. Everything else follows its crop at once, in every year.
 - Proved: each patch's crop is one of the garden's, as it is now. Changing or removing a crop leaves
   each patch with the same crop, ground, dates, figures, rows and number of plants.
 - Tested: that the names, pictures, warnings and diary on the page follow.
+
+**With a planting day chosen, every planting date that the page picks falls on it,** apart from the
+example's, and a new patch's in a first or last week of the year that lacks that day. It's "Any day" to
+begin with, and is the same in every year. A date that's typed can be any day, and gets no warning for it.
+
+| With a day chosen | The date is |
+|-|-|
+| A patch that's drawn, clicked or fills a bed | That day of the slider's week. If the week lacks it, it's picked as for "Any day". |
+| An offer | The first such day on or after its date for "Any day". It still needs a week for picking. |
+| "Plant on … instead" | The year's nearest such day that would do, or the later of two. With none, there's no button. |
+| A bar that's slid | A whole number of weeks from where it was, whichever day that is. |
+
+**Choosing a planting day changes no patch that's already drawn.** It's one step for Undo.
 
 **Two patches conflict only if they share both ground and days.** A patch is in the ground from its
 planting date through its last harvest.
@@ -198,7 +214,8 @@ they're drawn, and which patches the map shows in each week, is only tested.
 - A patch is counted in the year that it's planted, even if it stands into the next.
 - An empty spell is pointed out if it's at least 20 cm each way, lasts four weeks, and has an offer.
   Its bar gives its size where that fits. An offer for only part of the ground gives its size. Its
-  harvest may be cut to as little as a week to fit.
+  harvest may be cut to as little as a week to fit. A crop whose whole harvest is under a week still
+  needs a week's room to be offered, and keeps its own shorter harvest.
 - A new crop starts from one of the 21 as your garden has it, with any figures that you gave it.
 - A name's characters are counted as they're seen, so an accented letter or an emoji is one. Accents
   tell two names apart.
