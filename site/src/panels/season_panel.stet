@@ -1,6 +1,7 @@
 // The season at a glance, which shows while nothing is chosen.
 import icons { Icon }
 import time { Date }
+import ../rules/planting_day { PlantingDay }
 import ../rules/season { Frosts, new_year, years_end }
 import ../state/calendar
 import ../state/hand
@@ -27,7 +28,7 @@ pub view SeasonPanel() {
   }
   <NextStep/>
   <h2>"The {calendar.season.year} season"</h2>
-  <FrostFields/>
+  <SeasonFields/>
   if review.warnings.is_empty() {
     <p class="all-clear"><Icon name={icons.circle_check}/>"No overlaps, repeats or frost risks."</p>
   } else {
@@ -57,7 +58,7 @@ view NextStep() {
   }
 }
 
-view FrostFields() {
+view SeasonFields() {
   (spring, autumn) = (calendar.season.spring_frost, calendar.season.autumn_frost)
 
   <div class="fields">
@@ -75,6 +76,12 @@ view FrostFields() {
       last={years_end(autumn.year)}
       on.pick={set_frosts(spring, value)}
     />
+    <label>
+      "Planting day"
+      <select value={notebook.saved.planting_day} on.change={hand.apply(:set_planting_day(value))}>
+        for day in PlantingDay.all { <option value={day.name}>{day.label}</option> }
+      </select>
+    </label>
   </div>
 }
 

@@ -1,5 +1,8 @@
-import test_tabs { open_tab }
-import ../gardener { enter }
+import json
+import test_tabs { css, open_tab }
+import ../gardener { enter, saved_garden }
+import ../rules/example { example_garden }
+import ../rules/samples { garden_with }
 
 with test_tabs
 
@@ -11,4 +14,40 @@ test "a frost date is kept for every year, but can't cross the other one" {
   tab.click("Next year")
   expect tab.value("Last spring frost") == "2028-04-25"
     and tab.value("First autumn frost") == "2028-11-03"
+}
+
+test "the planting day is any day at first, and one that's chosen is the same in every year" {
+  tab = open_tab("/")
+  expect tab.texts(css(".panel option"))
+    == ["Any day", "Monday", "Tuesday", "Wednesday", "Thursday", "Friday", "Saturday", "Sunday"]
+  expect tab.value("Planting day") == "any_day"
+  tab.type("Planting day", "Saturday")
+  tab.click("Next year")
+  expect tab.value("Planting day") == "saturday"
+}
+
+test "choosing a day leaves the example as it is, and is one step for Undo" {
+  tab = open_tab("/")
+  tab.type("Planting day", "Saturday")
+  expect saved_garden(tab).patches == example_garden(2027).patches
+  expect tab.is_visible("Start my own garden") and tab.is_visible("1 thing to look at")
+  tab.click("Undo")
+  expect tab.value("Planting day") == "any_day" and tab.is_disabled("Undo")
+  tab.click("Redo")
+  expect tab.value("Planting day") == "saturday"
+}
+
+test "two tabs share the planting day" {
+  (first, second) = (open_tab("/"), open_tab("/"))
+  first.type("Planting day", "Saturday")
+  expect second.value("Planting day") == "saturday"
+  second.type("Planting day", "Monday")
+  expect first.value("Planting day") == "monday" and first.is_disabled("Undo")
+}
+
+test "a day isn't saved over another tab's work, and the field doesn't go on showing it" {
+  tab = open_tab("/")
+  tab.store(:local, "garden", json.encode(garden_with([])), is_heard: false)
+  tab.type("Planting day", "Saturday")
+  expect saved_garden(tab) == garden_with([]) and tab.value("Planting day") == "any_day"
 }

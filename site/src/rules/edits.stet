@@ -4,6 +4,7 @@ import ./catalog { is_put, may_have }
 import ./crops { Crop, CropId }
 import ./garden { Bed, Garden, has_room_for, strands_a_patch }
 import ./patch { Patch }
+import ./planting_day { PlantingDay }
 import ./plants { plant_count }
 import ./season { Frosts }
 
@@ -16,6 +17,7 @@ pub type Edit =
   | put_crop(Crop)
   | remove_crop(CropId)
   | set_frosts(Frosts)
+  | set_planting_day(PlantingDay)
   | replace_all(Garden)
 
 pub fn edited(take garden: Garden, change: Edit) -> Garden {
@@ -78,6 +80,20 @@ pub fn edited(take garden: Garden, change: Edit) -> Garden {
     }
   }
 
+  // So is the planting day.
+  claim if succeeds {
+    match change {
+      :set_planting_day(day) => result.planting_day == day
+      :replace_all(_) => true
+      else => result.planting_day == old garden.planting_day
+    }
+  }
+
+  // Choosing a day changes no patch that's already drawn.
+  claim if succeeds and change is :set_planting_day(_) {
+    result.patches == old garden.patches and result.beds == old garden.beds
+  }
+
   // The crops change only as they're asked to.
   claim if succeeds {
     match change {
@@ -104,6 +120,7 @@ pub fn edited(take garden: Garden, change: Edit) -> Garden {
     :put_crop(crop) => garden.put_crop(crop)
     :remove_crop(id) => garden.remove_crop(id)
     :set_frosts(frosts) => garden.frosts = frosts
+    :set_planting_day(day) => garden.planting_day = day
     :replace_all(other) => return other
   }
 

@@ -1,9 +1,10 @@
-// The whole plan: the beds, every year's patches, the frost dates and the crops.
+// The whole plan: the beds, every year's patches, the frost dates, the planting day and the crops.
 import json { Json }
 import unicode
 import ./catalog { Catalog, is_put, may_have }
 import ./crops { Crop, CropId }
 import ./patch { Patch, SavedPatch }
+import ./planting_day { PlantingDay }
 import ./season { Frosts }
 import ./space { Ground }
 
@@ -29,6 +30,7 @@ pub type Garden {
   pub readonly beds: List<Bed>,
   pub readonly patches: List<Patch>,
   pub frosts: Frosts,
+  pub planting_day: PlantingDay,
   pub readonly catalog: Catalog,
 }
   claim every i in 0..@beds.size {
@@ -46,7 +48,7 @@ pub type Garden {
   claim every patch in @patches { @catalog.crops.has(patch.crop) }
 
 pub fn Garden.new(frosts: Frosts, catalog: Catalog = Catalog()) -> Garden {
-  Garden { beds: [], patches: [], frosts, catalog }
+  Garden { beds: [], patches: [], frosts, planting_day: :any_day, catalog }
 }
 
 pub fn Garden.bed(self, id: Int) -> Bed? {
@@ -269,6 +271,7 @@ pub data Saved {
   beds: List<Bed>,
   patches: List<SavedPatch>,
   frosts: Frosts,
+  planting_day: PlantingDay = :any_day,
   crops: List<Crop> = [],
 }
 
@@ -279,6 +282,7 @@ pub Garden is StandIn {
       beds: @beds,
       patches: @patches.map(patch => patch.saved()),
       frosts: @frosts,
+      planting_day: @planting_day,
       crops: @catalog.unusual(),
     }
   }
@@ -289,6 +293,7 @@ pub Garden is StandIn {
     if ids.any(id => u32.of(id) is none) { return none }
 
     var garden = Garden(saved.frosts)
+    garden.planting_day = saved.planting_day
     for crop in saved.crops {
       garden.put_crop(Crop { ..crop, label: unicode.trim(crop.label) }) catch _ { return none }
     }

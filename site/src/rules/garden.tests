@@ -1,5 +1,6 @@
 import ./samples {
-  garden_with, garlic, numbered_crop, pumpkins, random_garden, saved_with_the_21, square_meter,
+  garden_with, garlic, numbered_crop, pumpkins, random_garden, saved_with_the_21,
+  saved_without_a_day, square_meter,
 }
 
 const side_bed = Bed { id: 2, name: "Side bed", ground: Ground(300, 0, 100, 100) }
@@ -69,6 +70,7 @@ test "a saved garden reads back, unless it has been made to break a rule" {
     (`"start":200,"end":300`, `"start":200,"end":301`),
     (`"start":0,"end":300`, `"start":0,"end":301`),
     (`"spacing":15`, `"spacing":0`),
+    (`"any_day"`, `"someday"`),
   )
   expect json.try_decode<Garden>(text.replace(good, bad)) is none
 }
@@ -78,8 +80,16 @@ test "a garden that was saved before gardeners had their own crops reads as it w
   expect garden == garden_with([Patch { ..square_meter(4, :kale, 200, "2026-05-01"), spacing: 33 }])
 }
 
-test "any garden reads back as it was saved" (seed: u32) {
-  garden = random_garden(seed, 2027)
+test "a garden that was saved before there was a planting day reads as it was, with any day" {
+  var expected = garden_with([square_meter(4, :kale, 200, "2026-05-01")])
+  expected.put_crop(garlic)
+  garden = json.decode<Garden>(saved_without_a_day)
+  expect garden == expected and garden.planting_day == :any_day
+}
+
+test "any garden reads back as it was saved" (seed: u32, planting_day: PlantingDay) {
+  var garden = random_garden(seed, 2027)
+  garden.planting_day = planting_day
   expect json.try_decode<Garden>(json.encode(garden)) == garden
 }
 

@@ -61,6 +61,16 @@ pub const saved_with_the_21 = `{"beds":[{"id":1,"name":"Long bed",`
   + `"spacing":33,"rows":"square","planted":"2026-05-01","growing":55,"picking":56}],`
   + `"frosts":{"spring":"2000-04-25","autumn":"2000-10-15"}}`
 
+// The page wrote this before there was a planting day.
+pub const saved_without_a_day = `{"beds":[{"id":1,"name":"Long bed",`
+  + `"ground":{"x":{"start":0,"end":300},"y":{"start":0,"end":100}}}],`
+  + `"patches":[{"id":4,"crop":"kale",`
+  + `"ground":{"x":{"start":200,"end":300},"y":{"start":0,"end":100}},`
+  + `"spacing":40,"rows":"square","planted":"2026-05-01","growing":55,"picking":56}],`
+  + `"frosts":{"spring":"2000-04-25","autumn":"2000-10-15"},`
+  + `"crops":[{"id":{"own":2},"label":"Garlic","picture":"onions","family":"onion",`
+  + `"hardiness":"winter","spacing":15,"growing":260,"picking":14,"indoors":0,"earliest":-6}]}`
+
 type Column = Int where 0 <= it < 15
 type Row = Int where 0 <= it < 5
 type DayOfYear = Int where 0 <= it < 365

@@ -10,7 +10,7 @@ import ./notebook
 import ./today
 import ./unread
 
-// The example counts as untouched even if its frost dates have been set, or its crops changed.
+// The example counts as untouched even if its frosts, its planting day or its crops have changed.
 pub live is_example = notebook.saved.beds == @example.beds
   and notebook.saved.patches.map(it => it.saved()) == @example.patches.map(it => it.saved())
 
@@ -37,7 +37,7 @@ pub action open_file(file: File) {
 pub action start_empty() {
   skip if running
 
-  if await replace_with(Garden(notebook.saved.frosts, catalog: notebook.saved.catalog)) {
+  if await start_afresh(Garden(notebook.saved.frosts, catalog: notebook.saved.catalog)) {
     calendar.show_date(calendar.season.spring_frost)
     hand.choose(:spade)
   }
@@ -46,9 +46,14 @@ pub action start_empty() {
 pub action start_from_example() {
   skip if running
 
-  var garden = example_garden(today.year, catalog: notebook.saved.catalog)
+  _ = await start_afresh(example_garden(today.year, catalog: notebook.saved.catalog))
+}
+
+// A fresh start keeps the frost dates and the planting day.
+fn start_afresh(take garden: Garden) -> Bool {
   garden.frosts = notebook.saved.frosts
-  _ = await replace_with(garden)
+  garden.planting_day = notebook.saved.planting_day
+  await replace_with(garden)
 }
 
 // It asks first if there's work to lose, since Undo doesn't outlast a reload.

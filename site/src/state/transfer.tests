@@ -5,7 +5,9 @@ import ../gardener {
 }
 import ../rules/crops { Crop, usual_crops }
 import ../rules/example { example_garden }
-import ../rules/samples { date, garden_with, garlic, saved_with_the_21, square_meter }
+import ../rules/samples {
+  date, garden_with, garlic, saved_with_the_21, saved_without_a_day, square_meter,
+}
 import ../rules/season { Frosts }
 
 with test_tabs
@@ -194,4 +196,29 @@ test "a browser's garden from before there were crops to add opens with the usua
   tab.store(:local, "garden", saved_with_the_21)
   tab.click("Previous year")
   expect plants_drawn(tab, "kale") == 9 and tab.count(css(".seeds button")) == 21
+}
+
+test "the planting day outlasts a reload, a fresh start and a file, until an older file is opened" {
+  set_time_limit(120s)
+  home = open_garden([])
+  home.type("Planting day", "Saturday")
+  home.reload()
+  expect home.value("Planting day") == "saturday"
+
+  pick_from_menu(home, "Start an empty garden")
+  home.click("Replace")
+  home.click("Close")
+  expect home.count(css(".bed")) == 0 and home.value("Planting day") == "saturday"
+
+  pick_from_menu(home, "Start from the example")
+  expect saved_garden(home).patches == example_garden(2027).patches
+  expect home.value("Planting day") == "saturday"
+
+  pick_from_menu(home, "Save to a file")
+  away = open_tab("/", browser: "phone")
+  open_from(away, home.downloads()[0].body)
+  expect away.value("Planting day") == "saturday"
+
+  open_from(away, saved_without_a_day)
+  expect away.texts(css(".bed text")) == ["Long bed"] and away.value("Planting day") == "any_day"
 }

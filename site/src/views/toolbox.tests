@@ -22,9 +22,9 @@ test "part of a name finds a crop, and a whole name comes first" {
   set_time_limit(120s)
   tab = open_with_99()
   tab.type("Find a crop", "CU")
-  expect tab.texts(role(:option)) == ["Cucumbers"]
+  expect tab.texts(css("[role=listbox] [role=option]")) == ["Cucumbers"]
   tab.type("Find a crop", "crop 7 ")
-  expect tab.count(role(:option)) == 11
+  expect tab.count(css("[role=listbox] [role=option]")) == 11
   tab.press("enter")
   expect tab.texts(css(".panel h2, .seeds [aria-pressed=true]")) == ["Crop 7", "Crop 7"]
   expect tab.value("Find a crop") == "" and tab.is_focused("Crop 7")
