@@ -1,5 +1,7 @@
 import test_tabs { css, open_tab }
-import ../gardener { choose_seeds, edit_crop, half_bed_of, open_garden, saved_garden }
+import ../gardener {
+  choose_seeds, click_at, drag_across, edit_crop, half_bed_of, open_garden, saved_garden,
+}
 import ../rules/patch { Patch }
 import ../rules/samples { pumpkins }
 
@@ -10,6 +12,32 @@ test "a seed packet gives its crop's figures, and the week that it would go in" 
   tab.click(css(".seeds button", text: "Corn"))
   expect tab.texts(css(".facts dd")) == ["30 cm", "80 days", "May 9"]
   expect tab.texts(css(".panel p strong")) == ["Jul 26 – Aug 1"]
+}
+
+test "a drag, a click and filling a bed each plant on the planting day of the slider's week" {
+  set_time_limit(120s)
+  (day, week, label, planted) = each(
+    ("Any day", "20", "May 17 – May 23", "2027-05-17"),
+    ("Wednesday", "20", "May 17 – May 23", "2027-05-19"),
+    ("Saturday", "20", "May 17 – May 23", "2027-05-22"),
+    ("Saturday", "0", "Jan 1 – Jan 3", "2027-01-02"),
+    ("Saturday", "52", "Dec 27 – Dec 31", "2027-12-27"),
+  )
+  tab = open_garden([])
+  tab.type("Planting day", day)
+  tab.type("Week", week)
+  expect tab.texts(css(".week-label")) == [label]
+  for way in 0..3 {
+    choose_seeds(tab, "Lettuce")
+    match way {
+      0 => drag_across(tab, (41, 51), (240, 170))
+      1 => click_at(tab, 100, 100)
+      else => tab.click("Fill Long bed")
+    }
+
+    expect tab.value("Planting date") == planted
+    tab.click("Undo")
+  }
 }
 
 const still_planted = "This crop can't be removed while it's planted."

@@ -5,7 +5,8 @@ import ./crops { Crop }
 import ./edits { Edit }
 import ./garden { Bed, Garden, has_room_for, land }
 import ./patch { Patch }
-import ./season { Season, new_year, years_end }
+import ./planting_day { falls_on }
+import ./season { Season, Year, new_year, years_end }
 import ./space { Ground, Span }
 import ./warnings { troubles_of }
 
@@ -163,7 +164,8 @@ pub fn spare_ground(garden: Garden) -> Ground? {
 
 fn common_bed(left: Int, top: Int) -> Ground { Ground(left, top, 240, 120) }
 
-// It's planted on the week's best day, so it waits for a crop that's cleared on Wednesday.
+// It's planted on the week's planting day. If that's any day, or the week lacks it, it's planted on
+// the best one, so it waits for a crop that's cleared on Wednesday.
 pub fn new_patch(crop: Crop, ground: Ground, season: Season, week: Span, garden: Garden) -> Patch {
   claim result.ground == ground and is_newly_sown(result, crop, week, garden)
 
@@ -172,7 +174,24 @@ pub fn new_patch(crop: Crop, ground: Ground, season: Season, week: Span, garden:
     week.length(),
     n => Patch(id, crop, ground, Date.from_day_number(week.start + n)),
   )
-  choices.min_by(patch => badness(patch, garden, season)) else panic("a week has no days")
+  choices.min_by(
+    patch => (not garden.planting_day.allows(patch.planted), badness(patch, garden, season))
+  ) else panic("a week has no days")
+}
+
+// Only in a year's first or last week can a new patch miss the planting day.
+pub proof fn new_patches_keep_to_the_day(
+  crop: Crop,
+  ground: Ground,
+  year: Year,
+  number: Int,
+  garden: Garden,
+) {
+  spec season = Season(year, garden.frosts)
+  claim if 0 < number < season.last_week()
+      and new_patch(crop, ground, season, season.week(number), garden) returns patch {
+    falls_on(garden.planting_day, patch.planted.day_number())
+  }
 }
 
 // A harvest that's cut short doesn't count, since that's no reason to plant while it's too cold.
@@ -279,6 +298,8 @@ spec fn is_newly_sown(patch: Patch, crop: Crop, week: Span, garden: Garden) -> B
   patch.crop == crop
     and (patch.spacing, patch.growing, patch.picking) == (crop.spacing, crop.growing, crop.picking)
     and week.has(patch.planted.day_number())
+    and (falls_on(garden.planting_day, patch.planted.day_number())
+      or every day in week.start..week.end { not falls_on(garden.planting_day, day) })
     and every other in garden.patches { other.id != patch.id }
 }
 

@@ -1,5 +1,7 @@
 // The day of the week that the page picks planting dates for. A date that's typed can be any day.
+import time { Date }
 
+// Each day's position is its number as a date's weekday.
 pub table PlantingDay | label: Str {
   any_day             | "Any day"
   monday              | "Monday"
@@ -9,4 +11,24 @@ pub table PlantingDay | label: Str {
   friday              | "Friday"
   saturday            | "Saturday"
   sunday              | "Sunday"
+}
+
+pub fn PlantingDay.allows(self, date: Date) -> Bool {
+  claim result == falls_on(self, date.day_number())
+
+  self == :any_day or date.weekday() == Int(self)
+}
+
+// The claims go by this and not by the table. Day 0 is Thursday, January 1, 1970.
+pub spec fn falls_on(planting_day: PlantingDay, day: Int) -> Bool {
+  match planting_day {
+    :any_day => true
+    :thursday => day.floor_mod(7) == 0
+    :friday => day.floor_mod(7) == 1
+    :saturday => day.floor_mod(7) == 2
+    :sunday => day.floor_mod(7) == 3
+    :monday => day.floor_mod(7) == 4
+    :tuesday => day.floor_mod(7) == 5
+    :wednesday => day.floor_mod(7) == 6
+  }
 }
