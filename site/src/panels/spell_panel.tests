@@ -1,6 +1,7 @@
 import test_tabs { BrowserTab, css, open_tab }
 import ../gardener {
-  box_of, click_at, enter, half_bed, open_garden, open_saved, place_of, plants_drawn, saved_garden,
+  box_of, click_at, enter, half_bed, open_free, open_garden, open_saved, place_of, plants_drawn,
+  saved_garden,
 }
 import ../rules/crops { Crop, Staple }
 import ../rules/gaps { empty_spells }
@@ -182,4 +183,59 @@ test "in any garden, the page offers what the rules do for its year and frosts, 
   expect saved_garden(tab).patches == garden.patches + [taken]
   tab.click("Close")
   expect tab.count(css(".warnings li")) == warnings.size
+}
+
+const whole_season = "Mar 14 – Oct 14, 400 × 120 cm"
+
+fn dates_of(tab: BrowserTab, crop: Str) -> List<Text> {
+  tab.texts(css("[aria-label='Plant {crop}'] small"))
+}
+
+test "an offer waits for the planting day, and its spell keeps its dates" {
+  (day, year, dates) = each(
+    ("Any day", 2027, "Plant Mar 14, pick Apr 23 – May 6"),
+    ("Sunday", 2027, "Plant Mar 14, pick Apr 23 – May 6"),
+    ("Saturday", 2027, "Plant Mar 20, pick Apr 29 – May 12"),
+    ("Saturday", 2028, "Plant Mar 18, pick Apr 27 – May 10"),
+  )
+  tab = open_garden([])
+  tab.type("Planting day", day)
+  if year == 2028 { tab.click("Next year") }
+  open_free(tab, whole_season)
+  expect tab.texts(css(".panel h2")) == ["Free Mar 14 – Oct 14"]
+  expect dates_of(tab, "spinach") == [dates]
+}
+
+test "an offer that's taken on the planting day has no warning, and is in the diary" {
+  tab = open_garden([])
+  tab.type("Planting day", "Saturday")
+  open_free(tab, whole_season)
+  expect offer_of(tab, "tomatoes") == ["Tomatoes, 16 plants"]
+  expect dates_of(tab, "tomatoes") == ["Plant May 15, pick Jul 29 – Sep 22"]
+  tab.click("Plant tomatoes")
+  expect tab.value("Planting date") == "2027-05-15" and tab.count(css(".warnings li")) == 0
+  tab.click("Seedlings & dates")
+  expect tab.texts(css(".diary li")) == [
+    "Apr 3 Sow tomatoes indoors 16 plants · Long bed",
+    "May 15 Plant out tomatoes 16 plants · Long bed",
+  ]
+}
+
+test "offers start from the planting day of the slider's week" {
+  tab = open_garden([])
+  tab.type("Planting day", "Thursday")
+  open_free(tab, whole_season)
+  tab.type("Week", "15")
+  expect tab.texts(css(".week-label")) == ["Apr 12 – Apr 18"]
+  expect dates_of(tab, "radishes") == ["Plant Apr 15, pick May 10 – May 19"]
+  expect dates_of(tab, "tomatoes") == ["Plant May 13, pick Jul 27 – Sep 20"]
+}
+
+test "a spell isn't pointed out if no crop has the time after waiting for the planting day" {
+  // Radishes have just enough from Mar 21, which is a Sunday.
+  tab = open_garden([half_bed(:chard, "2027-04-22")])
+  for (day, count) in [("Sunday", 1), ("Monday", 0)] {
+    tab.type("Planting day", day)
+    expect tab.count(css(".gap[aria-label^='Free Mar 14 – Apr']")) == count
+  }
 }

@@ -5,6 +5,7 @@ import ./crops { Crop }
 import ./gaps { is_free }
 import ./garden { Garden }
 import ./patch { Patch }
+import ./planting_day { falls_on }
 import ./rotation { repeats }
 import ./season { Season, Year, is_anniversary }
 import ./space { Spell }
@@ -21,8 +22,8 @@ pub table Obstacle | label: Str {
 
 type Verdict = offered(Patch) | left_out(Crop, Obstacle)
 
-// Tries a crop on as much of the spell as its relatives leave, from the first day that's warm
-// enough.
+// Tries a crop on as much of the spell as its relatives leave, from the first planting day
+// that's warm enough.
 fn consider(crop: Crop, spell: Spell, garden: Garden, season: Season) -> Verdict {
   claim if result is :offered(patch) { patch.crop == crop and spell.holds(patch.spell()) }
 
@@ -36,7 +37,7 @@ fn consider(crop: Crop, spell: Spell, garden: Garden, season: Season) -> Verdict
     return :left_out(crop, :too_wide)
   }
 
-  first_day = max(spell.days.start, season.earliest_day(crop))
+  first_day = garden.planting_day.first_from(max(spell.days.start, season.earliest_day(crop)))
   days_to_pick = spell.days.end - first_day - crop.growing
   if days_to_pick < least_picking { return :left_out(crop, :too_slow) }
   picking = min(days_to_pick, crop.picking)
@@ -76,7 +77,7 @@ pub fn offers_for(spell: Spell, garden: Garden, season: Season) -> List<Patch> {
 
   // An offer has its crop's own figures, so the claims below can't be met by bending them.
   claim every offer in result {
-    fits(offer, spell, season) and offer.picking >= min(7, offer.crop.picking)
+    fits(offer, spell, garden, season) and offer.picking >= min(7, offer.crop.picking)
   }
 
   claim every offer in result {
@@ -95,6 +96,9 @@ pub fn offers_for(spell: Spell, garden: Garden, season: Season) -> List<Patch> {
   claim every offer in result {
     any bed in garden.beds { bed.ground.holds(offer.ground) }
   }
+
+  // It's planted on the gardener's day.
+  claim every offer in result { falls_on(garden.planting_day, offer.planted.day_number()) }
 
   // It's planted when it's warm enough, and matures before the frost.
   claim every offer in result {
@@ -175,7 +179,7 @@ spec fn obstacle_to(crop: Crop, spell: Spell, garden: Garden, season: Season) ->
   if crop.spacing > spell.ground.width() or crop.spacing > spell.ground.depth() { return :too_wide }
 
   // It needs time to mature, and then a week of picking.
-  start = max(spell.days.start, season.earliest_day(crop))
+  start = garden.planting_day.first_from(max(spell.days.start, season.earliest_day(crop)))
   if start + crop.growing + 7 > spell.days.end { return :too_slow }
 
   has_a_place = any patch: Patch { patch.crop == crop and suits(patch, spell, garden, season) }
@@ -192,19 +196,20 @@ spec fn is_best(patch: Patch, spell: Spell, garden: Garden, season: Season) -> B
 }
 
 spec fn suits(patch: Patch, spell: Spell, garden: Garden, season: Season) -> Bool {
-  fits(patch, spell, season)
+  fits(patch, spell, garden, season)
     and every other in garden.patches { not repeats(patch, other) and not repeats(other, patch) }
 }
 
 // The patch has its crop's own figures, and some of the spell's ground that's at least its spacing
-// each way. It goes in as soon as it's warm enough, and its harvest is only shortened to fit.
-spec fn fits(patch: Patch, spell: Spell, season: Season) -> Bool {
+// each way. It goes in on the first planting day that's warm enough, and its harvest is only
+// shortened to fit.
+spec fn fits(patch: Patch, spell: Spell, garden: Garden, season: Season) -> Bool {
   (crop, start) = (patch.crop, patch.planted.day_number())
   patch.growing == crop.growing
     and patch.spacing == crop.spacing
     and spell.ground.holds(patch.ground)
     and min(patch.ground.width(), patch.ground.depth()) >= crop.spacing
-    and start == max(spell.days.start, season.earliest_day(crop))
+    and start == garden.planting_day.first_from(max(spell.days.start, season.earliest_day(crop)))
     and patch.picking == min(crop.picking, spell.days.end - (start + crop.growing))
 }
 

@@ -1,5 +1,6 @@
 import ./crops { Staple, usual_crops }
 import ./gaps { empty_spells }
+import ./planting_day { PlantingDay }
 import ./samples {
   Sketch, day, garden_with, pumpkins, random_garden, sketched_garden, square_meter,
 }
@@ -103,5 +104,47 @@ test "in any garden and year, an offer ripens before the entered frost, and trou
       expect planted.patches == garden.patches + [offer]
       expect seasons.map(it => warnings_in(it, planted.patches)) == before
     }
+  }
+}
+
+test "an offer that waits for the planting day still needs a week of picking" {
+  // Sep 6 is a Monday, and radishes can go in until Sep 13.
+  var garden = garden_with([])
+  garden.planting_day = :saturday
+  offers = offers_for(corner(100, "2027-09-06", "2027-10-15"), garden, this_season)
+  expect offers.map(it => (it.crop, it.planted.day_number(), it.picking))
+    == [(Crop(:radishes), day("2027-09-11"), 9)]
+
+  late = corner(100, "2027-09-12", "2027-10-15")
+  expect offered(late, []) == [:radishes] and not has_offer(late, garden, this_season)
+  expect left_out_by(:too_slow, usual_crops, late, garden, this_season) == usual_crops
+}
+
+test "in any garden, the planting day keeps the spells, and only puts off their offers" (
+  seed: u32,
+  year: Year,
+  planting_day: PlantingDay,
+) {
+  any_day = random_garden(seed, year)
+  var garden = copy any_day
+  garden.planting_day = planting_day
+  season = Season(year, garden.frosts)
+  spells = empty_spells(garden, season)
+  expect spells == empty_spells(any_day, season)
+  for spell in spells {
+    var expected = List<Patch>()
+    for usual in offers_for(spell, any_day, season) {
+      var offer = copy usual
+      while planting_day != :any_day and offer.planted.weekday() != Int(planting_day) {
+        offer.planted = Date.from_day_number(offer.planted.day_number() + 1)
+      }
+
+      days_left = spell.days.end - offer.mature_day()
+      if days_left >= 7 {
+        expected.push(Patch { ..offer, picking: min(offer.picking, days_left) })
+      }
+    }
+
+    expect offers_for(spell, garden, season) == expected
   }
 }

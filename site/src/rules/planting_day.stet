@@ -19,6 +19,15 @@ pub fn PlantingDay.allows(self, date: Date) -> Bool {
   self == :any_day or date.weekday() == Int(self)
 }
 
+// The first such day on or after this one.
+pub fn PlantingDay.first_from(self, day: Int) -> Int {
+  claim day <= result < day + 7 and falls_on(self, result)
+  claim every earlier in day..result { not falls_on(self, earlier) }
+
+  if self == :any_day { return day }
+  day + (Int(self) - Date.from_day_number(day).weekday()).floor_mod(7)
+}
+
 // The claims go by this and not by the table. Day 0 is Thursday, January 1, 1970.
 pub spec fn falls_on(planting_day: PlantingDay, day: Int) -> Bool {
   match planting_day {
