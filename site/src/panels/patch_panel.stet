@@ -85,7 +85,8 @@ pub view PatchPanel(patch: Patch) {
     }
   </div>
   <WarningList warnings={warnings}/>
-  if better_date(patch, notebook.saved.patches, calendar.season) is some(date) {
+  if better_date(patch, notebook.saved.patches, calendar.season, notebook.saved.planting_day)
+      is some(date) {
     <button class="primary" on.click={change(it => it.planted = date)}>
       "Plant on {date_text(date)} instead"
     </button>

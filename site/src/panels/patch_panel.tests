@@ -1,5 +1,7 @@
 import test_tabs { css, open_tab, wait }
-import ../gardener { drag_across, enter, half_bed, open_garden, place_of, plants_drawn }
+import ../gardener {
+  drag_across, enter, half_bed, open_garden, place_of, plant, plants_drawn, warning_titles,
+}
 
 with test_tabs
 
@@ -128,4 +130,25 @@ test "a double click on a better date doesn't go on to end the harvest" {
   tab.double_click("Plant on Jul 31 instead")
   expect tab.value("Planting date") == "2027-07-31" and tab.value("Harvest lasts") == "56"
   expect tab.bounding_box(end_the_harvest).overlaps(first_button)
+}
+
+test "a typed date is kept whatever its day, and the better date is on the planting day" {
+  (day, better) = each(("Saturday", "May 15"), ("Any day", "May 9"))
+  tab = open_garden([])
+  tab.type("Planting day", day)
+  plant(tab, "Tomatoes", "2027-04-20")
+  expect tab.value("Planting date") == "2027-04-20"
+  expect warning_titles(tab) == ["Too early for tomatoes"]
+  tab.click("Plant on {better} instead")
+  expect tab.is_visible("Tomatoes planted {better}") and warning_titles(tab).is_empty()
+}
+
+test "there's no button if none of the dates that would do is a planting day" {
+  // These can only go in from Sunday, May 9 to Friday, May 14.
+  tab = open_garden([Patch { ..half_bed(:tomatoes, "2027-04-20"), growing: 153, picking: 1 }])
+  (day, buttons): (Str, List<Text>) =
+    each(("Friday", ["Plant on May 14 instead"]), ("Saturday", []))
+  tab.type("Planting day", day)
+  tab.click(css(".bar"))
+  expect tab.texts(css(".panel > .primary")) == buttons
 }

@@ -1,6 +1,7 @@
 // What's wrong with a plan.
 import time { Date }
 import ./patch { Patch }
+import ./planting_day { PlantingDay, falls_on }
 import ./plants { plant_count }
 import ./rotation { is_last_years_relative, repeats }
 import ./season { Season }
@@ -256,30 +257,41 @@ fn is_well_timed(patch: Patch, patches: [Patch], season: Season) -> Bool {
     and patches.all(other => other.id == patch.id or not patch.conflicts_with(other))
 }
 
-// The nearest planting date that mends a badly timed patch, if the season has one.
-pub fn better_date(patch: Patch, patches: [Patch], season: Season) -> Date? {
+// The nearest planting day that mends a badly timed patch, if the season has one.
+pub fn better_date(
+  patch: Patch,
+  patches: [Patch],
+  season: Season,
+  planting_day: PlantingDay,
+) -> Date? {
+  claim if result is some(planted) { falls_on(planting_day, planted.day_number()) }
   claim if result is some(planted) { is_well_timed(Patch { ..patch, planted }, patches, season) }
   spec needs_mending =
     patch.planted.year == season.year and not is_well_timed(patch, patches, season)
   claim if result is some(planted) { needs_mending and season.days.has(planted.day_number()) }
 
-  // No date within a year of the patch's is missed, or passed over for a farther one.
+  // No date within a year of the patch's is missed, or passed over for a farther one. Of two
+  // that are equally near, it's the later.
   claim every planted: Date {
     away = days_apart(planted, patch.planted)
-    if needs_mending and away <= 366 and would_mend(planted, patch, patches, season) {
-      result is some(found) and days_apart(found, patch.planted) <= away
+    if needs_mending and away <= 366 and would_mend(planted, patch, patches, season, planting_day) {
+      result is some(found)
+        and days_apart(found, patch.planted) <= away
+        and (days_apart(found, patch.planted) < away or found.day_number() >= planted.day_number())
     }
   }
 
   if patch.planted.year != season.year or is_well_timed(patch, patches, season) { return none }
   for distance in 1..367 {
     invariant every date: Date {
-      days_apart(date, patch.planted) >= distance or not would_mend(date, patch, patches, season)
+      days_apart(date, patch.planted) >= distance
+        or not would_mend(date, patch, patches, season, planting_day)
     }
 
     for day in [patch.planted.day_number() + distance, patch.planted.day_number() - distance] {
       if not season.days.has(day) { continue }
       planted = Date.from_day_number(day)
+      if not planting_day.allows(planted) { continue }
       if is_well_timed(Patch { ..patch, planted }, patches, season) { return planted }
     }
   }
@@ -287,8 +299,15 @@ pub fn better_date(patch: Patch, patches: [Patch], season: Season) -> Date? {
   none
 }
 
-spec fn would_mend(planted: Date, patch: Patch, patches: [Patch], season: Season) -> Bool {
+spec fn would_mend(
+  planted: Date,
+  patch: Patch,
+  patches: [Patch],
+  season: Season,
+  planting_day: PlantingDay,
+) -> Bool {
   season.days.has(planted.day_number())
+    and falls_on(planting_day, planted.day_number())
     and is_well_timed(Patch { ..patch, planted }, patches, season)
 }
 

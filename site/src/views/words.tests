@@ -100,7 +100,9 @@ fn days_meant(garden: Garden, season: Season, week: Int) -> List<Int> {
   for patch in garden.patches {
     spans.extend([patch.days(), patch.harvest_days()])
     days.push(season.earliest_day(patch.crop))
-    if better_date(patch, garden.patches, season) is some(better) { days.push(better.day_number()) }
+    if better_date(patch, garden.patches, season, garden.planting_day) is some(better) {
+      days.push(better.day_number())
+    }
   }
 
   for span in spans { days.extend([span.start, span.end - 1]) }
