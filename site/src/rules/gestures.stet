@@ -5,7 +5,7 @@ import ./crops { Crop }
 import ./edits { Edit }
 import ./garden { Bed, Garden, has_room_for, land }
 import ./patch { Patch }
-import ./planting_day { falls_on }
+import ./planting_day { PlantingDay, falls_on }
 import ./season { Season, Year, new_year, years_end }
 import ./space { Ground, Span }
 import ./warnings { troubles_of }
@@ -65,7 +65,7 @@ pub fn dragged(grip: Grip, from: Point, to: Point, garden: Garden) -> Edit? {
       bed = try garden.bed_under(patch.ground)
       :put_patch(Patch { ..patch, ground: stretched(anchor, to, patch.spacing, bed.ground) })
     }
-    :bar(patch) => :put_patch(delayed(patch, to.x - from.x))
+    :bar(patch) => :put_patch(delayed(patch, to.x - from.x, garden.planting_day))
   }
 }
 
@@ -211,11 +211,20 @@ fn landing_bed(patch: Patch, at: Point, garden: Garden) -> Bed? {
   garden.bed_under(patch.ground)
 }
 
-// A patch slides by whole weeks, and stays in its own year.
-fn delayed(patch: Patch, days: Int) -> Patch {
-  day = patch.planted.day_number() + (days + 3).floor_div(7) * 7
-  (first, last) = (new_year(patch.planted.year), years_end(patch.planted.year))
-  Patch { ..patch, planted: Date.from_day_number(day.clamp(first.day_number(), last.day_number())) }
+// A patch slides by whole weeks, and stays in its own year. With a planting day it stops at the
+// last whole week, since the year's own ends may be on some other day.
+fn delayed(patch: Patch, days: Int, planting_day: PlantingDay) -> Patch {
+  start = patch.planted.day_number()
+  days_before = start - new_year(patch.planted.year).day_number()
+  days_after = years_end(patch.planted.year).day_number() - start
+  weeks = (days + 3).floor_div(7)
+  delay = if planting_day == :any_day {
+    (7 * weeks).clamp(-days_before, days_after)
+  } else {
+    7 * weeks.clamp(-(days_before / 7), days_after / 7)
+  }
+
+  Patch { ..patch, planted: Date.from_day_number(start + delay) }
 }
 
 fn snap(mark: Int) -> Int { (mark + grid / 2).floor_div(grid) * grid }
@@ -271,8 +280,10 @@ spec fn is_meant(change: Edit, grip: Grip, garden: Garden) -> Bool {
       and is_in_a_bed(new, garden)
     (:patch_corner(patch, _), :put_patch(new)) =>
       new == Patch { ..patch, ground: new.ground } and is_in_a_bed(new, garden)
-    (:bar(patch), :put_patch(new)) =>
-      new == Patch { ..patch, planted: new.planted } and new.planted.year == patch.planted.year
+    (:bar(patch), :put_patch(new)) => new == Patch { ..patch, planted: new.planted }
+      and new.planted.year == patch.planted.year
+      and (garden.planting_day == :any_day
+        or (new.planted.day_number() - patch.planted.day_number()) % 7 == 0)
     else => false
   }
 }

@@ -70,6 +70,20 @@ test "in any garden, the planting day changes just a new patch's date, in a week
   }
 }
 
+test "with a planting day, a bar keeps its day of the week even at the ends of its year" {
+  var garden = garden_with([])
+  (planting_day, planted, first, last) = each(
+    (PlantingDay.any_day, "2027-05-15", "2027-01-01", "2027-12-31"),
+    (PlantingDay.saturday, "2027-05-15", "2027-01-02", "2027-12-25"),
+    (PlantingDay.saturday, "2027-05-10", "2027-01-04", "2027-12-27"),
+    (PlantingDay.friday, "2027-05-14", "2027-01-01", "2027-12-31"),
+  )
+  garden.planting_day = planting_day
+  bar = Grip.bar(Patch { ..lettuce, planted: date(planted) })
+  expect [-400, 400].map(days => patch_from(dragged(bar, at(0, 0), at(days, 0), garden)).planted)
+    == [date(first), date(last)]
+}
+
 test "a patch crosses to another bed only if it fits there" {
   var garden = garden_with([lettuce])
   garden.put_bed(new_bed(Ground(0, 200, 100, 150), garden))
