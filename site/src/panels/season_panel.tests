@@ -51,3 +51,9 @@ test "a day isn't saved over another tab's work, and the field doesn't go on sho
   tab.type("Planting day", "Saturday")
   expect saved_garden(tab) == garden_with([]) and tab.value("Planting day") == "any_day"
 }
+
+test "Help mentions the planting day" {
+  tab = open_tab("/")
+  tab.click("Help")
+  expect tab.has_text(css("dialog"), "Planting day")
+}

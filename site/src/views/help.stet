@@ -13,7 +13,9 @@ pub view HelpButton() {
     <dialog.Dialog aria-label="How to plan" on.close={@is_open = false}>
       <h2>"How to plan"</h2>
       <ol>
-        <li>"Enter your frost dates, and draw your beds."</li>
+        <li>
+          "Enter your frost dates, and draw your beds. If you garden on one day of the week, choose it as your “Planting day”, and the dates that are picked for you will fall on it."
+        </li>
         <li>
           "Step back a year and plant roughly what grew, so that relatives can be kept off that ground."
         </li>
