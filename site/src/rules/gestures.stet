@@ -174,6 +174,7 @@ pub fn new_patch(crop: Crop, ground: Ground, season: Season, week: Span, garden:
     week.length(),
     n => Patch(id, crop, ground, Date.from_day_number(week.start + n)),
   )
+  prove every day in week.start..week.end { choices[day - week.start].planted.day_number() == day }
   choices.min_by(
     patch => (not garden.planting_day.allows(patch.planted), badness(patch, garden, season))
   ) else panic("a week has no days")
@@ -191,6 +192,11 @@ pub proof fn new_patches_keep_to_the_day(
   claim if 0 < number < season.last_week()
       and new_patch(crop, ground, season, season.week(number), garden) returns patch {
     falls_on(garden.planting_day, patch.planted.day_number())
+  }
+
+  if 0 < number < season.last_week() {
+    week = season.week(number)
+    prove week.has(garden.planting_day.first_from(week.start))
   }
 }
 
