@@ -92,7 +92,18 @@ begin with, and is the same in every year. A date that's typed can be any day, a
 | "Plant on … instead" | The year's nearest such day that would do, or the later of two. With none, there's no button. |
 | A bar that's slid | A whole number of weeks from where it was, whichever day that is. |
 
+- Proved: a new patch is on that day whenever its week has one, and every week but the year's first
+  and last does. An offer and "Plant on … instead" are always on it, and are as the table says. A bar
+  that's slid keeps its day of the week, even at the ends of the year.
+- Tested: which date a week that lacks the day gives, that the empty spells keep their dates, that a
+  typed date is kept with no warning, and that the page passes on the day and the slider's week.
+
 **Choosing a planting day changes no patch that's already drawn.** It's one step for Undo.
+
+- Proved: choosing a day leaves every bed and patch, the frosts and the crops as they were, and no edit
+  to any of those changes the day.
+- Tested: Undo, two tabs at once, that the day outlasts a reload, a fresh start and a file, and that an
+  older garden opens with "Any day".
 
 **Two patches conflict only if they share both ground and days.** A patch is in the ground from its
 planting date through its last harvest.
@@ -115,8 +126,8 @@ start from the earliest planting of any crop, within the year.
 - Proved of an offer: it has its crop's own spacing and growing time, and leaves at least a week for
   picking before the autumn frost. It lies inside its spell and inside one bed, and is at least as
   wide and deep as its spacing. It overlaps no patch of any year, and is planted on the spell's first
-  day that's warm enough, which for a tender crop is after the spring frost. It has no warning of any
-  kind, and makes no other patch a repeat. No rectangle that would do is larger, or wins the tie.
+  planting day that's warm enough, which for a tender crop is after the spring frost. It has no warning
+  of any kind, and makes no other patch a repeat. No rectangle that would do is larger, or wins the tie.
 - Proved of the list of offers: a free spell gets each crop that has the time, and some rectangle on
   which it makes no repeat, once. The reason that's given for leaving out any other is true.
 - Proved of the empty spells: each is empty, is at least 20 cm each way, and lasts four weeks of the
@@ -194,7 +205,7 @@ planted on, or in the date in "Plant on … instead".
   frost warning in the season's list. That list has too early and too late exactly as the table says,
   and cut short exactly when the crop is tender and its dates are as the table says. Ending such a
   harvest makes its last day the one before the frost, and changes nothing else in the patch.
-  "Plant on … instead" has the year's nearest date that's neither too early, too late nor in
+  "Plant on … instead" has the year's nearest planting day that's neither too early, too late nor in
   conflict, whenever there is one.
 - Proved: a tender crop that's planted on or before the spring frost is listed as too early.
 - Proved: just those seven of the 21 are tender.
