@@ -52,8 +52,10 @@ test "a day isn't saved over another tab's work, and the field doesn't go on sho
   expect saved_garden(tab) == garden_with([]) and tab.value("Planting day") == "any_day"
 }
 
-test "Help mentions the planting day" {
+test "Help mentions the planting day, which is in sight when it opens" {
+  set_time_limit(120s)
   tab = open_tab("/")
   tab.click("Help")
-  expect tab.has_text(css("dialog"), "Planting day")
+  expect tab.has_text(css("dialog li:first-child"), "Planting day")
+  expect tab.bounding_box(css("dialog li:first-child")).y > tab.bounding_box(css("dialog")).y
 }

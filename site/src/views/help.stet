@@ -11,7 +11,8 @@ pub view HelpButton() {
   </button>
   if @is_open {
     <dialog.Dialog aria-label="How to plan" on.close={@is_open = false}>
-      <h2>"How to plan"</h2>
+      // Otherwise "Done" takes the focus, and the first steps are scrolled out of sight.
+      <h2 tabindex="-1" autofocus>"How to plan"</h2>
       <ol>
         <li>
           "Enter your frost dates, and draw your beds. If you garden on one day of the week, choose it as your “Planting day”, and the dates that are picked for you will fall on it."
