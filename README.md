@@ -92,9 +92,9 @@ begin with, and is the same in every year. A date that's typed can be any day, a
 | "Plant on … instead" | The year's nearest such day that would do, or the later of two. With none, there's no button. |
 | A bar that's slid | A whole number of weeks from where it was, whichever day that is. |
 
-- Proved: a new patch is on that day whenever its week has one, and every week but the year's first
-  and last does. An offer and "Plant on … instead" are always on it, and are as the table says. A bar
-  that's slid keeps its day of the week, even at the ends of the year.
+- Proved, with a day chosen: a new patch is on that day whenever its week has one, and only the year's
+  first or last week can lack it. An offer and "Plant on … instead" are always on it, and are as the
+  table says. A bar that's slid keeps the day of the week that it had, even at the ends of the year.
 - Tested: which date a week that lacks the day gives, that the empty spells keep their dates, that a
   typed date is kept with no warning, and that the page passes on the day and the slider's week.
 
@@ -108,10 +108,10 @@ begin with, and is the same in every year. A date that's typed can be any day, a
 **Two patches conflict only if they share both ground and days.** A patch is in the ground from its
 planting date through its last harvest.
 
-- Proved: two patches conflict exactly when some square centimeter is in both on the same day. A
-  conflict is in the list of each year that has one of its days, or that one of its patches is planted
-  in, under just one of the two. Every warning in a year's list is a real one, and is either such a
-  conflict or about a patch of that year.
+- Proved: two patches conflict exactly when some square centimeter is in both on the same day. A year's
+  warnings have the conflict if the two overlap during that year, or either is planted in it. It's
+  listed under just one of the two patches. Every warning in a year's list is a real one, and is either
+  such a conflict or about a patch that's planted in that year.
 - Tested: that the same warning isn't listed twice, and that conflicts come first.
 
 **An offered crop always fits the free space, and matures before the frost date.** It takes the
@@ -121,18 +121,22 @@ left, then the one nearest the top, then the widest. A crop is only left out for
 no such rectangle. The rules are the same for every crop, even one that stands the winter. Empty spells
 start from the earliest planting of any crop, within the year.
 
-- Proved of the frost: a season's frosts have the months and days that were entered, and no edit to a
-  bed or a patch changes them. February 29 becomes the 28th in a year without one.
+- Proved of the frost: each year's frosts have the months and days that the garden has saved, and no
+  edit to a bed or a patch changes them. February 29 becomes the 28th in a year without one. That the
+  page saves the dates that you entered is only tested, and REVIEWS.md has a bug there: changing one
+  frost in such a year turns the other's February 29 into the 28th for every year.
 - Proved of an offer: it has its crop's own spacing and growing time, and leaves at least a week for
   picking before the autumn frost. It lies inside its spell and inside one bed, and is at least as
   wide and deep as its spacing. It overlaps no patch of any year, and is planted on the spell's first
   planting day that's warm enough, which for a tender crop is after the spring frost. It has no warning
   of any kind, and makes no other patch a repeat. No rectangle that would do is larger, or wins the tie.
-- Proved of the list of offers: a free spell gets each crop that has the time, and some rectangle on
-  which it makes no repeat, once. The reason that's given for leaving out any other is true.
-- Proved of the empty spells: each is empty, is at least 20 cm each way, and lasts four weeks of the
-  growing season. No two overlap. Any such room in a bed overlaps a spell in the list that's longer,
-  or else as long and no smaller. So scraps that are left beside a listed spell may go unlisted.
+- Proved of the list of offers: it has each crop, once, for which that spell has the time and a
+  rectangle that makes no repeat. The reason that's given for leaving out any other is true of that
+  spell.
+- Proved of the empty spells: each is empty, is at least 20 cm each way, and lasts at least four weeks
+  of the growing season. No two overlap. Any other such room in a bed overlaps a spell that's longer,
+  or else as long and no smaller, though the page hides that spell if it has no offer. So free ground
+  may be left out, or split between two spells, and **a crop that's offered nowhere may still fit.**
 - Tested: that taking an offer leaves the lists of warnings as they were, that a spell with no offer
   is hidden, that an offer for a part gives its size, and that the offers start from the slider's week.
 
@@ -146,7 +150,8 @@ start from the earliest planting of any crop, within the year.
 - Tested: that the plants are evenly spaced and centered, that the map draws one at each place, and
   that what it draws over a year's weeks adds up to the list.
 
-**The diary has every planting date.**
+**The diary has every planting date.** A patch's jobs are all in the diary of the year that it's
+planted, even a sowing in the year before.
 
 - Proved: each patch is started outdoors on its planting date, or else is sown indoors its crop's
   number of weeks before, and planted out. Each such job is listed once, in order of date, and there
@@ -170,8 +175,8 @@ read from a file is checked as it's loaded, and is turned down if it breaks the 
 
 - Proved: removing a patch removes no other. Removing or moving a bed takes just its own patches with
   it. Adding or changing a bed or a patch keeps all the others, and no edit adds one unasked. An edit
-  is refused exactly when it would break the rule above or the limits on a bed's size and place, and
-  then changes nothing.
+  to a bed or a patch is refused exactly when beds would overlap, a bed would be too long or past the
+  garden's edge, or a patch would be outside a bed or have an unknown crop. It then changes nothing.
 - Proved of a click or a drag: a new bed or patch replaces no old one, and a new patch has its crop's
   figures and a date in the week that it's given. On the map, a drag changes only a patch's ground,
   and keeps it in a bed. On the timeline it changes only the planting date, within its year.
@@ -180,11 +185,12 @@ read from a file is checked as it's loaded, and is turned down if it breaks the 
   a straight line stays where it is.
 - Proved: the garden has room for a bed wherever "Place one for me" puts it. That it finds such a
   place is only tested.
-- Tested: just where a drag lands, two tabs at once, and that a saved garden reads back. Undo and Redo
-  turn to the patch that they change. What's typed is saved before a press on the map or a bar takes
-  effect. The page asks before it removes a planted bed or replaces a garden, and a yes is turned down
-  if another tab has changed the garden meanwhile. Backspace and Delete remove nothing while a menu or
-  a dialog is open. Space chooses whatever Enter does on the map.
+- Tested: that a click or a drag takes effect and just where it lands, two tabs at once, and that a
+  saved garden reads back. Undo and Redo turn to the patch that they change. What's typed is saved
+  before a press on the map or a bar takes effect. The page asks before it removes a planted bed or
+  replaces your beds or crops, and a yes is turned down if another tab has changed the garden meanwhile.
+  Backspace and Delete remove nothing while a menu or a dialog is open. Space chooses whatever Enter
+  does on the map.
 
 **A year never gets the all-clear while the frost would kill something that's planted in it.** Frost
 kills the tender crops: beans, tomatoes, peppers, zucchini, cucumbers, corn, basil, and any of your own
@@ -201,12 +207,12 @@ While a harvest is cut short, its patch's panel has a button that ends it the da
 The page never shortens a patch unasked. That warning has no say in the day that a new patch is
 planted on, or in the date in "Plant on … instead".
 
-- Proved: a patch of a tender crop that's in the ground on or after its season's autumn frost has a
-  frost warning in the season's list. That list has too early and too late exactly as the table says,
-  and cut short exactly when the crop is tender and its dates are as the table says. Ending such a
-  harvest makes its last day the one before the frost, and changes nothing else in the patch.
-  "Plant on … instead" has the year's nearest planting day that's neither too early, too late nor in
-  conflict, whenever there is one.
+- Proved: a tender patch that's in the ground on or after its year's autumn frost has a frost warning
+  in that year's list. The list has each of the three warnings exactly as the table says. Ending a
+  harvest that's cut short makes its last day the one before the frost, and changes nothing else.
+- Proved: "Plant on … instead" has the year's nearest planting day that's neither too early, too late
+  nor in conflict, whenever there is one. On that day the patch may still repeat a family, or have its
+  harvest cut short.
 - Proved: a tender crop that's planted on or before the spring frost is listed as too early.
 - Proved: just those seven of the 21 are tender.
 
