@@ -54,3 +54,56 @@ Each of these was seen, and looks deliberate or is allowed by README.md.
    the middle, and the seeds show both alike. A name of one zero-width space is accepted too.
 8. **Is one large, crowded bed quick enough?** With patches of mixed sizes and dates scattered over one
    15 m bed, an edit took 0.4 s for 100 patches, 1.6 s for 200, and 3.2 s for 300.
+
+## 2027-01-08, a second look (83c148e)
+
+One new bug was found, and no code was changed. The February 29 bug above is still there.
+
+### What was tried
+
+All of it was on the built page, in Chromium. The touches were emulated, and not on a real phone.
+
+- Two fingers, unsteady taps and scrolling on a screen of 390 × 800, and drawing on a zoomed map.
+- 80 random gardens of one's own crops, through every week of their year, with square and staggered
+  rows and patches that span New Year. Each patch showed in the right weeks, and none of the 94,025
+  plants drawn was crowded. The counts and the diary agreed with the map, and no bar hid another.
+- Double clicks on the side panel's buttons, keys inside fields and dialogs, dates that are invalid
+  while half typed, sizes that are refused, and names and searches with accents or in other scripts.
+- Six browser languages, blocked storage, files that are nested or have a byte order mark, sorting the
+  table, and printing long names on A4.
+- The most plants that nine 15 m beds hold, which is 2.25 million. A week's step took under a second.
+
+### Bugs
+
+**1. A pinch moves a patch or a bed, if the first finger lands on the lawn and the second in a bed.**
+
+- Input: open the example on a touch screen, in the week Jul 26 – Aug 1. Put one finger on the lawn
+  between the beds, and a second on the tomatoes. Pinch them together by about 40 pixels each, and
+  lift them.
+- Right answer: the map zooms or stays as it is, and the garden doesn't change. Nobody means a pinch as
+  an edit. With both fingers on the lawn it zooms, and with the same two in the other order it changes
+  nothing. A test in map.tests also says that a touch that's joined by a second finger changes nothing.
+- What it did: it didn't zoom. The tomatoes moved 80 cm to the right, onto the peas and the kale, and
+  that was saved. Undo is there until the next reload.
+- With the second finger on the empty soil of "By the shed", spreading them moved that whole bed by 60
+  and 30 cm. With lettuce seeds chosen, a pinch planted a new patch of 80 × 30 cm.
+
+### For the owner to decide
+
+Each of these was seen, and looks deliberate or is allowed by README.md.
+
+1. **Should an unsteady tap on a bar change its date?** On a phone, tap the example's tomatoes on the
+   timeline, and let the finger slip 6 pixels. The browser still counts that as a tap, but the planting
+   moves from May 10 to May 17, with no message. A week is only 7 pixels wide there.
+2. **Should a pinch that starts in a bed zoom the map?** It does nothing, and neither does any pinch
+   while "Draw a bed" is chosen. A one-finger swipe that starts on a patch moves it, even if it was
+   meant to scroll the page: one upward took the example's beans into the north bed.
+3. **Should a year get the all-clear when its patch makes next year's a repeat?** With tomatoes planned
+   for May 10, 2028, fill the same bed with peppers in May 2027. There are no amber stripes, and 2027
+   says "No overlaps, repeats or frost risks". Only 2028 warns. Offers do keep off such ground.
+4. **Should "Show last year" show a crop that stood into last year?** Garlic that's planted on
+   Oct 20, 2025 and grows for 240 days is picked in June 2026. In 2027 the switch shows bare ground,
+   but onions there get "Onions after last year's Garlic".
+5. **Should "Start from" keep figures that were already typed?** In "Add a crop", type a growing time
+   of 240, and then change "Start from", which is that form's only way to choose a picture. The growing
+   time is replaced with no message, and Ctrl+Z doesn't bring it back.
