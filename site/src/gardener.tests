@@ -1,6 +1,6 @@
 // Steps and questions that the page tests share. Places on the map are in centimeters.
 import json
-import test_tabs { BrowserTab, css, open_tab }
+import test_tabs { BrowserTab, css, open_blank_tab, open_tab }
 import ./rules/crops { Crop, Staple }
 import ./rules/garden { Bed, Garden }
 import ./rules/patch { Patch }
@@ -24,6 +24,15 @@ pub fn open_garden(patches: [Patch], frosts: Frosts = usual_frosts) -> BrowserTa
 pub fn open_saved(garden: Garden) -> BrowserTab {
   tab = open_tab("/")
   tab.store(:local, "garden", json.encode(garden))
+  tab
+}
+
+// Opens the example on a touch screen that's 390 pixels wide, and tall enough for the whole plan.
+pub fn open_on_phone() -> BrowserTab {
+  tab = open_blank_tab()
+  tab.add_touch_screen()
+  tab.resize(390, 1600)
+  tab.visit("/")
   tab
 }
 

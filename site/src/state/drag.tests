@@ -1,0 +1,92 @@
+// What fingers do on a phone.
+import test_tabs { BrowserTab, css }
+import ../gardener { box_of, open_on_phone, place_of, plants_drawn, warning_titles }
+
+with test_tabs
+
+// These are from the page's top left corner, so they hold still while the map zooms.
+data Pixel { x: F64, y: F64 }
+
+fn Pixel.plus(self, right: F64, down: F64) -> Pixel { Pixel { x: @x + right, y: @y + down } }
+
+// Places in the example. Each is some way across and down an element's box.
+table Place | selector: Str                            | across: F64 | down: F64 {
+  lawn      | "#map"                                   | 0.627       | 0.5
+  tomatoes  | "[aria-label^='Tomatoes planted'] .edge" | 0.5         | 0.5
+  soil      | ".vacancy > rect"                        | 0.5         | 0.3
+}
+
+fn pixel_of(tab: BrowserTab, place: Place) -> Pixel {
+  box = tab.bounding_box(css(place.selector))
+  Pixel {
+    x: (box.x + place.across * box.width).round(),
+    y: (box.y + place.down * box.height).round(),
+  }
+}
+
+fn land(tab: BrowserTab, at: Pixel, finger: Int = 1) {
+  tab.finger_down(css(".app"), at.x, at.y, finger: finger)
+}
+
+fn slide(tab: BrowserTab, to: Pixel, finger: Int = 1) {
+  tab.finger_move(css(".app"), to.x, to.y, finger: finger)
+}
+
+// Leaves both fingers down. Each has gone `pixels` away from the other, or toward it if negative.
+fn spread(tab: BrowserTab, first: Pixel, second: Pixel, pixels: F64) {
+  step = if first.x < second.x { pixels } else { -pixels }
+  land(tab, first)
+  land(tab, second, finger: 2)
+  slide(tab, first.plus(-step, 0.0))
+  slide(tab, second.plus(step, 0.0), finger: 2)
+}
+
+fn lift_both(tab: BrowserTab) {
+  tab.finger_up()
+  tab.finger_up(finger: 2)
+}
+
+test "a pinch on the lawn and the tomatoes leaves them where they were" {
+  set_time_limit(120s)
+  tab = open_on_phone()
+  (first, second) = each((Place.lawn, Place.tomatoes), (Place.tomatoes, Place.lawn))
+  spread(tab, pixel_of(tab, first), pixel_of(tab, second), -40.0)
+  lift_both(tab)
+  expect place_of(tab, "tomatoes") == "40 50" and tab.is_disabled("Undo")
+  expect warning_titles(tab) == ["Peppers after last year’s potatoes"]
+}
+
+test "two fingers that are spread on the lawn zoom the map" {
+  set_time_limit(120s)
+  tab = open_on_phone()
+  lawn = pixel_of(tab, :lawn)
+  spread(tab, lawn.plus(-40.0, -110.0), lawn.plus(40.0, -110.0), 40.0)
+  lift_both(tab)
+  expect tab.bounding_box(css("#map")).width.round() == 780.0
+}
+
+test "a pinch on the lawn and a bed's soil doesn't move the bed" {
+  set_time_limit(120s)
+  tab = open_on_phone()
+  spread(tab, pixel_of(tab, :lawn), pixel_of(tab, :soil), 30.0)
+  lift_both(tab)
+  expect box_of(tab, "[aria-label='By the shed'] .soil") == "500 50 170 300"
+  expect tab.is_disabled("Undo")
+}
+
+test "the finger that's left from a pinch plants nothing, but the next one does" {
+  set_time_limit(120s)
+  tab = open_on_phone()
+  tab.click(css(".seeds button", text: "Lettuce"))
+  (soil, before) = (pixel_of(tab, :soil), plants_drawn(tab, "lettuce"))
+  spread(tab, pixel_of(tab, :lawn), soil, 20.0)
+  tab.finger_up()
+  slide(tab, soil.plus(35.0, 15.0), finger: 2)
+  tab.finger_up(finger: 2)
+  expect plants_drawn(tab, "lettuce") == before and tab.is_disabled("Undo")
+
+  tab.finger_down(css("#map"), 510.0, 290.0)
+  tab.finger_move(css("#map"), 560.0, 340.0)
+  tab.finger_up()
+  expect plants_drawn(tab, "lettuce") == before + 4 and tab.is_enabled("Undo")
+}
