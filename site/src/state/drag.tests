@@ -1,4 +1,5 @@
 // What fingers do on a phone.
+import random
 import test_tabs { BrowserTab, css }
 import ../gardener { box_of, open_on_phone, place_of, plants_drawn, warning_titles }
 
@@ -10,10 +11,14 @@ data Pixel { x: F64, y: F64 }
 fn Pixel.plus(self, right: F64, down: F64) -> Pixel { Pixel { x: @x + right, y: @y + down } }
 
 // Places in the example. Each is some way across and down an element's box.
-table Place | selector: Str                            | across: F64 | down: F64 {
-  lawn      | "#map"                                   | 0.627       | 0.5
-  tomatoes  | "[aria-label^='Tomatoes planted'] .edge" | 0.5         | 0.5
-  soil      | ".vacancy > rect"                        | 0.5         | 0.3
+table Place    | selector: Str                            | across: F64 | down: F64 {
+  lawn         | "#map"                                   | 0.627       | 0.5
+  tomatoes     | "[aria-label^='Tomatoes planted'] .edge" | 0.5         | 0.5
+  their_corner | "[aria-label^='Tomatoes planted'] .edge" | 1.0         | 1.0
+  boards       | "[aria-label='South bed'] .boards"       | 0.5         | 0.98
+  soil         | ".vacancy > rect"                        | 0.5         | 0.3
+  their_bar    | "[aria-label^='Tomatoes, ']"             | 0.5         | 0.5
+  off_the_map  | ".week-label strong"                     | 0.5         | 0.5
 }
 
 fn pixel_of(tab: BrowserTab, place: Place) -> Pixel {
@@ -89,4 +94,47 @@ test "the finger that's left from a pinch plants nothing, but the next one does"
   tab.finger_move(css("#map"), 560.0, 340.0)
   tab.finger_up()
   expect plants_drawn(tab, "lettuce") == before + 4 and tab.is_enabled("Undo")
+}
+
+table Chosen | selector: Str {
+  nothing    | "#map"
+  patch      | "[aria-label^='Tomatoes planted']"
+  bed        | ".bed[aria-label='North bed']"
+  spade      | ".spade"
+  seeds      | ".seeds .family-daisy"
+}
+
+type Step = move(finger: Int) | lift(finger: Int)
+
+// What may follow once both fingers are down.
+const endings: List<List<Step>> = [
+  [:lift(1), :lift(2)],
+  [:lift(2), :lift(1)],
+  [:move(1), :move(2), :lift(1), :lift(2)],
+  [:lift(1), :move(2), :lift(2)],
+  [:lift(2), :move(1), :lift(1)],
+]
+
+test "wherever two fingers land, whatever is chosen and however they go on, nothing changes" {
+  set_time_limit(120s)
+  (chosen, first) = (each(Chosen.all), each(Place.all))
+  var rng = random.new(10 * Int(chosen) + Int(first))
+  tab = open_on_phone()
+  tab.press_in(css(chosen.selector), "enter")
+  panel = tab.texts(css(".panel h2"))
+  for second in Place.all {
+    starts = [pixel_of(tab, first), pixel_of(tab, second).plus(2.0, 0.0)]
+    land(tab, starts[0])
+    if rng.below(3) == 0 { slide(tab, starts[0].plus(15.0, 0.0)) }
+    land(tab, starts[1], finger: 2)
+    for step in endings[rng.below(endings.size)] {
+      match step {
+        :move(finger) => slide(tab, starts[finger - 1].plus(30.0, 0.0), finger: finger)
+        :lift(finger) => tab.finger_up(finger: finger)
+      }
+    }
+
+    expect tab.stored(:local, "garden") is none and tab.texts(css(".panel h2")) == panel
+    tab.press_in("Garden map", "0")
+  }
 }
