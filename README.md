@@ -192,6 +192,13 @@ read from a file is checked as it's loaded, and is turned down if it breaks the 
   Backspace and Delete remove nothing while a menu or a dialog is open. Space chooses whatever Enter
   does on the map.
 
+**A pinch never changes the garden.** A finger that lands while another is down, anywhere on the page,
+calls off any drag, and nothing can be pressed on the map or slid on a bar until all have lifted.
+Whatever was chosen before the pinch is chosen after it. Two fingers on the lawn zoom the map.
+
+- Tested, with emulated touches: fingers on the lawn, a patch, a handle, a bed, a spell, a bar and off
+  the map, in either order, with a patch, a bed, the spade, seeds or nothing chosen.
+
 **A year never gets the all-clear while the frost would kill something that's planted in it.** Frost
 kills the tender crops: beans, tomatoes, peppers, zucchini, cucumbers, corn, basil, and any of your own
 that you call tender. A patch goes by the frosts of the year that it's planted, and its frost warnings

@@ -6,6 +6,7 @@ import ../rules/gestures { Grip, Point, clicked, dragged }
 import ./calendar
 import ./hand
 import ./notebook
+import ./pinch
 
 // A press that wanders by fewer pixels than this is still a click.
 const click_slack = 5.0
@@ -46,9 +47,9 @@ fn outcome_of(change: Edit?, garden: Garden) -> Garden? {
 pub fn is_held_by(event: PointerEvent) -> Bool { @drag?.pointer == event.id }
 
 pub fn begin(grip: Grip, from: Point, event: PointerEvent) {
-  if event.button != 0 { return }
+  if event.button != 0 or pinch.is_joined { return }
 
-  // A second finger is a pinch or a slip of the hand, so it calls the drag off.
+  // A second pointer, such as a finger beside the mouse, is a slip of the hand.
   if @drag is not none and not is_held_by(event) { return cancel() }
 
   calendar.play.stop()

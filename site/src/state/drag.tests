@@ -123,8 +123,11 @@ test "wherever two fingers land, whatever is chosen and however they go on, noth
   tab.press_in(css(chosen.selector), "enter")
   panel = tab.texts(css(".panel h2"))
   for second in Place.all {
-    starts = [pixel_of(tab, first), pixel_of(tab, second).plus(2.0, 0.0)]
+    var starts: List<Pixel> = [pixel_of(tab, first)]
     land(tab, starts[0])
+
+    // The first finger may have opened a panel, which moves the bars.
+    starts.push(pixel_of(tab, second).plus(2.0, 0.0))
     if rng.below(3) == 0 { slide(tab, starts[0].plus(15.0, 0.0)) }
     land(tab, starts[1], finger: 2)
     for step in endings[rng.below(endings.size)] {

@@ -11,6 +11,7 @@ import ../state/drag
 import ../state/hand { Choice }
 import ../state/lawn
 import ../state/notebook
+import ../state/pinch
 import ../state/vacancies
 import ./map_handles { Footprint, Handles }
 import ./map_marks { LastYear, Relatives, Stripes, WarningMarks }
@@ -77,6 +78,7 @@ pub view GardenMap() {
 
 // A bed, a patch or a handle that was pressed has already begun its own drag.
 fn press(event: PointerEvent) {
+  if pinch.is_joined { return }
   at = lawn.point_of(event)
   match hand.chosen_crop {
     none if hand.choice == :spade => drag.begin(:new_bed, at, event)
@@ -92,17 +94,20 @@ fn press(event: PointerEvent) {
 
 // These look their bed or patch up again, since the press may just have saved a field.
 fn press_bed(id: Int, event: PointerEvent) {
+  if pinch.is_joined { return }
   hand.choose(:bed(id))
   drag.begin(:bed(hand.chosen_bed else return), lawn.point_of(event), event)
 }
 
 fn press_patch(id: Int, event: PointerEvent) {
+  if pinch.is_joined { return }
   hand.choose(:patch(id))
   drag.begin(:patch(hand.chosen_patch else return), lawn.point_of(event), event)
 }
 
 // A click on bare soil chooses its empty spell, and a drag moves its bed.
 fn press_spell(spell: Spell, event: PointerEvent) {
+  if pinch.is_joined { return }
   hand.choose(:spell(spell))
   drag.begin(:bed(notebook.saved.bed_under(spell.ground) else return), lawn.point_of(event), event)
 }
