@@ -141,3 +141,43 @@ test "wherever two fingers land, whatever is chosen and however they go on, noth
     tab.press_in("Garden map", "0")
   }
 }
+
+// One finger lands on a place, goes to each of these offsets from it in turn, and lifts.
+fn wander(tab: BrowserTab, place: Place, offsets: [(F64, F64)]) {
+  start = pixel_of(tab, place)
+  land(tab, start)
+  for (right, down) in offsets { slide(tab, start.plus(right, down)) }
+  tab.finger_up()
+}
+
+test "a tap on the tomatoes or their bar that slips opens their panel, and moves nothing" {
+  set_time_limit(120s)
+  tab = open_on_phone()
+  (place, slip) = each((Place.their_bar, 9.0), (Place.tomatoes, 6.0))
+  wander(tab, place, [(slip, 0.0)])
+  expect tab.texts(css(".panel h2")) == ["Tomatoes"] and tab.value("Planting date") == "2027-05-10"
+  expect place_of(tab, "tomatoes") == "40 50" and tab.is_disabled("Undo")
+}
+
+test "a finger that has gone 10 pixels slides a bar, even if it comes back" {
+  set_time_limit(120s)
+  tab = open_on_phone()
+  (offsets, planted): (List<(F64, F64)>, Str) = each(
+    ([(10.0, 0.0)], "2027-05-17"),
+    ([(21.0, 0.0)], "2027-05-31"),
+    ([(21.0, 0.0), (7.0, 0.0)], "2027-05-17"),
+  )
+  wander(tab, :their_bar, offsets)
+  expect tab.texts(css(".panel h2")) == ["Tomatoes"] and tab.value("Planting date") == planted
+}
+
+test "a mouse slides a bar with just 7 pixels" {
+  set_time_limit(120s)
+  tab = open_on_phone()
+  start = pixel_of(tab, :their_bar)
+  tab.point_at(css(".app"), start.x, start.y)
+  tab.pointer_down()
+  tab.point_at(css(".app"), start.x + 7.0, start.y)
+  tab.pointer_up()
+  expect tab.value("Planting date") == "2027-05-17"
+}
