@@ -1,6 +1,6 @@
 // What fingers do on a phone.
 import random
-import test_tabs { BrowserTab, css }
+import test_tabs { BrowserTab, css, role }
 import ../gardener { box_of, open_on_phone, place_of, plants_drawn, warning_titles }
 
 with test_tabs
@@ -180,4 +180,35 @@ test "a mouse slides a bar with just 7 pixels" {
   tab.point_at(css(".app"), start.x + 7.0, start.y)
   tab.pointer_up()
   expect tab.value("Planting date") == "2027-05-17"
+}
+
+test "a finger that never gets 10 pixels away does just what a steady tap does" {
+  set_time_limit(120s)
+  (chosen, place) = each(
+    (Chosen.nothing, Place.tomatoes),
+    (Chosen.nothing, Place.boards),
+    (Chosen.nothing, Place.soil),
+    (Chosen.nothing, Place.their_bar),
+    (Chosen.patch, Place.their_corner),
+    (Chosen.seeds, Place.soil),
+    (Chosen.spade, Place.lawn),
+  )
+  var rng = random.new(10 * Int(chosen) + Int(place))
+  drawn = List.filled_by(4, _ => {
+    angle = F64(rng.below(360)).to_radians()
+    (9.9 * angle.cos(), 9.9 * angle.sin())
+  })
+
+  paths: List<List<(F64, F64)>> = [[], [(7.0, 7.0)], [(9.0, 0.0), (-9.0, 0.0)], drawn]
+  tab = open_on_phone()
+  outcomes = paths.map(path => {
+    tab.store(:local, "garden", none)
+    tab.reload()
+    tab.press_in(css(chosen.selector), "enter")
+    wander(tab, place, path)
+    (tab.stored(:local, "garden"), tab.texts(css(".panel hgroup")), tab.texts(role(:alert)))
+  })
+
+  expect outcomes.all(it => it == outcomes[0])
+  expect chosen is :seeds | :spade or outcomes[0].0 is none
 }
