@@ -199,6 +199,14 @@ Whatever was chosen before the pinch is chosen after it. Two fingers on the lawn
 - Tested, with emulated touches: fingers on the lawn, a patch, a handle, a bed, a spell, a bar and off
   the map, in either order, with a patch, a bed, the spade, seeds or nothing chosen.
 
+**A tap never moves anything.** On the map or a bar, a finger that never gets 10 pixels from where it
+landed, in a straight line, is a tap. Once it has gone that far it's a drag, even if it comes back. A
+mouse or a pen drags after 5 pixels, across and down together.
+
+- Tested, with emulated touches: a tap that slips in any direction does just what a steady one does,
+  and a longer slide of a bar takes effect. It's proved that a tap or a click can only add a new bed or
+  patch.
+
 **A year never gets the all-clear while the frost would kill something that's planted in it.** Frost
 kills the tender crops: beans, tomatoes, peppers, zucchini, cucumbers, corn, basil, and any of your own
 that you call tender. A patch goes by the frosts of the year that it's planted, and its frost warnings

@@ -8,8 +8,9 @@ import ./hand
 import ./notebook
 import ./pinch
 
-// A press that wanders by fewer pixels than this is still a click.
+// A press that wanders by fewer pixels than this is still a click, or a finger's tap.
 const click_slack = 5.0
+const tap_slack = 10.0
 
 // `garden` is as it was at the press, and `pending` is what letting go would do to it.
 data Drag {
@@ -67,12 +68,16 @@ pub fn begin(grip: Grip, from: Point, event: PointerEvent) {
 pub fn move(to: Point, event: PointerEvent) {
   if not is_held_by(event) { return }
   if edit @drag is some(drag) {
-    distance = (event.client_x - drag.pixel.0).abs() + (event.client_y - drag.pixel.1).abs()
-    if distance >= click_slack { drag.has_moved = true }
+    if is_past_slack(drag.pixel, event) { drag.has_moved = true }
     if drag.has_moved {
       drag.pending = dragged(drag.grip, drag.from, to, drag.garden)
     }
   }
+}
+
+fn is_past_slack(from: (F64, F64), event: PointerEvent) -> Bool {
+  (right, down) = (event.client_x - from.0, event.client_y - from.1)
+  if event.touch { right.hypot(down) >= tap_slack } else { right.abs() + down.abs() >= click_slack }
 }
 
 pub fn finish(event: PointerEvent) {

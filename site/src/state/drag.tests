@@ -1,7 +1,9 @@
 // What fingers do on a phone.
 import random
 import test_tabs { BrowserTab, css, role }
-import ../gardener { box_of, open_on_phone, place_of, plants_drawn, warning_titles }
+import ../gardener {
+  box_of, half_bed, open_garden, open_on_phone, place_of, plants_drawn, warning_titles,
+}
 
 with test_tabs
 
@@ -211,4 +213,11 @@ test "a finger that never gets 10 pixels away does just what a steady tap does" 
 
   expect outcomes.all(it => it == outcomes[0])
   expect chosen is :seeds | :spade or outcomes[0].0 is none
+}
+
+test "a bar from last year can still be tapped" {
+  set_time_limit(120s)
+  tab = open_garden([half_bed(:leeks, "2026-11-01")])
+  tab.tap(css(".bar"))
+  expect tab.texts(css(".panel h2")) == ["Leeks"]
 }

@@ -135,10 +135,22 @@ fn point_of(event: PointerEvent) -> Point {
 
 // A patch from last year can't be slid from here, since its bar could vanish from under the
 // pointer.
+fn can_slide(patch: Patch) -> Bool { patch.planted.year == calendar.season.year }
+
 fn press_bar(id: Int, event: PointerEvent) {
   patch = notebook.saved.patch(id) else return
-  if patch.planted.year == calendar.season.year { drag.begin(:bar(patch), point_of(event), event) }
+  if can_slide(patch) { drag.begin(:bar(patch), point_of(event), event) }
 }
+
+// A finger chooses a bar that slides by lifting, and its click is called off. Browsers differ on
+// how far a click may slip, and it can land elsewhere once a panel has opened above the bars.
+fn release_bar(id: Int, event: PointerEvent) {
+  is_lifted = event.touch and drag.is_held_by(event)
+  drag.finish(event)
+  if is_lifted { choose_bar(id) }
+}
+
+fn choose_bar(id: Int) { hand.show_patch(notebook.saved.patch(id) else return) }
 
 // The bar's darker end is the harvest.
 view PatchBar(patch: Patch) {
@@ -154,9 +166,10 @@ view PatchBar(patch: Patch) {
     aria-pressed={hand.choice == :patch(patch.id)}
     on.pointerdown={press_bar(patch.id, event)}
     on.pointermove={drag.move(point_of(event), event)}
-    on.pointerup={drag.finish(event)}
+    on.pointerup={release_bar(patch.id, event)}
     on.pointercancel={drag.cancel()}
-    on.click={hand.show_patch(notebook.saved.patch(patch.id) else return)}
+    on.touchend={if can_slide(patch) { event.prevent_default() }}
+    on.click={choose_bar(patch.id)}
   >
     if @trouble is some(trouble) { <TroubleIcon trouble={trouble}/> }
     {patch.crop.label}
