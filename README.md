@@ -168,6 +168,12 @@ planted, even a sowing in the year before.
   the same crop with a family of its own.
 - Tested: where the map draws its stripes.
 
+**"Show last year" shows just the patches that were in the ground last year,** on any of its days. Each
+is labeled with the year of its planting.
+
+- Proved: the list that's drawn has exactly those patches.
+- Tested: that the map draws that list, for the year before the one that's shown.
+
 **Beds never overlap, and every patch is inside one.** This is proved of every garden. One that's
 read from a file is checked as it's loaded, and is turned down if it breaks the rule.
 

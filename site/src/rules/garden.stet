@@ -1,11 +1,12 @@
 // The whole plan: the beds, every year's patches, the frost dates, the planting day and the crops.
 import json { Json }
+import time { Date }
 import unicode
 import ./catalog { Catalog, is_put, may_have }
 import ./crops { Crop, CropId }
 import ./patch { Patch, SavedPatch }
 import ./planting_day { PlantingDay }
-import ./season { Frosts }
+import ./season { Frosts, days_of }
 import ./space { Ground }
 
 // These keep the plan to a size that can be drawn and worked on. They're in centimeters.
@@ -99,6 +100,18 @@ pub fn Garden.planted_in(self, year: Int) -> List<Patch> {
   }
 
   @patches.filter(patch => patch.planted.year == year)
+}
+
+// The patches that are in the ground on any day of the year, whenever they were planted.
+pub fn Garden.grown_in(self, year: Int) -> List<Patch> {
+  claim every patch: Patch {
+    result.has(patch) == (@patches.has(patch) and any date: Date {
+      date.year == year and 0 <= date.day_number() - patch.planted.day_number() < patch.growing + patch.picking
+    })
+  }
+
+  days = days_of(year)
+  @patches.filter(patch => patch.days().overlaps(days))
 }
 
 // Adds the patch, or replaces the one that has its id.

@@ -28,10 +28,9 @@ pub fn Season.new(year: Year, frosts: Frosts) -> Season {
   claim is_anniversary(result.spring_frost, frosts.spring, year)
   claim is_anniversary(result.autumn_frost, frosts.autumn, year)
 
-  days = Span { start: new_year(year).day_number(), end: new_year(year + 1).day_number() }
   Season {
     year,
-    days,
+    days: days_of(year),
     spring_frost: in_year(frosts.spring, year),
     autumn_frost: in_year(frosts.autumn, year),
   }
@@ -39,6 +38,10 @@ pub fn Season.new(year: Year, frosts: Frosts) -> Season {
 
 pub fn new_year(year: Int) -> Date { Date { year, month: 1, day: 1 } }
 pub fn years_end(year: Int) -> Date { Date { year, month: 12, day: 31 } }
+
+pub fn days_of(year: Int) -> Span {
+  Span { start: new_year(year).day_number(), end: new_year(year + 1).day_number() }
+}
 
 // February 29 becomes the 28th in a year that doesn't have it.
 fn in_year(date: Date, year: Year) -> Date {

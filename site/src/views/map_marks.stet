@@ -27,7 +27,7 @@ pub view Relatives() {
 }
 
 pub view LastYear() {
-  for patch in drag.preview.planted_in(calendar.season.year - 1) {
+  for patch in drag.preview.grown_in(calendar.season.year - 1) {
     <g class="last-year family-{patch.crop.family.name}">
       <Area ground={patch.ground} grow={-1.0} rx="3"/>
       <Tag text="{patch.crop.label} {patch.planted.year}" ground={patch.ground} is_on_top={true}/>
