@@ -1,6 +1,6 @@
-import test_tabs { BrowserTab, css, open_tab }
+import test_tabs { BoundingBox, BrowserTab, css, open_tab }
 import time { Date }
-import ../gardener { box_of, half_bed, half_bed_of, open_garden, open_saved }
+import ../gardener { box_of, choose_seeds, half_bed, half_bed_of, open_garden, open_saved }
 import ../rules/samples { garlic, random_garden }
 
 with test_tabs
@@ -42,4 +42,43 @@ test "in any garden, last year has just the patches that were in the ground on o
 
     tab.click("Next year")
   }
+}
+
+fn are_apart(boxes: [BoundingBox]) -> Bool {
+  boxes.all(box => boxes.count(other => other.overlaps(box)) == 1)
+}
+
+// Whether just one label says this, and it's within that stretch of the map's north bed.
+fn is_on(tab: BrowserTab, label: Str, left: F64, right: F64) -> Bool {
+  (bed, box) = (
+    tab.bounding_box(css("[aria-label='North bed'] .soil")),
+    tab.bounding_box(css(dated, text: label)),
+  )
+  scale = bed.width / 400.0
+  bed.x + left * scale <= box.x
+    and box.x + box.width <= bed.x + right * scale
+    and bed.y <= box.y
+    and box.y + box.height <= bed.y + bed.height
+}
+
+test "two crops that followed each other last year can both be read, on their own ground" {
+  set_time_limit(120s)
+  tab = open_tab("/")
+  tab.resize(1280, 800)
+  tab.click("Next year")
+  tab.click("Show last year")
+  expect are_apart(tab.bounding_boxes(css(dated)))
+  expect is_on(tab, "Spinach 2027", 0.0, 200.0) and is_on(tab, "Tomatoes 2027", 0.0, 200.0)
+  expect is_on(tab, "Peas 2027", 200.0, 320.0) and is_on(tab, "Kale 2027", 200.0, 320.0)
+}
+
+test "a label on amber stripes doesn't cover one of last year's" {
+  set_time_limit(120s)
+  tab = open_tab("/")
+  tab.resize(1280, 800)
+  tab.click("Show last year")
+  choose_seeds(tab, "Beans")
+  expect are_apart(tab.bounding_boxes(css(dated)))
+  expect is_on(tab, "Corn 2026", 200.0, 400.0) and is_on(tab, "Peas 2027", 200.0, 320.0)
+  expect tab.count(css(dated, text: "Beans 2026")) == 1
 }
