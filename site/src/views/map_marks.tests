@@ -1,7 +1,12 @@
-import test_tabs { BoundingBox, BrowserTab, css, open_tab }
+import random
+import test_tabs { BoundingBox, BrowserTab, css, open_tab, wait }
 import time { Date }
 import ../gardener { box_of, choose_seeds, half_bed, half_bed_of, open_garden, open_saved }
-import ../rules/samples { garlic, random_garden }
+import ../rules/crops { usual_crops }
+import ../rules/garden { Bed, Garden }
+import ../rules/samples { day, garlic, random_garden }
+import ../rules/season { usual_frosts }
+import ../rules/space { Ground }
 
 with test_tabs
 
@@ -81,4 +86,42 @@ test "a label on amber stripes doesn't cover one of last year's" {
   expect are_apart(tab.bounding_boxes(css(dated)))
   expect is_on(tab, "Corn 2026", 200.0, 400.0) and is_on(tab, "Peas 2027", 200.0, 320.0)
   expect tab.count(css(dated, text: "Beans 2026")) == 1
+}
+
+// Last year's and this year's patches, crowded into one bed. Many are only just wide enough for
+// their labels. A far bed makes the lawn large, and so the labels too.
+fn crowded_garden(seed: Int) -> Garden {
+  var rng = random.new(seed)
+  var garden = Garden(usual_frosts)
+  scale = 1 + seed % 2
+  garden.put_bed(Bed { id: 1, name: "Near", ground: Ground(40, 50, 560 * scale, 240 * scale) })
+
+  if scale == 2 {
+    garden.put_bed(Bed { id: 2, name: "Far", ground: Ground(1300, 50, 100, 100) })
+  }
+
+  for id in 0..40 {
+    (left, top) = (80 * rng.below(6), 10 * rng.below(12))
+    (width, depth) = ([80, 80, 160][rng.below(3)], 20 + 10 * rng.below(10))
+    ground = Ground(40 + left * scale, 50 + top * scale, width * scale, depth * scale)
+    planted = Date.from_day_number(day("2026-01-01") + rng.below(450))
+    garden.put_patch(Patch(id, usual_crops[rng.below(21)], ground, planted))
+  }
+
+  garden
+}
+
+test "in any garden and on any screen, no label with a crop and a year covers another" {
+  set_time_limit(120s)
+  tab = open_saved(crowded_garden(each(0..4)))
+  tab.click("Show last year")
+  for width in [1280, 390] {
+    tab.resize(width, 800)
+    for control in [".seeds .family-daisy", "[aria-label='Zoom in']", ".seeds .family-mint"] {
+      tab.click(css(control))
+      wait(1s)
+      boxes = tab.bounding_boxes(css(dated))
+      expect boxes.size >= 10 and are_apart(boxes)
+    }
+  }
 }
