@@ -174,6 +174,18 @@ is labeled with the year of its planting.
 - Proved: the list that's drawn has exactly those patches.
 - Tested: that the map draws that list, for the year before the one that's shown.
 
+**Labels with a crop and a year don't cover one another,** whether they're last year's or on amber
+stripes. Each takes the highest free line of its own patch's ground. Amber ones pick first, then those
+of shallower patches, then the earlier planted, and a patch that's both gets just the amber label. If no
+line is free, or the patch is too small for its label, the label is left off and the patch is still
+drawn. In a large garden, zooming in makes more room.
+
+- Proved, for any sizes of label: no two places overlap, each is centered across its own ground and
+  between its top and foot, and one is only left off if another is in the way on each of its lines.
+- Tested: that the labels which are drawn keep apart, on a wide screen and a phone. A label's width is
+  an estimate, so a name of very wide letters can spill out of it. This year's own labels aren't set
+  apart from these, and can cover one of last year's.
+
 **Beds never overlap, and every patch is inside one.** This is proved of every garden. One that's
 read from a file is checked as it's loaded, and is turned down if it breaks the rule.
 

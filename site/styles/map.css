@@ -48,10 +48,10 @@
   paint-order: stroke;
 }
 
-.conflict-mark, .repeat-mark, .relative, .last-year { pointer-events: none }
+.conflict-mark, .repeat-mark, .relative, .last-year, .year-label { pointer-events: none }
 .conflict-mark { stroke: #ff3b30; stroke-width: 2 }
-.repeat-mark, .relative > rect { stroke: #ffb62e; stroke-width: 1.5 }
-.relative { --hue: 80 }
+.repeat-mark, .relative { stroke: #ffb62e; stroke-width: 1.5 }
+.year-label.amber { --hue: 80 }
 .last-year > rect { fill: oklch(0.78 0.12 var(--hue) / 0.55); stroke: oklch(0.92 0.06 var(--hue)); stroke-dasharray: 4 3 }
 .map-switch { position: absolute; bottom: 0.6rem; left: 1rem; font-size: 0.8rem }
 

@@ -27,6 +27,6 @@
   .panel { margin-top: 5.9rem; border-top: 1px solid var(--rule); border-left: 0 }
   .fields .wordy { grid-column: 1 / -1 }
   #map { font-size: calc(18px * var(--unit)) }
-  .tag > * { scale: 1.35 }
+  .tag > * { scale: 1.35 } /* lawn.stet's tag_scale has to agree. */
   .handle circle { scale: 2 }
 }

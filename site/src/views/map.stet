@@ -17,6 +17,7 @@ import ./map_handles { Footprint, Handles }
 import ./map_marks { LastYear, Relatives, Stripes, WarningMarks }
 import ./patch_shape { Area, Plants, Tag }
 import ./words { date_text, day_text }
+import ./year_labels { YearLabels, year_labels }
 
 live in_the_ground = drag.preview.patches
   .filter(patch => patch.days().overlaps(calendar.week))
@@ -34,6 +35,8 @@ live is_drawing = hand.choice == :spade or hand.chosen_crop is not none
 pub view GardenMap() {
   var shows_last_year = false
   var zoom = Zoom.new()
+  live last_year: List<Patch> = if @shows_last_year { drag.preview.grown_in(calendar.season.year - 1) } else { [] }
+  live labels = year_labels(map_marks.relatives, @last_year)
 
   task follow_zoom {
     restart on @zoom
@@ -61,11 +64,13 @@ pub view GardenMap() {
         for bed in drag.preview.beds { <BedShape bed={bed}/> }
         for patch in @in_the_ground { <PatchShape patch={patch}/> }
         <WarningMarks/>
-        // This goes under this year's labels, so that it doesn't wash them out.
-        if @shows_last_year { <LastYear/> }
+        // These go under all the labels, so that they don't wash them out.
+        <LastYear patches={@last_year}/>
+        <Relatives/>
+        <YearLabels labels={@labels.filter(label => not label.is_amber)}/>
         <PatchNames/>
         for spell in @vacant key spell { <Vacancy spell={spell}/> }
-        <Relatives/>
+        <YearLabels labels={@labels.filter(label => label.is_amber)}/>
         <Handles/>
         <Footprint/>
       </svg>

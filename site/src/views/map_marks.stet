@@ -6,10 +6,10 @@ import ../state/calendar
 import ../state/drag
 import ../state/hand
 import ../state/review
-import ./patch_shape { Area, Tag }
+import ./patch_shape { Area }
 
 // The ground that the crop in hand, or the patch that's being dragged, should keep off.
-live relatives: List<Patch> = if drag.pending is some(:put_patch(patch)) {
+pub live relatives: List<Patch> = if drag.pending is some(:put_patch(patch)) {
   recent_relatives(drag.preview.patches, patch.crop, patch.planted)
 } else if hand.chosen_crop is some(crop) {
   recent_relatives(drag.preview.patches, crop, Date.from_day_number(calendar.week.end - 1))
@@ -19,18 +19,14 @@ live relatives: List<Patch> = if drag.pending is some(:put_patch(patch)) {
 
 pub view Relatives() {
   for patch in @relatives {
-    <g class="relative">
-      <Area ground={patch.ground} fill="url(#amber-stripes)"/>
-      <Tag text="{patch.crop.label} {patch.planted.year}" ground={patch.ground} is_on_top={true}/>
-    </g>
+    <Area class="relative" ground={patch.ground} fill="url(#amber-stripes)"/>
   }
 }
 
-pub view LastYear() {
-  for patch in drag.preview.grown_in(calendar.season.year - 1) {
+pub view LastYear(patches: [Patch]) {
+  for patch in patches {
     <g class="last-year family-{patch.crop.family.name}">
       <Area ground={patch.ground} grow={-1.0} rx="3"/>
-      <Tag text="{patch.crop.label} {patch.planted.year}" ground={patch.ground} is_on_top={true}/>
     </g>
   }
 }

@@ -67,14 +67,21 @@ fn width_of(text: Str) -> F64 {
   5.6 * F64(letters.size + wide) + 4.0 * F64(max(0, capitals - 2))
 }
 
-// A label at the foot or the top of some ground. It's left off if it wouldn't fit.
-pub view Tag(text: Str, ground: Ground, is_on_top: Bool = false) {
-  live width = width_of(text) + 12.0
-  live middle = (ground.x.start + ground.x.end) / 2
-  live foot = if is_on_top { F64(ground.y.start) + 18.0 * lawn.unit } else { F64(ground.y.end) }
+// The room that a label needs, in the lawn's units.
+pub const tag_line = 20.0
+pub fn tag_width(text: Str) -> F64 { width_of(text) + 12.0 }
 
-  if @width * lawn.unit <= F64(ground.width()) and 20.0 * lawn.unit <= F64(ground.depth()) {
-    <g class="tag" transform="translate({@middle} {@foot}) scale({lawn.unit})">
+pub fn tag_fits(text: Str, ground: Ground) -> Bool {
+  tag_width(text) * lawn.unit <= F64(ground.width()) and tag_line * lawn.unit <= F64(ground.depth())
+}
+
+// A label at the foot of some ground. It's left off if it wouldn't fit.
+pub view Tag(text: Str, ground: Ground) {
+  live width = tag_width(text)
+  live middle = (ground.x.start + ground.x.end) / 2
+
+  if tag_fits(text, ground) {
+    <g class="tag" transform="translate({@middle} {ground.y.end}) scale({lawn.unit})">
       <rect x={-@width / 2.0} y="-16" width={@width} height="14" rx="3"/>
       <text y="-5.5">{text}</text>
     </g>

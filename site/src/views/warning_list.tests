@@ -56,7 +56,8 @@ test "a repeat is marked on just the ground where the relative grew" {
 test "picking up seeds shows where their relatives grew" {
   tab = open_tab("/")
   tab.click(css(".seeds button", text: "Beans"))
-  expect tab.texts(css(".relative")) == ["Beans 2026", "Peas 2027"]
+  expect tab.texts(css(".year-label.amber")) == ["Peas 2027", "Beans 2026"]
+  expect tab.count(css(".relative")) == 2
 }
 
 test "last year's patches can be laid over the map" {
@@ -71,8 +72,9 @@ test "last year's patches are drawn over this year's plants, but under all of it
   labels = tab.texts(css(".tag"))
   tab.click("Show last year")
   expect labels.size == 10
-  expect tab.texts(css(".last-year ~ :not(.last-year) .tag")) == labels
-  expect tab.count(css(":is(.patch-name, .vacancy) ~ .last-year, .last-year ~ .patch")) == 0
+  expect tab.texts(css(".last-year ~ :not(.year-label) .tag")) == labels
+  expect tab.count(css(":is(.patch-name, .vacancy) ~ :is(.last-year, .year-label)")) == 0
+  expect tab.count(css(".last-year ~ .patch, .year-label ~ .last-year")) == 0
 }
 
 test "the frost dates decide what's too early and too late" {
