@@ -1,8 +1,9 @@
 import json
-import test_tabs { css, open_tab }
-import ../gardener { enter, saved_garden }
+import test_tabs { BrowserTab, css, open_tab }
+import ../gardener { choose_seeds, enter, open_garden, saved_garden }
 import ../rules/example { example_garden }
-import ../rules/samples { garden_with }
+import ../rules/samples { date, garden_with }
+import ../rules/season { Frosts }
 
 with test_tabs
 
@@ -58,4 +59,38 @@ test "Help mentions the planting day, which is in sight when it opens" {
   tab.click("Help")
   expect tab.has_text(css("dialog li:first-child"), "Planting day")
   expect tab.bounding_box(css("dialog li:first-child")).y > tab.bounding_box(css("dialog")).y
+}
+
+fn frosts_shown(tab: BrowserTab) -> (Text, Text) {
+  (tab.value("Last spring frost"), tab.value("First autumn frost"))
+}
+
+test "a spring frost of Feb 29 outlasts a change to the autumn one in a year without that day" {
+  set_time_limit(120s)
+  tab = open_tab("/")
+  tab.click("Next year")
+  enter(tab, "Last spring frost", "2028-02-29")
+  tab.click("Previous year")
+  expect tab.value("Last spring frost") == "2027-02-28"
+  enter(tab, "First autumn frost", "2027-11-01")
+  tab.click("Next year")
+  for _ in 0..2 {
+    expect frosts_shown(tab) == ("2028-02-29", "2028-11-01")
+    choose_seeds(tab, "Tomatoes")
+    expect tab.texts(css(".facts dd"))[2] == "Mar 14"
+    tab.reload()
+  }
+
+  tab.click("Previous year")
+  enter(tab, "Last spring frost", "2027-02-27")
+  tab.click("Next year")
+  expect frosts_shown(tab) == ("2028-02-27", "2028-11-01")
+}
+
+test "so does an autumn frost of Feb 29 outlast a change to the spring one" {
+  set_time_limit(120s)
+  tab = open_garden([], frosts: Frosts { spring: date("2028-01-10"), autumn: date("2028-02-29") })
+  enter(tab, "Last spring frost", "2027-01-05")
+  tab.click("Next year")
+  expect frosts_shown(tab) == ("2028-01-05", "2028-02-29")
 }
