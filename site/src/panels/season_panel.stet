@@ -2,7 +2,7 @@
 import icons { Icon }
 import time { Date }
 import ../rules/planting_day { PlantingDay }
-import ../rules/season { Frosts, new_year, years_end }
+import ../rules/season { new_year, years_end }
 import ../state/calendar
 import ../state/hand
 import ../state/notebook
@@ -15,10 +15,6 @@ import ../views/words { spell_text }
 import ./fields { DateField }
 
 const most_spells_listed = 3
-
-fn set_frosts(spring: Date, autumn: Date) {
-  hand.apply(:set_frosts(Frosts.between(spring, autumn) else return))
-}
 
 pub view SeasonPanel() {
   if notebook.is_unreadable {
@@ -67,14 +63,14 @@ view SeasonFields() {
       date={spring}
       first={new_year(spring.year)}
       last={Date.from_day_number(autumn.day_number() - 1)}
-      on.pick={set_frosts(value, autumn)}
+      on.pick={hand.apply(:set_frost(:spring, value))}
     />
     <DateField
       label="First autumn frost"
       date={autumn}
       first={Date.from_day_number(spring.day_number() + 1)}
       last={years_end(autumn.year)}
-      on.pick={set_frosts(spring, value)}
+      on.pick={hand.apply(:set_frost(:autumn, value))}
     />
     <label>
       "Planting day"

@@ -1,12 +1,13 @@
 // A change to the garden, as a value. The page can try one on a copy to preview it, and save it
 // later.
+import time { Date }
 import ./catalog { is_put, may_have }
 import ./crops { Crop, CropId }
 import ./garden { Bed, Garden, has_room_for, strands_a_patch }
 import ./patch { Patch }
 import ./planting_day { PlantingDay }
 import ./plants { plant_count }
-import ./season { Frosts }
+import ./season { Frost, FrostsCrossed, month_and_day, once_entered }
 
 pub type Edit =
   | put_patch(Patch)
@@ -16,7 +17,7 @@ pub type Edit =
   | remove_bed(id: Int)
   | put_crop(Crop)
   | remove_crop(CropId)
-  | set_frosts(Frosts)
+  | set_frost(frost: Frost, date: Date)
   | set_planting_day(PlantingDay)
   | replace_all(Garden)
 
@@ -69,10 +70,13 @@ pub fn edited(take garden: Garden, change: Edit) -> Garden {
     }
   }
 
-  // The frosts are the last that were entered.
+  // Each frost has the month and day that were last entered for it, so neither changes the other.
   claim if succeeds {
     match change {
-      :set_frosts(frosts) => result.frosts == frosts
+      :set_frost(frost, date) => (
+        month_and_day(result.frosts.spring),
+        month_and_day(result.frosts.autumn),
+      ) == once_entered(old garden.frosts, frost, date)
         and result.beds == old garden.beds
         and result.patches == old garden.patches
       :replace_all(other) => result == other
@@ -119,7 +123,8 @@ pub fn edited(take garden: Garden, change: Edit) -> Garden {
     :remove_bed(id) => garden.remove_bed(id)
     :put_crop(crop) => garden.put_crop(crop)
     :remove_crop(id) => garden.remove_crop(id)
-    :set_frosts(frosts) => garden.frosts = frosts
+    :set_frost(frost, date) => garden.frosts = garden.frosts.with_frost(frost, date)
+      else fail FrostsCrossed {}
     :set_planting_day(day) => garden.planting_day = day
     :replace_all(other) => return other
   }
@@ -143,6 +148,10 @@ spec fn is_allowed(change: Edit, garden: Garden) -> Bool {
     :move_bed(moved, right, down) => every bed in garden.beds {
       bed.id != moved.id
         or has_room_for(garden.beds, Bed { ..bed, ground: bed.ground.shifted(right, down) })
+    }
+    :set_frost(frost, date) => {
+      (spring, autumn) = once_entered(garden.frosts, frost, date)
+      spring < autumn
     }
     :put_crop(crop) => may_have(garden.catalog, crop)
     :remove_crop(id) => id is :own(_) and every patch in garden.patches { patch.crop.id != id }

@@ -105,9 +105,11 @@ pub fn Garden.planted_in(self, year: Int) -> List<Patch> {
 // The patches that are in the ground on any day of the year, whenever they were planted.
 pub fn Garden.grown_in(self, year: Int) -> List<Patch> {
   claim every patch: Patch {
-    result.has(patch) == (@patches.has(patch) and any date: Date {
-      date.year == year and 0 <= date.day_number() - patch.planted.day_number() < patch.growing + patch.picking
-    })
+    result.has(patch)
+      == (@patches.has(patch) and any date: Date {
+        date.year == year
+          and 0 <= date.day_number() - patch.planted.day_number() < patch.growing + patch.picking
+      })
   }
 
   days = days_of(year)

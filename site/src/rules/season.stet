@@ -15,6 +15,30 @@ pub fn Frosts.between(spring: Date, autumn: Date) -> Frosts? {
   if spring.year == autumn.year and spring < autumn { Frosts { spring, autumn } } else { none }
 }
 
+pub type Frost = spring | autumn
+pub data FrostsCrossed {}
+
+// The frosts with one of them changed, or none if spring's wouldn't come first.
+pub fn Frosts.with_frost(self, frost: Frost, entered: Date) -> Frosts? {
+  season = Season(entered.year, self)
+  match frost {
+    :spring => Frosts.between(entered, season.autumn_frost)
+    :autumn => Frosts.between(season.spring_frost, entered)
+  }
+}
+
+// The months and days of the spring and autumn frosts, once one has been entered. That's all that
+// any year takes from them.
+pub spec fn once_entered(frosts: Frosts, frost: Frost, entered: Date) -> (Int, Int) {
+  match frost {
+    :spring => (month_and_day(entered), month_and_day(frosts.autumn))
+    :autumn => (month_and_day(frosts.spring), month_and_day(entered))
+  }
+}
+
+// February 29 is 229.
+pub spec fn month_and_day(date: Date) -> Int { 100 * Int(date.month) + Int(date.day) }
+
 pub const usual_frosts = Frosts {
   spring: Date { year: 2000, month: 4, day: 25 },
   autumn: Date { year: 2000, month: 10, day: 15 },

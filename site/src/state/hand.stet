@@ -60,7 +60,7 @@ pub fn apply(change: Edit) -> ignorable Bool {
     :put_bed(bed) | :move_bed(bed, _, _) => @choice = :bed(bed.id)
     :put_crop(crop) => @choice = :seeds(crop.id)
     :remove_patch(_) | :remove_bed(_) | :remove_crop(_) | :replace_all(_) => @choice = :nothing
-    :set_frosts(_) | :set_planting_day(_) => {}
+    :set_frost(_, _) | :set_planting_day(_) => {}
   }
 
   true

@@ -9,6 +9,7 @@ import ../rules/edits { Edit, edited }
 import ../rules/example { example_garden }
 import ../rules/garden { Garden, Refusal, longest_bed }
 import ../rules/patch { Patch }
+import ../rules/season { FrostsCrossed }
 import ./today
 import ./unread
 
@@ -53,6 +54,7 @@ fn attempt(change: Edit) -> Garden {
       reason: match refusal {
         Refusal(it) => refusal_text(it)
         CropRefusal(it) => crop_refusal_text(it)
+        FrostsCrossed(_) => "The spring frost has to come before the autumn one."
       },
     }
   }

@@ -35,7 +35,12 @@ live is_drawing = hand.choice == :spade or hand.chosen_crop is not none
 pub view GardenMap() {
   var shows_last_year = false
   var zoom = Zoom.new()
-  live last_year: List<Patch> = if @shows_last_year { drag.preview.grown_in(calendar.season.year - 1) } else { [] }
+  live last_year: List<Patch> = if @shows_last_year {
+    drag.preview.grown_in(calendar.season.year - 1)
+  } else {
+    []
+  }
+
   live labels = year_labels(map_marks.relatives, @last_year)
 
   task follow_zoom {
