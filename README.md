@@ -122,9 +122,7 @@ no such rectangle. The rules are the same for every crop, even one that stands t
 start from the earliest planting of any crop, within the year.
 
 - Proved of the frost: each year's frosts have the months and days that the garden has saved, and no
-  edit to a bed or a patch changes them. February 29 becomes the 28th in a year without one. That the
-  page saves the dates that you entered is only tested, and REVIEWS.md has a bug there: changing one
-  frost in such a year turns the other's February 29 into the 28th for every year.
+  edit to a bed or a patch changes them. February 29 becomes the 28th in a year without one.
 - Proved of an offer: it has its crop's own spacing and growing time, and leaves at least a week for
   picking before the autumn frost. It lies inside its spell and inside one bed, and is at least as
   wide and deep as its spacing. It overlaps no patch of any year, and is planted on the spell's first
@@ -139,6 +137,13 @@ start from the earliest planting of any crop, within the year.
   may be left out, or split between two spells, and **a crop that's offered nowhere may still fit.**
 - Tested: that taking an offer leaves the lists of warnings as they were, that a spell with no offer
   is hidden, that an offer for a part gives its size, and that the offers start from the slider's week.
+
+**Changing one frost never changes the other, in any year.** A frost of February 29 shows as the 28th in
+a year without one, and is still the 29th in the next leap year.
+
+- Proved: entering a frost saves its month and day, and keeps the other's. It's refused exactly when the
+  spring frost wouldn't come first.
+- Tested: that each field changes its own frost, and that the dates outlast a reload.
 
 **Seedling counts equal the plants drawn, crop by crop.**
 

@@ -20,11 +20,12 @@ pub data FrostsCrossed {}
 
 // The frosts with one of them changed, or none if spring's wouldn't come first.
 pub fn Frosts.with_frost(self, frost: Frost, entered: Date) -> Frosts? {
-  season = Season(entered.year, self)
-  match frost {
-    :spring => Frosts.between(entered, season.autumn_frost)
-    :autumn => Frosts.between(season.spring_frost, entered)
-  }
+  other = if frost == :spring { @autumn } else { @spring }
+
+  // The two are saved in one year, which has to have both days.
+  year = if other.month == 2 and other.day == 29 { other.year } else { entered.year }
+  (new, kept) = (Date { ..entered, year }, Date { ..other, year })
+  if frost == :spring { Frosts.between(new, kept) } else { Frosts.between(kept, new) }
 }
 
 // The months and days of the spring and autumn frosts, once one has been entered. That's all that

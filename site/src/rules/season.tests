@@ -36,3 +36,12 @@ test "each day of a year is in its own week, and the weeks follow each other" (y
     expect Date.from_day_number(season.week(week).start).weekday() == 1
   }
 }
+
+test "a frost of Feb 29 leaves the days on both sides of it to the other one" {
+  leap_day = date("2028-02-29")
+  early = Frosts { spring: leap_day, autumn: date("2028-10-15") }
+  expect early.with_frost(:autumn, date("2027-03-01"))?.spring == leap_day
+  expect early.with_frost(:autumn, date("2032-02-29")) is none
+  late = Frosts { spring: date("2028-01-10"), autumn: leap_day }
+  expect late.with_frost(:spring, date("2100-02-28"))?.autumn == leap_day
+}
