@@ -326,3 +326,50 @@ test "a form that's open doesn't undo what another tab does to its crop, heard o
   tab.click("Save")
   expect saved_garden(tab).catalog.unusual() == [Crop { ..garlic, indoors: 2, spacing: 25 }]
 }
+
+// Tries to add a crop of this name, and gives the reasons that it's refused for.
+fn try_name(tab: BrowserTab, name: Str) -> List<Text> {
+  tab.click("Add a crop")
+  tab.paste("Name", name)
+  tab.click("Add crop")
+  found = reasons(tab)
+  if not found.is_empty() { tab.click("Cancel") }
+  found
+}
+
+fn own_names(tab: BrowserTab) -> List<Text> {
+  saved_garden(tab).catalog.unusual().map(crop => crop.label)
+}
+
+fn open_with_names(names: [Str]) -> BrowserTab {
+  var garden = garden_with([])
+  for at, label in names { garden.put_crop(Crop { ..numbered_crop(at + 1), label }) }
+  open_saved(garden)
+}
+
+const beans_are_taken = "There's already a crop called “Broad beans”."
+
+test "a name that differs only in its spaces is taken, and one that can't be seen is refused" {
+  set_time_limit(120s)
+  tab = open_with_names(["Broad beans"])
+  expect try_name(tab, "Broad  beans") == [beans_are_taken]
+  expect try_name(tab, "Broad\u{a0}beans") == [beans_are_taken]
+  expect try_name(tab, "\u{200b}") == ["Enter a name of 1 to 24 characters."]
+  expect try_name(tab, "Pak  choi").is_empty() and own_names(tab) == ["Broad beans", "Pak choi"]
+}
+
+test "a garden that was saved with such names opens as it is, and their figures can be changed" {
+  set_time_limit(120s)
+  names: List<Str> = ["Broad beans", "Broad  beans", "\u{200b}"]
+  tab = open_with_names(names)
+  tab.reload()
+  for at in 0..3 {
+    tab.click(css(".seeds button:nth-child({22 + at})"))
+    tab.click("Edit crop")
+    tab.type("Spacing", "77")
+    tab.click("Save")
+  }
+
+  expect own_names(tab) == names.map(name => "{name}")
+  expect saved_garden(tab).catalog.unusual().map(crop => crop.spacing) == [77, 77, 77]
+}
