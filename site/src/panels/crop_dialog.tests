@@ -1,5 +1,7 @@
 import json
+import random { Rng }
 import test_tabs { BrowserTab, css }
+import unicode
 import ../gardener {
   add_crop, choose_seeds, edit_crop, edit_tomatoes, enter, fill_in, half_bed, half_bed_of,
   open_free, open_garden, open_saved, plant, plants_drawn, saved_garden, warning_titles,
@@ -330,7 +332,7 @@ test "a form that's open doesn't undo what another tab does to its crop, heard o
 // Tries to add a crop of this name, and gives the reasons that it's refused for.
 fn try_name(tab: BrowserTab, name: Str) -> List<Text> {
   tab.click("Add a crop")
-  tab.paste("Name", name)
+  tab.type("Name", name)
   tab.click("Add crop")
   found = reasons(tab)
   if not found.is_empty() { tab.click("Cancel") }
@@ -372,4 +374,45 @@ test "a garden that was saved with such names opens as it is, and their figures 
 
   expect own_names(tab) == names.map(name => "{name}")
   expect saved_garden(tab).catalog.unusual().map(crop => crop.spacing) == [77, 77, 77]
+}
+
+// The words, with runs of any spaces between and round them, and zero-width ones anywhere.
+fn loosely_spelled(edit rng: Rng, words: [Str]) -> Text {
+  spaces: List<Str> = [" ", "\u{a0}", "\u{2007}", "\u{202f}"]
+  var spaced = ""
+  for at, word in words {
+    for _ in 0..min(at, 1) + rng.below(3) { spaced.add(spaces[rng.below(4)]) }
+    spaced.add(word)
+  }
+
+  var text = ""
+  for letter in "{spaced}{spaces[rng.below(4)]}".chars {
+    text.add("{"\u{200b}".repeat(rng.below(2))}{letter}")
+  }
+
+  text
+}
+
+test "however a name is spaced, it's saved plainly, counted plainly, and can't be had twice" {
+  set_time_limit(120s)
+  var rng = random.new(each(0..6))
+  words: List<Str> = ["Early", "sprouting", "broccoli"]
+  plain = "Early sprouting broccoli"
+  tab = open_with_names([])
+  expect try_name(tab, loosely_spelled(edit rng, [])) == ["Enter a name of 1 to 24 characters."]
+  expect try_name(tab, loosely_spelled(edit rng, words)).is_empty() and own_names(tab) == [plain]
+  expect try_name(tab, loosely_spelled(edit rng, words))
+    == ["There's already a crop called “{plain}”."]
+
+  // The same goes for a new name for a crop, and beside a name that an older garden has.
+  older = unicode.trim(loosely_spelled(edit rng, ["Pak", "choi"]))
+  again = open_with_names([older, "Rocket"])
+  choose_seeds(again, "Rocket")
+  again.click("Edit crop")
+  again.type("Name", loosely_spelled(edit rng, ["pak", "choi"]))
+  again.click("Save")
+  expect reasons(again).size == 1 and own_names(again) == [older, "Rocket"]
+  again.type("Name", loosely_spelled(edit rng, ["Wild", "rocket"]))
+  again.click("Save")
+  expect own_names(again) == [older, "Wild rocket"]
 }
