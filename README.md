@@ -63,6 +63,12 @@ An entry that breaks one of these rules is refused with the reason, and a file t
 | Five figures | A spacing of 3 to 200 cm, 7 to 365 days of growing, 1 to 365 of harvest, 0 to 16 weeks indoors, and an earliest planting up to 12 weeks before or after the spring frost. |
 | Hardiness | Tender, hardy, or stands the winter. A tender crop's earliest planting is at least a week after the spring frost. |
 
+Before a crop's typed name is checked and saved, its zero-width spaces (U+200B) are dropped, and each run
+of spaces, no-break ones included, becomes one plain space. Other look-alikes aren't caught, such as a
+Cyrillic "а" for a Latin "a", or other invisible characters. A garden that was saved with such spaces in
+its names opens as it is. Those names stay until they're retyped, and a new one that differs from them
+only in its spaces is refused. All of this is only tested.
+
 Of the 21, only the five figures can be changed, and none can be removed. A crop of your own can be
 removed while no patch of any year has it. Adding, changing or removing a crop is one step for Undo.
 

@@ -4,6 +4,7 @@ import unicode
 import widgets/toasts
 import ../rules/garden { Bed }
 import ../rules/gestures { new_bed, spare_ground }
+import ../rules/names { tidied }
 import ../rules/space { Ground }
 import ../state/hand
 import ../state/notebook
@@ -11,7 +12,7 @@ import ./fields { PanelHeading, SizeFields }
 
 fn rename(typed: Str) {
   name = unicode.trim(typed)
-  if not name.is_empty() {
+  if not tidied(name).is_empty() {
     hand.apply(:put_bed(Bed { ..(hand.chosen_bed else return), name }))
   }
 }

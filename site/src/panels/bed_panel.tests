@@ -11,6 +11,7 @@ test "a bed can be made, named, sized and planted without a pointer" {
   tab.click("Place one for me")
   enter(tab, "Name", " Herbs ")
   enter(tab, "Name", "  ")
+  enter(tab, "Name", "\u{200b}")
   enter(tab, "Width", "100")
   expect tab.texts(css(".panel hgroup > *")) == ["Herbs", "1.2 m²"]
   tab.click(css(".seeds button", text: "Chard"))

@@ -1,9 +1,9 @@
 // The form for adding or changing a crop, from its seed packet.
 import editing { Draft }
-import unicode
 import widgets/dialog
 import ../rules/crops { Crop, Family, Hardiness, Staple }
 import ../rules/edits { Edit }
+import ../rules/names { name_for }
 import ../state/hand
 import ../state/notebook
 import ../views/plant_art { CropIcon }
@@ -27,10 +27,19 @@ pub view CropDialog(saved: Crop? = none, on.close) {
   }
 
   fn save(entry: Crop) {
-    change = Edit.put_crop(Crop { ..entry, id: @crop.id, label: unicode.trim(entry.label) })
-    @problem = notebook.objection_to(change)
-    if @problem is not none { return Window.scroll_into_view("crop-problem") }
+    label = name_for(@crop.id, entry.label, notebook.saved.catalog) catch refusal {
+      return refuse(notebook.crop_refusal_text(refusal))
+    }
+
+    change = Edit.put_crop(Crop { ..entry, id: @crop.id, label })
+    if notebook.objection_to(change) is some(reason) { return refuse(reason) }
+    @problem = none
     if hand.apply(change) { on.close() }
+  }
+
+  fn refuse(reason: Text) {
+    @problem = reason
+    Window.scroll_into_view("crop-problem")
   }
 
   <dialog.AlertDialog class="crop-dialog" aria-label={@title} on.close={on.close()}>
