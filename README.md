@@ -3,20 +3,13 @@
 A garden planner in which each patch takes up some ground for some weeks, so one bed can be planted
 several times without crowding it or repeating a family. It runs in the browser, with no server.
 
-It's written in Stet, whose pages are experimental. It has only been tried in Chromium.
+It's written in Stet, whose pages are experimental. It has only been tried in Chromium, and its touches
+only by emulation.
 
     stet run --watch    # serves the page, and prints its address
     stet test
     stet prove
     stet release        # writes the site to site/dist
-
-## Open questions
-
-- **Should an empty spell still be shown if waiting for the planting day leaves no crop the time?** For
-  now it's hidden, like any other spell that has no offer. The spells that are shown keep their dates.
-- **Where should a bar stop when it's slid past the end of its year?** With a planting day chosen, it
-  stops at the last whole week, so it keeps its day of the week. With "Any day" it still stops on
-  Jan 1 or Dec 31.
 
 ## Using it
 
@@ -97,6 +90,8 @@ begin with, and is the same in every year. A date that's typed can be any day, a
 | An offer | The first such day on or after its date for "Any day". It still needs a week for picking. |
 | "Plant on … instead" | The year's nearest such day that would do, or the later of two. With none, there's no button. |
 | A bar that's slid | A whole number of weeks from where it was, whichever day that is. |
+
+At an end of its year, a bar stops at the last whole week. With "Any day" it stops on Jan 1 or Dec 31.
 
 - Proved, with a day chosen: a new patch is on that day whenever its week has one, and only the year's
   first or last week can lack it. An offer and "Plant on … instead" are always on it, and are as the
@@ -225,16 +220,15 @@ read from a file is checked as it's loaded, and is turned down if it breaks the 
 calls off any drag, and nothing can be pressed on the map or slid on a bar until all have lifted.
 Whatever was chosen before the pinch is chosen after it. Two fingers on the lawn zoom the map.
 
-- Tested, with emulated touches: fingers on the lawn, a patch, a handle, a bed, a spell, a bar and off
+- Tested: fingers on the lawn, a patch, a handle, a bed, a spell, a bar and off
   the map, in either order, with a patch, a bed, the spade, seeds or nothing chosen.
 
 **A tap never moves anything.** On the map or a bar, a finger that never gets 10 pixels from where it
 landed, in a straight line, is a tap. Once it has gone that far it's a drag, even if it comes back. A
 mouse or a pen drags after 5 pixels, across and down together.
 
-- Tested, with emulated touches: a tap that slips in any direction does just what a steady one does,
-  and a longer slide of a bar takes effect. It's proved that a tap or a click can only add a new bed or
-  patch.
+- Proved: the only edit that a tap or a click makes is to add a new bed or patch.
+- Tested: telling a tap from a drag, for slips in any direction.
 
 **A year never gets the all-clear while the frost would kill something that's planted in it.** Frost
 kills the tender crops: beans, tomatoes, peppers, zucchini, cucumbers, corn, basil, and any of your own
@@ -277,7 +271,17 @@ they're drawn, and which patches the map shows in each week, is only tested.
   Its bar gives its size where that fits. An offer for only part of the ground gives its size. Its
   harvest may be cut to as little as a week to fit. A crop whose whole harvest is under a week still
   needs a week's room to be offered, and keeps its own shorter harvest.
+- Free ground may be split between spells. A spell with no offer is hidden, even if that's only because
+  waiting for the planting day leaves no crop the time.
+- A sowing is in the diary of its patch's year, and a repeat is warned of only in the later patch's year.
+  So a year can get the all-clear though one of its patches makes next year's a repeat.
+- "Plant on … instead" keeps its date, even if that makes a repeat.
+- A date that's valid while half typed may be saved.
+- Opening a file doesn't ask if only the frosts and the planting day would be lost.
 - A new crop starts from one of the 21 as your garden has it, with any figures that you gave it.
+  "Start from" replaces the form's figures, even ones that you've typed.
+- A swipe that starts on a patch drags it, and a pinch that starts in a bed need not zoom.
+- Edits get slow with 100 or more patches in one bed.
 - A name's characters are counted as they're seen, so an accented letter or an emoji is one. Accents
   tell two names apart.
 - When a crop can't be removed, the years that are named are those that its patches are planted in.
