@@ -218,10 +218,11 @@ read from a file is checked as it's loaded, and is turned down if it breaks the 
 
 **A pinch never changes the garden.** A finger that lands while another is down, anywhere on the page,
 calls off any drag, and nothing can be pressed on the map or slid on a bar until all have lifted.
-Whatever was chosen before the pinch is chosen after it. Two fingers on the lawn zoom the map.
+Whatever was chosen before the pinch is chosen after it. Two fingers on the lawn zoom the map, unless
+"Draw a bed" is chosen.
 
-- Tested: fingers on the lawn, a patch, a handle, a bed, a spell, a bar and off
-  the map, in either order, with a patch, a bed, the spade, seeds or nothing chosen.
+- Tested: fingers on the lawn, a patch, a handle, a bed, a spell, a bar and off the map, in either
+  order, with a patch, a bed, the spade, seeds or nothing chosen.
 
 **A tap never moves anything.** On the map or a bar, a finger that never gets 10 pixels from where it
 landed, in a straight line, is a tap. Once it has gone that far it's a drag, even if it comes back. A

@@ -144,6 +144,33 @@ test "wherever two fingers land, whatever is chosen and however they go on, noth
   }
 }
 
+test "a pinch lasts until every finger has lifted, even if one comes back" {
+  set_time_limit(120s)
+  tab = open_on_phone()
+  tomatoes = pixel_of(tab, :tomatoes)
+  spread(tab, tomatoes, pixel_of(tab, :lawn), 5.0)
+  tab.finger_up()
+  land(tab, tomatoes)
+  tab.finger_up(finger: 2)
+  slide(tab, tomatoes.plus(40.0, 0.0))
+  tab.finger_up()
+  expect place_of(tab, "tomatoes") == "40 50" and tab.is_disabled("Undo")
+}
+
+test "a finger that the browser has taken for scrolling still makes a pinch" {
+  set_time_limit(120s)
+  tab = open_on_phone()
+  tab.resize(390, 800)
+  first = pixel_of(tab, :off_the_map)
+  land(tab, first)
+  slide(tab, first.plus(0.0, -40.0))
+  tab.finger_down(css("#map"), 100.0, 100.0, finger: 2)
+  tab.finger_move(css("#map"), 200.0, 100.0, finger: 2)
+  tab.finger_up(finger: 2)
+  tab.finger_up()
+  expect place_of(tab, "tomatoes") == "40 50" and tab.is_disabled("Undo")
+}
+
 // One finger lands on a place, goes to each of these offsets from it in turn, and lifts.
 fn wander(tab: BrowserTab, place: Place, offsets: [(F64, F64)]) {
   start = pixel_of(tab, place)
