@@ -1,5 +1,5 @@
 import test_tabs { css, open_tab }
-import ../gardener { enter, open_saved, plants_drawn }
+import ../gardener { enter, open_saved, plants_drawn, saved_garden }
 import ../rules/garden { Garden }
 import ../rules/season { usual_frosts }
 
@@ -17,6 +17,24 @@ test "a bed can be made, named, sized and planted without a pointer" {
   tab.click(css(".seeds button", text: "Chard"))
   tab.click("Fill Herbs")
   expect plants_drawn(tab, "chard") == 12
+}
+
+test "a bed's name keeps the spaces in its middle" {
+  tab = open_tab("/")
+  tab.press_in("North bed", "enter")
+  enter(tab, "Name", "Herb  bed")
+  expect saved_garden(tab).beds[0].name == "Herb  bed"
+}
+
+test "beds are placed beside the others or below them, whichever keeps the map wide" {
+  tab = open_saved(Garden(usual_frosts))
+  for _ in 0..4 {
+    tab.click("Draw a bed")
+    tab.click("Place one for me")
+  }
+
+  expect saved_garden(tab).beds.map(bed => bed.ground)
+    == [(50, 50), (340, 50), (50, 230), (630, 50)].map(((left, top)) => Ground(left, top, 240, 120))
 }
 
 test "a bed can still be placed when another is in the garden's far corner" {

@@ -376,6 +376,13 @@ test "a garden that was saved with such names opens as it is, and their figures 
   expect saved_garden(tab).catalog.unusual().map(crop => crop.spacing) == [77, 77, 77]
 }
 
+test "among older, untidy names, a refusal gives the first look-alike, but a blank has none" {
+  set_time_limit(120s)
+  tab = open_with_names(["PAK  CHOI", "Pak choi", "\u{200b}"])
+  expect try_name(tab, "Pak choi") == ["There's already a crop called “PAK CHOI”."]
+  expect try_name(tab, "\u{200b}") == ["Enter a name of 1 to 24 characters."]
+}
+
 // The words, with runs of any spaces between and round them, and zero-width ones anywhere.
 fn loosely_spelled(edit rng: Rng, words: [Str]) -> Text {
   spaces: List<Str> = [" ", "\u{a0}", "\u{2007}", "\u{202f}"]

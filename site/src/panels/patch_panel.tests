@@ -152,3 +152,15 @@ test "there's no button if none of the dates that would do is a planting day" {
   tab.click(css(".bar"))
   expect tab.texts(css(".panel > .primary")) == buttons
 }
+
+test "a better date mends an overlap even if that makes a repeat" {
+  tab = open_garden([
+    half_bed(:radishes, "2027-05-10"),
+    Patch { ..half_bed(:kale, "2027-05-20"), id: 2 },
+  ])
+  tab.click(css(".bar", text: "Kale"))
+  tab.click("Plant on Jun 14 instead")
+  expect tab.count(css(".panel > .primary")) == 0
+  tab.click("Close")
+  expect warning_titles(tab) == ["Kale after this year’s radishes"]
+}

@@ -5,10 +5,11 @@ import ../gardener {
 }
 import ../rules/crops { Crop, Staple }
 import ../rules/gaps { empty_spells }
+import ../rules/garden { Bed, Garden }
 import ../rules/offers { offers_for }
 import ../rules/patch { Patch }
 import ../rules/samples { date, random_garden }
-import ../rules/season { Frosts, Season }
+import ../rules/season { Frosts, Season, usual_frosts }
 import ../rules/space { Ground }
 import ../rules/warnings { warnings_in }
 
@@ -152,6 +153,28 @@ test "each crop keeps off next year's relative, on the largest part that's wide 
   expect place_of(tab, crop) == place
   tab.click("Close")
   tab.click("Next year")
+  expect tab.is_visible("No overlaps, repeats or frost risks.")
+}
+
+test "a crop that's offered in neither of two spells may still fit across both" {
+  set_time_limit(120s)
+  var garden = Garden(usual_frosts)
+  garden.put_bed(Bed { id: 1, name: "Square bed", ground: Ground(40, 50, 100, 100) })
+  garden.put_patch(along_the_top(:spinach, "2027-03-14", 0, 60, 100))
+  tab = open_saved(garden)
+  expect tab.count(css(".gap")) == 2
+  for spell in ["Mar 14 – Oct 14, 40 × 100 cm", "May 7 – Oct 14, 60 × 100 cm"] {
+    open_free(tab, spell)
+    expect tab.texts(css(".left-out"))
+      .any(it => it.starts_with("Not enough room:") and it.contains("zucchini"))
+  }
+
+  tab.type("Week", "19")
+  expect tab.texts(css(".week-label")) == ["May 10 – May 16"]
+  tab.click("Zucchini")
+  tab.click("Fill Square bed")
+  expect plants_drawn(tab, "zucchini") == 1
+  tab.click("Close")
   expect tab.is_visible("No overlaps, repeats or frost risks.")
 }
 

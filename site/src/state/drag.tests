@@ -2,8 +2,12 @@
 import random
 import test_tabs { BrowserTab, css, role }
 import ../gardener {
-  box_of, half_bed, open_garden, open_on_phone, place_of, plants_drawn, warning_titles,
+  box_of, half_bed, open_garden, open_on_phone, open_saved, place_of, plants_drawn, point, press_at,
+  warning_titles,
 }
+import ../rules/garden { Bed }
+import ../rules/samples { garden_with, square_meter }
+import ../rules/space { Ground }
 
 with test_tabs
 
@@ -106,6 +110,20 @@ table Chosen | selector: Str {
   seeds      | ".seeds .family-daisy"
 }
 
+test "two fingers on the lawn draw nothing, and zoom with seeds chosen but not with the spade" {
+  set_time_limit(120s)
+  (chosen, width, panel) =
+    each((Chosen.spade, 390.0, "A new bed"), (Chosen.seeds, 780.0, "Lettuce"))
+  tab = open_on_phone()
+  tab.click(css(chosen.selector))
+  lawn = pixel_of(tab, :lawn)
+  spread(tab, lawn.plus(-40.0, -110.0), lawn.plus(40.0, -110.0), 40.0)
+  lift_both(tab)
+  expect tab.bounding_box(css("#map")).width.round() == width
+  expect tab.texts(css(".panel h2")) == [panel]
+  expect tab.count(css(".bed")) == 3 and tab.is_disabled("Undo")
+}
+
 type Step = move(finger: Int) | lift(finger: Int)
 
 // What may follow once both fingers are down.
@@ -171,6 +189,37 @@ test "a finger that the browser has taken for scrolling still makes a pinch" {
   expect place_of(tab, "tomatoes") == "40 50" and tab.is_disabled("Undo")
 }
 
+test "a finger beside the mouse calls off its drag, unless it lands on nothing that can be dragged" {
+  set_time_limit(120s)
+  (place, panel, cabbage) = each(
+    (Place.tomatoes, "Tomatoes", "500 140"),
+    (Place.their_bar, "Cabbage", "500 140"),
+    (Place.lawn, "The 2027 season", "500 220"),
+  )
+  tab = open_on_phone()
+  press_at(tab, 580, 200)
+  point(tab, 580, 280)
+  land(tab, pixel_of(tab, place))
+  expect tab.texts(css(".panel h2")) == [panel]
+  tab.pointer_up()
+  tab.finger_up()
+  expect place_of(tab, "cabbage") == cabbage and place_of(tab, "tomatoes") == "40 50"
+}
+
+test "the right button chooses a patch, but plants nothing" {
+  set_time_limit(120s)
+  var garden = garden_with([square_meter(1, :kale, 0, "2027-06-14")])
+  garden.put_bed(Bed { id: 2, name: "In the middle", ground: Ground(300, 150, 150, 100) })
+  tab = open_saved(garden)
+  tab.right_click("Kale planted Jun 14")
+  expect tab.texts(css(".panel h2")) == ["Kale"]
+  tab.click("Chard")
+  tab.right_click(css("#map"))
+  expect tab.is_disabled("Undo")
+  tab.click(css("#map"))
+  expect tab.is_enabled("Undo")
+}
+
 // One finger lands on a place, goes to each of these offsets from it in turn, and lifts.
 fn wander(tab: BrowserTab, place: Place, offsets: [(F64, F64)]) {
   start = pixel_of(tab, place)
@@ -209,6 +258,18 @@ test "a mouse slides a bar with just 7 pixels" {
   tab.point_at(css(".app"), start.x + 7.0, start.y)
   tab.pointer_up()
   expect tab.value("Planting date") == "2027-05-17"
+}
+
+test "a mouse drags once it has gone 5 pixels, across and down together" {
+  set_time_limit(120s)
+  (right, place, is_unchanged) = each((2.0, "40 50", true), (3.0, "50 50", false))
+  tab = open_on_phone()
+  start = pixel_of(tab, :tomatoes)
+  tab.point_at(css(".app"), start.x, start.y)
+  tab.pointer_down()
+  tab.point_at(css(".app"), start.x + right, start.y + 2.0)
+  tab.pointer_up()
+  expect place_of(tab, "tomatoes") == place and tab.is_disabled("Undo") == is_unchanged
 }
 
 test "a finger that never gets 10 pixels away does just what a steady tap does" {

@@ -42,6 +42,17 @@ test "a file that isn't a garden changes nothing" {
   expect tab.is_visible("That file isn't a garden that was saved here.") and tab.is_disabled("Undo")
 }
 
+test "a name in a file loses just the spaces at its ends, and is then checked like any other" {
+  set_time_limit(120s)
+  var garden = garden_with([])
+  garden.put_crop(garlic)
+  tab = open_tab("/")
+  open_from(tab, json.encode(garden).replace("Garlic", "kale "))
+  expect tab.is_visible("That file isn't a garden that was saved here.") and tab.is_disabled("Undo")
+  open_from(tab, json.encode(garden).replace("Garlic", " Pak  choi "))
+  expect saved_garden(tab).catalog.unusual() == [Crop { ..garlic, label: "Pak  choi" }]
+}
+
 test "leaving the example keeps the frost dates, and hands over the spade" {
   tab = open_tab("/")
   enter(tab, "First autumn frost", "2027-11-03")

@@ -77,6 +77,26 @@ test "two crops that followed each other last year can both be read, on their ow
   expect is_on(tab, "Peas 2027", 200.0, 320.0) and is_on(tab, "Kale 2027", 200.0, 320.0)
 }
 
+test "the earlier crop's label is the higher, unless the later one's is amber" {
+  set_time_limit(120s)
+  tab = open_tab("/")
+  tab.resize(1280, 800)
+  tab.click("Next year")
+  tab.click("Show last year")
+  expect tab.count(css(".last-year")) == 11
+  expect tab.texts(css(dated)).sorted()
+    == [
+      "Basil", "Beans", "Cabbage", "Kale", "Lettuce", "Peas", "Peppers", "Spinach", "Tomatoes",
+      "Zucchini",
+    ].map(crop => "{crop} 2027")
+
+  (spinach, tomatoes) = (css(dated, text: "Spinach 2027"), css(dated, text: "Tomatoes 2027"))
+  expect tab.bounding_box(spinach).y < tab.bounding_box(tomatoes).y
+  choose_seeds(tab, "Peppers")
+  expect tab.count(tomatoes) == 1 and tab.texts(css(".year-label.amber")).has("Tomatoes 2027")
+  expect tab.bounding_box(tomatoes).y < tab.bounding_box(spinach).y
+}
+
 test "a label on amber stripes doesn't cover one of last year's" {
   set_time_limit(120s)
   tab = open_tab("/")

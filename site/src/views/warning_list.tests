@@ -1,5 +1,5 @@
 import test_tabs { BrowserTab, css, open_tab }
-import ../gardener { box_of, drag_across, enter, half_bed, open_garden }
+import ../gardener { box_of, drag_across, enter, half_bed, open_garden, warning_titles }
 import ../rules/crops { Crop, Staple }
 import ../rules/patch { Patch }
 
@@ -106,6 +106,26 @@ test "the frost dates decide what's too early and too late" {
 const all_clear = "No overlaps, repeats or frost risks."
 
 fn warnings_on(tab: BrowserTab) -> List<Text> { tab.texts(css(".warnings :is(strong, small)")) }
+
+test "a repeat is warned of only in the later year, even for a patch that has no plants" {
+  set_time_limit(120s)
+  tab = open_garden([
+    half_bed(:peppers, "2027-05-17"),
+    Patch { ..half_bed(:tomatoes, "2028-05-10"), id: 2 },
+  ])
+  expect tab.is_visible(all_clear)
+  tab.click("Next year")
+  expect warning_titles(tab) == ["Tomatoes after last year’s peppers"]
+  tab.click(css(".bar"))
+  enter(tab, "Width", "40")
+  expect tab.texts(css(".facts dd"))[0] == "0"
+  expect warnings_on(tab) == [
+    "Tomatoes after last year’s peppers",
+    "Both are in the nightshade family, so they share pests and diseases.",
+    "No room for tomatoes",
+    "The patch is narrower than its 50 cm spacing.",
+  ]
+}
 
 test "a harvest that the frost would kill is warned about, marked and counted" {
   tab = open_garden([half_bed(:tomatoes, "2027-07-26")])
