@@ -1,5 +1,4 @@
 // The parts that the side panels share.
-import browser
 import icons { Icon }
 import locale
 import time { Date }
@@ -9,15 +8,6 @@ import ../state/hand
 import ../views/words { date_text }
 
 type Side = Int where 1 <= it <= longest_bed, "Enter a size from 1 to 1,500 cm."
-
-// The map and the bars act as soon as they're pressed, which is before the browser leaves a field.
-// So the field is left first, or its entry would go with its panel, or call off the drag.
-task leave_fields_before_presses {
-  document.on_pointerdown(event => {
-    if event.target?.as<Element>()?.closest("#map, .bar") is none { return }
-    if document.query_selector("input:focus") is some(field) { field.blur() }
-  }, capture: true)
-}
 
 // `children` is the picture beside the title.
 pub view PanelHeading(title: Str, detail: Str, children: view()) {

@@ -1,12 +1,11 @@
 // A drag that's under way. It's only a preview until the pointer is let go, so one that's
-// interrupted leaves nothing behind.
+// interrupted leaves nothing behind. presses.stet decides when one begins.
 import ../rules/edits { Edit, edited }
 import ../rules/garden { Garden }
 import ../rules/gestures { Grip, Point, clicked, dragged }
 import ./calendar
 import ./hand
 import ./notebook
-import ./pinch
 
 // A press that wanders by fewer pixels than this is still a click, or a finger's tap.
 const click_slack = 5.0
@@ -48,11 +47,6 @@ fn outcome_of(change: Edit?, garden: Garden) -> Garden? {
 pub fn is_held_by(event: PointerEvent) -> Bool { @drag?.pointer == event.id }
 
 pub fn begin(grip: Grip, from: Point, event: PointerEvent) {
-  if event.button != 0 or pinch.is_joined { return }
-
-  // A second pointer, such as a finger beside the mouse, is a slip of the hand.
-  if @drag is not none and not is_held_by(event) { return cancel() }
-
   calendar.play.stop()
   garden = copy notebook.saved
   @drag = Drag {

@@ -1,7 +1,6 @@
 // The garden from above, in the week that's shown. One unit of the drawing is a centimeter.
 import extra/zoomable { Zoomable }
 import extra/zoomable/zoom { Zoom }
-import widgets/toasts
 import ../rules/garden { Bed }
 import ../rules/patch { Patch }
 import ../rules/space { Spell }
@@ -10,8 +9,7 @@ import ../state/commands
 import ../state/drag
 import ../state/hand { Choice }
 import ../state/lawn
-import ../state/notebook
-import ../state/pinch
+import ../state/presses
 import ../state/vacancies
 import ./map_handles { Footprint, Handles }
 import ./map_marks { LastYear, Relatives, Stripes, WarningMarks }
@@ -59,7 +57,7 @@ pub view GardenMap() {
         aria-label="Beds"
         tabindex="-1"
         style.--unit={lawn.unit}
-        on.pointerdown={press(event)}
+        on.pointerdown={presses.land_on_map(event)}
         on.pointermove={drag.move(lawn.point_of(event), event)}
         on.pointerup={drag.finish(event)}
         on.pointercancel={drag.cancel()}
@@ -84,42 +82,6 @@ pub view GardenMap() {
       <input type="checkbox" role="switch" checked={edit @shows_last_year}/>"Show last year"
     </label>
   </div>
-}
-
-// A bed, a patch or a handle that was pressed has already begun its own drag.
-fn press(event: PointerEvent) {
-  if pinch.is_joined { return }
-  at = lawn.point_of(event)
-  match hand.chosen_crop {
-    none if hand.choice == :spade => drag.begin(:new_bed, at, event)
-    some(crop) if notebook.saved.bed_at(at.x, at.y) is none =>
-      toasts.show("Start inside a bed to plant {crop.name()}.")
-    some(crop) => drag.begin(:new_patch(crop, calendar.season, calendar.week), at, event)
-    none => if event.target_is_self { hand.choose(:nothing) }
-  }
-
-  // Any other press goes on to pan the map.
-  if drag.is_held_by(event) { event.stop_propagation() }
-}
-
-// These look their bed or patch up again, since the press may just have saved a field.
-fn press_bed(id: Int, event: PointerEvent) {
-  if pinch.is_joined { return }
-  hand.choose(:bed(id))
-  drag.begin(:bed(hand.chosen_bed else return), lawn.point_of(event), event)
-}
-
-fn press_patch(id: Int, event: PointerEvent) {
-  if pinch.is_joined { return }
-  hand.choose(:patch(id))
-  drag.begin(:patch(hand.chosen_patch else return), lawn.point_of(event), event)
-}
-
-// A click on bare soil chooses its empty spell, and a drag moves its bed.
-fn press_spell(spell: Spell, event: PointerEvent) {
-  if pinch.is_joined { return }
-  hand.choose(:spell(spell))
-  drag.begin(:bed(notebook.saved.bed_under(spell.ground) else return), lawn.point_of(event), event)
 }
 
 view Patterns() {
@@ -151,7 +113,7 @@ view BedShape(bed: Bed) {
     choice={:bed(bed.id)}
     class="bed"
     aria-label={bed.name}
-    on.pointerdown={press_bed(bed.id, event)}
+    on.pointerdown={presses.land_on(:bed(bed.id), lawn.point_of(event), event)}
   >
     <Area class="boards" ground={bed.ground} grow={6.0} rx="5"/>
     <Area class="soil" ground={bed.ground} fill="url(#soil)" rx="2"/>
@@ -181,7 +143,7 @@ view PatchShape(patch: Patch) {
     class="patch family-{patch.crop.family.name}"
     class.replaced={is_replaced(patch)}
     aria-label="{patch.crop.label} planted {date_text(patch.planted)}"
-    on.pointerdown={press_patch(patch.id, event)}
+    on.pointerdown={presses.land_on(:patch(patch.id), lawn.point_of(event), event)}
   >
     <Area class="edge" ground={patch.ground} grow={-0.5} rx="3"/>
     <Plants patch={patch} day={calendar.week.end - 1}/>
@@ -198,7 +160,7 @@ view Vacancy(spell: Spell) {
     class="vacancy"
     class.chosen={hand.chosen_spell == spell}
     aria-label={@label}
-    on.pointerdown={press_spell(spell, event)}
+    on.pointerdown={presses.land_on(:spell(spell), lawn.point_of(event), event)}
   >
     <Area ground={spell.ground} grow={-2.0} rx="4"/>
     <path d="M{@x - 6} {@y}h12m-6 -6v12"/>

@@ -6,6 +6,7 @@ import ../state/calendar
 import ../state/drag
 import ../state/hand
 import ../state/lawn
+import ../state/presses
 import ./patch_shape { Area }
 import ./words { plants_text, size_text }
 
@@ -32,9 +33,7 @@ live chosen_ground: Ground? = if hand.chosen_patch is some(patch)
 
 fn press_corner(corner: Corner, event: PointerEvent) {
   anchor = corner_of(@chosen_ground else return, not corner.is_right, not corner.is_low)
-  at = lawn.point_of(event)
-  if hand.chosen_patch is some(patch) { drag.begin(:patch_corner(patch, anchor), at, event) }
-  if hand.chosen_bed is some(bed) { drag.begin(:bed_corner(bed, anchor), at, event) }
+  presses.land_on(:corner(anchor), lawn.point_of(event), event)
 }
 
 pub view Handles() {

@@ -12,6 +12,7 @@ import ../state/calendar
 import ../state/drag
 import ../state/hand
 import ../state/notebook
+import ../state/presses
 import ../state/review
 import ../state/vacancies
 import ./warning_list { TroubleIcon, tone_of }
@@ -133,15 +134,6 @@ fn point_of(event: PointerEvent) -> Point {
   Point { x: days.floor().to_int_clamped(-9999, 9999), y: 0 }
 }
 
-// A patch from last year can't be slid from here, since its bar could vanish from under the
-// pointer.
-fn can_slide(patch: Patch) -> Bool { patch.planted.year == calendar.season.year }
-
-fn press_bar(id: Int, event: PointerEvent) {
-  patch = notebook.saved.patch(id) else return
-  if can_slide(patch) { drag.begin(:bar(patch), point_of(event), event) }
-}
-
 // A finger chooses a bar that slides by lifting, and its click is called off. Browsers differ on
 // how far a click may slip, and it can land elsewhere once a panel has opened above the bars.
 fn release_bar(id: Int, event: PointerEvent) {
@@ -164,11 +156,11 @@ view PatchBar(patch: Patch) {
     style.--ripe="{100 * (patch.mature_day() - shown.start) / shown.length()}%"
     aria-label="{patch.crop.label}, {days_text(patch.days())}"
     aria-pressed={hand.choice == :patch(patch.id)}
-    on.pointerdown={press_bar(patch.id, event)}
+    on.pointerdown={presses.land_on(:bar(patch.id), point_of(event), event)}
     on.pointermove={drag.move(point_of(event), event)}
     on.pointerup={release_bar(patch.id, event)}
     on.pointercancel={drag.cancel()}
-    on.touchend={if can_slide(patch) { event.prevent_default() }}
+    on.touchend={if presses.can_slide(patch) { event.prevent_default() }}
     on.click={choose_bar(patch.id)}
   >
     if @trouble is some(trouble) { <TroubleIcon trouble={trouble}/> }
