@@ -1,20 +1,17 @@
 // The chosen bed, and the panel for making a new one.
 import icons { Icon }
-import unicode
 import widgets/toasts
 import ../rules/garden { Bed }
 import ../rules/gestures { new_bed, spare_ground }
-import ../rules/names { tidied }
+import ../rules/names { typed_bed_name }
 import ../rules/space { Ground }
 import ../state/hand
 import ../state/notebook
 import ./fields { PanelHeading, SizeFields }
 
 fn rename(typed: Str) {
-  name = unicode.trim(typed)
-  if not tidied(name).is_empty() {
-    hand.apply(:put_bed(Bed { ..(hand.chosen_bed else return), name }))
-  }
+  name = typed_bed_name(typed) else return
+  hand.apply(:put_bed(Bed { ..(hand.chosen_bed else return), name }))
 }
 
 fn resize(width: Int, depth: Int) {

@@ -3,7 +3,7 @@ import editing { Draft }
 import widgets/dialog
 import ../rules/crops { Crop, Family, Hardiness, Staple }
 import ../rules/edits { Edit }
-import ../rules/names { name_for }
+import ../rules/names { typed_crop_name }
 import ../state/hand
 import ../state/notebook
 import ../views/plant_art { CropIcon }
@@ -27,19 +27,11 @@ pub view CropDialog(saved: Crop? = none, on.close) {
   }
 
   fn save(entry: Crop) {
-    label = name_for(@crop.id, entry.label, notebook.saved.catalog) catch refusal {
-      return refuse(notebook.crop_refusal_text(refusal))
-    }
-
+    label = typed_crop_name(@crop.id, entry.label, notebook.crops)
     change = Edit.put_crop(Crop { ..entry, id: @crop.id, label })
-    if notebook.objection_to(change) is some(reason) { return refuse(reason) }
-    @problem = none
+    @problem = notebook.objection_to(change)
+    if @problem is not none { return Window.scroll_into_view("crop-problem") }
     if hand.apply(change) { on.close() }
-  }
-
-  fn refuse(reason: Text) {
-    @problem = reason
-    Window.scroll_into_view("crop-problem")
   }
 
   <dialog.AlertDialog class="crop-dialog" aria-label={@title} on.close={on.close()}>

@@ -1,9 +1,9 @@
 // The crops that a garden knows: the 21 staples, and then the gardener's own.
 import unicode
 import ./crops { Crop, CropId, Staple, usual_crops }
+import ./names { is_well_formed, namesake }
 
 pub const most_own_crops = 100
-pub const longest_name = 24
 
 // `name_taken` has the crop that already has the name.
 pub type CropRefusal = bad_name | name_taken(Crop) | too_many | fixed
@@ -56,15 +56,8 @@ pub fn Catalog.put(edit self, crop: Crop) {
   claim if fails { identical(self, old self) } else { is_put(crop, old @crops, @crops) }
 
   if crop.id is :staple(staple) and not is_refigured(crop, staple) { fail CropRefusal.fixed }
-  if unicode.trim(crop.label) != crop.label
-      or not 1 <= unicode.grapheme_count(crop.label) <= longest_name {
-    fail CropRefusal.bad_name
-  }
-
-  key = unicode.name_key(crop.label)
-  namesake =
-    @crops.first_where(other => other.id != crop.id and unicode.name_key(other.label) == key)
-  if namesake is some(other) { fail CropRefusal.name_taken(other) }
+  if not is_well_formed(crop.label) { fail CropRefusal.bad_name }
+  if namesake(crop.id, crop.label, @crops) is some(other) { fail CropRefusal.name_taken(other) }
 
   match @crops.find_where(other => other.id == crop.id) {
     some(index) => @crops[index] = crop

@@ -1,9 +1,9 @@
 // The whole plan: the beds, every year's patches, the frost dates, the planting day and the crops.
 import json { Json }
 import time { Date }
-import unicode
 import ./catalog { Catalog, is_put, may_have }
 import ./crops { Crop, CropId }
+import ./names { loaded_crop_name }
 import ./patch { Patch, SavedPatch }
 import ./planting_day { PlantingDay }
 import ./season { Frosts, days_of }
@@ -310,7 +310,7 @@ pub Garden is StandIn {
     var garden = Garden(saved.frosts)
     garden.planting_day = saved.planting_day
     for crop in saved.crops {
-      garden.put_crop(Crop { ..crop, label: unicode.trim(crop.label) }) catch _ { return none }
+      garden.put_crop(Crop { ..crop, label: loaded_crop_name(crop.label) }) catch _ { return none }
     }
 
     for bed in saved.beds {

@@ -4,10 +4,11 @@ import storage
 import extra/undo { History }
 import widgets/dialog
 import widgets/toasts
-import ../rules/catalog { CropRefusal, longest_name, most_own_crops }
+import ../rules/catalog { CropRefusal, most_own_crops }
 import ../rules/edits { Edit, edited }
 import ../rules/example { example_garden }
 import ../rules/garden { Garden, Refusal, longest_bed }
+import ../rules/names { longest_name }
 import ../rules/patch { Patch }
 import ../rules/season { FrostsCrossed }
 import ./today
