@@ -32,7 +32,7 @@
 .tag text { font-size: 10px; font-weight: 600; text-anchor: middle; fill: #2a2118 }
 
 .outline { fill: none; stroke: #fff; stroke-width: calc(2px * var(--unit)); pointer-events: none }
-#map.dragging :is(.handles, .vacancy) { opacity: 0 }
+#map.dragging :is(.handles, .spell) { opacity: 0 }
 .handle { fill: #fff; stroke: #2f5d2b; stroke-width: 2; cursor: nwse-resize }
 .handle:is(.north_east, .south_west) { cursor: nesw-resize }
 .handle .reach { fill: transparent; stroke: none }
@@ -55,15 +55,15 @@
 .last-year > rect { fill: oklch(0.78 0.12 var(--hue) / 0.55); stroke: oklch(0.92 0.06 var(--hue)); stroke-dasharray: 4 3 }
 .map-switch { position: absolute; bottom: 0.6rem; left: 1rem; font-size: 0.8rem }
 
-#map .vacancy { cursor: pointer }
-.vacancy > rect { fill: #fff0; stroke: #f3e6c8aa; stroke-dasharray: 5 4 }
-.vacancy > path { stroke: #f3e6c8; stroke-width: 2; stroke-linecap: round }
-.vacancy:hover > rect { fill: #fff2 }
-.vacancy.chosen > rect { fill: #66503fee; stroke: #fff; stroke-width: 2 }
-.vacancy .tag > * { translate: 0 -3px }
-.vacancy .tag rect { fill: none }
-.vacancy .tag text { fill: #f3e6c8; font-weight: 400 }
+#map .spell { cursor: pointer }
+.spell > rect { fill: #fff0; stroke: #f3e6c8aa; stroke-dasharray: 5 4 }
+.spell > path { stroke: #f3e6c8; stroke-width: 2; stroke-linecap: round }
+.spell:hover > rect { fill: #fff2 }
+.spell.chosen > rect { fill: #66503fee; stroke: #fff; stroke-width: 2 }
+.spell .tag > * { translate: 0 -3px }
+.spell .tag rect { fill: none }
+.spell .tag text { fill: #f3e6c8; font-weight: 400 }
 
 /* Over last year's colors, a spell's label brings its own soil, and choosing it doesn't hide them. */
-.last-year ~ .vacancy .tag rect { fill: #4d382b }
-.last-year ~ .vacancy.chosen > rect { fill: #fff2 }
+.last-year ~ .spell .tag rect { fill: #4d382b }
+.last-year ~ .spell.chosen > rect { fill: #fff2 }

@@ -71,15 +71,15 @@
 .stretch:has(.bar) { z-index: 1 }
 .bar svg { flex: none; width: 0.8rem; height: 0.8rem; color: var(--tone); stroke-width: 3 }
 .bar:not(.tone-fine) { border: 2px solid var(--tone) }
-.gap { border: 1px dashed light-dark(#b3a88e, #6d6756); color: var(--muted-foreground) }
+.spell-bar { border: 1px dashed light-dark(#b3a88e, #6d6756); color: var(--muted-foreground) }
 /* A query can't read a variable, so the bar's font is scaled until 1ch is as long as its label,
    whose spaces are narrower than its digits. */
-.lanes .gap { container-type: inline-size; font-size: calc(0.72rem * (var(--letters) - 1.5)) }
-.gap span { font-size: 0.72rem }
-.gap .brief { display: none }
+.lanes .spell-bar { container-type: inline-size; font-size: calc(0.72rem * (var(--letters) - 1.5)) }
+.spell-bar span { font-size: 0.72rem }
+.spell-bar .brief { display: none }
 @container (width < 1ch) {
-  .gap .sized { display: none }
-  .gap .brief { display: block }
+  .spell-bar .sized { display: none }
+  .spell-bar .brief { display: block }
 }
-.gap:hover { border-color: var(--primary); color: var(--primary-text) }
+.spell-bar:hover { border-color: var(--primary); color: var(--primary-text) }
 .lanes [aria-pressed="true"] { box-shadow: 0 0 0 2px var(--foreground) }

@@ -108,14 +108,14 @@ test "broad beans bring the spell forward for themselves alone, until they're un
   set_time_limit(120s)
   tab = open_garden([])
   add_crop(tab, :broad_beans)
-  expect tab.texts(css(".gap")) == ["+ 400 × 120 cm"]
+  expect tab.texts(css(".spell-bar")) == ["+ 400 × 120 cm"]
   open_free(tab, "Feb 14 – Oct 14, 400 × 120 cm")
   expect offer_of(tab, "Broad beans")
     == ["Broad beans, 120 plants", "Plant Feb 14, pick May 15 – Jun 4"]
   expect offer_of(tab, "spinach")[1] == "Plant Mar 14, pick Apr 23 – May 6"
   tab.click("Undo")
   expect tab.count(css(".seeds button")) == 21 and tab.is_disabled("Undo")
-  expect tab.name_of(css(".gap")) == "Free {whole_season}"
+  expect tab.name_of(css(".spell-bar")) == "Free {whole_season}"
 }
 
 test "seeds that Undo takes away are no longer in hand" {

@@ -7,9 +7,9 @@ import ../state/calendar
 import ../state/hand
 import ../state/notebook
 import ../state/review
+import ../state/shown_spells
 import ../state/today
 import ../state/transfer
-import ../state/vacancies
 import ../views/warning_list { WarningList }
 import ../views/words { spell_text }
 import ./fields { DateField }
@@ -82,7 +82,7 @@ view SeasonFields() {
 }
 
 view BiggestSpells() {
-  live by_size = vacancies.spells.sorted_by(spell => -spell.ground.area() * spell.days.length())
+  live by_size = shown_spells.all.sorted_by(spell => -spell.ground.area() * spell.days.length())
 
   if @by_size.is_empty() { return }
   <h3>"Room for more"</h3>

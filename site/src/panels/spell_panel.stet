@@ -7,13 +7,13 @@ import ../rules/space { Spell }
 import ../state/calendar
 import ../state/hand
 import ../state/notebook
-import ../state/vacancies
+import ../state/shown_spells
 import ../views/plant_art { CropIcon }
 import ../views/words { date_text, day_text, days_text, plants_text, size_text }
 import ./fields { PanelHeading }
 
 pub view SpellPanel(spell: Spell) {
-  live rest = vacancies.from_this_week(spell)
+  live rest = shown_spells.from_this_week(spell)
   live offers = offers_for(@rest, notebook.saved, calendar.season)
 
   // Only these are tried again for a reason, since that's slow in a bed that's full of relatives.

@@ -4,20 +4,20 @@ import ../gardener {
   saved_garden,
 }
 import ../rules/crops { Crop, Staple }
-import ../rules/gaps { empty_spells }
 import ../rules/garden { Bed, Garden }
 import ../rules/offers { offers_for }
 import ../rules/patch { Patch }
 import ../rules/samples { date, random_garden }
 import ../rules/season { Frosts, Season, usual_frosts }
 import ../rules/space { Ground }
+import ../rules/spells { empty_spells }
 import ../rules/warnings { warnings_in }
 
 with test_tabs
 
 test "the timeline has each empty spell that something could grow in" {
   tab = open_tab("/")
-  expect tab.count(css("[aria-label='Timeline of By the shed'] .gap")) == 5
+  expect tab.count(css("[aria-label='Timeline of By the shed'] .spell-bar")) == 5
   expect tab.is_visible("Free Aug 31 – Oct 14, 170 × 90 cm")
   expect tab.is_visible("Free Mar 14 – May 9, 170 × 130 cm")
   expect tab.is_visible("Free Mar 14 – Oct 14, 170 × 80 cm")
@@ -29,7 +29,8 @@ test "a spell that's too cold and short for any crop isn't pointed out" {
   // Radishes are the quickest. They can go in on Mar 21, and need 32 days.
   (planted, is_shown) = each(("2027-04-21", false), ("2027-04-22", true))
   tab = open_garden([half_bed(:chard, planted)])
-  expect tab.count(css(".gap[aria-label^='Free Mar 14 – Apr']")) == if is_shown { 1 } else { 0 }
+  expect tab.count(css(".spell-bar[aria-label^='Free Mar 14 – Apr']"))
+    == if is_shown { 1 } else { 0 }
 }
 
 test "the season's panel lists the biggest spells" {
@@ -65,7 +66,7 @@ test "an offer is planted as it's described, and brings no warning" {
 
 test "the offers dwindle as the slider nears the frost" {
   tab = open_tab("/")
-  expect box_of(tab, ".vacancy > rect") == "502 272 166 76"
+  expect box_of(tab, ".spell > rect") == "502 272 166 76"
   click_at(tab, 580, 300)
   tab.type("Week", "37")
   expect tab.texts(css(".offers small")) == ["Plant Sep 13, pick Oct 8 – Oct 14"]
@@ -162,7 +163,7 @@ test "a crop that's offered in neither of two spells may still fit across both" 
   garden.put_bed(Bed { id: 1, name: "Square bed", ground: Ground(40, 50, 100, 100) })
   garden.put_patch(along_the_top(:spinach, "2027-03-14", 0, 60, 100))
   tab = open_saved(garden)
-  expect tab.count(css(".gap")) == 2
+  expect tab.count(css(".spell-bar")) == 2
   for spell in ["Mar 14 – Oct 14, 40 × 100 cm", "May 7 – Oct 14, 60 × 100 cm"] {
     open_free(tab, spell)
     expect tab.texts(css(".left-out"))
@@ -191,13 +192,16 @@ test "in any garden, the page offers what the rules do for its year and frosts, 
   by_spell = empty_spells(garden, shown)
     .map(spell => offers_for(spell, garden, shown))
     .filter(offers => not offers.is_empty())
-  expect tab.count(css(".gap")) == by_spell.size
+  expect tab.count(css(".spell-bar")) == by_spell.size
   expect tab.count(css(".warnings li")) == warnings.size
 
   offers = by_spell.last() else panic("the garden is full")
   bed = garden.bed_under(offers[0].ground) else panic("an offer is outside the beds")
   tab.type("Week", "0")
-  tab.press_in(css("[aria-label='Timeline of {bed.name}'] .lanes > :last-child .gap"), "enter")
+  tab.press_in(
+    css("[aria-label='Timeline of {bed.name}'] .lanes > :last-child .spell-bar"),
+    "enter",
+  )
   expect tab.texts(css(".offers strong")).map(it => "{it.cut(',').0}")
     == offers.map(it => "{it.crop.label}")
 
@@ -259,6 +263,6 @@ test "a spell isn't pointed out if no crop has the time after waiting for the pl
   tab = open_garden([half_bed(:chard, "2027-04-22")])
   for (day, count) in [("Sunday", 1), ("Monday", 0)] {
     tab.type("Planting day", day)
-    expect tab.count(css(".gap[aria-label^='Free Mar 14 – Apr']")) == count
+    expect tab.count(css(".spell-bar[aria-label^='Free Mar 14 – Apr']")) == count
   }
 }

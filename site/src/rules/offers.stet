@@ -2,13 +2,13 @@
 import time { Date }
 import ./clearing { is_no_worse, largest_clearing }
 import ./crops { Crop }
-import ./gaps { is_free }
 import ./garden { Garden }
 import ./patch { Patch }
 import ./planting_day { falls_on }
 import ./rotation { repeats }
 import ./season { Season, Year, is_anniversary }
 import ./space { Spell }
+import ./spells { is_free }
 import ./warnings { troubles_of }
 
 // An offer has room for this many days of picking. A longer harvest may be cut short to fit.

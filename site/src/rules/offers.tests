@@ -1,11 +1,11 @@
 import ./crops { Staple, usual_crops }
-import ./gaps { empty_spells }
 import ./planting_day { PlantingDay }
 import ./samples {
   Sketch, day, garden_with, pumpkins, random_garden, sketched_garden, square_meter,
 }
 import ./season { usual_frosts }
 import ./space { Ground, Span }
+import ./spells { empty_spells }
 import ./warnings { warnings_in }
 
 const this_season = Season(2027, usual_frosts)

@@ -22,7 +22,7 @@ table Place    | selector: Str                            | across: F64 | down: 
   tomatoes     | "[aria-label^='Tomatoes planted'] .edge" | 0.5         | 0.5
   their_corner | "[aria-label^='Tomatoes planted'] .edge" | 1.0         | 1.0
   boards       | "[aria-label='South bed'] .boards"       | 0.5         | 0.98
-  soil         | ".vacancy > rect"                        | 0.5         | 0.3
+  soil         | ".spell > rect"                          | 0.5         | 0.3
   their_bar    | "[aria-label^='Tomatoes, ']"             | 0.5         | 0.5
   off_the_map  | ".week-label strong"                     | 0.5         | 0.5
 }

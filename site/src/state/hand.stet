@@ -6,7 +6,7 @@ import ../rules/patch { Patch }
 import ../rules/space { Spell }
 import ./calendar
 import ./notebook
-import ./vacancies
+import ./shown_spells
 
 pub type Choice = nothing | spade | seeds(CropId) | bed(id: Int) | patch(id: Int) | spell(Spell)
 
@@ -26,7 +26,7 @@ pub live chosen_patch: Patch? = notebook.saved.patches.first_where(
 )
 
 // A spell stays chosen only while it's still empty.
-pub live chosen_spell: Spell? = vacancies.spells.first_where(spell => @choice == :spell(spell))
+pub live chosen_spell: Spell? = shown_spells.all.first_where(spell => @choice == :spell(spell))
 
 pub fn choose(next: Choice) { @choice = next }
 

@@ -10,7 +10,7 @@ import ../state/drag
 import ../state/hand { Choice }
 import ../state/lawn
 import ../state/presses
-import ../state/vacancies
+import ../state/shown_spells
 import ./map_handles { Footprint, Handles }
 import ./map_marks { LastYear, Relatives, Stripes, WarningMarks }
 import ./patch_shape { Area, Plants, Tag }
@@ -23,7 +23,7 @@ live in_the_ground = drag.preview.patches
 
 // In a spell's first or last week there may be a patch on its ground, so it shows only if it's
 // chosen.
-live vacant = vacancies.spells.filter(
+live this_weeks_spells = shown_spells.all.filter(
   spell => spell.days.holds(calendar.week)
     or (hand.chosen_spell == spell and spell.days.overlaps(calendar.week))
 )
@@ -72,7 +72,7 @@ pub view GardenMap() {
         <Relatives/>
         <YearLabels labels={@labels.filter(label => not label.is_amber)}/>
         <PatchNames/>
-        for spell in @vacant key spell { <Vacancy spell={spell}/> }
+        for spell in @this_weeks_spells key spell { <SpellShape spell={spell}/> }
         <YearLabels labels={@labels.filter(label => label.is_amber)}/>
         <Handles/>
         <Footprint/>
@@ -150,14 +150,14 @@ view PatchShape(patch: Patch) {
   </Choosable>
 }
 
-view Vacancy(spell: Spell) {
+view SpellShape(spell: Spell) {
   live label = "Free to {day_text(spell.days.end - 1)}"
   live x = (spell.ground.x.start + spell.ground.x.end) / 2
   live y = (spell.ground.y.start + spell.ground.y.end) / 2
 
   <Choosable
     choice={:spell(spell)}
-    class="vacancy"
+    class="spell"
     class.chosen={hand.chosen_spell == spell}
     aria-label={@label}
     on.pointerdown={presses.land_on(:spell(spell), lawn.point_of(event), event)}

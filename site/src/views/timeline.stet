@@ -14,7 +14,7 @@ import ../state/hand
 import ../state/notebook
 import ../state/presses
 import ../state/review
-import ../state/vacancies
+import ../state/shown_spells
 import ./warning_list { TroubleIcon, tone_of }
 import ./words { days_text, size_text, spell_text }
 
@@ -105,8 +105,8 @@ view BedRow(bed: Bed) {
   live patches = notebook.saved.patches.filter(
     patch => bed.ground.holds(patch.ground) and patch.days().overlaps(calendar.season.days)
   )
-  live gaps = vacancies.spells.filter(spell => bed.ground.holds(spell.ground))
-  live lanes = lanes_for(@patches.map(patch => patch.spell()) + @gaps)
+  live spells_here = shown_spells.all.filter(spell => bed.ground.holds(spell.ground))
+  live lanes = lanes_for(@patches.map(patch => patch.spell()) + @spells_here)
 
   <div class="bed-row" role="group" aria-label="Timeline of {bed.name}">
     <span class="bed-name">{bed.name}</span>
@@ -118,9 +118,9 @@ view BedRow(bed: Bed) {
           <PatchBar patch={patch}/>
         </Stretch>
       }
-      for index, spell in @gaps key spell {
+      for index, spell in @spells_here key spell {
         <Stretch days={spell.days} style.--lane={@lanes[@patches.size + index]}>
-          <GapBar spell={spell}/>
+          <SpellBar spell={spell}/>
         </Stretch>
       }
     </div>
@@ -169,11 +169,11 @@ view PatchBar(patch: Patch) {
 }
 
 // The styles show its size where that fits, and otherwise "free".
-view GapBar(spell: Spell) {
+view SpellBar(spell: Spell) {
   live label = "+ {size_text(spell.ground)}"
 
   <button
-    class="plain gap"
+    class="plain spell-bar"
     style.--letters={@label.char_count()}
     aria-label="Free {spell_text(spell)}"
     aria-pressed={hand.chosen_spell == spell}

@@ -76,19 +76,19 @@ test "the tomatoes' bar darkens after 75 of its 131 days" {
 test "a free bar gives its size where that fits, and never cuts it off" {
   set_time_limit(120s)
   tab = open_tab("/")
-  south_bed = css("[aria-label='Timeline of South bed'] .gap")
+  south_bed = css("[aria-label='Timeline of South bed'] .spell-bar")
   expect tab.texts(south_bed) == [
     "+ 130 × 120 cm", "+ 110 × 120 cm", "+ 110 × 120 cm", "+ 70 × 120 cm", "+ 130 × 120 cm",
     "+ 90 × 120 cm", "+ 70 × 120 cm",
   ]
   for width in [1000, 800, 390, 320] {
     tab.resize(width, 800)
-    bars = tab.bounding_boxes(css(".gap"))
-    for size in tab.bounding_boxes(css(".gap .sized")) {
+    bars = tab.bounding_boxes(css(".spell-bar"))
+    for size in tab.bounding_boxes(css(".spell-bar .sized")) {
       expect bars.any(bar => bar.overlaps(size) and size.x + size.width < bar.x + bar.width)
     }
   }
 
   expect tab.texts(south_bed)[6] == "+ free"
-  expect tab.texts(css(".gap[aria-label^='Free Mar 14 – Oct 14']")) == ["+ 170 × 80 cm"]
+  expect tab.texts(css(".spell-bar[aria-label^='Free Mar 14 – Oct 14']")) == ["+ 170 × 80 cm"]
 }

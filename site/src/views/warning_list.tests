@@ -73,7 +73,7 @@ test "last year's patches are drawn over this year's plants, but under all of it
   tab.click("Show last year")
   expect labels.size == 10
   expect tab.texts(css(".last-year ~ :not(.year-label) .tag")) == labels
-  expect tab.count(css(":is(.patch-name, .vacancy) ~ :is(.last-year, .year-label)")) == 0
+  expect tab.count(css(":is(.patch-name, .spell) ~ :is(.last-year, .year-label)")) == 0
   expect tab.count(css(".last-year ~ .patch, .year-label ~ .last-year")) == 0
 }
 

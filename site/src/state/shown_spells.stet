@@ -1,12 +1,12 @@
 // The empty spells of the year that's shown.
-import ../rules/gaps { empty_spells }
 import ../rules/offers { has_offer }
 import ../rules/space { Span, Spell }
+import ../rules/spells { empty_spells }
 import ./calendar
 import ./notebook
 
 // A spell is only pointed out if something could be grown in it.
-pub live spells = empty_spells(notebook.saved, calendar.season)
+pub live all = empty_spells(notebook.saved, calendar.season)
   .filter(spell => has_offer(spell, notebook.saved, calendar.season))
 
 // If the slider is partway through a spell, crops are offered for the rest of it.
