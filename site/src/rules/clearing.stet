@@ -1,5 +1,6 @@
 // Finds the largest rectangle of some ground that keeps off other rectangles.
-import ./space { Ground, sides }
+import ./cutting { is_within, without }
+import ./space { Ground }
 
 // It's inside `whole`, overlaps none of the `cuts`, and is at least `least` each way.
 pub fn largest_clearing(whole: Ground, cuts: [Ground], least: Int) -> Ground? {
@@ -25,7 +26,7 @@ pub fn largest_clearing(whole: Ground, cuts: [Ground], least: Int) -> Ground? {
     }
 
     best = best_of(best, rooms.filter(room => room.x.end <= cut.x.start))
-    rooms = without(rooms.filter(room => room.x.end > cut.x.start), cut, least)
+    rooms = without(rooms.filter(room => room.x.end > cut.x.start), cut, it => is_wide(it, least))
   }
 
   best_of(best, rooms)
@@ -43,46 +44,6 @@ fn best_of(so_far: Ground?, rooms: [Ground]) -> Ground? {
   all.max_by(room => (room.area(), -room.x.start, -room.y.start, room.width()))
 }
 
-// Each room that's left is as large as it can be, so they may overlap each other.
-fn without(rooms: [Ground], cut: Ground, least: Int) -> List<Ground> {
-  claim every piece in result { not piece.overlaps(cut) and is_within(piece, rooms) }
-  claim every piece in result { is_wide(piece, least) or rooms.has(piece) }
-  claim every room: Ground {
-    if is_wide(room, least) and is_within(room, rooms) and not room.overlaps(cut) {
-      is_within(room, result)
-    }
-  }
-
-  var kept = rooms.filter(room => not room.overlaps(cut))
-  spec untouched = kept
-  leftovers = rooms.filter(room => room.overlaps(cut)).flat_map(room => pieces(room, cut))
-  for done, piece in leftovers {
-    invariant every room: Ground {
-      if is_wide(room, least)
-          and (is_within(room, untouched) or is_within(room, leftovers[..done])) {
-        is_within(room, kept)
-      }
-    }
-
-    if not is_wide(piece, least) or kept.any(other => other.holds(piece)) { continue }
-    kept.retain(other => not piece.holds(other))
-    kept.push(piece)
-  }
-
-  kept
-}
-
-// The largest pieces of a room that are left of, right of, above and below a cut.
-fn pieces(room: Ground, cut: Ground) -> List<Ground> {
-  claim every piece in result { room.holds(piece) and not piece.overlaps(cut) }
-  claim every part: Ground {
-    if room.holds(part) and not part.overlaps(cut) { is_within(part, result) }
-  }
-
-  sides(room.x, cut.x).map(x => Ground { ..room, x })
-    + sides(room.y, cut.y).map(y => Ground { ..room, y })
-}
-
 fn is_wide(room: Ground, least: Int) -> Bool { min(room.width(), room.depth()) >= least }
 
 spec fn is_clearing(room: Ground, whole: Ground, cuts: [Ground], least: Int) -> Bool {
@@ -90,10 +51,6 @@ spec fn is_clearing(room: Ground, whole: Ground, cuts: [Ground], least: Int) -> 
     and room.width() >= least
     and room.depth() >= least
     and every cut in cuts { not room.overlaps(cut) }
-}
-
-spec fn is_within(part: Ground, rooms: [Ground]) -> Bool {
-  any room in rooms { room.holds(part) }
 }
 
 spec fn is_matched(room: Ground, best: Ground?) -> Bool {

@@ -1,8 +1,9 @@
 // Finds the empty spells: the ground and the days that no patch takes up.
+import ./cutting { is_within, without }
 import ./garden { Garden }
 import ./patch { Patch }
 import ./season { Season }
-import ./space { Ground, Spell, sides }
+import ./space { Spell }
 
 // Anything narrower, in centimeters, or shorter, in days, isn't worth pointing out.
 const least_width = 20
@@ -54,7 +55,7 @@ pub fn empty_spells(garden: Garden, season: Season) -> List<Spell> {
         }
       }
 
-      if patch.ground.overlaps(bed.ground) { free = without(free, patch.spell()) }
+      if patch.ground.overlaps(bed.ground) { free = without(free, patch.spell(), is_worthwhile) }
     }
 
     spells.append(longest_first(free))
@@ -68,61 +69,6 @@ fn is_worthwhile(spell: Spell) -> Bool {
 
   min(spell.ground.width(), spell.ground.depth()) >= least_width
     and spell.days.length() >= least_days
-}
-
-// The largest pieces of a spell that are left of, right of, above, below, before and after a cut.
-fn pieces(spell: Spell, cut: Spell) -> List<Spell> {
-  claim every piece in result { spell.holds(piece) and not piece.overlaps(cut) }
-  claim every room: Spell {
-    if spell.holds(room) and not room.overlaps(cut) { is_within(room, result) }
-  }
-
-  ground = spell.ground
-  sides(ground.x, cut.ground.x).map(x => Spell { ..spell, ground: Ground { ..ground, x } })
-    + sides(ground.y, cut.ground.y).map(y => Spell { ..spell, ground: Ground { ..ground, y } })
-    + sides(spell.days, cut.days).map(days => Spell { ground, days })
-}
-
-// Each spell that's left is as large as it can be, so they may overlap each other.
-fn without(spells: [Spell], cut: Spell) -> List<Spell> {
-  claim every piece in result { not piece.overlaps(cut) and is_within(piece, spells) }
-  claim every piece in result { is_roomy(piece) or spells.has(piece) }
-  claim every room: Spell {
-    if is_roomy(room) and is_within(room, spells) and not room.overlaps(cut) {
-      is_within(room, result)
-    }
-  }
-
-  var kept = spells.filter(spell => not spell.overlaps(cut))
-  for index, spell in spells {
-    invariant every at, whole in spells {
-      every room: Spell {
-        if (at < index or not whole.overlaps(cut))
-            and whole.holds(room)
-            and is_roomy(room)
-            and not room.overlaps(cut) {
-          is_within(room, kept)
-        }
-      }
-    }
-
-    if not spell.overlaps(cut) { continue }
-    spec before = kept
-    leftovers = pieces(spell, cut)
-    for done, piece in leftovers {
-      invariant every room: Spell {
-        if is_roomy(room) and (is_within(room, before) or is_within(room, leftovers[..done])) {
-          is_within(room, kept)
-        }
-      }
-
-      if not is_worthwhile(piece) or kept.any(other => other.holds(piece)) { continue }
-      kept.retain(other => not piece.holds(other))
-      kept.push(piece)
-    }
-  }
-
-  kept
 }
 
 // Chooses spells that don't overlap, so that each can be drawn and clicked. The longest goes first,
@@ -150,12 +96,8 @@ fn longest_first(spells: [Spell]) -> List<Spell> {
 
     best = left.max_by(spell => (spell.days.length(), spell.ground.area())) else return chosen
     chosen.push(best)
-    left = without(left, best)
+    left = without(left, best, is_worthwhile)
   }
-}
-
-spec fn is_within(piece: Spell, spells: [Spell]) -> Bool {
-  any spell in spells { spell.holds(piece) }
 }
 
 // It's at least 20 cm each way, and lasts four weeks.

@@ -1,7 +1,7 @@
 import ./patch { Patch }
 import ./samples { Sketch, day, garden_with, sketched_garden, square_meter }
 import ./season { usual_frosts }
-import ./space { Span, Spot }
+import ./space { Ground, Span, Spot }
 
 const this_season = Season(2027, usual_frosts)
 
