@@ -2,8 +2,8 @@
 import icons { Icon }
 import widgets/toasts
 import ../rules/garden { Bed }
-import ../rules/gestures { new_bed, spare_ground }
 import ../rules/names { typed_bed_name }
+import ../rules/new_beds { new_bed, spare_ground }
 import ../rules/space { Ground }
 import ../state/hand
 import ../state/notebook

@@ -2,7 +2,7 @@
 import icons { Icon }
 import ../rules/crops { Crop }
 import ../rules/garden { Bed }
-import ../rules/gestures { new_patch }
+import ../rules/new_patches { new_patch }
 import ../state/calendar
 import ../state/hand
 import ../state/notebook

@@ -86,10 +86,9 @@ pub Spell is Shape {
 
 // The pieces are parts of the whole that are clear of the cut, and any such part is within one.
 spec fn is_split_into<S: Shape>(whole: S, cut: S, pieces: [S]) -> Bool {
-  (every piece in pieces { whole.holds(piece) and not piece.overlaps(cut) })
-    and every part: S {
-      if whole.holds(part) and not part.overlaps(cut) { is_within(part, pieces) }
-    }
+  (every piece in pieces { whole.holds(piece) and not piece.overlaps(cut) }) and every part: S {
+    if whole.holds(part) and not part.overlaps(cut) { is_within(part, pieces) }
+  }
 }
 
 pub spec fn is_within<S: Shape>(part: S, shapes: [S]) -> Bool {

@@ -3,18 +3,18 @@
 import time { Date }
 import ./crops { Crop }
 import ./edits { Edit }
-import ./garden { Bed, Garden, has_room_for, land }
+import ./garden { Bed, Garden, land }
+import ./new_beds { new_bed }
+import ./new_patches { is_newly_sown, new_patch }
 import ./patch { Patch }
-import ./planting_day { PlantingDay, falls_on }
-import ./season { Season, Year, new_year, years_end }
+import ./planting_day { PlantingDay }
+import ./season { Season, new_year, years_end }
 import ./space { Ground, Span }
-import ./warnings { troubles_of }
 
 // These are in centimeters.
 const grid = 10
 const narrowest_bed = 30
 const clicked_patch_side = 60
-const path = 50
 
 // A bed is kept far enough from the top left for its boards and its name to show.
 const reachable = Ground(10, 30, land.width() - 10, land.depth() - 30)
@@ -125,87 +125,6 @@ fn Arrow.part_of(self, right: Int, down: Int) -> Point {
   Point { x: distance * @x, y: distance * @y }
 }
 
-pub fn new_bed(ground: Ground, garden: Garden) -> Bed {
-  claim result.ground == ground and every bed in garden.beds { bed.id != result.id }
-
-  id = garden.next_bed_id()
-  Bed { id, name: "Bed {id}", ground }
-}
-
-// Room for a bed of a common size, beside the others or below them, whichever keeps the map wide.
-// If that's past the garden's edge, it's the first room from the top left that leaves a path.
-pub fn spare_ground(garden: Garden) -> Ground? {
-  claim every bed: Bed {
-    if result == bed.ground { has_room_for(garden.beds, bed) }
-  }
-
-  (right, bottom) = (garden.right_edge(), garden.bottom_edge())
-  beyond = if right <= 2 * bottom {
-    common_bed(right + 50, 50)
-  } else {
-    common_bed(50, bottom + 60)
-  }
-
-  if land.holds(beyond) { return beyond }
-
-  for top in path..land.depth() by path {
-    for left in path..land.width() by path {
-      ground = common_bed(left, top)
-      with_paths =
-        Ground(left - path, top - path, ground.width() + 2 * path, ground.depth() + 2 * path)
-      if land.holds(ground) and not garden.beds.any(bed => bed.ground.overlaps(with_paths)) {
-        return ground
-      }
-    }
-  }
-
-  none
-}
-
-fn common_bed(left: Int, top: Int) -> Ground { Ground(left, top, 240, 120) }
-
-// It's planted on the week's planting day. If that's any day, or the week lacks it, it's planted on
-// the best one, so it waits for a crop that's cleared on Wednesday.
-pub fn new_patch(crop: Crop, ground: Ground, season: Season, week: Span, garden: Garden) -> Patch {
-  claim result.ground == ground and is_newly_sown(result, crop, week, garden)
-
-  id = garden.next_patch_id()
-  choices = List.filled_by(
-    week.length(),
-    n => Patch(id, crop, ground, Date.from_day_number(week.start + n)),
-  )
-  prove every day in week.start..week.end { choices[day - week.start].planted.day_number() == day }
-  choices.min_by(
-    patch => (not garden.planting_day.allows(patch.planted), badness(patch, garden, season))
-  ) else panic("a week has no days")
-}
-
-// Only in a year's first or last week can a new patch miss the planting day.
-pub proof fn new_patches_keep_to_the_day(
-  crop: Crop,
-  ground: Ground,
-  year: Year,
-  number: Int,
-  garden: Garden,
-) {
-  spec season = Season(year, garden.frosts)
-  claim if 0 < number < season.last_week()
-      and new_patch(crop, ground, season, season.week(number), garden) returns patch {
-    falls_on(garden.planting_day, patch.planted.day_number())
-  }
-
-  if 0 < number < season.last_week() {
-    week = season.week(number)
-    prove week.has(garden.planting_day.first_from(week.start))
-  }
-}
-
-// A harvest that's cut short doesn't count, since that's no reason to plant while it's too cold.
-fn badness(patch: Patch, garden: Garden, season: Season) -> (Int, Int) {
-  troubles = troubles_of(patch, garden.patches, season).filter(trouble => trouble != :cut_short)
-  (troubles.count(trouble => trouble is :conflict(_)), troubles.size)
-}
-
 // A patch goes to the bed under the pointer if it fits there, and otherwise stays in its own.
 fn landing_bed(patch: Patch, at: Point, garden: Garden) -> Bed? {
   if garden.bed_at(at.x, at.y) is some(bed)
@@ -309,15 +228,6 @@ spec fn goes_only_along(arrow: Arrow, change: Edit, grip: Grip) -> Bool {
     :up => down <= 0 and right == 0
     :down => down >= 0 and right == 0
   }
-}
-
-spec fn is_newly_sown(patch: Patch, crop: Crop, week: Span, garden: Garden) -> Bool {
-  patch.crop == crop
-    and (patch.spacing, patch.growing, patch.picking) == (crop.spacing, crop.growing, crop.picking)
-    and week.has(patch.planted.day_number())
-    and (falls_on(garden.planting_day, patch.planted.day_number())
-      or every day in week.start..week.end { not falls_on(garden.planting_day, day) })
-    and every other in garden.patches { other.id != patch.id }
 }
 
 spec fn is_in_a_bed(patch: Patch, garden: Garden) -> Bool {

@@ -1,7 +1,6 @@
 import ./edits { edited }
-import ./planting_day { PlantingDay }
 import ./samples { date, day, garden_with, random_garden, square_meter }
-import ./season { Frosts, usual_frosts }
+import ./season { usual_frosts }
 
 const late_may = Span { start: day("2027-05-24"), end: day("2027-05-31") }
 const holding_kale = Grip.new_patch(Crop(:kale), Season(2027, usual_frosts), late_may)
@@ -29,45 +28,10 @@ test "a new patch waits for ground that's cleared later in the week" {
   expect patch.ground == Ground(20, 20, 60, 60) and patch.planted == date("2027-05-27")
 }
 
-test "a new patch waits for the warmth, even if the frost then cuts its harvest short" {
-  // These peppers would end on Oct 1 if they went in on Monday, but it's too cold until Thursday.
-  season = Season(2027, Frosts { spring: date("2027-05-13"), autumn: date("2027-10-02") })
-  patch =
-    new_patch(Crop(:peppers), Ground(0, 0, 100, 100), season, late_may.shifted(7), garden_with([]))
-  expect patch.planted == date("2027-06-03") and patch.picking == 49
-  expect troubles_of(patch, [], season) == [:cut_short]
-}
-
 test "a new patch goes in on the planting day, even if the ground is cleared later in the week" {
   var garden = garden_with([lettuce])
   garden.planting_day = :tuesday
   expect patch_from(clicked(holding_kale, at(50, 50), garden)).planted == date("2027-05-25")
-}
-
-test "a week that lacks the planting day still waits for the ground to be cleared" {
-  var garden = garden_with([square_meter(1, :lettuce, 0, "2027-10-31")])
-  garden.planting_day = :saturday
-  season = Season(2027, usual_frosts)
-  patch = new_patch(Crop(:kale), lettuce.ground, season, season.week(52), garden)
-  expect patch.planted == date("2027-12-29")
-}
-
-test "in any garden, the planting day changes just a new patch's date, in a week that has it" (
-  seed: u32,
-  year: Year,
-  planting_day: PlantingDay,
-) {
-  any_day = random_garden(seed, year)
-  var garden = copy any_day
-  garden.planting_day = planting_day
-  (season, ground) = (Season(year, garden.frosts), garden.beds[0].ground)
-  for number in [0, 1, 1 + seed % 50, season.last_week() - 1, season.last_week()] {
-    week = season.week(number)
-    usual = new_patch(Crop(:beans), ground, season, week, any_day)
-    dates = List.filled_by(week.length(), n => Date.from_day_number(week.start + n))
-    planted = dates.first_where(it => it.weekday() == Int(planting_day)) else usual.planted
-    expect new_patch(Crop(:beans), ground, season, week, garden) == Patch { ..usual, planted }
-  }
 }
 
 test "with a planting day, a bar keeps its day of the week even at the ends of its year" {
@@ -144,20 +108,4 @@ test "in any garden, a patch that has room takes a step of 5 to 15 cm, to a grid
       (moved.x.start - patch.ground.x.start).abs() + (moved.y.start - patch.ground.y.start).abs()
     expect 5 <= step <= 15
   }
-}
-
-test "spare ground only runs out when the garden is full" {
-  // These leave a strip of 3 m along the bottom, which takes one row of beds with their paths.
-  var garden = Garden(usual_frosts)
-  for left in 0..5000 by 1250 {
-    for top in [0, 1200, 2400, 3550] {
-      garden.put_bed(new_bed(Ground(left, top, 1250, 1150), garden))
-    }
-  }
-
-  for _ in 0..16 {
-    garden.put_bed(new_bed(spare_ground(garden) else panic("it ran out early"), garden))
-  }
-
-  expect spare_ground(garden) is none
 }
