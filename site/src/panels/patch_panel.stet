@@ -1,10 +1,10 @@
 // The chosen patch's figures, and the fields that change them.
 import icons { Icon }
 import ../rules/gestures { fitted_ground }
+import ../rules/mending { better_date, ended_before_frost }
 import ../rules/patch { Patch, Rows }
 import ../rules/plants { plant_count }
 import ../rules/season { new_year, years_end }
-import ../rules/warnings { better_date, ended_before_frost }
 import ../state/calendar
 import ../state/hand
 import ../state/notebook

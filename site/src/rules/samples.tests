@@ -37,8 +37,12 @@ pub fn numbered_crop(number: Int) -> Crop {
 }
 
 // A patch of one square meter, along the top of the garden.
+pub fn square_meter_of(id: Int, crop: Crop, left: Int, planted: Str) -> Patch {
+  Patch(id, crop, Ground(left, 0, 100, 100), date(planted))
+}
+
 pub fn square_meter(id: Int, staple: Staple, left: Int, planted: Str) -> Patch {
-  Patch(id, Crop(staple), Ground(left, 0, 100, 100), date(planted))
+  square_meter_of(id, Crop(staple), left, planted)
 }
 
 // A garden with one bed, which is three meters by one. It knows its patches' crops.

@@ -1,7 +1,8 @@
 import ./crops { Crop, Staple }
-import ./samples { Sketch, date, garlic, pumpkins, random_garden, sketched_garden, square_meter }
+import ./samples {
+  Sketch, garlic, pumpkins, random_garden, sketched_garden, square_meter, square_meter_of,
+}
 import ./season { usual_frosts }
-import ./space { Ground }
 
 fn troubles(patches: [Patch]) -> List<(Int, Trouble)> {
   warnings_in(Season(2027, usual_frosts), patches).map(it => (it.patch.id, it.trouble))
@@ -64,61 +65,22 @@ test "a patch that's narrower than its spacing has no plants" {
     == [(1, :no_plants)]
 }
 
-test "a better date is the nearest one, earlier or later, and there may be none" {
-  season = Season(2027, usual_frosts)
-  tomatoes = [square_meter(1, :tomatoes, 0, "2027-06-01")]
-  expect better_date(square_meter(2, :lettuce, 0, "2027-04-10"), tomatoes, season, :any_day)
-    == date("2027-04-03")
-  expect better_date(square_meter(2, :beans, 100, "2027-04-10"), tomatoes, season, :any_day)
-    == date("2027-05-02")
-  expect better_date(square_meter(2, :beans, 0, "2027-06-10"), tomatoes, season, :any_day) is none
-}
-
-test "a better date takes no account of a harvest that's cut short" {
-  season = Season(2027, usual_frosts)
-  expect better_date(square_meter(1, :tomatoes, 0, "2027-08-10"), [], season, :any_day)
-    == date("2027-07-31")
-  expect better_date(square_meter(1, :tomatoes, 0, "2027-07-26"), [], season, :any_day) is none
-}
-
-test "a better date is the nearest planting day, or the later of two that are equally near" {
-  // This lettuce can go in until Apr 3 or from Jul 30. The Saturdays are Apr 3 and Jul 31, and the
-  // Fridays are Apr 2 and Jul 30.
-  others = [square_meter(1, :lettuce, 0, "2027-06-01")]
-  (planted, planting_day, better) = each(
-    ("2027-06-01", PlantingDay.saturday, "2027-04-03"),
-    ("2027-06-02", PlantingDay.saturday, "2027-07-31"),
-    ("2027-06-01", PlantingDay.friday, "2027-07-30"),
-    ("2027-05-28", PlantingDay.sunday, "2027-03-28"),
-    ("2027-05-30", PlantingDay.sunday, "2027-08-01"),
-  )
-  patch = square_meter(2, :lettuce, 0, planted)
-  expect better_date(patch, others, Season(2027, usual_frosts), planting_day) == date(better)
-}
-
-fn sown(id: Int, crop: Crop, planted: Str) -> Patch {
-  Patch(id, crop, Ground(0, 0, 100, 100), date(planted))
-}
-
 test "a crop with a family of its own repeats itself, and no other such crop" {
   alone = Crop { ..pumpkins, family: :own }
-  (last_year, this_year) = (sown(1, alone, "2026-05-20"), sown(2, alone, "2027-05-20"))
+  (last_year, this_year) =
+    (square_meter_of(1, alone, 0, "2026-05-20"), square_meter_of(2, alone, 0, "2027-05-20"))
   expect troubles([last_year, this_year]) == [(2, :repeat(last_year))]
   for other in [Crop(:zucchini), Crop { ..alone, id: :own(7), label: "Gourds" }] {
-    expect troubles([sown(1, other, "2026-05-20"), this_year]).is_empty()
+    expect troubles([square_meter_of(1, other, 0, "2026-05-20"), this_year]).is_empty()
   }
 }
 
 test "a crop that stands the winter is never too late, but may be too early" {
-  expect troubles([sown(1, garlic, each("2027-03-14", "2027-10-20", "2027-12-31"))]).is_empty()
-  expect troubles([sown(1, garlic, "2027-03-13")]) == [(1, :too_early)]
-  expect troubles([sown(1, Crop { ..garlic, hardiness: :hardy }, "2027-10-20")]) == [(1, :too_late)]
-}
-
-test "a better date for a crop that stands the winter can be after the frost" {
-  kale = square_meter(1, :kale, 0, "2027-07-10")
-  expect better_date(sown(2, garlic, "2027-10-20"), [kale], Season(2027, usual_frosts), :any_day)
-    == date("2027-10-29")
+  expect troubles([square_meter_of(1, garlic, 0, each("2027-03-14", "2027-10-20", "2027-12-31"))])
+    .is_empty()
+  expect troubles([square_meter_of(1, garlic, 0, "2027-03-13")]) == [(1, :too_early)]
+  expect troubles([square_meter_of(1, Crop { ..garlic, hardiness: :hardy }, 0, "2027-10-20")])
+    == [(1, :too_late)]
 }
 
 // Each 20 cm square that a patch covers, on each of its days.

@@ -4,11 +4,11 @@ import test_tabs { BrowserTab, css }
 import ../gardener { half_bed, open_garden }
 import ../rules/crops { Staple }
 import ../rules/garden { Garden }
+import ../rules/mending { better_date }
 import ../rules/patch { Patch }
 import ../rules/samples { date, day }
 import ../rules/season { Frosts, Season }
 import ../rules/spells { empty_spells }
-import ../rules/warnings { better_date }
 
 with test_tabs
 
