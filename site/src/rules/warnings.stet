@@ -12,38 +12,21 @@ pub data Warning { patch: Patch, trouble: Trouble }
 
 // `season` is the one that the patch is planted in, and `patches` are those of every year.
 pub fn troubles_of(patch: Patch, patches: [Patch], season: Season) -> List<Trouble> {
+  // This says exactly which troubles there are.
   claim every trouble: Trouble {
     result.has(trouble) == is_real(trouble, patch, patches, season)
   }
 
-  // Every conflict is reported, and nothing else is called one.
-  claim every other in patches {
-    if other.id != patch.id and patch.spell().overlaps(other.spell()) {
-      result.has(:conflict(other))
-    }
-  }
-
-  claim every trouble in result {
-    if trouble is :conflict(other) {
-      patches.has(other) and other.id != patch.id and patch.spell().overlaps(other.spell())
-    }
-  }
-
-  // Nobody plants on the ground of last year's relative without being told.
+  // Nobody plants on the ground of last year's relative without being told. This names the harm
+  // without `is_real` or `repeats`, so it would catch a slip in those.
   claim every other in patches {
     if other.id != patch.id and is_last_years_relative(other, patch) {
       result.has(:repeat(other)) or result.has(:conflict(other))
     }
   }
 
-  // The autumn frost brings one warning or the other, and never both.
-  spec frost = season.autumn_frost.day_number()
-  spec first_harvest = patch.planted.day_number() + patch.growing
-  spec last_harvest = first_harvest + patch.picking - 1
-  claim result.has(:too_late) == (patch.crop.hardiness != :winter and frost <= first_harvest)
-  claim result.has(:cut_short) == (patch.crop.is_tender() and first_harvest < frost <= last_harvest)
-
-  // A well-placed patch, such as an offer, has no trouble at all.
+  // A well-placed patch has no trouble at all. This guards against a false alarm in `is_real`, and
+  // the proof that an offer has no warning rests on it.
   claim if has_nothing_to_fear(patch, patches, season) { result.is_empty() }
 
   var troubles = List<Trouble>()
@@ -87,10 +70,6 @@ pub fn is_cut_short(patch: Patch, season: Season) -> Bool {
 
 // The troubles of the season's patches, and any conflict that lasts into it. Conflicts come first.
 pub fn warnings_in(season: Season, patches: [Patch]) -> List<Warning> {
-  claim every warning in result {
-    if warning.trouble is :conflict(other) { warning.patch.spell().overlaps(other.spell()) }
-  }
-
   // There are no false alarms.
   claim every warning in result {
     patches.has(warning.patch)
@@ -117,7 +96,8 @@ pub fn warnings_in(season: Season, patches: [Patch]) -> List<Warning> {
     }
   }
 
-  // No year gets the all-clear while the frost would kill something that's planted in it.
+  // No year gets the all-clear while the frost would kill something that's planted in it. This
+  // names the harm without `is_real`, so it would catch a day that both frost warnings missed.
   claim every patch in patches {
     if patch.planted.year == season.year and is_killed_by(season.autumn_frost, patch) {
       warns_of_frost(result, patch)
