@@ -28,8 +28,8 @@
 .patch.replaced { opacity: 0.2 }
 .plants, .patch-name { pointer-events: none }
 .dots { stroke-linecap: round }
-.tag rect { fill: oklch(0.92 0.06 var(--hue)) }
-.tag text { font-size: 10px; font-weight: 600; text-anchor: middle; fill: #2a2118 }
+.map-label rect { fill: oklch(0.92 0.06 var(--hue)) }
+.map-label text { font-size: 10px; font-weight: 600; text-anchor: middle; fill: #2a2118 }
 
 .outline { fill: none; stroke: #fff; stroke-width: calc(2px * var(--unit)); pointer-events: none }
 #map.dragging :is(.handles, .spell) { opacity: 0 }
@@ -60,10 +60,10 @@
 .spell > path { stroke: #f3e6c8; stroke-width: 2; stroke-linecap: round }
 .spell:hover > rect { fill: #fff2 }
 .spell.chosen > rect { fill: #66503fee; stroke: #fff; stroke-width: 2 }
-.spell .tag > * { translate: 0 -3px }
-.spell .tag rect { fill: none }
-.spell .tag text { fill: #f3e6c8; font-weight: 400 }
+.spell .map-label > * { translate: 0 -3px }
+.spell .map-label rect { fill: none }
+.spell .map-label text { fill: #f3e6c8; font-weight: 400 }
 
 /* Over last year's colors, a spell's label brings its own soil, and choosing it doesn't hide them. */
-.last-year ~ .spell .tag rect { fill: #4d382b }
+.last-year ~ .spell .map-label rect { fill: #4d382b }
 .last-year ~ .spell.chosen > rect { fill: #fff2 }

@@ -27,6 +27,7 @@
   .panel { margin-top: 5.9rem; border-top: 1px solid var(--rule); border-left: 0 }
   .fields .wordy { grid-column: 1 / -1 }
   #map { font-size: calc(18px * var(--unit)) }
-  .tag > * { scale: 1.35 } /* lawn.stet's tag_scale has to agree. */
+  :root { --label-scale: 1.35 } /* map_labels.stet reads this, to keep the labels apart. */
+  .map-label > * { scale: var(--label-scale) }
   .handle circle { scale: 2 }
 }

@@ -20,16 +20,6 @@ pub live unit = max(1.0, @spread / @zoom)
 
 pub fn set_zoom(scale: F64) { @zoom = scale }
 
-// How much larger narrow.css draws a label, which then may reach past the sides of its ground.
-pub var tag_scale = 1.0
-
-task follow_screen {
-  loop {
-    @tag_scale = if Window.matches_media("(max-width: 720px)") { 1.35 } else { 1.0 }
-    await Window.wait_for(["resize"])
-  }
-}
-
 // The drawing is centered in its element, at whatever scale fits. Measuring the element allows for
 // any zoom.
 pub fn point_of(event: PointerEvent) -> Point {

@@ -12,10 +12,10 @@ import ../state/lawn
 import ../state/presses
 import ../state/shown_spells
 import ./map_handles { Footprint, Handles }
+import ./map_labels { MapLabel, YearLabels, place_year_labels }
 import ./map_marks { LastYear, Relatives, Stripes, WarningMarks }
-import ./patch_shape { Area, Plants, Tag }
+import ./patch_shape { Area, Plants }
 import ./words { date_text, day_text }
-import ./year_labels { YearLabels, year_labels }
 
 live in_the_ground = drag.preview.patches
   .filter(patch => patch.days().overlaps(calendar.week))
@@ -39,7 +39,7 @@ pub view GardenMap() {
     []
   }
 
-  live labels = year_labels(map_marks.relatives, @last_year)
+  live labels = place_year_labels(map_marks.relatives, @last_year)
 
   task follow_zoom {
     restart on @zoom
@@ -132,7 +132,7 @@ view PatchNames() {
   for patch in @in_the_ground {
     if is_replaced(patch) { continue }
     <g class="patch-name family-{patch.crop.family.name}">
-      <Tag text={patch.crop.label} ground={patch.ground}/>
+      <MapLabel text={patch.crop.label} ground={patch.ground}/>
     </g>
   }
 }
@@ -164,6 +164,6 @@ view SpellShape(spell: Spell) {
   >
     <Area ground={spell.ground} grow={-2.0} rx="4"/>
     <path d="M{@x - 6} {@y}h12m-6 -6v12"/>
-    <Tag text={@label} ground={spell.ground}/>
+    <MapLabel text={@label} ground={spell.ground}/>
   </Choosable>
 }

@@ -11,7 +11,7 @@ import ../rules/space { Ground }
 with test_tabs
 
 // The labels that have a crop and a year.
-const dated = ".year-label .tag"
+const dated = ".year-label .map-label"
 
 test "last year has what was still standing on its New Year's Day, under the year of its planting" {
   (patch, labels): (Patch, List<Text>) = each(

@@ -2,7 +2,6 @@
 import ../rules/patch { Patch }
 import ../rules/plants { Plant, plants_in }
 import ../rules/space { Ground }
-import ../state/lawn
 import ./plant_art { leaf_color }
 
 // A patch that has more plants than this draws each as a dot, to keep the page quick.
@@ -57,33 +56,3 @@ fn share_of_full_size(patch: Patch, day: Int) -> F64 {
 fn turn_of(plant: Plant) -> Int { (plant.row * 97 + plant.column * 137) % 360 }
 
 fn dots(plants: [Plant]) -> Text { plants.map(plant => "M{plant.x} {plant.y}h0").join("") }
-
-// A usual label has a capital or two, but a name that was typed may be all capitals, or in an East
-// Asian script, whose letters are twice as wide.
-fn width_of(text: Str) -> F64 {
-  letters = text.chars.list()
-  capitals = letters.count(letter => letter is 'A'..='Z')
-  wide = letters.count(letter => letter >= '\u{2e80}')
-  5.6 * F64(letters.size + wide) + 4.0 * F64(max(0, capitals - 2))
-}
-
-// The room that a label needs, in the lawn's units.
-pub const tag_line = 20.0
-pub fn tag_width(text: Str) -> F64 { width_of(text) + 12.0 }
-
-pub fn tag_fits(text: Str, ground: Ground) -> Bool {
-  tag_width(text) * lawn.unit <= F64(ground.width()) and tag_line * lawn.unit <= F64(ground.depth())
-}
-
-// A label at the foot of some ground. It's left off if it wouldn't fit.
-pub view Tag(text: Str, ground: Ground) {
-  live width = tag_width(text)
-  live middle = (ground.x.start + ground.x.end) / 2
-
-  if tag_fits(text, ground) {
-    <g class="tag" transform="translate({@middle} {ground.y.end}) scale({lawn.unit})">
-      <rect x={-@width / 2.0} y="-16" width={@width} height="14" rx="3"/>
-      <text y="-5.5">{text}</text>
-    </g>
-  }
-}

@@ -69,10 +69,10 @@ test "last year's patches can be laid over the map" {
 
 test "last year's patches are drawn over this year's plants, but under all of its labels" {
   tab = open_tab("/")
-  labels = tab.texts(css(".tag"))
+  labels = tab.texts(css(".map-label"))
   tab.click("Show last year")
   expect labels.size == 10
-  expect tab.texts(css(".last-year ~ :not(.year-label) .tag")) == labels
+  expect tab.texts(css(".last-year ~ :not(.year-label) .map-label")) == labels
   expect tab.count(css(":is(.patch-name, .spell) ~ :is(.last-year, .year-label)")) == 0
   expect tab.count(css(".last-year ~ .patch, .year-label ~ .last-year")) == 0
 }

@@ -3,12 +3,13 @@ import ./space { Ground }
 
 pub type Length = Int where 1 <= it <= 100_000
 
-// A label is centered across its ground, and reaches `reach` cm to each side.
-pub data Label { ground: Ground, reach: Length }
+// The room that a label asks for. It's centered across its ground, and reaches `reach` cm to each
+// side.
+pub data LabelRequest { ground: Ground, reach: Length }
 
 // Gives the room that each label takes, or none if it's left off. A ground is ruled into lines of
 // this height, and each label in turn takes the highest line of its own that's free.
-pub fn places_for(labels: [Label], line: Length) -> List<Ground?> {
+pub fn places_for(labels: [LabelRequest], line: Length) -> List<Ground?> {
   claim result.size == labels.size
 
   // No label covers another.
@@ -36,7 +37,7 @@ pub fn places_for(labels: [Label], line: Length) -> List<Ground?> {
   places
 }
 
-fn free_line(label: Label, line: Length, places: [Ground?]) -> Ground? {
+fn free_line(label: LabelRequest, line: Length, places: [Ground?]) -> Ground? {
   for number in 0..label.ground.depth() / line {
     place = label.on_line(number, line)
     if not is_taken(place, places) { return place }
@@ -45,7 +46,7 @@ fn free_line(label: Label, line: Length, places: [Ground?]) -> Ground? {
   none
 }
 
-fn Label.on_line(self, number: Int, line: Length) -> Ground {
+fn LabelRequest.on_line(self, number: Int, line: Length) -> Ground {
   middle = (@ground.x.start + @ground.x.end) / 2
   Ground(middle - @reach, @ground.y.start + number * line, 2 * @reach, line)
 }
@@ -55,7 +56,7 @@ fn is_taken(place: Ground, places: [Ground?]) -> Bool {
 }
 
 // It's the label's size, is between the top and the foot of its ground, and is centered across it.
-spec fn is_a_line_of(place: Ground, label: Label, line: Int) -> Bool {
+spec fn is_a_line_of(place: Ground, label: LabelRequest, line: Int) -> Bool {
   place.width() == 2 * label.reach
     and place.depth() == line
     and label.ground.y.holds(place.y)

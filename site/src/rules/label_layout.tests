@@ -1,5 +1,6 @@
 fn tops(grounds: [Ground]) -> List<Int?> {
-  places_for(grounds.map(ground => Label { ground, reach: 40 }), 20).map(place => place?.y.start)
+  places_for(grounds.map(ground => LabelRequest { ground, reach: 40 }), 20)
+    .map(place => place?.y.start)
 }
 
 test "labels on the same ground go down a line at a time, until there's no room" {
