@@ -2,23 +2,11 @@
 import json
 import test_tabs { BrowserTab, css, open_blank_tab, open_tab }
 import ./rules/crops { Crop, Staple }
-import ./rules/garden { Bed, Garden }
+import ./rules/garden { Garden }
 import ./rules/patch { Patch }
-import ./rules/samples { date }
+import ./rules/samples { date, garden_with }
 import ./rules/season { Frosts, usual_frosts }
 import ./rules/space { Ground }
-
-// Opens the page in 2027, on a garden with one bed of 400 × 120 cm.
-pub fn open_garden(patches: [Patch], frosts: Frosts = usual_frosts) -> BrowserTab {
-  var garden = Garden(frosts)
-  garden.put_bed(Bed { id: 1, name: "Long bed", ground: Ground(40, 50, 400, 120) })
-  for patch in patches {
-    garden.put_crop(patch.crop)
-    garden.put_patch(patch)
-  }
-
-  open_saved(garden)
-}
 
 // Opens the page in 2027.
 pub fn open_saved(garden: Garden) -> BrowserTab {
@@ -40,21 +28,26 @@ pub fn saved_garden(tab: BrowserTab) -> Garden {
   json.decode<Garden>(tab.stored(:local, "garden") else panic("no garden is saved"))
 }
 
-// A patch of 200 × 120 cm, in the left half of that bed.
-pub fn half_bed(staple: Staple, planted: Str) -> Patch {
-  Patch(1, Crop(staple), Ground(40, 50, 200, 120), date(planted))
-}
-
-// The same, for any crop.
-pub fn half_bed_of(crop: Crop, planted: Str) -> Patch {
-  Patch(1, crop, Ground(40, 50, 200, 120), date(planted))
-}
-
 pub fn choose_seeds(tab: BrowserTab, seeds: Str) {
   if tab.texts(css(".seeds [aria-pressed=true]")) != [seeds] { tab.click(seeds) }
 }
 
-// Draws such a patch, and leaves it chosen.
+// Opens the page in 2027, on a garden with one long bed, of 400 × 120 cm.
+pub fn open_garden(patches: [Patch], frosts: Frosts = usual_frosts) -> BrowserTab {
+  open_saved(garden_with(patches, bed: Ground(40, 50, 400, 120), frosts: frosts))
+}
+
+// The long bed's one spell in 2027, while it's empty.
+pub const whole_season = "Mar 14 – Oct 14, 400 × 120 cm"
+
+// A patch of 200 × 120 cm, in the left half of the long bed.
+pub fn half_bed_of(crop: Crop, planted: Str) -> Patch {
+  Patch(1, crop, Ground(40, 50, 200, 120), date(planted))
+}
+
+pub fn half_bed(staple: Staple, planted: Str) -> Patch { half_bed_of(Crop(staple), planted) }
+
+// Draws a patch in the left half of the long bed, and leaves it chosen.
 pub fn plant(tab: BrowserTab, seeds: Str, planted: Str) {
   choose_seeds(tab, seeds)
   drag_across(tab, (41, 51), (240, 170))
@@ -62,7 +55,7 @@ pub fn plant(tab: BrowserTab, seeds: Str, planted: Str) {
 }
 
 // Opens a spell from its first day.
-pub fn open_free(tab: BrowserTab, spell: Str) {
+pub fn open_spell(tab: BrowserTab, spell: Str) {
   tab.type("Week", "0")
   tab.click("Free {spell}")
 }

@@ -4,14 +4,13 @@ import test_tabs { BrowserTab, css }
 import unicode
 import ../gardener {
   add_crop, choose_seeds, edit_crop, edit_tomatoes, enter, fill_in, half_bed, half_bed_of,
-  open_free, open_garden, open_saved, plant, plants_drawn, saved_garden, warning_titles,
+  open_garden, open_saved, open_spell, plant, plants_drawn, saved_garden, warning_titles,
+  whole_season,
 }
 import ../rules/patch { Patch }
 import ../rules/samples { garden_with, garlic, numbered_crop, pumpkins }
 
 with test_tabs
-
-const whole_season = "Mar 14 – Oct 14, 400 × 120 cm"
 
 fn offer_of(tab: BrowserTab, crop: Str) -> List<Text> {
   tab.texts(css("[aria-label='Plant {crop}'] :is(strong, small)"))
@@ -40,7 +39,7 @@ test "pumpkins are offered last, and are drawn, counted and sown as themselves" 
   tab = open_garden([])
   add_crop(tab, :pumpkins)
   expect saved_garden(tab).catalog.unusual() == [pumpkins]
-  open_free(tab, whole_season)
+  open_spell(tab, whole_season)
   expect tab.count(css(".offers li")) == 22
   expect tab.texts(css(".offers li:last-child :is(strong, small)"))
     == ["Pumpkins, 4 plants", "Plant May 9, pick Aug 17 – Sep 6"]
@@ -61,7 +60,7 @@ test "pumpkins of 152 days are offered with a week of picking, and those of 153 
   fill_in(tab, :pumpkins)
   tab.type("Growing time", growing)
   tab.click("Add crop")
-  open_free(tab, whole_season)
+  open_spell(tab, whole_season)
   expect offer_of(tab, "Pumpkins") == offer and tab.texts(css(".left-out")) == left_out
 }
 
@@ -85,7 +84,7 @@ test "garlic isn't offered, but stands the winter with no warning, and holds its
   set_time_limit(120s)
   tab = open_garden([])
   add_crop(tab, :garlic)
-  open_free(tab, whole_season)
+  open_spell(tab, whole_season)
   expect offer_of(tab, "Garlic").is_empty()
   expect tab.texts(css(".left-out")) == ["Not enough time: Garlic."]
 
@@ -109,7 +108,7 @@ test "broad beans bring the spell forward for themselves alone, until they're un
   tab = open_garden([])
   add_crop(tab, :broad_beans)
   expect tab.texts(css(".spell-bar")) == ["+ 400 × 120 cm"]
-  open_free(tab, "Feb 14 – Oct 14, 400 × 120 cm")
+  open_spell(tab, "Feb 14 – Oct 14, 400 × 120 cm")
   expect offer_of(tab, "Broad beans")
     == ["Broad beans, 120 plants", "Plant Feb 14, pick May 15 – Jun 4"]
   expect offer_of(tab, "spinach")[1] == "Plant Mar 14, pick Apr 23 – May 6"
@@ -211,14 +210,14 @@ test "a packet's figures go to offers and the diary, but not to a patch, and can
   tab.click(css(".bar"))
   expect tab.texts(css(".facts dd")) == ["8", "Jul 24", "Sep 17"]
   expect first_job(tab) == "Mar 15 Sow tomatoes indoors 8 plants · Long bed"
-  open_free(tab, right_half)
+  open_spell(tab, right_half)
   expect offer_of(tab, "tomatoes") == ["Tomatoes, 6 plants", "Plant May 9, pick Aug 7 – Oct 1"]
 
   choose_seeds(tab, "Tomatoes")
   tab.click("Edit crop")
   tab.click("Use the usual figures")
   expect first_job(tab) == "Mar 29 Sow tomatoes indoors 8 plants · Long bed"
-  open_free(tab, right_half)
+  open_spell(tab, right_half)
   expect offer_of(tab, "tomatoes") == ["Tomatoes, 8 plants", "Plant May 9, pick Jul 23 – Sep 16"]
   expect saved_garden(tab) == before
 }

@@ -1,14 +1,13 @@
 import test_tabs { BrowserTab, css, open_tab }
 import ../gardener {
-  box_of, click_at, enter, half_bed, open_free, open_garden, open_saved, place_of, plants_drawn,
-  saved_garden,
+  box_of, click_at, enter, half_bed, open_garden, open_saved, open_spell, place_of, plants_drawn,
+  saved_garden, whole_season,
 }
 import ../rules/crops { Crop, Staple }
-import ../rules/garden { Bed, Garden }
 import ../rules/offers { offers_for }
 import ../rules/patch { Patch }
-import ../rules/samples { date, random_garden }
-import ../rules/season { Frosts, Season, usual_frosts }
+import ../rules/samples { date, garden_with, random_garden }
+import ../rules/season { Frosts, Season }
 import ../rules/space { Ground }
 import ../rules/spells { empty_spells }
 import ../rules/warnings { warnings_in }
@@ -89,35 +88,30 @@ fn along_the_top(staple: Staple, planted: Str, left: Int, width: Int, depth: Int
   Patch(9, Crop(staple), Ground(40 + left, 50, width, depth), date(planted))
 }
 
-// Opens a spell of the whole bed, on its first day.
-fn open_spell(patches: [Patch], days: Str = "Mar 14 – Oct 14") -> BrowserTab {
-  tab = open_garden(patches)
-  tab.type("Week", "0")
-  tab.click("Free {days}, 400 × 120 cm")
-  tab
+fn dates_of(tab: BrowserTab, crop: Str) -> List<Text> {
+  tab.texts(css("[aria-label='Plant {crop}'] small"))
 }
 
-// An offer's count, and then its size if it gives one.
-fn offer_of(tab: BrowserTab, crop: Str) -> List<Text> {
+// An offer only gives its size if it's for a part of the spell.
+fn count_and_size_of(tab: BrowserTab, crop: Str) -> List<Text> {
   tab.texts(css("[aria-label='Plant {crop}'] :is(strong, small + small)"))
 }
 
 test "a relative in one corner leaves the rest of the bed to its family" {
-  tab = open_spell([along_the_top(:kale, "2026-05-01", 0, 40, 40)])
+  tab = open_garden([along_the_top(:kale, "2026-05-01", 0, 40, 40)])
+  open_spell(tab, whole_season)
   expect tab.count(css(".offers li")) == 21 and tab.count(css(".left-out")) == 0
-  expect offer_of(tab, "radishes") == ["Radishes, 675 plants", "On 360 × 120 cm of it"]
-  expect offer_of(tab, "kale") == ["Kale, 27 plants", "On 360 × 120 cm of it"]
-  expect offer_of(tab, "cabbage") == ["Cabbage, 16 plants", "On 360 × 120 cm of it"]
-  expect offer_of(tab, "broccoli") == ["Broccoli, 16 plants", "On 360 × 120 cm of it"]
-  expect offer_of(tab, "lettuce") == ["Lettuce, 64 plants"]
+  expect count_and_size_of(tab, "radishes") == ["Radishes, 675 plants", "On 360 × 120 cm of it"]
+  expect count_and_size_of(tab, "kale") == ["Kale, 27 plants", "On 360 × 120 cm of it"]
+  expect count_and_size_of(tab, "cabbage") == ["Cabbage, 16 plants", "On 360 × 120 cm of it"]
+  expect count_and_size_of(tab, "broccoli") == ["Broccoli, 16 plants", "On 360 × 120 cm of it"]
+  expect count_and_size_of(tab, "lettuce") == ["Lettuce, 64 plants"]
 }
 
 test "a spell whose only offer is for a part is shown, and just that part is planted" {
   potatoes = Patch { ..along_the_top(:potatoes, "2027-05-26", 0, 400, 120), id: 1 }
-  tab = open_spell(
-    [along_the_top(:kale, "2026-05-01", 0, 40, 40), potatoes],
-    days: "Sep 7 – Oct 14",
-  )
+  tab = open_garden([along_the_top(:kale, "2026-05-01", 0, 40, 40), potatoes])
+  open_spell(tab, "Sep 7 – Oct 14, 400 × 120 cm")
   expect tab.texts(css(".offers :is(strong, small)"))
     == ["Radishes, 675 plants", "Plant Sep 7, pick Oct 2 – Oct 11", "On 360 × 120 cm of it"]
   tab.click("Plant radishes")
@@ -129,16 +123,18 @@ test "a spell whose only offer is for a part is shown, and just that part is pla
 }
 
 test "of two equal sides of a relative, the left one is offered" {
-  tab = open_spell([along_the_top(:kale, "2026-05-01", 180, 40, 120)])
-  expect offer_of(tab, "radishes") == ["Radishes, 330 plants", "On 180 × 120 cm of it"]
+  tab = open_garden([along_the_top(:kale, "2026-05-01", 180, 40, 120)])
+  open_spell(tab, whole_season)
+  expect count_and_size_of(tab, "radishes") == ["Radishes, 330 plants", "On 180 × 120 cm of it"]
   tab.click("Plant radishes")
   expect place_of(tab, "radishes") == "40 50"
 }
 
 test "a crop would repeat its family only if what's left is too narrow for it" {
-  tab = open_spell([along_the_top(:kale, "2026-05-01", 0, 360, 120)])
-  expect offer_of(tab, "radishes") == ["Radishes, 75 plants", "On 40 × 120 cm of it"]
-  expect offer_of(tab, "kale") == ["Kale, 3 plants", "On 40 × 120 cm of it"]
+  tab = open_garden([along_the_top(:kale, "2026-05-01", 0, 360, 120)])
+  open_spell(tab, whole_season)
+  expect count_and_size_of(tab, "radishes") == ["Radishes, 75 plants", "On 40 × 120 cm of it"]
+  expect count_and_size_of(tab, "kale") == ["Kale, 3 plants", "On 40 × 120 cm of it"]
   expect tab.texts(css(".left-out")) == ["Would repeat a family: cabbage, broccoli."]
 }
 
@@ -148,8 +144,9 @@ test "each crop keeps off next year's relative, on the largest part that's wide 
     ("peppers", "Peppers, 10 plants", "On 400 × 40 cm of it", "40 130"),
     ("tomatoes", "Tomatoes, 2 plants", "On 60 × 120 cm of it", "380 50"),
   )
-  tab = open_spell([along_the_top(:tomatoes, "2028-05-15", 0, 340, 80)])
-  expect offer_of(tab, crop) == [count, size]
+  tab = open_garden([along_the_top(:tomatoes, "2028-05-15", 0, 340, 80)])
+  open_spell(tab, whole_season)
+  expect count_and_size_of(tab, crop) == [count, size]
   tab.click("Plant {crop}")
   expect place_of(tab, crop) == place
   tab.click("Close")
@@ -159,13 +156,11 @@ test "each crop keeps off next year's relative, on the largest part that's wide 
 
 test "a crop that's offered in neither of two spells may still fit across both" {
   set_time_limit(120s)
-  var garden = Garden(usual_frosts)
-  garden.put_bed(Bed { id: 1, name: "Square bed", ground: Ground(40, 50, 100, 100) })
-  garden.put_patch(along_the_top(:spinach, "2027-03-14", 0, 60, 100))
-  tab = open_saved(garden)
+  spinach = along_the_top(:spinach, "2027-03-14", 0, 60, 100)
+  tab = open_saved(garden_with([spinach], bed: Ground(40, 50, 100, 100)))
   expect tab.count(css(".spell-bar")) == 2
   for spell in ["Mar 14 – Oct 14, 40 × 100 cm", "May 7 – Oct 14, 60 × 100 cm"] {
-    open_free(tab, spell)
+    open_spell(tab, spell)
     expect tab.texts(css(".left-out"))
       .any(it => it.starts_with("Not enough room:") and it.contains("zucchini"))
   }
@@ -173,7 +168,7 @@ test "a crop that's offered in neither of two spells may still fit across both" 
   tab.type("Week", "19")
   expect tab.texts(css(".week-label")) == ["May 10 – May 16"]
   tab.click("Zucchini")
-  tab.click("Fill Square bed")
+  tab.click("Fill Long bed")
   expect plants_drawn(tab, "zucchini") == 1
   tab.click("Close")
   expect tab.is_visible("No overlaps, repeats or frost risks.")
@@ -212,12 +207,6 @@ test "in any garden, the page offers what the rules do for its year and frosts, 
   expect tab.count(css(".warnings li")) == warnings.size
 }
 
-const whole_season = "Mar 14 – Oct 14, 400 × 120 cm"
-
-fn dates_of(tab: BrowserTab, crop: Str) -> List<Text> {
-  tab.texts(css("[aria-label='Plant {crop}'] small"))
-}
-
 test "an offer waits for the planting day, and its spell keeps its dates" {
   (day, year, dates) = each(
     ("Any day", 2027, "Plant Mar 14, pick Apr 23 – May 6"),
@@ -228,7 +217,7 @@ test "an offer waits for the planting day, and its spell keeps its dates" {
   tab = open_garden([])
   tab.type("Planting day", day)
   if year == 2028 { tab.click("Next year") }
-  open_free(tab, whole_season)
+  open_spell(tab, whole_season)
   expect tab.texts(css(".panel h2")) == ["Free Mar 14 – Oct 14"]
   expect dates_of(tab, "spinach") == [dates]
 }
@@ -236,8 +225,8 @@ test "an offer waits for the planting day, and its spell keeps its dates" {
 test "an offer that's taken on the planting day has no warning, and is in the diary" {
   tab = open_garden([])
   tab.type("Planting day", "Saturday")
-  open_free(tab, whole_season)
-  expect offer_of(tab, "tomatoes") == ["Tomatoes, 16 plants"]
+  open_spell(tab, whole_season)
+  expect count_and_size_of(tab, "tomatoes") == ["Tomatoes, 16 plants"]
   expect dates_of(tab, "tomatoes") == ["Plant May 15, pick Jul 29 – Sep 22"]
   tab.click("Plant tomatoes")
   expect tab.value("Planting date") == "2027-05-15" and tab.count(css(".warnings li")) == 0
@@ -251,7 +240,7 @@ test "an offer that's taken on the planting day has no warning, and is in the di
 test "offers start from the planting day of the slider's week" {
   tab = open_garden([])
   tab.type("Planting day", "Thursday")
-  open_free(tab, whole_season)
+  open_spell(tab, whole_season)
   tab.type("Week", "15")
   expect tab.texts(css(".week-label")) == ["Apr 12 – Apr 18"]
   expect dates_of(tab, "radishes") == ["Plant Apr 15, pick May 10 – May 19"]

@@ -1,6 +1,6 @@
 import ./samples {
   garden_with, garlic, numbered_crop, pumpkins, random_garden, saved_with_the_21,
-  saved_without_a_day, square_meter,
+  saved_without_a_day, square_meter, square_meter_of,
 }
 
 const side_bed = Bed { id: 2, name: "Side bed", ground: Ground(300, 0, 100, 100) }
@@ -111,21 +111,22 @@ test "a garden whose file had the largest ids still reads back after it's added 
   expect json.try_decode<Garden>(json.encode(garden)) == garden
 }
 
-fn of_crop(crop: Crop, id: Int, planted: Str) -> Patch {
-  Patch { ..square_meter(id, :kale, 0, planted), crop }
-}
-
 test "a patch can only have a crop as the garden knows it" {
   var garden = garden_with([])
   crop = each(garlic, Crop { ..Crop(:kale), indoors: 1 })
-  expect garden.put_patch(of_crop(crop, 1, "2027-05-01")) fails :unknown_crop
+  expect garden.put_patch(square_meter_of(1, crop, 0, "2027-05-01")) fails :unknown_crop
 }
 
 test "every year's patches follow their crop, and keep their own figures" {
   patches = [
-    of_crop(pumpkins, 1, "2025-05-20"),
+    square_meter_of(1, pumpkins, 0, "2025-05-20"),
     square_meter(2, :zucchini, 0, "2026-05-20"),
-    of_crop(pumpkins, 3, "2027-05-20"),
+    Patch {
+      ..square_meter_of(3, pumpkins, 0, "2027-05-20"),
+      spacing: 40,
+      growing: 55,
+      picking: 56,
+    },
   ]
   var garden = garden_with(patches)
   crop = Crop { ..garlic, id: pumpkins.id }
@@ -134,7 +135,7 @@ test "every year's patches follow their crop, and keep their own figures" {
 }
 
 test "a crop can't be removed until the last of its patches has been" {
-  var garden = garden_with([of_crop(pumpkins, 1, "2020-05-20")])
+  var garden = garden_with([square_meter_of(1, pumpkins, 0, "2020-05-20")])
   expect garden.remove_crop(pumpkins.id) fails :in_use([Patch { id: 1, .. }])
   garden.remove_patch(1)
   garden.remove_crop(pumpkins.id)
@@ -142,7 +143,8 @@ test "a crop can't be removed until the last of its patches has been" {
 }
 
 test "a garden reads back with its crops, unless one breaks a rule or a patch's is missing" {
-  var garden = garden_with([of_crop(pumpkins, 1, "2027-05-20")])
+  patch = square_meter_of(1, pumpkins, 0, "2027-05-20")
+  var garden = garden_with([Patch { ..patch, spacing: 40, growing: 55, picking: 56 }])
   garden.put_crop(garlic)
   garden.put_crop(Crop { ..Crop(:tomatoes), spacing: 60, earliest: 3 })
   text = json.encode(garden)
@@ -169,7 +171,7 @@ test "a garden reads back with its crops, unless one breaks a rule or a patch's 
 }
 
 test "a name in a file has the spaces at its ends dropped, as one that's typed does" {
-  garden = garden_with([of_crop(garlic, 1, "2027-10-20")])
+  garden = garden_with([square_meter_of(1, garlic, 0, "2027-10-20")])
   expect json.try_decode<Garden>(json.encode(garden).replace("Garlic", " Garlic ")) == garden
 }
 

@@ -1,9 +1,8 @@
 import ./edits { edited }
-import ./samples { date, day, garden_with, random_garden, square_meter }
-import ./season { usual_frosts }
+import ./samples { date, day, garden_with, random_garden, square_meter, this_season }
 
 const late_may = Span { start: day("2027-05-24"), end: day("2027-05-31") }
-const holding_kale = Grip.new_patch(Crop(:kale), Season(2027, usual_frosts), late_may)
+const holding_kale = Grip.new_patch(Crop(:kale), this_season, late_may)
 const lettuce = square_meter(1, :lettuce, 0, "2027-03-29")
 
 fn at(x: Int, y: Int) -> Point { Point { x, y } }

@@ -1,38 +1,35 @@
 import ./crops { Staple, usual_crops }
 import ./planting_day { PlantingDay }
 import ./samples {
-  Sketch, day, garden_with, pumpkins, random_garden, sketched_garden, square_meter,
+  Sketch, day, garden_with, pumpkins, random_garden, sketched_garden, spell_across, square_meter,
+  this_season,
 }
 import ./season { usual_frosts }
 import ./space { Ground, Span }
 import ./spells { empty_spells }
 import ./warnings { warnings_in }
 
-const this_season = Season(2027, usual_frosts)
-
-fn corner(width: Int, from: Str, until: Str) -> Spell {
-  Spell { ground: Ground(0, 0, width, 100), days: Span { start: day(from), end: day(until) } }
-}
-
 fn offered(spell: Spell, patches: [Patch]) -> List<Staple> {
   offers_for(spell, garden_with(patches), this_season).map(offer => offer.crop.picture)
 }
 
 test "late in the season, only the quick crops are offered" {
-  expect offered(corner(100, "2027-08-29", "2027-10-15"), []) == [:spinach, :radishes, :basil]
-  expect offered(corner(100, "2027-09-13", "2027-10-15"), []) == [:radishes]
-  expect offered(corner(100, "2027-09-14", "2027-10-15"), []).is_empty()
+  expect offered(spell_across(0, 100, "2027-08-29", "2027-10-15"), [])
+    == [:spinach, :radishes, :basil]
+  expect offered(spell_across(0, 100, "2027-09-13", "2027-10-15"), []) == [:radishes]
+  expect offered(spell_across(0, 100, "2027-09-14", "2027-10-15"), []).is_empty()
 }
 
 test "a tender crop waits for the warmth, and its harvest is cut short to fit" {
-  offers = offers_for(corner(100, "2027-03-14", "2027-08-01"), garden_with([]), this_season)
+  offers =
+    offers_for(spell_across(0, 100, "2027-03-14", "2027-08-01"), garden_with([]), this_season)
   tomatoes = offers.first_where(offer => offer.crop == Crop(:tomatoes)) else panic("no tomatoes")
   expect tomatoes.days() == Span { start: day("2027-05-09"), end: day("2027-08-01") }
   expect tomatoes.growing == 75 and tomatoes.picking == 9
 }
 
 test "a narrow strip leaves out the wide crops" {
-  strip = corner(45, "2027-03-14", "2027-10-15")
+  strip = spell_across(0, 45, "2027-03-14", "2027-10-15")
   expect left_out_by(:too_wide, usual_crops, strip, garden_with([]), this_season)
     == [Crop(:tomatoes), Crop(:zucchini)]
 }
@@ -43,18 +40,18 @@ test "a family is left out if it came before, or is planned for afterward" {
   expect left_out_by(
     :relative,
     usual_crops,
-    corner(100, "2027-03-14", "2027-10-15"),
+    spell_across(0, 100, "2027-03-14", "2027-10-15"),
     garden,
     this_season,
   ) == [Crop(:peas), Crop(:beans), Crop(:onions), Crop(:leeks)]
 }
 
 test "nothing is offered for ground that's taken or outside the beds, or for after the frost" {
-  expect offered(corner(100, "2027-05-01", "2027-10-15"), [
+  expect offered(spell_across(0, 100, "2027-05-01", "2027-10-15"), [
     square_meter(1, :peas, 99, "2027-04-01"),
   ]).is_empty()
-  expect offered(corner(301, "2027-05-01", "2027-10-15"), []).is_empty()
-  expect offered(corner(100, "2027-05-01", "2027-10-16"), []).is_empty()
+  expect offered(spell_across(0, 301, "2027-05-01", "2027-10-15"), []).is_empty()
+  expect offered(spell_across(0, 100, "2027-05-01", "2027-10-16"), []).is_empty()
 }
 
 test "taking any offer adds a patch, and no warning" (sketches: [Sketch; 5]) {
@@ -70,17 +67,17 @@ test "taking any offer adds a patch, and no warning" (sketches: [Sketch; 5]) {
 }
 
 test "parsnips need all of their 120 days, and a week of picking" {
-  expect offered(corner(100, "2027-06-10", "2027-10-15"), []).has(:parsnips)
-  expect not offered(corner(100, "2027-06-11", "2027-10-15"), []).has(:parsnips)
+  expect offered(spell_across(0, 100, "2027-06-10", "2027-10-15"), []).has(:parsnips)
+  expect not offered(spell_across(0, 100, "2027-06-11", "2027-10-15"), []).has(:parsnips)
 }
 
 test "a crop that's picked in under a week is offered with its own harvest, given a week's room" {
   var garden = garden_with([])
   crop = Crop { ..pumpkins, picking: each(1, 6) }
   garden.put_crop(crop)
-  offer = offers_for(corner(100, "2027-06-30", "2027-10-15"), garden, this_season).last()
+  offer = offers_for(spell_across(0, 100, "2027-06-30", "2027-10-15"), garden, this_season).last()
   expect offer?.crop == crop and offer?.picking == crop.picking
-  late = corner(100, "2027-07-01", "2027-10-15")
+  late = spell_across(0, 100, "2027-07-01", "2027-10-15")
   expect left_out_by(:too_slow, garden.catalog.crops, late, garden, this_season).last() == crop
 }
 
@@ -111,11 +108,11 @@ test "an offer that waits for the planting day still needs a week of picking" {
   // Sep 6 is a Monday, and radishes can go in until Sep 13.
   var garden = garden_with([])
   garden.planting_day = :saturday
-  offers = offers_for(corner(100, "2027-09-06", "2027-10-15"), garden, this_season)
+  offers = offers_for(spell_across(0, 100, "2027-09-06", "2027-10-15"), garden, this_season)
   expect offers.map(it => (it.crop, it.planted.day_number(), it.picking))
     == [(Crop(:radishes), day("2027-09-11"), 9)]
 
-  late = corner(100, "2027-09-12", "2027-10-15")
+  late = spell_across(0, 100, "2027-09-12", "2027-10-15")
   expect offered(late, []) == [:radishes] and not has_offer(late, garden, this_season)
   expect left_out_by(:too_slow, usual_crops, late, garden, this_season) == usual_crops
 }

@@ -4,12 +4,14 @@ import time { Date }
 import ./crops { Crop, Family, Hardiness, Staple, usual_crops }
 import ./garden { Bed, Garden }
 import ./patch { Patch, Rows }
-import ./season { Frosts, new_year, usual_frosts }
-import ./space { Ground, Span }
+import ./season { Frosts, Season, new_year, usual_frosts }
+import ./space { Ground, Span, Spell }
 
 pub fn date(text: Str) -> Date { Date.parse(text) else panic("a test has a wrong date") }
 
 pub fn day(text: Str) -> Int { date(text).day_number() }
+
+pub const this_season = Season(2027, usual_frosts)
 
 pub const pumpkins = Crop {
   ..Crop(:zucchini),
@@ -45,10 +47,19 @@ pub fn square_meter(id: Int, staple: Staple, left: Int, planted: Str) -> Patch {
   square_meter_of(id, Crop(staple), left, planted)
 }
 
-// A garden with one bed, which is three meters by one. It knows its patches' crops.
-pub fn garden_with(patches: [Patch]) -> Garden {
-  var garden = Garden(usual_frosts)
-  garden.put_bed(Bed { id: 1, name: "Long bed", ground: Ground(0, 0, 300, 100) })
+// A spell that's a meter deep, along the top of the garden. It ends the day before `until`.
+pub fn spell_across(left: Int, width: Int, from: Str, until: Str) -> Spell {
+  Spell { ground: Ground(left, 0, width, 100), days: Span { start: day(from), end: day(until) } }
+}
+
+// A garden with one bed, which is usually three meters by one. It knows its patches' crops.
+pub fn garden_with(
+  patches: [Patch],
+  bed: Ground = Ground(0, 0, 300, 100),
+  frosts: Frosts = usual_frosts,
+) -> Garden {
+  var garden = Garden(frosts)
+  garden.put_bed(Bed { id: 1, name: "Long bed", ground: bed })
   for patch in patches {
     garden.put_crop(patch.crop)
     garden.put_patch(patch)

@@ -1,32 +1,27 @@
 import ./patch { Patch }
-import ./samples { Sketch, day, garden_with, sketched_garden, square_meter }
-import ./season { usual_frosts }
-import ./space { Ground, Span, Spot }
-
-const this_season = Season(2027, usual_frosts)
-
-fn across(left: Int, width: Int, from: Str, until: Str) -> Spell {
-  Spell { ground: Ground(left, 0, width, 100), days: Span { start: day(from), end: day(until) } }
+import ./samples {
+  Sketch, day, garden_with, sketched_garden, spell_across, square_meter, this_season,
 }
+import ./space { Ground, Span, Spot }
 
 test "an empty bed is free for the whole season, whatever grew there last year" {
   garden = garden_with([square_meter(1, :beans, 0, "2026-06-01")])
-  expect empty_spells(garden, this_season) == [across(0, 300, "2027-03-14", "2027-10-15")]
+  expect empty_spells(garden, this_season) == [spell_across(0, 300, "2027-03-14", "2027-10-15")]
 }
 
 test "there are empty spells beside, before and after a patch" {
   garden = garden_with([square_meter(1, :beans, 0, "2027-06-01")])
   expect empty_spells(garden, this_season) == [
-    across(100, 200, "2027-03-14", "2027-10-15"),
-    across(0, 100, "2027-03-14", "2027-06-01"),
-    across(0, 100, "2027-08-16", "2027-10-15"),
+    spell_across(100, 200, "2027-03-14", "2027-10-15"),
+    spell_across(0, 100, "2027-03-14", "2027-06-01"),
+    spell_across(0, 100, "2027-08-16", "2027-10-15"),
   ]
 }
 
 test "a crop that stands through the winter delays the first empty spell" {
   leeks = Patch { ..square_meter(1, :leeks, 0, "2026-07-01"), picking: 200 }
   expect empty_spells(garden_with([leeks]), this_season)[1]
-    == across(0, 100, "2027-04-27", "2027-10-15")
+    == spell_across(0, 100, "2027-04-27", "2027-10-15")
 }
 
 test "the empty spells never overlap, and miss no square that's bare for four weeks" (

@@ -1,11 +1,12 @@
 import ./crops { Crop, Staple }
 import ./samples {
   Sketch, garlic, pumpkins, random_garden, sketched_garden, square_meter, square_meter_of,
+  this_season,
 }
 import ./season { usual_frosts }
 
 fn troubles(patches: [Patch]) -> List<(Int, Trouble)> {
-  warnings_in(Season(2027, usual_frosts), patches).map(it => (it.patch.id, it.trouble))
+  warnings_in(this_season, patches).map(it => (it.patch.id, it.trouble))
 }
 
 test "a conflict is listed once, and before other troubles" {

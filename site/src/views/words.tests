@@ -1,7 +1,6 @@
-import json
 import random
 import test_tabs { BrowserTab, css }
-import ../gardener { half_bed, open_garden }
+import ../gardener { half_bed, open_garden, saved_garden }
 import ../rules/crops { Staple }
 import ../rules/garden { Garden }
 import ../rules/mending { better_date }
@@ -130,7 +129,7 @@ test "every date on the plan reads as the day that's meant" {
   spring = Date.from_day_number(day("2027-01-01") + rng.below(150))
   frosts = Frosts { spring, autumn: date("2027-10-15") }
   tab = open_garden(patches, frosts: frosts)
-  garden = json.decode<Garden>(tab.stored(:local, "garden") else panic("no garden is saved"))
+  garden = saved_garden(tab)
   for year in 2027..=2028 {
     expect misread_dates(tab, garden, year) == []
     for bar in 1..=tab.count(css(".bar")) {
