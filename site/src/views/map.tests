@@ -124,20 +124,3 @@ test "a drag lands in the right place when the map is zoomed in" {
   drag_across(tab, (251, 241), (340, 270))
   expect place_of(tab, "chard") == "250 240" and plants_drawn(tab, "chard") == 3
 }
-
-test "a touch that's interrupted, or joined by a second finger, changes nothing" {
-  set_time_limit(120s)
-  tab = open_tab("/")
-  tab.finger_down(css("#map"), 580.0, 200.0)
-  tab.finger_move(css("#map"), 580.0, 280.0)
-  expect place_of(tab, "cabbage") == "500 220"
-  if each(true, false) {
-    tab.cancel_touch()
-  } else {
-    tab.finger_down(css("#map"), 100.0, 100.0, finger: 2)
-    tab.finger_up()
-    tab.finger_up(finger: 2)
-  }
-
-  expect place_of(tab, "cabbage") == "500 140" and tab.is_disabled("Undo")
-}

@@ -1,3 +1,4 @@
+// "Show last year" and the amber stripes, with their labels.
 import random
 import test_tabs { BoundingBox, BrowserTab, css, open_tab, wait }
 import time { Date }
@@ -12,6 +13,30 @@ with test_tabs
 
 // The labels that have a crop and a year.
 const dated = ".year-label .map-label"
+
+test "picking up seeds shows where their relatives grew" {
+  tab = open_tab("/")
+  tab.click(css(".seeds button", text: "Beans"))
+  expect tab.texts(css(".year-label.amber")) == ["Peas 2027", "Beans 2026"]
+  expect tab.count(css(".relative")) == 2
+}
+
+test "last year's patches can be laid over the map" {
+  tab = open_tab("/")
+  tab.click("Show last year")
+  expect tab.count(css(".last-year")) == 6
+  expect box_of(tab, ".last-year.family-nightshade > rect") == "321 231 118 118"
+}
+
+test "last year's patches are drawn over this year's plants, but under all of its labels" {
+  tab = open_tab("/")
+  labels = tab.texts(css(".map-label"))
+  tab.click("Show last year")
+  expect labels.size == 10
+  expect tab.texts(css(".last-year ~ :not(.year-label) .map-label")) == labels
+  expect tab.count(css(":is(.patch-name, .spell) ~ :is(.last-year, .year-label)")) == 0
+  expect tab.count(css(".last-year ~ .patch, .year-label ~ .last-year")) == 0
+}
 
 test "last year has what was still standing on its New Year's Day, under the year of its planting" {
   (patch, labels): (Patch, List<Text>) = each(

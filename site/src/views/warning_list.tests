@@ -53,30 +53,6 @@ test "a repeat is marked on just the ground where the relative grew" {
   expect box_of(tab, ".repeat-mark") == "320 230 60 120"
 }
 
-test "picking up seeds shows where their relatives grew" {
-  tab = open_tab("/")
-  tab.click(css(".seeds button", text: "Beans"))
-  expect tab.texts(css(".year-label.amber")) == ["Peas 2027", "Beans 2026"]
-  expect tab.count(css(".relative")) == 2
-}
-
-test "last year's patches can be laid over the map" {
-  tab = open_tab("/")
-  tab.click("Show last year")
-  expect tab.count(css(".last-year")) == 6
-  expect box_of(tab, ".last-year.family-nightshade > rect") == "321 231 118 118"
-}
-
-test "last year's patches are drawn over this year's plants, but under all of its labels" {
-  tab = open_tab("/")
-  labels = tab.texts(css(".map-label"))
-  tab.click("Show last year")
-  expect labels.size == 10
-  expect tab.texts(css(".last-year ~ :not(.year-label) .map-label")) == labels
-  expect tab.count(css(":is(.patch-name, .spell) ~ :is(.last-year, .year-label)")) == 0
-  expect tab.count(css(".last-year ~ .patch, .year-label ~ .last-year")) == 0
-}
-
 test "the frost dates decide what's too early and too late" {
   tab = open_tab("/")
   enter(tab, "First autumn frost", "2027-08-08")
