@@ -1,8 +1,11 @@
 // "Show last year" and the amber stripes, with their labels.
+import json
 import random
 import test_tabs { BoundingBox, BrowserTab, css, open_tab, wait }
 import time { Date }
-import ../gardener { box_of, choose_seeds, half_bed, half_bed_of, open_garden, open_saved }
+import ../gardener {
+  box_of, choose_seeds, half_bed, half_bed_of, open_garden, open_saved, saved_garden,
+}
 import ../rules/crops { usual_crops }
 import ../rules/garden { Bed, Garden }
 import ../rules/samples { day, garlic, random_garden }
@@ -120,6 +123,23 @@ test "the earlier crop's label is the higher, unless the later one's is amber" {
   choose_seeds(tab, "Peppers")
   expect tab.count(tomatoes) == 1 and tab.texts(css(".year-label.amber")).has("Tomatoes 2027")
   expect tab.bounding_box(tomatoes).y < tab.bounding_box(spinach).y
+}
+
+test "a shallower patch picks its line first, and zooming in on a large garden makes room" {
+  set_time_limit(120s)
+  shallow = Patch { ..half_bed(:kale, "2026-07-01"), id: 2, ground: Ground(40, 50, 200, 30) }
+  tab = open_garden([half_bed(:peas, "2026-04-01"), shallow])
+  tab.click("Show last year")
+  (kale, peas) = (css(dated, text: "Kale 2026"), css(dated, text: "Peas 2026"))
+  expect tab.bounding_box(kale).y < tab.bounding_box(peas).y
+
+  var garden = saved_garden(tab)
+  garden.put_bed(Bed { id: 2, name: "Far", ground: Ground(1300, 50, 100, 100) })
+  tab.store(:local, "garden", json.encode(garden))
+  expect tab.texts(css(dated)) == ["Peas 2026"] and tab.count(css(".last-year")) == 2
+  tab.click("Zoom in")
+  wait(1s)
+  expect tab.texts(css(dated)) == ["Kale 2026", "Peas 2026"]
 }
 
 test "a label on amber stripes doesn't cover one of last year's" {
