@@ -1,6 +1,7 @@
 import json
 import test_tabs { css, open_tab, wait }
 import time { Date }
+import ./gardener { warning_titles }
 import ./rules/crops { Crop, usual_crops }
 import ./rules/garden { Bed, Garden }
 import ./rules/patch { Patch }
@@ -15,6 +16,47 @@ test "a first visit shows the example garden in high summer" {
   expect tab.texts(css(".bed text")) == ["North bed", "South bed", "By the shed"]
   expect tab.texts(css(".patch-name")).sorted() == [
     "Basil", "Beans", "Cabbage", "Carrots", "Kale", "Lettuce", "Peppers", "Tomatoes", "Zucchini",
+  ]
+}
+
+test "the README's steps go from an empty garden to its counts and dates" {
+  set_time_limit(120s)
+  tab = open_tab("/")
+  expect tab.texts(css(".year")) == ["2027"]
+  expect tab.value("Last spring frost") == "2027-04-25"
+  expect tab.value("First autumn frost") == "2027-10-15"
+  tab.click("Start my own garden")
+  tab.click("Place one for me")
+  expect tab.texts(css(".panel h2")) == ["Bed 1"]
+  expect tab.value("Width") == "240" and tab.value("Depth") == "120"
+
+  tab.type("Week", "11")
+  expect tab.texts(css(".week-label")) == ["Mar 15 – Mar 21"]
+  tab.click("Spinach")
+  tab.click("Fill Bed 1")
+  expect tab.texts(css(".facts dd")) == ["128", "Apr 24", "May 7"]
+
+  tab.type("Week", "17")
+  expect tab.texts(css(".week-label")) == ["Apr 26 – May 2"]
+  tab.click("Beans")
+  tab.click("Fill Bed 1")
+  expect warning_titles(tab) == ["Beans and spinach overlap"]
+  expect tab.count(css(".conflict-mark")) == 1
+  tab.click("Plant on May 8 instead")
+  expect warning_titles(tab).is_empty() and tab.count(css(".conflict-mark")) == 0
+
+  tab.click("Free Jul 23 – Oct 14, 240 × 120 cm")
+  tab.click(css(".offers strong", text: "Kale, 18 plants"))
+
+  tab.click("Seedlings & dates")
+  expect tab.texts(css("[aria-label='Seedlings to raise or buy'] li")) == ["18 Kale"]
+  expect tab.texts(css("[aria-label='Plants to start in the ground'] li"))
+    == ["128 Spinach", "128 Beans"]
+  expect tab.texts(css(".diary li")) == [
+    "Mar 15 Start spinach outdoors 128 plants · Bed 1",
+    "May 8 Start beans outdoors 128 plants · Bed 1",
+    "Jun 18 Sow kale indoors 18 plants · Bed 1",
+    "Jul 23 Plant out kale 18 plants · Bed 1",
   ]
 }
 
