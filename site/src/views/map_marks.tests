@@ -4,7 +4,7 @@ import random
 import test_tabs { BoundingBox, BrowserTab, css, open_tab, wait }
 import time { Date }
 import ../gardener {
-  box_of, choose_seeds, half_bed, half_bed_of, open_garden, open_saved, saved_garden,
+  box_of, choose_seeds, half_bed, half_bed_of, open_garden, open_on_phone, open_saved, saved_garden,
 }
 import ../rules/crops { usual_crops }
 import ../rules/garden { Bed, Garden }
@@ -189,4 +189,13 @@ test "in any garden and on any screen, no label with a crop and a year covers an
       expect boxes.size >= 10 and are_apart(boxes)
     }
   }
+}
+
+test "the labels keep apart on a phone that's never resized" {
+  set_time_limit(120s)
+  tab = open_on_phone()
+  tab.store(:local, "garden", json.encode(crowded_garden(each(0..2))))
+  tab.click("Show last year")
+  boxes = tab.bounding_boxes(css(dated))
+  expect boxes.size >= 10 and are_apart(boxes)
 }
