@@ -36,8 +36,8 @@ other dates.
 
 **Add a crop** makes one of your own from one of the usual 21, with any figures that you've given that
 one. With some seeds chosen, **Edit crop** changes them to match your packet, and **Remove crop** removes
-one of yours. **Find a crop** picks seeds by part of their name. The **Garden** menu saves everything to a
-file, opens one, or starts afresh, and **Help** lists the keys.
+one of yours. **Find a crop** picks seeds by part of their name. The **Garden** menu saves everything to
+a file, opens one, or starts afresh, and **Help** lists the keys.
 
 ## What's proved and what's only tested
 
@@ -79,26 +79,27 @@ that stands the winter.
   no smaller. So free ground may be left out or split between spells, and **a crop that's offered nowhere
   may still fit.**
 
-**Only tested.** A spell with no offer is hidden, even if that's only because waiting for the planting day
-leaves no crop the time. Offers start from the slider's week, and taking one leaves the lists of warnings
-as they were. An offer for part of a spell gives its size, and so does a spell's bar where that fits.
+**Only tested.** A spell with no offer is hidden, even if that's only because waiting for the planting
+day leaves no crop the time. Offers start from the slider's week, and taking one leaves the lists of
+warnings as they were. An offer for part of a spell gives its size, and so does a spell's bar where that
+fits.
 
 ### Seedling counts equal the plants drawn, crop by crop
 
-**Proved.** The list of places that a patch is drawn from is as long as its count. A patch is counted just
-in the year that it's planted, even if it stands into the next. Each crop that has a patch is listed once,
-and its total is the sum of its patches' counts. No two plants of a patch are closer than its spacing, and
-each is at least half a spacing from the edge. Each row is full, and there are as many rows as fit, where
-staggered rows are 0.867 of a spacing apart, rounded up to a millimeter.
+**Proved.** The list of places that a patch is drawn from is as long as its count. A patch is counted
+just in the year that it's planted, even if it stands into the next. Each crop that has a patch is listed
+once, and its total is the sum of its patches' counts. No two plants of a patch are closer than its
+spacing, and each is at least half a spacing from the edge. Each row is full, and there are as many rows
+as fit, where staggered rows are 0.867 of a spacing apart, rounded up to a millimeter.
 
 **Only tested.** The plants are evenly spaced and centered. The map draws one at each place, as a dot if
 the patch has more than 500, and what it draws over a year's weeks adds up to the list.
 
 ### The diary has every planting date
 
-**Proved.** Each patch is started outdoors on its planting date, or else is sown indoors its crop's number
-of weeks before and then planted out. The diary of the year that it's planted has each such job once, even
-a sowing in the year before. The jobs are in order of date, and there are no others.
+**Proved.** Each patch is started outdoors on its planting date, or else is sown indoors its crop's
+number of weeks before and then planted out. The diary of the year that it's planted has each such job
+once, even a sowing in the year before. The jobs are in order of date, and there are no others.
 
 **Only tested.** The jobs are grouped into months, whose headings give the year, and a table has each
 patch. Elsewhere a date has its year, as in "Jun 13, 2028", just when that isn't the year that's shown.
@@ -116,9 +117,9 @@ listed just in the later patch's year, so the earlier patch's year can still get
 ### A year never gets the all-clear while the frost would kill something that's planted in it
 
 **Proved.** Frost kills the tender crops, which are beans, tomatoes, peppers, zucchini, cucumbers, corn,
-basil, and any of your own that you call tender. A patch goes by the frosts of the year that it's planted,
-and that year's list has these warnings exactly as the table says. A tender patch always gets one if it's
-planted on or before the spring frost, or is in the ground on or after the autumn one.
+basil, and any of your own that you call tender. A patch goes by the frosts of the year that it's
+planted, and that year's list has these warnings exactly as the table says. A tender patch always gets
+one if it's planted on or before the spring frost, or is in the ground on or after the autumn one.
 
 | Warning | Crops | When |
 |-|-|-|
@@ -129,15 +130,16 @@ planted on or before the spring frost, or is in the ground on or after the autum
 - "Plant on … instead" has the year's nearest planting day that's neither too early, too late nor in
   conflict, or the later of two. With none, it has no date. It takes no account of a repeat, or of a
   harvest that's cut short.
-- "End the harvest" makes a cut-short harvest's last day the one before the frost, and changes nothing else.
+- "End the harvest" makes a cut-short harvest's last day the one before the frost, and changes nothing
+  else.
 - Every year's frosts have the months and days that were entered. February 29 is the 28th in a year
   without one, and is still the 29th in the next leap year.
 - Entering one frost never changes the other, and is refused exactly when the spring frost wouldn't come
   first.
 
 **Only tested.** A patch's panel has each of those two buttons just while it applies, and the page never
-shortens a patch unasked. A harvest that would be cut short has no say in a new patch's date. Each frost's
-field changes its own frost.
+shortens a patch unasked. A harvest that would be cut short has no say in a new patch's date. Each
+frost's field changes its own frost.
 
 ### With a planting day chosen, the dates that the page picks fall on it
 
@@ -163,8 +165,8 @@ any day, and gets no warning for it.
 **Proved.** The 21 come first, and only their five figures can be changed. Yours follow in the order that
 they were added, with names that keep to the table. Only yours can be removed, and only while no patch of
 any year has them. A change is refused exactly when it would break these rules, and then changes nothing.
-Every patch has one of the garden's crops, as that is now. No change to a crop moves, removes or redates a
-patch, or changes its own spacing, growing time, length of harvest, rows or number of plants.
+Every patch has one of the garden's crops, as that is now. No change to a crop moves, removes or redates
+a patch, or changes its own spacing, growing time, length of harvest, rows or number of plants.
 
 **Only tested.** The form saves what was typed, or gives the reason for refusing it. A crop that can't be
 removed names the years that its patches are planted in. The names, pictures, warnings and diary follow a
@@ -189,19 +191,21 @@ or give a patch an unknown crop. It then changes nothing.
   replaced. Entering a frost or choosing a day changes no bed or patch.
 - The only edit that a click or a tap makes is to add a bed or a patch, so it never moves anything.
   Whatever is drawn replaces nothing, and a new patch has its crop's figures.
-- Dragging a patch on the map changes only its ground, and keeps it in a bed. Dragging its bar changes only
-  its planting date, within its year.
+- Dragging a patch on the map changes only its ground, and keeps it in a bed. Dragging its bar changes
+  only its planting date, within its year.
 - An arrow key moves a bed or a patch only the way that it points, and keeps its size.
 - The garden has room for a bed wherever "Place one for me" puts it.
 
-**Only tested.** A click or a drag takes effect just where it lands, and "Place one for me" finds a place.
+**Only tested.** A click or a drag takes effect just where it lands, and "Place one for me" finds a
+place.
 
 - An arrow goes as far as a drag of 10 cm would, and what can't go that far in a straight line stays put.
-- On the map or a bar, a finger is a tap until it gets 10 pixels from where it landed, in a straight line.
-  Then it's a drag, even if it comes back. A mouse or a pen drags after 5 pixels, across and down together.
-- A pinch never changes the garden. A finger that lands while another is down, anywhere on the page, calls
-  off any drag and puts back whatever was chosen before. No finger can then press the map or slide a bar
-  until all have lifted. Two fingers on the lawn zoom the map, unless "Draw a bed" is chosen.
+- On the map or a bar, a finger is a tap until it gets 10 pixels from where it landed, in a straight
+  line. Then it's a drag, even if it comes back. A mouse or a pen drags after 5 pixels, across and down
+  together.
+- A pinch never changes the garden. A finger that lands while another is down, anywhere on the page,
+  calls off any drag and puts back whatever was chosen before. No finger can then press the map or slide
+  a bar until all have lifted. Two fingers on the lawn zoom the map, unless "Draw a bed" is chosen.
 - What's typed is saved before a press on the map or a bar takes effect.
 - Space chooses whatever Enter does on the map. Backspace and Delete remove nothing while a menu or a
   dialog is open.
@@ -218,21 +222,23 @@ another is in the way on each of its lines. No two bars in one lane of the timel
 **Only tested.** The map shows each week's patches, and the bars are drawn on their own days. A label's
 year is that of its patch's planting. It takes the highest free line, and the labels that are drawn keep
 apart on a wide screen and a phone. Amber ones pick first, then those of shallower patches, then the
-earlier planted, and a patch that's both amber and last year's gets just the amber label. A patch that has
-no free line, or is too small for its label, is drawn without it. In a large garden, zooming in makes room.
+earlier planted, and a patch that's both amber and last year's gets just the amber label. A patch that
+has no free line, or is too small for its label, is drawn without it. In a large garden, zooming in makes
+room.
 
 ### Your garden is kept
 
 **Only tested.** The garden is kept in the browser with its frosts, planting day, crops and figures, and
 two tabs share it. A saved file has all of that, and reads back as it was.
 
-- Starting afresh, empty or from the example, keeps your frosts, planting day, crops and figures. Opening a
-  file replaces them with the file's, and a file that breaks a rule for beds, patches or crops is turned down.
+- Starting afresh, empty or from the example, keeps your frosts, planting day, crops and figures. Opening
+  a file replaces them with the file's, and a file that breaks a rule for beds, patches or crops is
+  turned down.
 - The page asks before it removes a planted bed or replaces your beds, crops or figures, but not if only
-  the frosts and the planting day would be lost. A yes is turned down if another tab has changed the garden
-  meanwhile.
-- A garden that was saved before there were crops to add opens with the usual 21, and one from before there
-  was a planting day opens with "Any day".
+  the frosts and the planting day would be lost. A yes is turned down if another tab has changed the
+  garden meanwhile.
+- A garden that was saved before there were crops to add opens with the usual 21, and one from before
+  there was a planting day opens with "Any day".
 - If the saved garden can't be read, the page says so and shows the example. For as long as the browser
   holds such a garden, the menu has **Save the unreadable garden**. That saves its text exactly as it was
   stored, and changes nothing. If there has been more than one, it gives the latest.
@@ -246,11 +252,12 @@ two tabs share it. A saved file has all of that, and reads back as it was.
 - A date that's valid while half typed may be saved.
 - "Start from" replaces the crop form's figures, even ones that you've typed.
 - A swipe that starts on a patch drags it, and a pinch that starts in a bed need not zoom.
-- A label's width is an estimate, so a name of very wide letters can spill out of it. This year's own labels
-  aren't set apart from those with a year, and can cover one.
+- A label's width is an estimate, so a name of very wide letters can spill out of it. This year's own
+  labels aren't set apart from those with a year, and can cover one.
 - Edits get slow with 100 or more patches in one bed.
 - A browser that crashes can lose its last minute of changes.
-- Stet's pages are experimental. This one has only been tried in Chromium, and its touches only by emulation.
+- Stet's pages are experimental. This one has only been tried in Chromium, and its touches only by
+  emulation.
 
 ## The code
 
@@ -258,17 +265,18 @@ two tabs share it. A saved file has all of that, and reads back as it was.
 both, and writes the site to site/dist. The styles are in site/styles, and the program is in site/src:
 
 - **rules/** has the types and plain functions, with their claims. Every change to the `Garden` is an
-  `Edit`. gestures.stet turns a drag into one, with new_beds.stet and new_patches.stet. warnings.stet finds
-  what's wrong, and mending.stet mends it. spells.stet finds the empty spells, offers.stet fills them on
-  the ground that clearing.stet finds, and both searches use cutting.stet. names.stet has the rules for names.
-- **state/** has the vars. notebook.stet saves every change, and hand.stet has what's chosen. presses.stet
-  says what happens when a pointer lands, step by step, and drag.stet follows it from there.
-- **views/** and **panels/** draw them. views/map_labels.stet measures and draws the map's labels, and has
-  rules/label_layout.stet set them apart.
-- **The tests** are beside the files that they test, and app.tests follows the steps of "Start it and plan a
-  bed". They share the helpers in rules/samples.tests, gardener.tests and pointers.tests.
+  `Edit`. gestures.stet turns a drag into one, with new_beds.stet and new_patches.stet. warnings.stet
+  finds what's wrong, and mending.stet mends it. spells.stet finds the empty spells, offers.stet fills
+  them on the ground that clearing.stet finds, and both searches use cutting.stet. names.stet has the
+  rules for names.
+- **state/** has the vars. notebook.stet saves every change, and hand.stet has what's chosen.
+  presses.stet says what happens when a pointer lands, step by step, and drag.stet follows it from there.
+- **views/** and **panels/** draw them. views/map_labels.stet measures and draws the map's labels, and
+  has rules/label_layout.stet set them apart.
+- **The tests** are beside the files that they test, and app.tests follows the steps of "Start it and
+  plan a bed". They share the helpers in rules/samples.tests, gardener.tests and pointers.tests.
 
-The page uses Stet's look, data_table, zoomable, undo, uploads, icons, dialog, toasts, tabs, menus, tooltips,
-combobox and shortcuts. It leaves out panes, since on a phone the same parts are put in another order in one
-scrolling column. It leaves out sortable, since things are dragged to a place or a date and not into an
-order, and range_slider, since a patch's bar slides as a whole and keeps its length.
+The page uses Stet's look, data_table, zoomable, undo, uploads, icons, dialog, toasts, tabs, menus,
+tooltips, combobox and shortcuts. It leaves out panes, since on a phone the same parts are put in another
+order in one scrolling column. It leaves out sortable, since things are dragged to a place or a date and
+not into an order, and range_slider, since a patch's bar slides as a whole and keeps its length.
